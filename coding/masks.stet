@@ -1,0 +1,94 @@
+// The masks that a row can be written under, and the solver that finds one to fit its stuck cells.
+//
+// A 17-bit selector names a mask, and each cell of the mask is the parity of some of the selector's
+// bits. So a stuck cell is one parity equation, and the XOR of two masks is another mask.
+
+import ../bits { Bits, Cell, Stuck }
+
+// A mask covers cells 0..229, and the last 17 of those spell out its selector.
+pub const masked_count = 229
+pub const selector_size = 17
+const selector_start = masked_count - selector_size
+
+pub const masked_cells = Bits { words: [~u64(0), ~u64(0), ~u64(0), (1 << 37) - 1] }
+
+// The generator of the even-weight BCH(255, 238) code. That code's distance is 6, so the equations
+// of any five cells are independent, and have a solution whatever those cells are stuck at.
+const polynomial = 0x3b1a5
+pub const always_maskable = 5
+
+// The mask of each selector that has a single bit.
+const generators = make_generators()
+
+// The masks of every value of the selector's low, middle and high bits. They take 5 KiB.
+const low_masks = mask_table<64>(0)
+const middle_masks = mask_table<64>(6)
+const high_masks = mask_table<32>(12)
+
+// The mask that a row's selector cells name.
+pub fn named_by(row: Bits) -> Bits {
+  selector = row.words[3] >> (selector_start % 64)
+  low_masks[selector & 63]
+    .xor(middle_masks[(selector >> 6) & 63])
+    .xor(high_masks[(selector >> 12) & 31])
+}
+
+// The result of solving the equations for a row's stuck cells.
+pub data Solution {
+  // The row under a mask that satisfies `rank` independent equations. If it breaks any of the
+  // others, then no mask fits.
+  row: Bits,
+  rank: Int,
+
+  // The first `rank` of these are masks that each flip one of those equations' cells, and leave the
+  // others' alone.
+  toggles: [Bits; selector_size],
+} where 0 <= rank <= selector_size
+
+// Masks `plain` so that it agrees with the stuck cells, by Gauss-Jordan elimination.
+pub simd fn solve(plain: Bits, stuck: Stuck) -> Solution {
+  var row = plain, toggles = generators, rank = 0
+  for next in 0..selector_size {
+    pivot = toggles[next]
+    cell = pivot.intersection(stuck.cells).first() else continue
+    for edit toggle in toggles { toggle = xor_if(toggle.has(cell), toggle, pivot) }
+    row = xor_if(row.has(cell) != stuck.values.has(cell), row, pivot)
+
+    // A mask that was skipped covers no stuck cell, so it can be overwritten.
+    toggles[rank] = pivot
+    rank += 1
+  }
+
+  Solution { row, rank, toggles }
+}
+
+// This has no branch, since the solver's conditions are as good as random.
+inline fn xor_if(condition: Bool, row: Bits, mask: Bits) -> Bits {
+  word = u64(0) -% u64(Int(condition))
+  row.xor(mask.intersection(Bits { words: [word; 4] }))
+}
+
+// Counting around from the first selector cell, the equation of the nth cell is x^n modulo the
+// polynomial. The first 17 powers are single bits, which is why a mask spells out its selector.
+fn make_generators() -> [Bits; selector_size] {
+  var masks = [bits.zeros; selector_size], equation = 1
+  for n in 0..masked_count {
+    for bit in 0..selector_size {
+      if ((equation >> bit) & 1) == 1 { masks[bit].flip((selector_start + n) % masked_count) }
+    }
+
+    equation <<= 1
+    if (equation >> selector_size) == 1 { equation ^= polynomial }
+  }
+
+  masks
+}
+
+fn mask_table<n>(first_bit: Int) -> [Bits; n] {
+  var masks = [bits.zeros; n]
+  for value in 1..n {
+    masks[value] = masks[value & (value - 1)].xor(generators[first_bit + value.trailing_zeros()])
+  }
+
+  masks
+}
