@@ -1,0 +1,28 @@
+// Random inputs that the other tests share.
+
+import random { Rng }
+import ./bits { Bits, Stuck }
+import ./codec { Entry, Record }
+
+pub fn random_bits(edit rng: Rng) -> Bits {
+  Bits { words: [rng.next(), rng.next(), rng.next(), rng.next()] }
+}
+
+pub fn random_record(edit rng: Rng) -> Record {
+  var record = [u8(0); codec.record_size]
+  record.copy_from(rng.bytes(codec.record_size))
+  record
+}
+
+pub fn random_entry(edit rng: Rng) -> Entry {
+  Entry { slot: rng.below(codec.max_slots), record: random_record(edit rng) }
+}
+
+// Sticks `count` more of the cells from `first` on, at random values.
+pub fn stick_more(edit stuck: Stuck, edit rng: Rng, count: Int, first: Int = 0) {
+  total = stuck.cells.count() + count
+  while stuck.cells.count() < total {
+    cell = rng.between(first, 255)
+    if not stuck.cells.has(cell) { stuck.add(bits.only(cell), random_bits(edit rng)) }
+  }
+}
