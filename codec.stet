@@ -5,11 +5,13 @@
 //           176..192  a check, which tells a record from a blank or damaged row
 //           192..212  the slot that the record belongs to
 //           212..229  the selector of the mask that all of those cells are written under
+//           229..256  three repair pointers, for the stuck cells that no mask can fit
 
 pub module
 
 import ./bits { Bits, Stuck }
-import ./coding/masks
+import ./coding/masks { Solution }
+import ./coding/pointers
 
 pub const record_size = 22
 pub const max_slots = 1 << 20
@@ -24,17 +26,42 @@ pub data Entry { slot: Slot, record: Record }
 // blank row is far from any entry.
 const check_total: u64 = 0xb7ed
 
-// Returns a row that decodes to the entry and agrees with the stuck cells, if there is one.
+// Returns a row that decodes to the entry and agrees with the stuck cells, if there is one. No
+// other such row spends fewer pointers.
 pub fn encode(entry: Entry, stuck: Stuck) -> Bits? {
   plain = pack(entry)
   if stuck.conflicts(plain).is_empty() { return plain }
 
-  row = masks.solve(plain, stuck).row
-  if stuck.conflicts(row).is_empty() { row } else { none }
+  // A pointer that's stuck in use flips its cell whatever we do, so the mask has to allow for that.
+  idle = pointers.idle(stuck)
+  solution = masks.solve(plain.xor(pointers.flips(idle)), stuck)
+  row = solution.row.union(idle)
+  if stuck.conflicts(row).is_empty() { return row }
+
+  for budget in 1..=pointers.pointer_count {
+    if repair(solution, idle, stuck, budget) is some(repaired) { return repaired }
+  }
+
+  none
 }
 
 // Returns a row's entry, or none if it fails its check. It needn't know which cells are stuck.
-pub fn decode(row: Bits) -> Entry? { unpack(row.xor(masks.named_by(row))) }
+pub fn decode(row: Bits) -> Entry? {
+  repaired = row.xor(pointers.flips(row))
+  unpack(repaired.xor(masks.named_by(repaired)))
+}
+
+// How many of a row's three repair pointers are in use.
+pub fn pointers_spent(row: Bits) -> Int { pointers.spent(row) }
+
+// Looks for a mask whose conflicts can be covered by `budget` pointers.
+fn repair(solution: Solution, idle: Bits, stuck: Stuck, budget: Int) -> Bits? {
+  solution.find_nearby(budget, masked => {
+    wrong = stuck.conflicts(masked).intersection(masks.masked_cells)
+    if wrong.count() > budget { return none }
+    masked.xor(wrong).union(try pointers.aim(idle, wrong, stuck))
+  })
+}
 
 fn pack(entry: Entry) -> Bits {
   record = entry.record

@@ -1,5 +1,6 @@
 import random
-import ./helpers { random_entry, stick_more }
+import ./helpers { random_bits, random_entry, stick_more }
+import ./plain
 
 test "a healthy row holds the record's own bytes" {
   entry = Entry { slot: 5, record: [u8(0xab); 22] }
@@ -10,10 +11,11 @@ test "a healthy row holds the record's own bytes" {
 
 test "a mask hides any five stuck cells" (entry: Entry, cells: [u8; 5], values: Bits) {
   var stuck = Stuck.new()
-  for cell in cells { stuck.add(bits.only(Int(cell) % masks.masked_count), values) }
+  for cell in cells { stuck.add(bits.only(cell), values) }
 
   row = encode(entry, stuck) else panic("five stuck cells always fit")
   expect stuck.conflicts(row).is_empty() and decode(row) == entry
+  expect pointers_spent(row) == 0
 }
 
 expect decode(bits.zeros) is none and decode(bits.ones) is none
@@ -27,4 +29,78 @@ test "one cell that changes later never gives a wrong record" (seed: Int) {
     decoded = decode(row.xor(bits.only(cell)))
     expect decoded is none or decoded == entry
   }
+}
+
+test "any row decodes as it does cell by cell" (entry: Entry, noise: Bits) {
+  // The noise chooses the mask and the pointers.
+  row = plain.row_for(entry, noise)
+  expect decode(row) == entry and plain.decode(row) == entry
+  expect decode(noise) == plain.decode(noise)
+  expect pointers_spent(row) == plain.pointers_spent(row)
+}
+
+// Returns how many pointers were spent, once it has checked that against a search of every mask.
+fn checked_pointers(entry: Entry, stuck: Stuck) -> Int? {
+  row = encode(entry, stuck)
+  if row is some(found) {
+    expect stuck.conflicts(found).is_empty() and plain.decode(found) == entry
+  }
+
+  spent = row.map(found => plain.pointers_spent(found))
+  expect spent == plain.fewest_pointers(entry, stuck)
+  spent
+}
+
+test "it spends the fewest pointers, and gives up only when nothing fits" {
+  set_time_limit(120s)
+  var rng = random.new(1), outcomes = Set<Int?>()
+  for count in 14..44 {
+    var stuck = Stuck.new()
+    stick_more(edit stuck, edit rng, count)
+    outcomes.add(checked_pointers(random_entry(edit rng), stuck))
+  }
+
+  expect outcomes == Set<Int?>.of([0, 1, 2, 3, none])
+}
+
+test "it does as well when the selector and the pointers are the worn cells" (seed: Int) {
+  set_time_limit(120s)
+  var rng = random.new(seed), stuck = Stuck.new()
+  stick_more(edit stuck, edit rng, rng.below(45), first: 212)
+  stick_more(edit stuck, edit rng, rng.below(16))
+  _ = checked_pointers(random_entry(edit rng), stuck)
+}
+
+test "it finds any encoding that exists" (seed: Int) {
+  var rng = random.new(seed), worn = Stuck.new(), stuck = Stuck.new()
+  entry = random_entry(edit rng)
+  hidden = plain.row_for(entry, random_bits(edit rng))
+  stick_more(edit worn, edit rng, rng.between(0, 256))
+  stuck.add(worn.cells, hidden)
+
+  row = encode(entry, stuck) else panic("the hidden row fits")
+  expect stuck.conflicts(row).is_empty() and decode(row) == entry
+  expect pointers_spent(row) <= pointers_spent(hidden)
+}
+
+test "a pointer with one working cell stays out of use" (entry: Entry, values: Bits) {
+  working = each(0..9)
+  var stuck = Stuck.new()
+  for cell in 229..256 {
+    if (cell - 229) % 9 != working { stuck.add(bits.only(cell), values) }
+  }
+
+  expect encode(entry, stuck).map(row => pointers_spent(row)) == 0
+}
+
+test "pointers that are stuck in use do no harm, wherever they point" {
+  address = each(0..256)
+  var rng = random.new(address), stuck = Stuck.new()
+  value = plain.pointer_to(address)
+  stuck.add(masks.masked_cells.inverted(), Bits { words: [0, 0, 0, (value * 0x40201) << 37] })
+  if address < masks.masked_count { stuck.add(bits.only(address), random_bits(edit rng)) }
+
+  entry = random_entry(edit rng)
+  row = encode(entry, stuck) else panic("a mask can allow for one cell")
+  expect stuck.conflicts(row).is_empty() and decode(row) == entry
 }

@@ -62,6 +62,32 @@ pub simd fn solve(plain: Bits, stuck: Stuck) -> Solution {
   Solution { row, rank, toggles }
 }
 
+// Tries the row under every mask that breaks at most `limit` of the solved equations, and returns
+// the first answer. Any other mask has more conflicts than that. For a limit of 3, that's at most
+// 834 of the 131,072 masks.
+pub fn Solution.find_nearby(self, limit: Int, attempt: fn(Bits) -> Bits?) -> Bits? {
+  require 1 <= limit <= 3
+
+  if attempt(@row) is some(found) { return found }
+  for first in 0..@rank {
+    once = @row.xor(@toggles[first])
+    if attempt(once) is some(found) { return found }
+    if limit < 2 { continue }
+
+    for second in 0..first {
+      twice = once.xor(@toggles[second])
+      if attempt(twice) is some(found) { return found }
+      if limit < 3 { continue }
+
+      for third in 0..second {
+        if attempt(twice.xor(@toggles[third])) is some(found) { return found }
+      }
+    }
+  }
+
+  none
+}
+
 // This has no branch, since the solver's conditions are as good as random.
 inline fn xor_if(condition: Bool, row: Bits, mask: Bits) -> Bits {
   word = u64(0) -% u64(Int(condition))
