@@ -54,6 +54,17 @@ pub fn decode(row: Bits) -> Entry? {
 // How many of a row's three repair pointers are in use.
 pub fn pointers_spent(row: Bits) -> Int { pointers.spent(row) }
 
+// How many more cells can stick, anywhere and at any values, with every record still sure to fit.
+// It's 8 for a new row. It's none if some records may not fit already.
+pub fn tolerance(stuck: Stuck) -> Size? {
+  // A mask satisfies every independent equation, and each of the others can need a pointer. So a
+  // new stuck cell at worst needs one pointer or spoils one, and the first five masked cells do
+  // neither.
+  equations = stuck.cells.intersection(masks.masked_cells).count()
+  dependent = equations - masks.solve(bits.zeros, stuck).rank
+  Size.of(max(masks.always_maskable - equations, 0) + pointers.healthy(stuck) - dependent)
+}
+
 // Looks for a mask whose conflicts can be covered by `budget` pointers.
 fn repair(solution: Solution, idle: Bits, stuck: Stuck, budget: Int) -> Bits? {
   solution.find_nearby(budget, masked => {

@@ -1,4 +1,5 @@
 import random
+import ./bits { Cell }
 import ./helpers { random_bits, random_entry, stick_more }
 import ./plain
 
@@ -103,4 +104,53 @@ test "pointers that are stuck in use do no harm, wherever they point" {
   entry = random_entry(edit rng)
   row = encode(entry, stuck) else panic("a mask can allow for one cell")
   expect stuck.conflicts(row).is_empty() and decode(row) == entry
+}
+
+// The equations of these cells cancel, since they're the terms of a multiple of the polynomial.
+const dependent_cells: List<Cell> = [0, 1, 2, 3, 16, 98]
+
+fn stuck_at(cells: [Cell], values: Bits) -> Stuck {
+  var stuck = Stuck.new()
+  for cell in cells { stuck.add(bits.only(cell), values) }
+  stuck
+}
+
+test "tolerance falls as cells use up the mask and the pointers" {
+  expect tolerance(Stuck.new()) == 8
+  expect tolerance(stuck_at([7], bits.ones)) == 7
+  expect tolerance(stuck_at([229, 230], bits.ones)) == 7
+  expect tolerance(stuck_at([229, 238, 247], bits.ones)) == 5
+  expect tolerance(stuck_at(List.filled_by(17, n => 212 + n), bits.ones)) == 3
+  expect tolerance(stuck_at(dependent_cells, bits.ones)) == 2
+  expect tolerance(stuck_at(List.filled_by(20, n => n), bits.ones)) == 0
+  expect tolerance(stuck_at(List.filled_by(21, n => n), bits.ones)) is none
+}
+
+test "a new row survives the worst eight cells, but not the worst nine" {
+  entry = Entry { slot: 0, record: [u8(0); 22] }
+
+  // Each pointer has an address bit stuck at 1 that none of the six cells' addresses has.
+  cells = dependent_cells + [236, 245, 254]
+  values = bits.only(dependent_cells[0]).union(masks.masked_cells.inverted())
+  expect encode(entry, stuck_at(cells, values)) is none
+
+  var fewer = cells
+  fewer.remove(each(0..9))
+  expect encode(entry, stuck_at(fewer, values)) is not none
+}
+
+test "a row survives as many more stuck cells as its tolerance says" (seed: Int) {
+  var rng = random.new(seed)
+  for _ in 0..50 {
+    var stuck = stuck_at(dependent_cells[..rng.between(0, 6)], random_bits(edit rng))
+    stick_more(edit stuck, edit rng, rng.below(20))
+    remaining = tolerance(stuck) else continue
+
+    // Half of the new cells go among the pointers, where they do the most harm.
+    for _ in 0..remaining {
+      stick_more(edit stuck, edit rng, 1, first: 229 * rng.below(2))
+    }
+
+    expect encode(random_entry(edit rng), stuck) is not none
+  }
 }

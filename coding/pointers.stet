@@ -33,6 +33,9 @@ pub fn flips(row: Bits) -> Bits {
 // How many of a row's pointers are in use.
 pub fn spent(row: Bits) -> Int { count(pointer => is_in_use(field(row, pointer))) }
 
+// How many pointers have no stuck cell, and so can be aimed anywhere.
+pub fn healthy(stuck: Stuck) -> Int { count(pointer => field(stuck.cells, pointer) == 0) }
+
 // Pointer cells that agree with the stuck ones and have as few pointers in use as they can. That's
 // none, unless all nine of a pointer's cells are stuck.
 pub fn idle(stuck: Stuck) -> Bits {
