@@ -3,6 +3,7 @@
 import random { Rng }
 import ./bits { Bits, Stuck }
 import ./codec { Entry, Record }
+import ./simulated { Chip }
 
 pub fn random_bits(edit rng: Rng) -> Bits {
   Bits { words: [rng.next(), rng.next(), rng.next(), rng.next()] }
@@ -25,4 +26,14 @@ pub fn stick_more(edit stuck: Stuck, edit rng: Rng, count: Int, first: Int = 0) 
     cell = rng.between(first, 255)
     if not stuck.cells.has(cell) { stuck.add(bits.only(cell), random_bits(edit rng)) }
   }
+}
+
+// A chip of one row, which has these stuck cells.
+pub fn chip_with(stuck: Stuck) -> Chip {
+  var chip = Chip.new(1)
+  for cell in 0..256 {
+    if stuck.cells.has(cell) { chip.stick(0, cell, stuck.values.has(cell)) }
+  }
+
+  chip
 }
