@@ -24,3 +24,36 @@ pub fn put(row: u32, entry: Entry) -> Bits? {
     stuck.add(wrong, found)
   }
 }
+
+// Overwrites a row so that it holds no entry. One working masked cell is enough for that. If
+// there's none, this returns the entry that's frozen there.
+pub fn erase(row: u32, pattern: Bits) -> Entry? {
+  Cells.write(row, pattern)
+  var found = Cells.read(row)
+  for cell in 0..bits.cells_per_row {
+    if codec.decode(found) is none { return none }
+    Cells.write(row, found.xor(bits.only(cell)))
+    found = Cells.read(row)
+  }
+
+  codec.decode(found)
+}
+
+// What a retired row is overwritten with. These digits of pi are unlike a blank row or real data.
+pub const retired_mark: Bits = Bits {
+  words: [
+    0x243f_6a88_85a3_08d3, 0x1319_8a2e_0370_7344, 0xa409_3822_299f_31d0, 0x082e_fa98_ec4e_6c89,
+  ],
+}
+
+// A retired row has stuck cells, so up to a quarter of its mark may be wrong.
+pub fn is_marked_retired(held: Bits) -> Bool {
+  held.xor(retired_mark).count() <= bits.cells_per_row / 4 and codec.decode(held) is none
+}
+
+// Undoes a failed `put`, and returns whether the row holds its old entry again. That can only go
+// wrong if a cell has failed since the row held `before`.
+pub fn restore(row: u32, before: Bits, entry: Entry) -> Bool {
+  Cells.write(row, before)
+  Cells.read(row) == before or put(row, entry) is not none
+}

@@ -1,5 +1,5 @@
 import random
-import ../helpers { chip_with, random_entry, stick_more }
+import ../helpers { chip_with, random_bits, random_entry, stick_more }
 import ../plain
 
 test "reading back does as well as knowing every stuck cell" (seed: Int) {
@@ -36,4 +36,50 @@ Contrary is Cells {
 test "a cell that won't stay stuck ends the attempt" (entry: Entry) with Cells = Contrary {} {
   expect put(0, entry) is none
   expect Cells.write.calls.size == 2
+}
+
+fn stuck_at(cells: Bits, values: Bits) -> Stuck {
+  var stuck = Stuck.new()
+  stuck.add(cells, values)
+  stuck
+}
+
+test "one working cell is enough to erase an entry" {
+  working = each(0..229)
+  var rng = random.new(working)
+  held = plain.row_for(random_entry(edit rng), random_bits(edit rng))
+  var chip = chip_with(stuck_at(bits.only(working).inverted(), held))
+
+  // Asking for what's already there leaves all the work to the search for a working cell.
+  with Cells = edit chip { expect erase(0, held) is none }
+  expect plain.decode(chip.peek(0)) is none
+}
+
+test "a frozen entry is reported" (entry: Entry) {
+  var chip = chip_with(stuck_at(bits.ones, plain.row_for(entry, bits.zeros)))
+  with Cells = edit chip { expect erase(0, retired_mark) == entry }
+}
+
+test "the mark shows through 64 stuck cells" (seed: Int) {
+  var rng = random.new(seed), worn = Stuck.new()
+  stick_more(edit worn, edit rng, 64)
+  var chip = chip_with(stuck_at(worn.cells, retired_mark.inverted()))
+  survivor = with Cells = edit chip { erase(0, retired_mark) }
+  expect survivor is none and is_marked_retired(chip.peek(0))
+}
+
+expect not is_marked_retired(bits.zeros) and not is_marked_retired(bits.ones)
+
+test "a record that looks like the mark isn't taken for it" {
+  var record = [u8(0); 22]
+  for at in 0..22 { record[at] = retired_mark.words[at / 8].le_bytes()[at % 8] }
+  held = plain.row_for(Entry { slot: 0xe6c89, record }, bits.zeros)
+  expect held.xor(retired_mark).count() <= 64 and not is_marked_retired(held)
+}
+
+test "an entry is restored around a cell that has failed since" (entry: Entry, cell: bits.Cell) {
+  before = plain.row_for(entry, bits.zeros)
+  var chip = chip_with(stuck_at(bits.only(cell), before.inverted()))
+  with Cells = edit chip { expect restore(0, before, entry) }
+  expect plain.decode(chip.peek(0)) == entry
 }
