@@ -1,0 +1,161 @@
+import random
+import ./helpers { random_record }
+import ./plain
+import ./simulated { Chip }
+
+fn filled(byte: u8) -> Record { [byte; record_size] }
+
+fn freeze_row(edit chip: Chip, row: u32) {
+  for cell in 0..256 { chip.freeze(row, cell) }
+}
+
+fn stick_row(edit chip: Chip, row: u32, values: Bits) {
+  for cell in 0..256 { chip.stick(row, cell, values.has(cell)) }
+}
+
+// Sticks the first 64 cells at 0, which leaves room for a record of zeros and few others.
+fn wear_out(edit chip: Chip, row: u32) {
+  for cell in 0..64 { chip.stick(row, cell, false) }
+}
+
+// Each of these opens the store afresh, as after a restart.
+fn format(edit chip: Chip, slots: SlotCount) -> Store {
+  with Cells = edit chip { Store.format(slots) }
+}
+
+fn write(edit chip: Chip, slots: SlotCount, slot: Int, byte: u8) -> Receipt {
+  with Cells = edit chip {
+    var store = Store.open(slots)
+    store.write(slot, filled(byte))
+  }
+}
+
+fn read(edit chip: Chip, slots: SlotCount, slot: Int) -> Record {
+  with Cells = edit chip { Store.open(slots).read(slot) }
+}
+
+test "slots start as zeros, and keep what's written" with Cells = Chip.new(4) {
+  var store = Store.format(3)
+  expect store.write(1, filled(7)) == Receipt { row: 1, pointers_spent: 0, rows_retired: 0 }
+  expect store.read(0) == filled(0) and store.read(1) == filled(7)
+  expect store.slot_count() == 3 and store.spares_left() == 1
+}
+
+test "slots and counts that are out of range are refused" with Cells = Chip.new(4) {
+  expect Store.format(5) fails :too_few_rows
+  expect Store.open(5) fails :too_few_rows
+  expect Cells.write never called
+
+  var store = Store.format(3)
+  slot = each(-1, 3, Int.max_value())
+  expect store.read(slot) fails :no_such_slot
+  expect store.write(slot, filled(1)) fails :no_such_slot
+}
+
+test "memory that was never formatted has no records" with Cells = Chip.new(2) {
+  expect Store.open(1).read(0) fails :damaged
+}
+
+test "a read takes one row and writes nothing" with Cells = Chip.new(2) {
+  store = Store.format(2)
+  (reads, writes) = (Cells.read.calls.size, Cells.write.calls.size)
+  _ = store.read(1)
+  expect Cells.read.calls.size == reads + 1 and Cells.write.calls.size == writes
+}
+
+test "a slot moves past every row that can't hold its record" {
+  var chip = Chip.new(5)
+  _ = format(edit chip, 2)
+  for row in [u32(0), 2] { wear_out(edit chip, row) }
+
+  expect write(edit chip, 2, 0, 0x5a) == Receipt { row: 3, pointers_spent: 0, rows_retired: 2 }
+  expect rows.is_marked_retired(chip.peek(0)) and rows.is_marked_retired(chip.peek(2))
+  expect read(edit chip, 2, 0) == filled(0x5a) and read(edit chip, 2, 1) == filled(0)
+
+  // The old row could hold zeros, but it's retired.
+  expect write(edit chip, 2, 0, 0).row == 3
+}
+
+test "an old record that's frozen in a retired row never comes back" {
+  var chip = Chip.new(4)
+  _ = format(edit chip, 1)
+  for row in u32(0)..3 {
+    freeze_row(edit chip, row)
+    expect write(edit chip, 1, 0, u8(row + 1)).row == row + 1
+    expect read(edit chip, 1, 0) == filled(u8(row + 1))
+  }
+}
+
+test "rows that are dead from the start are skipped" {
+  var chip = Chip.new(4)
+  for row in [u32(0), 2] {
+    stick_row(edit chip, row, each(bits.zeros, bits.ones, rows.retired_mark))
+  }
+
+  _ = format(edit chip, 2)
+  expect write(edit chip, 2, 0, 9).row == 3 and read(edit chip, 2, 0) == filled(9)
+}
+
+test "a write that no row can hold leaves the old record" {
+  var chip = Chip.new(2)
+  for row in u32(0)..2 { wear_out(edit chip, row) }
+  _ = format(edit chip, 1)
+
+  expect write(edit chip, 1, 0, 0x5a) fails :no_room
+  expect read(edit chip, 1, 0) == filled(0)
+  with Cells = edit chip { expect Store.open(1).spares_left() == 0 }
+  expect write(edit chip, 1, 0, 0).row == 0
+}
+
+test "a record that's lost to the cells that its own write wore out is reported" {
+  var chip = Chip.wearing(1, 1, 1, seed: 0), rng = random.new(1)
+  with Cells = edit chip {
+    var store = Store.format(1)
+
+    // Formatting used up the check's cells, and each attempt to mask them uses up many more.
+    expect store.write(0, random_record(edit rng)) fails :record_lost
+    expect store.read(0) fails :damaged
+  }
+}
+
+test "a record that a failing cell has damaged is reported, and can be written again" {
+  var chip = Chip.new(2)
+  _ = format(edit chip, 1)
+  chip.stick(0, 40, true)
+  expect read(edit chip, 1, 0) fails :damaged
+  expect write(edit chip, 1, 0, 0) == Receipt { row: 0, pointers_spent: 0, rows_retired: 0 }
+  expect read(edit chip, 1, 0) == filled(0)
+}
+
+test "a row that holds another slot's entry isn't read as this one" {
+  var chip = Chip.new(2)
+  _ = format(edit chip, 2)
+  stick_row(edit chip, 0, chip.peek(1))
+  expect read(edit chip, 2, 0) fails :damaged
+}
+
+test "a spare that freezes with another slot's entry can't outrank that slot's next write" {
+  var chip = Chip.new(5)
+  var store = format(edit chip, 2)
+  freeze_row(edit chip, 0)
+  stick_row(edit chip, 2, plain.row_for(Entry { slot: 1, record: filled(66) }, bits.zeros))
+  with Cells = edit chip {
+    expect store.write(0, filled(1)).row == 3
+    expect store.write(1, filled(2)).row == 4
+    expect store.write(1, filled(3)).row == 4
+  }
+
+  expect read(edit chip, 2, 0) == filled(1) and read(edit chip, 2, 1) == filled(3)
+}
+
+test "formatting again clears even a frozen record, and keeps rows retired" {
+  var chip = Chip.new(5)
+  _ = format(edit chip, 1)
+  for row in u32(0)..2 { wear_out(edit chip, row) }
+  expect write(edit chip, 1, 0, 0x5a).row == 2
+  freeze_row(edit chip, 2)
+
+  _ = format(edit chip, 1)
+  expect read(edit chip, 1, 0) == filled(0) and write(edit chip, 1, 0, 0).row == 3
+  expect rows.is_marked_retired(chip.peek(0)) and rows.is_marked_retired(chip.peek(1))
+}
