@@ -20,6 +20,7 @@ pub type SlotCount = Int where 0 <= it <= codec.max_slots
 pub table Problem | message: Str {
   too_few_rows    | "the memory has fewer rows than slots"
   no_such_slot    | "there's no such slot"
+  no_such_row     | "there's no such row"
   damaged         | "the record was damaged when a cell failed"
   no_room         | "no row can hold the record, so the slot keeps its old one"
   record_lost     | "no row can hold the record, and the slot's old one is lost"
@@ -31,6 +32,18 @@ Problem is Shown {
 
 // What a successful write did.
 pub data Receipt { row: u32, pointers_spent: Int, rows_retired: Int }
+
+// What a row is used for, and how worn it is.
+pub type Health = in_use(Slot, Wear) | spare(Wear) | retired
+
+pub data Wear {
+  stuck_cells: Int,
+  pointers_spent: Int,
+
+  // How many more cells can stick, anywhere and at any values, with every record still sure to fit.
+  // It's none if some records may not fit already.
+  tolerance: Size?,
+}
 
 // All of this is worked out again by `open`, and none of it says which cells are bad.
 pub type Store {
@@ -101,6 +114,34 @@ pub fn Store.write(edit self, slot: Int, record: Record) -> Receipt fails Proble
   fail :record_lost
 }
 
+// Tests every cell of a row, and reports its remaining tolerance. That wears the row as much as two
+// writes that change every cell. If it wears one out, the record is written again, which can retire
+// the row, or fail as any write can.
+pub fn Store.inspect(edit self, row: u32) -> Health fails Problem uses Cells {
+  if row >= Cells.row_count() { fail :no_such_row }
+  before = Cells.read(row)
+  slot = @slot_in(row, before)
+  if rows.is_marked_retired(before) or (slot is none and row < @next_spare) { return :retired }
+
+  stuck = rows.probe(row, before)
+  if Cells.read(row) != before {
+    if codec.decode(before) is some(entry) and entry.slot == slot {
+      if @write(entry.slot, entry.record).row != row { return :retired }
+    } else {
+      @erase(row, bits.zeros)
+    }
+  }
+
+  held = Cells.read(row)
+  wear = Wear {
+    stuck_cells: stuck.cells.count(),
+    pointers_spent: if codec.decode(held) is none { 0 } else { codec.pointers_spent(held) },
+    tolerance: codec.tolerance(stuck),
+  }
+
+  if slot is some(owner) { :in_use(owner, wear) } else { :spare(wear) }
+}
+
 // How many rows are neither in use nor retired. It reads each of them.
 pub fn Store.spares_left(self) -> Int uses Cells {
   var count = 0
@@ -109,6 +150,13 @@ pub fn Store.spares_left(self) -> Int uses Cells {
   }
 
   count
+}
+
+// The slot that a row is being used for.
+fn Store.slot_in(self, row: u32, held: Bits) -> Slot? {
+  if row >= @next_spare { return none }
+  if codec.decode(held) is some(entry) and @row_of.get(entry.slot) == row { return entry.slot }
+  try @row_of.find(row)
 }
 
 // Puts an entry in the first spare that can hold it, and then retires the row that its slot has

@@ -159,3 +159,60 @@ test "formatting again clears even a frozen record, and keeps rows retired" {
   expect read(edit chip, 1, 0) == filled(0) and write(edit chip, 1, 0, 0).row == 3
   expect rows.is_marked_retired(chip.peek(0)) and rows.is_marked_retired(chip.peek(1))
 }
+
+test "inspecting reports each row's use and wear, and changes nothing" {
+  var chip = Chip.new(4)
+  var store = format(edit chip, 2)
+  freeze_row(edit chip, 0)
+  _ = with Cells = edit chip { store.write(0, filled(1)) }
+
+  // No write has noticed these, since they hold what they should.
+  for cell in [3, 100, 250] { chip.freeze(1, cell) }
+  for cell in 0..40 { chip.freeze(3, cell) }
+  held = List.filled_by(4, row => chip.peek(u32(row)))
+
+  with Cells = edit chip {
+    expect store.inspect(0) == :retired
+    expect store.inspect(1) == :in_use(1, Wear { stuck_cells: 3, pointers_spent: 0, tolerance: 5 })
+    expect store.inspect(2) == :in_use(0, Wear { stuck_cells: 0, pointers_spent: 0, tolerance: 8 })
+    expect store.inspect(3) == :spare(Wear { stuck_cells: 40, pointers_spent: 0, tolerance: none })
+    expect store.inspect(4) fails :no_such_row
+  }
+
+  expect List.filled_by(4, row => chip.peek(u32(row))) == held
+}
+
+test "a spent pointer is reported, and comes back when a mask fits again" {
+  var chip = Chip.new(1)
+  var store = format(edit chip, 1)
+
+  // There are 17 independent equations here, and one more.
+  for cell in 0..18 { chip.stick(0, cell, cell == 0) }
+  var record = filled(0)
+  with Cells = edit chip {
+    expect store.write(0, record).pointers_spent == 1
+    expect store.inspect(0) == :in_use(0, Wear { stuck_cells: 18, pointers_spent: 1, tolerance: 2 })
+    record[0] = 1
+    expect store.write(0, record).pointers_spent == 0
+  }
+}
+
+test "a damaged row is still reported as its slot's" {
+  var chip = Chip.new(1)
+  var store = format(edit chip, 1)
+  chip.stick(0, 40, true)
+  with Cells = edit chip {
+    expect store.inspect(0) == :in_use(0, Wear { stuck_cells: 1, pointers_spent: 0, tolerance: 7 })
+  }
+}
+
+test "a record survives an inspection that wears out its whole row" {
+  var chip = Chip.wearing(2, 3, 3, seed: 0)
+  with Cells = edit chip {
+    var store = Store.format(1)
+    expect store.inspect(0) is :in_use(0, _)
+    expect store.inspect(0) == :retired
+  }
+
+  expect read(edit chip, 1, 0) == filled(0)
+}

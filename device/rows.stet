@@ -57,3 +57,16 @@ pub fn restore(row: u32, before: Bits, entry: Entry) -> Bool {
   Cells.write(row, before)
   Cells.read(row) == before or put(row, entry) is not none
 }
+
+// Finds every stuck cell, by turning the whole row over and back. A cell that wears out on the way
+// over leaves the row changed. One that wears out on the way back can't be seen yet.
+pub fn probe(row: u32, held: Bits) -> Stuck {
+  Cells.write(row, held.inverted())
+  turned = Cells.read(row)
+  Cells.write(row, held)
+  restored = Cells.read(row)
+
+  var stuck = Stuck.new()
+  stuck.add(turned.xor(restored).inverted(), restored)
+  stuck
+}
