@@ -3,7 +3,8 @@
 //
 //     cells 0..176    the record
 //           176..192  a check, which tells a record from a blank or damaged row
-//           192..212  the slot that the record belongs to
+//           192..208  the slot that the record belongs to
+//           208..212  zeros
 //           212..229  the selector of the mask that all of those cells are written under
 //           229..256  three repair pointers, for the stuck cells that no mask can fit
 
@@ -14,7 +15,7 @@ import ./coding/masks { Solution }
 import ./coding/pointers
 
 pub const record_size = 22
-pub const max_slots = 1 << 20
+pub const max_slots = 1 << 16
 
 pub type Record = [u8; record_size]
 pub type Slot = Int where 0 <= it < max_slots
@@ -22,8 +23,8 @@ pub type Slot = Int where 0 <= it < max_slots
 // What a row holds.
 pub data Entry { slot: Slot, record: Record }
 
-// The 16-bit pieces of the record, the check and the slot XOR to this. It has many ones, so that a
-// blank row is far from any entry.
+// The 16-bit pieces of the record, the check and the spread slot XOR to this. It has many ones, so
+// that a blank row is far from any entry.
 const check_total: u64 = 0xb7ed
 
 // Returns a row that decodes to the entry and agrees with the stuck cells, if there is one. No
@@ -80,14 +81,14 @@ fn pack(entry: Entry) -> Bits {
   middle = record.load_le64(8)
   high = u64(record.load_le32(16)) | (u64(record.load_le16(20)) << 32)
   slot = u64(entry.slot)
-  check = folded(low ^ middle ^ high ^ slot) ^ check_total
+  check = folded(low ^ middle ^ high ^ spread(slot)) ^ check_total
   Bits { words: [low, middle, high | (check << 48), slot] }
 }
 
 fn unpack(plain: Bits) -> Entry? {
   [low, middle, high, last] = plain.words
-  slot = last & (max_slots - 1)
-  if folded(low ^ middle ^ high ^ slot) != check_total { return none }
+  slot = last & 0xf_ffff
+  if slot >= max_slots or folded(low ^ middle ^ high ^ spread(slot)) != check_total { return none }
 
   var record = [u8(0); record_size]
   record.store_le64(0, low)
@@ -95,6 +96,14 @@ fn unpack(plain: Bits) -> Entry? {
   record.store_le32(16, u32.wrap(high))
   record.store_le16(20, u16.wrap(high >> 32))
   Entry { slot: Int(slot), record }
+}
+
+// Gives each of a slot's bits seven places in the check. With these shifts, the unmasked rows of
+// any two slots differ in eight cells or more, so a few failures can't make one pass for the other.
+fn spread(slot: u64) -> u64 {
+  require slot < max_slots
+
+  slot ^ (slot << 1) ^ (slot << 2) ^ (slot << 3) ^ (slot << 4) ^ (slot << 6) ^ (slot << 9)
 }
 
 // The XOR of a word's four 16-bit pieces.

@@ -6,7 +6,7 @@ import ./plain
 test "a healthy row holds the record's own bytes" {
   entry = Entry { slot: 5, record: [u8(0xab); 22] }
   row = encode(entry, Stuck.new()) else panic("a healthy row holds anything")
-  expect row.words == [0xabab_abab_abab_abab, 0xabab_abab_abab_abab, 0x1c43_abab_abab_abab, 5]
+  expect row.words == [0xabab_abab_abab_abab, 0xabab_abab_abab_abab, 0x1765_abab_abab_abab, 5]
   expect decode(row) == entry
 }
 
@@ -32,6 +32,13 @@ test "one cell that changes later never gives a wrong record" (seed: Int) {
   }
 }
 
+// Rows are linear in their slot, so comparing each slot with slot 0 covers every pair.
+test "it takes eight changed cells to turn an unmasked row into another slot's" {
+  record = [u8(0); 22]
+  first = pack(Entry { slot: 0, record })
+  for slot in 1..max_slots { expect pack(Entry { slot, record }).xor(first).count() >= 8 }
+}
+
 test "any row decodes as it does cell by cell" (entry: Entry, noise: Bits) {
   // The noise chooses the mask and the pointers.
   row = plain.row_for(entry, noise)
@@ -55,9 +62,9 @@ fn checked_pointers(entry: Entry, stuck: Stuck) -> Int? {
 test "it spends the fewest pointers, and gives up only when nothing fits" {
   set_time_limit(120s)
   var rng = random.new(1), outcomes = Set<Int?>()
-  for count in 14..44 {
+  for attempt in 0..150 {
     var stuck = Stuck.new()
-    stick_more(edit stuck, edit rng, count)
+    stick_more(edit stuck, edit rng, 14 + attempt % 30)
     outcomes.add(checked_pointers(random_entry(edit rng), stuck))
   }
 

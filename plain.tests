@@ -46,7 +46,8 @@ fn with_pointers_applied(row: Bits) -> Bits {
 }
 
 fn check_of(row: Bits) -> Int {
-  var check = 0xb7ed ^ number_at(row, 192, 16) ^ number_at(row, 208, 4)
+  var check = 0xb7ed
+  for turn in [0, 1, 2, 3, 4, 6, 9] { check ^= Int(u16(number_at(row, 192, 16)).rotate_left(turn)) }
   for start in 0..176 by 16 { check ^= number_at(row, start, 16) }
   check
 }
@@ -54,7 +55,7 @@ fn check_of(row: Bits) -> Int {
 fn unmasked_row(entry: Entry) -> Bits {
   var row = bits.zeros
   for index, byte in entry.record { put_number(edit row, 8 * index, 8, byte) }
-  put_number(edit row, 192, 20, entry.slot)
+  put_number(edit row, 192, 16, entry.slot)
   check = check_of(row)
   put_number(edit row, 176, 16, check)
   row
@@ -70,10 +71,11 @@ pub fn decode(row: Bits) -> Entry? {
   repaired = with_pointers_applied(row)
   unmasked = repaired.xor(mask_of(number_at(repaired, selector_start, 17)))
   if number_at(unmasked, 176, 16) != check_of(unmasked) { return none }
+  if number_at(unmasked, 208, 4) != 0 { return none }
 
   var record = [u8(0); 22]
   for index in 0..22 { record[index] = u8(number_at(unmasked, 8 * index, 8)) }
-  Entry { slot: number_at(unmasked, 192, 20), record }
+  Entry { slot: number_at(unmasked, 192, 16), record }
 }
 
 // The entry's row under the mask and the pointers that `choice` has.

@@ -67,19 +67,28 @@ pub fn Store.format(slot_count: SlotCount) -> Store fails Problem uses Cells {
   store
 }
 
-// Finds the records in memory that was formatted with the same `slot_count`. It writes nothing.
+// Finds the records in memory that was formatted with the same `slot_count`. It writes only to
+// spares that are neither blank, retired nor readable.
 pub fn Store.open(slot_count: SlotCount) -> Store fails Problem uses Cells {
   if slot_count > Cells.row_count() { fail :too_few_rows }
 
   var row_of = List.filled_by(slot_count, slot => u32(slot)), next_spare = u32(slot_count)
   for row in u32(slot_count)..Cells.row_count() {
-    if codec.decode(Cells.read(row)) is some(entry) and entry.slot < slot_count {
+    if entry_in_spare(row) is some(entry) and entry.slot < slot_count {
       row_of[entry.slot] = row
       next_spare = row + 1
     }
   }
 
   Store { row_of, next_spare }
+}
+
+// A damaged entry is erased. Otherwise one more failure could make it pass its check again, and it
+// would outrank whatever its slot had been given since.
+fn entry_in_spare(row: u32) -> Entry? {
+  held = Cells.read(row)
+  if held.is_empty() or rows.is_marked_retired(held) { return none }
+  codec.decode(held) else rows.erase(row, bits.zeros)
 }
 
 pub fn Store.slot_count(self) -> Size { @row_of.size }

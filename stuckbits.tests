@@ -148,6 +148,33 @@ test "a spare that freezes with another slot's entry can't outrank that slot's n
   expect read(edit chip, 2, 0) == filled(1) and read(edit chip, 2, 1) == filled(3)
 }
 
+// Cells 0 and 16 count toward the same bit of the check, so changing both goes unnoticed.
+test "a second failure can't bring back a damaged spare's old record" {
+  var chip = Chip.new(4)
+  _ = format(edit chip, 2)
+  for slot in 0..2 {
+    wear_out(edit chip, u32(slot))
+    expect write(edit chip, 2, slot, 0x5a).row == 2 + slot
+  }
+
+  for row in u32(2)..4 { chip.stick(row, 0, true) }
+  var store = with Cells = edit chip { Store.open(2) }
+  chip.stick(3, 16, true)
+  with Cells = edit chip { expect store.write(1, filled(7)).row == 2 }
+  expect read(edit chip, 2, 1) == filled(7)
+}
+
+test "two failures can't turn one slot's spare into another's" {
+  var chip = Chip.new(3)
+  var store = format(edit chip, 2)
+  wear_out(edit chip, 1)
+  with Cells = edit chip { expect store.write(1, filled(0x5a)).row == 2 }
+
+  for cell in [192, each(0..192)] { chip.stick(2, cell, not chip.peek(2).has(cell)) }
+  _ = with Cells = edit chip { store.write(0, filled(7)) }
+  expect read(edit chip, 2, 0) == filled(7)
+}
+
 test "formatting again clears even a frozen record, and keeps rows retired" {
   var chip = Chip.new(5)
   _ = format(edit chip, 1)

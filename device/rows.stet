@@ -46,9 +46,10 @@ pub const retired_mark: Bits = Bits {
   ],
 }
 
-// A retired row has stuck cells, so up to a quarter of its mark may be wrong.
+// A retired row has stuck cells, so a quarter of its mark may be wrong. So may one more cell,
+// which `erase` flips if the worn mark happens to pass for an entry.
 pub fn is_marked_retired(held: Bits) -> Bool {
-  held.xor(retired_mark).count() <= bits.cells_per_row / 4 and codec.decode(held) is none
+  held.xor(retired_mark).count() <= bits.cells_per_row / 4 + 1 and codec.decode(held) is none
 }
 
 // Undoes a failed `put`, and returns whether the row holds its old entry again. That can only go

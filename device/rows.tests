@@ -60,12 +60,21 @@ test "a frozen entry is reported" (entry: Entry) {
   with Cells = edit chip { expect erase(0, retired_mark) == entry }
 }
 
-test "the mark shows through 64 stuck cells" (seed: Int) {
+fn worn_mark(seed: Int) -> Bits {
   var rng = random.new(seed), worn = Stuck.new()
   stick_more(edit worn, edit rng, 64)
   var chip = chip_with(stuck_at(worn.cells, retired_mark.inverted()))
-  survivor = with Cells = edit chip { erase(0, retired_mark) }
-  expect survivor is none and is_marked_retired(chip.peek(0))
+  with Cells = edit chip { expect erase(0, retired_mark) is none }
+  chip.peek(0)
+}
+
+test "the mark shows through 64 stuck cells" (seed: Int) {
+  expect is_marked_retired(worn_mark(seed))
+}
+
+test "it still shows if those cells made it pass for an entry" {
+  held = worn_mark(2725143956)
+  expect held.xor(retired_mark).count() == 65 and is_marked_retired(held)
 }
 
 expect not is_marked_retired(bits.zeros) and not is_marked_retired(bits.ones)
@@ -73,7 +82,7 @@ expect not is_marked_retired(bits.zeros) and not is_marked_retired(bits.ones)
 test "a record that looks like the mark isn't taken for it" {
   var record = [u8(0); 22]
   for at in 0..22 { record[at] = retired_mark.words[at / 8].le_bytes()[at % 8] }
-  held = plain.row_for(Entry { slot: 0xe6c89, record }, bits.zeros)
+  held = plain.row_for(Entry { slot: 0x6c89, record }, bits.zeros)
   expect held.xor(retired_mark).count() <= 64 and not is_marked_retired(held)
 }
 

@@ -1,0 +1,150 @@
+// Runs the store against a plain list of records, as a user of the package would see it.
+
+import random
+import stuckbits { Problem, Record, Store }
+import ../bits { Stuck }
+import ../cells { Cells }
+import ../codec { Entry }
+import ../helpers { random_record }
+import ../plain
+import ../simulated { Chip }
+
+const slot_count = 3
+const row_count = 7
+
+type Slot = Int where 0 <= it < slot_count
+type Row = u32 where it < row_count
+type Step = write(Slot) | freeze_some(Row) | freeze_all(Row) | inspect(Row) | restart
+
+fn truly_stuck(chip: Chip, row: u32) -> Stuck {
+  var stuck = Stuck.new()
+  stuck.add(chip.stuck_cells(row), chip.peek(row))
+  stuck
+}
+
+// Cells only fail between calls here, and keep their values, so no record may ever be lost.
+fn run(steps: [Step], seed: Int) {
+  var rng = random.new(seed), chip = Chip.new(row_count)
+  var store = with Cells = edit chip { Store.format(slot_count) }
+  var records = List.filled(slot_count, [u8(0); 22]), row_of: List<u32> = [0, 1, 2]
+  var next_spare: u32 = slot_count
+
+  for step in steps {
+    match step {
+      :write(slot) => {
+        entry = Entry { slot, record: random_record(edit rng) }
+
+        // The model knows every stuck cell, and takes the first row that can hold the entry.
+        var row = row_of[slot], rows_retired = 0
+        var best = codec.encode(entry, truly_stuck(chip, row))
+        while best is none and next_spare < row_count {
+          (row, next_spare) = (next_spare, next_spare + 1)
+          best = codec.encode(entry, truly_stuck(chip, row))
+          rows_retired += 1
+        }
+
+        with Cells = edit chip {
+          if best is some(held) {
+            receipt = store.write(slot, entry.record)
+            expect receipt.row == row and receipt.pointers_spent == plain.pointers_spent(held)
+            expect receipt.rows_retired == rows_retired
+            (records[slot], row_of[slot]) = (entry.record, row)
+          } else {
+            expect store.write(slot, entry.record) fails :no_room
+          }
+        }
+      }
+      :freeze_some(row) => for _ in 0..12 { chip.freeze(row, rng.below(256)) }
+      :freeze_all(row) => for cell in 0..256 { chip.freeze(row, cell) }
+      :inspect(row) => {
+        truth = truly_stuck(chip, row)
+        match with Cells = edit chip { store.inspect(row) } {
+          :retired => expect row < next_spare and not row_of.has(row)
+          :spare(wear) => expect not row_of.has(row) and wear.stuck_cells == truth.cells.count()
+          :in_use(slot, wear) => {
+            expect row_of[slot] == row and wear.stuck_cells == truth.cells.count()
+            expect wear.tolerance == codec.tolerance(truth)
+          }
+        }
+      }
+      :restart => store = with Cells = edit chip { Store.open(slot_count) }
+    }
+
+    with Cells = edit chip {
+      for slot, record in records { expect store.read(slot) == record }
+    }
+  }
+}
+
+test "the store agrees with a model that knows every stuck cell" (steps: List<Step>, seed: Int) {
+  run(steps, seed)
+}
+
+test "it still agrees through long runs that use up every row" (seed: Int) {
+  var rng = random.new(seed), steps = List<Step>()
+  for _ in 0..200 {
+    row = u32(rng.below(row_count))
+    steps.push(match rng.below(100) {
+      0 => :freeze_all(row)
+      1..=14 => :freeze_some(row)
+      15..=24 => :inspect(row)
+      25..=34 => :restart
+      else => :write(rng.below(slot_count))
+    })
+  }
+
+  run(steps, seed)
+}
+
+test "as cells wear out mid-write, a slot has its last record or was reported lost" (seed: Int) {
+  var rng = random.new(seed)
+  with Cells = Chip.wearing(row_count, 2, 200, seed) {
+    var store = Store.format(slot_count), records = List<Record?>.filled(slot_count, [u8(0); 22])
+    var refusals = 0
+    while refusals < 30 {
+      slot = rng.below(slot_count)
+      record = random_record(edit rng)
+      records[slot] = {
+        _ = store.write(slot, record)
+        some(record)
+      } catch problem {
+        expect problem is :no_room | :record_lost
+        expect store.spares_left() == 0
+        refusals += 1
+        if problem == :no_room { records[slot] } else { none }
+      }
+
+      if rng.chance(0.2) { store = Store.open(slot_count) }
+      for other, expected in records {
+        if expected is some(kept) {
+          expect store.read(other) == kept
+        } else {
+          expect store.read(other) fails :damaged
+        }
+      }
+    }
+  }
+}
+
+test "cells that stick at the wrong value don't affect later writes" (seed: Int) {
+  var rng = random.new(seed), chip = Chip.new(row_count)
+  var store = with Cells = edit chip { Store.format(slot_count) }
+  for _ in 0..60 {
+    for _ in 0..4 {
+      chip.stick(u32(rng.below(row_count)), rng.below(256), rng.chance(0.5))
+    }
+
+    slot = rng.below(slot_count)
+    record = random_record(edit rng)
+    with Cells = edit chip {
+      _ = store.write(slot, record) catch problem {
+        expect problem is :no_room | :record_lost
+        expect store.spares_left() == 0
+        continue
+      }
+
+      expect store.read(slot) == record and Store.open(slot_count).read(slot) == record
+      if rng.chance(0.3) { store = Store.open(slot_count) }
+    }
+  }
+}
