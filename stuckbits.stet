@@ -129,8 +129,11 @@ pub fn Store.write(edit self, slot: Int, record: Record) -> Receipt fails Proble
 pub fn Store.inspect(edit self, row: u32) -> Health fails Problem uses Cells {
   if row >= Cells.row_count() { fail :no_such_row }
   before = Cells.read(row)
+  if rows.is_marked_retired(before) { return :retired }
+
+  // A retired row can be too worn to show its mark.
   slot = @slot_in(row, before)
-  if rows.is_marked_retired(before) or (slot is none and row < @next_spare) { return :retired }
+  if slot is none and row < @next_spare { return :retired }
 
   stuck = rows.probe(row, before)
   if Cells.read(row) != before {
