@@ -66,9 +66,16 @@ pub fn Stuck.new() -> Stuck { Stuck {} }
 
 // Records that these cells are stuck at the values that they have in `row`.
 pub fn Stuck.add(edit self, cells: Bits, row: Bits) {
+  claim if not cells.without(old @cells).is_empty() { @room_left() < (old self).room_left() }
+
   @cells = @cells.union(cells)
   @values = @values.without(cells).union(row.intersection(cells))
 }
 
 // The stuck cells that would be wrong if `row` were written.
 pub fn Stuck.conflicts(self, row: Bits) -> Bits { row.xor(@values).intersection(@cells) }
+
+// A number that gets smaller whenever another cell is added, to show that a search for them ends.
+pub spec fn Stuck.room_left(self) -> Int {
+  4 * u64.max_value() - @cells.words[0] - @cells.words[1] - @cells.words[2] - @cells.words[3]
+}

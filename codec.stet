@@ -30,6 +30,8 @@ const check_total: u64 = 0xb7ed
 // Returns a row that decodes to the entry and agrees with the stuck cells, if there is one. No
 // other such row spends fewer pointers.
 pub fn encode(entry: Entry, stuck: Stuck) -> Bits? {
+  tested claim if result is some(row) { decode(row) == entry and stuck.conflicts(row).is_empty() }
+
   plain = pack(entry)
   if stuck.conflicts(plain).is_empty() { return plain }
 
@@ -68,6 +70,8 @@ pub fn tolerance(stuck: Stuck) -> Size? {
 
 // Looks for a mask whose conflicts can be covered by `budget` pointers.
 fn repair(solution: Solution, idle: Bits, stuck: Stuck, budget: Int) -> Bits? {
+  require 1 <= budget <= pointers.pointer_count
+
   solution.find_nearby(budget, masked => {
     wrong = stuck.conflicts(masked).intersection(masks.masked_cells)
     if wrong.count() > budget { return none }
@@ -76,6 +80,8 @@ fn repair(solution: Solution, idle: Bits, stuck: Stuck, budget: Int) -> Bits? {
 }
 
 fn pack(entry: Entry) -> Bits {
+  claim unpack(result) == entry
+
   record = entry.record
   low = record.load_le64(0)
   middle = record.load_le64(8)

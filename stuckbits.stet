@@ -53,7 +53,13 @@ pub type Store {
   // Slots that a later row claims, because it froze with an entry of theirs that we didn't put
   // there. They have to move past it before another write is acknowledged.
   outranked: Set<Slot> = Set(),
-}
+} where row_of.size <= codec.max_slots
+  // No two slots share a row, and no slot's row will be given out as a spare.
+  claim @row_of.size <= @next_spare
+  claim every row in @row_of { row < @next_spare }
+  claim every slot in 0..@row_of.size {
+    every other in 0..slot { @row_of[other] != @row_of[slot] }
+  }
 
 // Fills every slot with zeros, whatever the memory held. Rows that were retired stay retired.
 pub fn Store.format(slot_count: SlotCount) -> Store fails Problem uses Cells {
@@ -95,6 +101,14 @@ pub fn Store.slot_count(self) -> Size { @row_of.size }
 
 // Reads one row, and writes nothing.
 pub fn Store.read(self, slot: Int) -> Record fails Problem uses Cells {
+  claim Cells.write never called and Cells.read.calls.size <= 1
+  claim if succeeds {
+    last Cells.read(@row_of[slot]) returned held
+      and codec.decode(held) is some(entry)
+      and entry.slot == slot
+      and entry.record == result
+  }
+
   row = @row_of.get(slot) else fail :no_such_slot
   entry = codec.decode(Cells.read(row)) else fail :damaged
   if entry.slot != slot { fail :damaged }
@@ -104,6 +118,27 @@ pub fn Store.read(self, slot: Int) -> Record fails Problem uses Cells {
 // Replaces a slot's record. It returns only once the record has been read back, and every row that
 // couldn't hold it has been retired.
 pub fn Store.write(edit self, slot: Int, record: Record) -> Receipt fails Problem uses Cells {
+  // Other slots stay where they are, and their rows aren't touched.
+  claim @row_of.size == old @row_of.size
+  claim every other, row in old @row_of { other == slot or @row_of[other] == row }
+  claim before Cells.write(target, _) {
+    every other, row in old @row_of { other == slot or row != target }
+  }
+
+  // The slot's row is one where the record was put and read back, and then left alone.
+  claim if succeeds {
+    @row_of[slot] == result.row and any rows.put(target, stored) returned some(_) {
+      target == result.row and stored.slot == slot and stored.record == record
+    }
+  }
+
+  claim after rows.put(target, _) returned some(_) { Cells.write(target) never called }
+
+  // By then, every row that couldn't hold it has been retired.
+  claim if succeeds {
+    after rows.put(target, _) returned none { Store.retire(row: target) returned _ }
+  }
+
   row = @row_of.get(slot) else fail :no_such_slot
   entry = Entry { slot, record }
   before = Cells.read(row)

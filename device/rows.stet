@@ -11,12 +11,27 @@ import ../codec { Entry }
 // that never does needs no attention. What no mask fits for some cells, none fits for all of them,
 // so knowing only some never wastes a pointer or a row.
 pub fn put(row: u32, entry: Entry) -> Bits? {
+  claim before Cells.write(target, _) { target == row }
+  claim if result is some(held) { last Cells.read(row) returned found and found == held }
+  claim if result is some(held) { codec.decode(held) == entry }
+  claim terminates
+
   var stuck = Stuck.new()
   loop {
+    // Each pass finds another stuck cell.
+    decreases stuck.room_left()
+
     wanted = try codec.encode(entry, stuck)
     Cells.write(row, wanted)
     found = Cells.read(row)
-    if found == wanted { return found }
+    if found == wanted {
+      // The encoder is only tested, and a mistake of its must never be acknowledged.
+      if codec.decode(found) != entry {
+        panic("the encoder made a row that reads as something else")
+      }
+
+      return found
+    }
 
     // If only cells that we'd allowed for are wrong, they're changing by themselves.
     wrong = found.xor(wanted)
@@ -28,6 +43,8 @@ pub fn put(row: u32, entry: Entry) -> Bits? {
 // Overwrites a row so that it holds no entry. One working masked cell is enough for that. If
 // there's none, this returns the entry that's frozen there.
 pub fn erase(row: u32, pattern: Bits) -> Entry? {
+  claim before Cells.write(target, _) { target == row }
+
   Cells.write(row, pattern)
   var found = Cells.read(row)
   for cell in 0..bits.cells_per_row {
