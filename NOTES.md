@@ -15,4 +15,23 @@
    isn't retired.
 4. Writing one record never harms another, and a write that's refused leaves the old record readable,
    or says that it's lost.
-5. A row never has less tolerance than it reports.
+5. A row never has less tolerance than it reports. A cell that wears out as the inspection ends
+   counts as the first of the further failures.
+
+## Other rules
+- A cell that just stops changing doesn't harm the record that's in its row. One that sticks at the
+  wrong value makes the slot read as `:damaged` until it's written again. Several that do so in one
+  row can pass the 16-bit check, and give a wrong record.
+- A spare that's damaged can't say whose it was. After a restart its slot reads as `:damaged`, unless
+  one of the slot's retired rows was too frozen to erase. Then it reads as that row's old record.
+- Rule 1 relies on the check in one case: cells that change by themselves in a spare, until it passes
+  for another slot's entry. For random damage that's about one chance in 2^36 for each slot.
+- A row is retired by the first record that it can't hold, though it might hold others. The exception
+  is when no spare will do either: the write is refused, and the row stays in use with its old record.
+- A retired row stays retired after `format`, unless it's too worn to show its mark. That takes more
+  than 64 stuck cells.
+- Pointers are chosen afresh for each write, so one that was spent can come back. One whose nine
+  cells are all stuck in use counts as spent.
+- `open` can't tell that it was given a different number of slots from `format`. With fewer, the rows
+  of the missing slots become spares.
+- Only one Store may use a memory at a time. Opening another replaces it.
