@@ -243,3 +243,11 @@ test "a record survives an inspection that wears out its whole row" {
 
   expect read(edit chip, 1, 0) == filled(0)
 }
+
+test "a spare that an inspection wears out is reported, and holds no entry" {
+  with Cells = Chip.wearing(1, 1, 1, seed: 0) {
+    var store = Store.format(0)
+    expect store.inspect(0) == :spare(Wear { stuck_cells: 256, pointers_spent: 0, tolerance: none })
+    expect plain.decode(Cells.read(0)) is none
+  }
+}
