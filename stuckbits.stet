@@ -140,22 +140,7 @@ pub fn Store.write(edit self, slot: Int, record: Record) -> Receipt fails Proble
   }
 
   row = @row_of.get(slot) else fail :no_such_slot
-  entry = Entry { slot, record }
-  before = Cells.read(row)
-  is_usable = not rows.is_marked_retired(before) and not @outranked.has(slot)
-  if is_usable and rows.put(row, entry) is some(held) {
-    return Receipt { row, pointers_spent: codec.pointers_spent(held), rows_retired: 0 }
-  }
-
-  if @move(entry) is some(receipt) { return receipt }
-
-  // The row isn't retired while it has the only copy of the old record.
-  if codec.decode(before) is some(kept) and kept.slot == slot and rows.restore(row, before, kept) {
-    fail :no_room
-  }
-
-  _ = @retire(row)
-  fail :record_lost
+  @overwrite(row, Entry { slot, record }, before: Cells.read(row))
 }
 
 // Tests every cell of a row, and reports its remaining tolerance. That wears the row as much as two
@@ -173,7 +158,8 @@ pub fn Store.inspect(edit self, row: u32) -> Health fails Problem uses Cells {
   stuck = rows.probe(row, before)
   if Cells.read(row) != before {
     if codec.decode(before) is some(entry) and entry.slot == slot {
-      if @write(entry.slot, entry.record).row != row { return :retired }
+      // What the probe left may pass the check, so it mustn't be taken for the old record.
+      if @overwrite(row, entry, before).row != row { return :retired }
     } else {
       @erase(row, bits.zeros)
     }
@@ -204,6 +190,25 @@ fn Store.slot_in(self, row: u32, held: Bits) -> Slot? {
   if row >= @next_spare { return none }
   if codec.decode(held) is some(entry) and @row_of.get(entry.slot) == row { return entry.slot }
   try @row_of.find(row)
+}
+
+// Puts an entry in its slot's row, or else in a spare. `before` is what that row held while it had
+// the slot's last record, and is what to go back to if no row will do.
+fn Store.overwrite(edit self, row: u32, entry: Entry, before: Bits) -> Receipt fails Problem {
+  is_usable = not rows.is_marked_retired(before) and not @outranked.has(entry.slot)
+  if is_usable and rows.put(row, entry) is some(held) {
+    return Receipt { row, pointers_spent: codec.pointers_spent(held), rows_retired: 0 }
+  }
+
+  if @move(entry) is some(receipt) { return receipt }
+
+  // The row isn't retired while it has the only copy of the old record.
+  if codec.decode(before) is some(kept) and kept.slot == entry.slot {
+    if rows.restore(row, before, kept) { fail :no_room }
+  }
+
+  _ = @retire(row)
+  fail :record_lost
 }
 
 // Puts an entry in the first spare that can hold it, and then retires the row that its slot has

@@ -251,3 +251,34 @@ test "a spare that an inspection wears out is reported, and holds no entry" {
     expect plain.decode(Cells.read(0)) is none
   }
 }
+
+// In row 0 of this chip, the first 64 cells are stuck at 0, and four more stick as soon as they've
+// been set. Those cancel out in the check, and are too many for the pointers.
+type Weak { rows: List<Bits> }
+
+Weak is Cells {
+  fn row_count(self) -> u32 { u32(@rows.size) }
+  fn read(self, row: u32) -> Bits { @rows[row] }
+
+  fn write(edit self, row: u32, wanted: Bits) {
+    worn_out = @rows[0].words[1] & 0x3_0003
+    @rows[row] = wanted
+    @rows[0].words[0] = 0
+    @rows[0].words[1] |= worn_out
+  }
+}
+
+fn weak_chip(row_count: u32) -> Weak { Weak { rows: List.filled(row_count, bits.zeros) } }
+
+test "damage from an inspection isn't kept as the old record" with Cells = weak_chip(1) {
+  var store = Store.format(1)
+  expect store.inspect(0) fails :record_lost
+  expect store.read(0) fails :damaged
+  expect Store.open(1).read(0) fails :damaged
+}
+
+test "with a spare, the record survives that damage" with Cells = weak_chip(2) {
+  var store = Store.format(1)
+  expect store.inspect(0) == :retired
+  expect store.read(0) == filled(0) and Store.open(1).read(0) == filled(0)
+}
