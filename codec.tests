@@ -161,3 +161,30 @@ test "a row survives as many more stuck cells as its tolerance says" (seed: Int)
     expect encode(random_entry(edit rng), stuck) is not none
   }
 }
+
+test "tolerance is what the plain version works out" (seed: Int) {
+  var rng = random.new(seed), stuck = stuck_at(dependent_cells[..rng.between(0, 6)], bits.ones)
+  for _ in 0..30 {
+    expect tolerance(stuck) == plain.tolerance(stuck)
+    stick_more(edit stuck, edit rng, 1)
+  }
+}
+
+// Random cells seldom do harm. Each of these is either beyond the masks' reach, or the top bit of a
+// pointer's address, which can keep that pointer away from all of the others.
+test "a row survives that many, even if they're chosen to do harm" (seed: Int) {
+  var rng = random.new(seed), cells = copy dependent_cells[..5]
+  for _ in 0..rng.below(14) { cells.push(rng.below(128)) }
+  worn = stuck_at(cells, bits.zeros)
+  remaining = tolerance(worn) else return
+
+  var harmful = plain.pinned_cells(worn).filter(cell => cell < 128)
+  harmful.truncate(3)
+  harmful.append([236, 245, 254])
+  rng.shuffle(edit harmful)
+  for cell in harmful[..remaining] { cells.push(cell) }
+
+  for _ in 0..100 {
+    expect encode(random_entry(edit rng), stuck_at(cells, random_bits(edit rng))) is not none
+  }
+}

@@ -37,3 +37,9 @@ pub fn chip_with(stuck: Stuck) -> Chip {
 
   chip
 }
+
+pub fn truly_stuck(chip: Chip, row: u32) -> Stuck {
+  var stuck = Stuck.new()
+  stuck.add(chip.stuck_cells(row), chip.peek(row))
+  stuck
+}

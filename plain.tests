@@ -100,6 +100,7 @@ pub fn fewest_pointers(entry: Entry, stuck: Stuck) -> Int? {
     for word in wrong { count += word.count_ones() }
     if count < fewest {
       fewest = min(fewest, cheapest_repair(Bits { words: wrong }, cells, choices))
+      if fewest == 0 { break }
     }
 
     step = steps[tried.trailing_zeros() % 17]
@@ -143,4 +144,46 @@ fn cheapest_repair(wrong: Bits, stuck_cells: Bits, choices: [List<Int?>]) -> Int
   }
 
   cheapest
+}
+
+// The selector bits whose parity gives this cell of a mask.
+fn equation_of(cell: Int) -> Int {
+  var equation = 0
+  for bit, generator in generators { equation += Int(generator.has(cell)) << bit }
+  equation
+}
+
+// Every XOR of the equations of the stuck cells that masks cover. A mask can give those cells as
+// many different patterns as there are of these.
+fn combined_equations(stuck: Stuck) -> List<Int> {
+  var found: List<Int> = [0]
+  for cell in 0..pointers_start {
+    if not stuck.cells.has(cell) { continue }
+    equation = equation_of(cell)
+    if not found.has(equation) { found.append(found.map(other => other ^ equation)) }
+  }
+
+  found
+}
+
+// The working cells that no mask can flip without flipping a stuck one. They're the worst to lose.
+pub fn pinned_cells(stuck: Stuck) -> List<Int> {
+  var is_combined = List.filled(1 << 17, false)
+  for equation in combined_equations(stuck) { is_combined[equation] = true }
+  List
+    .filled_by(pointers_start, cell => cell)
+    .filter(cell => not stuck.cells.has(cell) and is_combined[equation_of(cell)])
+}
+
+// A mask takes care of any five cells. Each stuck cell that's beyond the masks' reach may need a
+// pointer, and only one with no stuck cell is sure to serve.
+pub fn tolerance(stuck: Stuck) -> Size? {
+  var masked = 0
+  for cell in 0..pointers_start { masked += Int(stuck.cells.has(cell)) }
+  within_reach = combined_equations(stuck).size.trailing_zeros()
+  sound_pointers = pointer_values(stuck.cells).count(cells => cells == 0)
+
+  var left = sound_pointers - (masked - within_reach)
+  if masked < 5 { left += 5 - masked }
+  Size.of(left)
 }

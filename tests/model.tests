@@ -1,11 +1,11 @@
-// Runs the store against a plain list of records, as a user of the package would see it.
+// Runs the store against a plain list of records, as a user of the package would see it. The model
+// gets its answers from plain.tests, and none from the codec.
 
 import random
-import stuckbits { Problem, Record, Store }
-import ../bits { Stuck }
+import stuckbits { Problem, Record, Store, Wear }
 import ../cells { Cells }
 import ../codec { Entry }
-import ../helpers { random_record }
+import ../helpers { random_record, truly_stuck }
 import ../plain
 import ../simulated { Chip }
 
@@ -16,10 +16,13 @@ type Slot = Int where 0 <= it < slot_count
 type Row = u32 where it < row_count
 type Step = write(Slot) | freeze_some(Row) | freeze_all(Row) | inspect(Row) | restart
 
-fn truly_stuck(chip: Chip, row: u32) -> Stuck {
-  var stuck = Stuck.new()
-  stuck.add(chip.stuck_cells(row), chip.peek(row))
-  stuck
+fn true_wear(chip: Chip, row: u32) -> Wear {
+  held = chip.peek(row)
+  Wear {
+    stuck_cells: chip.stuck_cells(row).count(),
+    pointers_spent: if plain.decode(held) is none { 0 } else { plain.pointers_spent(held) },
+    tolerance: plain.tolerance(truly_stuck(chip, row)),
+  }
 }
 
 // Cells only fail between calls here, and keep their values, so no record may ever be lost.
@@ -36,17 +39,17 @@ fn run(steps: [Step], seed: Int) {
 
         // The model knows every stuck cell, and takes the first row that can hold the entry.
         var row = row_of[slot], rows_retired = 0
-        var best = codec.encode(entry, truly_stuck(chip, row))
-        while best is none and next_spare < row_count {
+        var fewest = plain.fewest_pointers(entry, truly_stuck(chip, row))
+        while fewest is none and next_spare < row_count {
           (row, next_spare) = (next_spare, next_spare + 1)
-          best = codec.encode(entry, truly_stuck(chip, row))
+          fewest = plain.fewest_pointers(entry, truly_stuck(chip, row))
           rows_retired += 1
         }
 
         with Cells = edit chip {
-          if best is some(held) {
+          if fewest is some(pointers) {
             receipt = store.write(slot, entry.record)
-            expect receipt.row == row and receipt.pointers_spent == plain.pointers_spent(held)
+            expect receipt.row == row and receipt.pointers_spent == pointers
             expect receipt.rows_retired == rows_retired
             (records[slot], row_of[slot]) = (entry.record, row)
           } else {
@@ -57,14 +60,11 @@ fn run(steps: [Step], seed: Int) {
       :freeze_some(row) => for _ in 0..12 { chip.freeze(row, rng.below(256)) }
       :freeze_all(row) => for cell in 0..256 { chip.freeze(row, cell) }
       :inspect(row) => {
-        truth = truly_stuck(chip, row)
+        expected = true_wear(chip, row)
         match with Cells = edit chip { store.inspect(row) } {
           :retired => expect row < next_spare and not row_of.has(row)
-          :spare(wear) => expect not row_of.has(row) and wear.stuck_cells == truth.cells.count()
-          :in_use(slot, wear) => {
-            expect row_of[slot] == row and wear.stuck_cells == truth.cells.count()
-            expect wear.tolerance == codec.tolerance(truth)
-          }
+          :spare(wear) => expect not row_of.has(row) and wear == expected
+          :in_use(slot, wear) => expect row_of[slot] == row and wear == expected
         }
       }
       :restart => store = with Cells = edit chip { Store.open(slot_count) }
@@ -77,10 +77,12 @@ fn run(steps: [Step], seed: Int) {
 }
 
 test "the store agrees with a model that knows every stuck cell" (steps: List<Step>, seed: Int) {
+  set_time_limit(120s)
   run(steps, seed)
 }
 
 test "it still agrees through long runs that use up every row" (seed: Int) {
+  set_time_limit(120s)
   var rng = random.new(seed), steps = List<Step>()
   for _ in 0..200 {
     row = u32(rng.below(row_count))

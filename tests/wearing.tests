@@ -3,7 +3,7 @@
 import random
 import stuckbits { Problem, Record, Store }
 import ../cells { Cells }
-import ../helpers { random_record }
+import ../helpers { random_record, truly_stuck }
 import ../plain
 import ../simulated { Chip }
 
@@ -65,3 +65,23 @@ test "as inspections wear cells out, a slot has its last record or was reported 
 
 // In this run, an inspection wears out cells 50 and 114 together, which the check can't see.
 expect run(94489280529) > 0
+
+// The cells that wear out as an inspection ends count as the first of the further failures.
+test "an inspection counts every cell that was stuck, and none that works" (seed: Int) {
+  var chip = Chip.wearing(2, 2, 200, seed)
+  var store = with Cells = edit chip { Store.format(1) }
+  row = each(u32(0), 1)
+  loop {
+    before = truly_stuck(chip, row)
+    health = with Cells = edit chip { store.inspect(row) }
+    :in_use(_, wear) | :spare(wear) = health else break
+    expect before.cells.count() <= wear.stuck_cells <= chip.stuck_cells(row).count()
+
+    reported = wear.tolerance else break
+    unseen = chip.stuck_cells(row).count() - wear.stuck_cells
+    expect plain.tolerance(before) is some(earlier) and reported <= earlier
+    if unseen <= reported {
+      expect plain.tolerance(truly_stuck(chip, row)) is some(left) and left >= reported - unseen
+    }
+  }
+}
