@@ -21,7 +21,25 @@ pub fn only(cell: Cell) -> Bits {
 
 pub fn Bits.has(self, cell: Cell) -> Bool { ((@words[cell / 64] >> (cell % 64)) & 1) == 1 }
 
-pub fn Bits.flip(edit self, cell: Cell) { @words[cell / 64] ^= u64(1) << (cell % 64) }
+pub fn Bits.flip(edit self, cell: Cell) {
+  claim self == (old self).xor(single(cell))
+
+  @words[cell / 64] ^= u64(1) << (cell % 64)
+}
+
+// What `only` returns, spelled out for proofs.
+pub spec fn single(cell: Cell) -> Bits {
+  opaque
+  bit = u64(1) <<% (cell % 64)
+  Bits {
+    words: [
+      if cell / 64 == 0 { bit } else { 0 },
+      if cell / 64 == 1 { bit } else { 0 },
+      if cell / 64 == 2 { bit } else { 0 },
+      if cell / 64 == 3 { bit } else { 0 },
+    ],
+  }
+}
 
 pub fn Bits.xor(self, other: Bits) -> Bits { @combined(other, (a, b) => a ^ b) }
 
@@ -41,6 +59,8 @@ pub fn Bits.count(self) -> Int {
 
 // The lowest cell whose bit is set.
 pub fn Bits.first(self) -> Cell? {
+  claim if result is some(cell) { @has(cell) } else { @is_empty() }
+
   for index, word in @words {
     if word != 0 { return index * 64 + word.trailing_zeros() }
   }
@@ -61,6 +81,7 @@ inline fn Bits.combined(self, other: Bits, combine: fn(u64, u64) -> u64) -> Bits
 
 // The cells of a row that are known to be stuck, and what each of them is stuck at.
 pub type Stuck { pub readonly cells: Bits = zeros, pub readonly values: Bits = zeros }
+  claim @values.without(@cells).is_empty()
 
 pub fn Stuck.new() -> Stuck { Stuck {} }
 

@@ -10,6 +10,8 @@
 
 pub module
 
+part proofs/codec
+
 import ./bits { Bits, Stuck }
 import ./coding/masks { Solution }
 import ./coding/pointers
@@ -30,17 +32,35 @@ const check_total: u64 = 0xb7ed
 // Returns a row that decodes to the entry and agrees with the stuck cells, if there is one. No
 // other such row spends fewer pointers.
 pub fn encode(entry: Entry, stuck: Stuck) -> Bits? {
-  tested claim if result is some(row) { decode(row) == entry and stuck.conflicts(row).is_empty() }
+  claim if result is some(row) { decode(row) == entry }
+  claim if result is some(row) { stuck.conflicts(row).is_empty() }
 
-  plain = pack(entry)
+  prove every row: Bits {
+    if stands_for(row, pack(entry)) { decode(row) == entry }
+  } by {
+    decoding_unpacks(row, pack(entry))
+  }
+
+  fit(pack(entry), stuck)
+}
+
+// Hides the stuck cells of a plain row, with a mask and as few pointers as it takes.
+fn fit(plain: Bits, stuck: Stuck) -> Bits? {
+  proved require is_plain(plain)
+  claim if result is some(row) { stands_for(row, plain) }
+  claim if result is some(row) { stuck.conflicts(row).is_empty() }
+
+  proof plain_reads_as_itself(plain)
   if stuck.conflicts(plain).is_empty() { return plain }
 
   // A pointer that's stuck in use flips its cell whatever we do, so the mask has to allow for that.
   idle = pointers.idle(stuck)
   solution = masks.solve(plain.xor(pointers.flips(idle)), stuck)
   row = solution.row.union(idle)
+  proof reads_back(plain, idle, solution.row, bits.zeros, idle)
   if stuck.conflicts(row).is_empty() { return row }
 
+  proof nearby_rows_read_back(plain, solution, idle, stuck)
   for budget in 1..=pointers.pointer_count {
     if repair(solution, idle, stuck, budget) is some(repaired) { return repaired }
   }
@@ -71,16 +91,26 @@ pub fn tolerance(stuck: Stuck) -> Size? {
 // Looks for a mask whose conflicts can be covered by `budget` pointers.
 fn repair(solution: Solution, idle: Bits, stuck: Stuck, budget: Int) -> Bits? {
   require 1 <= budget <= pointers.pointer_count
+  claim if result is not none {
+    any masked: Bits {
+      solution.leads(solution.row, masked, solution.rank, budget)
+        and patch(masked, idle, stuck, budget) == result
+    }
+  }
 
-  solution.find_nearby(budget, masked => {
-    wrong = stuck.conflicts(masked).intersection(masks.masked_cells)
-    if wrong.count() > budget { return none }
-    masked.xor(wrong).union(try pointers.aim(idle, wrong, stuck))
-  })
+  solution.find_nearby(budget, masked => patch(masked, idle, stuck, budget))
+}
+
+// Gives in to the stuck cells that a masked row conflicts with, and aims a pointer at each.
+fn patch(masked: Bits, idle: Bits, stuck: Stuck, budget: Int) -> Bits? {
+  wrong = stuck.conflicts(masked).intersection(masks.masked_cells)
+  if wrong.count() > budget { return none }
+  masked.xor(wrong).union(try pointers.aim(idle, wrong, stuck))
 }
 
 fn pack(entry: Entry) -> Bits {
   claim unpack(result) == entry
+  claim is_plain(result)
 
   record = entry.record
   low = record.load_le64(0)

@@ -3,6 +3,8 @@
 // A 17-bit selector names a mask, and each cell of the mask is the parity of some of the selector's
 // bits. So a stuck cell is one parity equation, and the XOR of two masks is another mask.
 
+part proofs/masks
+
 import ../bits { Bits, Cell, Stuck }
 
 // A mask covers cells 0..229, and the last 17 of those spell out its selector.
@@ -33,6 +35,21 @@ pub fn named_by(row: Bits) -> Bits {
     .xor(high_masks[(selector >> 12) & 31])
 }
 
+// The part of a row that masks cover.
+pub spec fn covered(row: Bits) -> Bits { row.intersection(masked_cells) }
+
+// Of all rows, only the masks name themselves.
+pub spec fn is_mask(row: Bits) -> Bool {
+  opaque
+  named_by(row) == row
+}
+
+// Whether `row` is `plain` under some mask.
+pub spec fn is_masked(row: Bits, plain: Bits) -> Bool {
+  opaque
+  is_mask(row.xor(plain))
+}
+
 // The result of solving the equations for a row's stuck cells.
 pub data Solution {
   // The row under a mask that satisfies `rank` independent equations. If it breaks any of the
@@ -47,11 +64,19 @@ pub data Solution {
 
 // Masks `plain` so that it agrees with the stuck cells, by Gauss-Jordan elimination.
 pub simd fn solve(plain: Bits, stuck: Stuck) -> Solution {
+  claim is_masked(result.row, plain)
+  claim every toggle in result.toggles { is_mask(toggle) }
+
+  proof generators_are_masks()
   var row = plain, toggles = generators, rank = 0
   for next in 0..selector_size {
+    invariant is_masked(row, plain)
+    invariant every toggle in toggles { is_mask(toggle) }
+
     pivot = toggles[next]
     cell = pivot.intersection(stuck.cells).first() else continue
     for edit toggle in toggles { toggle = xor_if(toggle.has(cell), toggle, pivot) }
+    proof masking_again(row, plain, pivot)
     row = xor_if(row.has(cell) != stuck.values.has(cell), row, pivot)
 
     // A mask that was skipped covers no stuck cell, so it can be overwritten.
@@ -67,19 +92,26 @@ pub simd fn solve(plain: Bits, stuck: Stuck) -> Solution {
 // 834 of the 131,072 masks.
 pub fn Solution.find_nearby(self, limit: Int, attempt: fn(Bits) -> Bits?) -> Bits? {
   require 1 <= limit <= 3
+  claim if result is not none {
+    any row: Bits { @leads(@row, row, @rank, limit) and attempt(row) == result }
+  }
 
+  prove @leads(@row, @row, @rank, limit)
   if attempt(@row) is some(found) { return found }
   for first in 0..@rank {
     once = @row.xor(@toggles[first])
+    proof toggling_once(self, @row, @rank, limit, first)
     if attempt(once) is some(found) { return found }
     if limit < 2 { continue }
 
     for second in 0..first {
       twice = once.xor(@toggles[second])
+      proof toggling_twice(self, @row, @rank, limit, first, second)
       if attempt(twice) is some(found) { return found }
       if limit < 3 { continue }
 
       for third in 0..second {
+        proof toggling_thrice(self, first, second, third)
         if attempt(twice.xor(@toggles[third])) is some(found) { return found }
       }
     }
@@ -88,8 +120,22 @@ pub fn Solution.find_nearby(self, limit: Int, attempt: fn(Bits) -> Bits?) -> Bit
   none
 }
 
+// Whether at most `limit` of the first `count` toggles turn one row into the other.
+pub spec fn Solution.leads(self, from: Bits, to: Bits, count: Int, limit: Int) -> Bool {
+  opaque
+
+  require 0 <= count <= selector_size
+  decreases count
+
+  from == to
+    or (limit > 0
+      and any last in 0..count { @leads(from.xor(@toggles[last]), to, last, limit - 1) })
+}
+
 // This has no branch, since the solver's conditions are as good as random.
 inline fn xor_if(condition: Bool, row: Bits, mask: Bits) -> Bits {
+  claim result == if condition { row.xor(mask) } else { row }
+
   word = u64(0) -% u64(Int(condition))
   row.xor(mask.intersection(Bits { words: [word; 4] }))
 }

@@ -24,14 +24,7 @@ pub fn put(row: u32, entry: Entry) -> Bits? {
     wanted = try codec.encode(entry, stuck)
     Cells.write(row, wanted)
     found = Cells.read(row)
-    if found == wanted {
-      // The encoder is only tested, and a mistake of its must never be acknowledged.
-      if codec.decode(found) != entry {
-        panic("the encoder made a row that reads as something else")
-      }
-
-      return found
-    }
+    if found == wanted { return found }
 
     // If only cells that we'd allowed for are wrong, they're changing by themselves.
     wrong = found.xor(wanted)
