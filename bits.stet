@@ -2,6 +2,8 @@
 
 pub module
 
+part proofs/bits
+
 pub const cells_per_row = 256
 
 pub type Cell = Int where 0 <= it < cells_per_row
@@ -19,7 +21,17 @@ pub fn only(cell: Cell) -> Bits {
   bits
 }
 
-pub fn Bits.has(self, cell: Cell) -> Bool { ((@words[cell / 64] >> (cell % 64)) & 1) == 1 }
+pub fn Bits.has(self, cell: Cell) -> Bool {
+  claim result == @holds(cell)
+
+  ((@words[cell / 64] >> (cell % 64)) & 1) == 1
+}
+
+// The same, for proofs that needn't look at the words.
+pub spec fn Bits.holds(self, cell: Cell) -> Bool {
+  opaque
+  has_bit(@words[cell / 64], cell % 64)
+}
 
 pub fn Bits.flip(edit self, cell: Cell) {
   claim self == (old self).xor(single(cell))

@@ -3,7 +3,7 @@
 // A 17-bit selector names a mask, and each cell of the mask is the parity of some of the selector's
 // bits. So a stuck cell is one parity equation, and the XOR of two masks is another mask.
 
-part proofs/masks
+part proofs/masks, proofs/nearby, proofs/solver
 
 import ../bits { Bits, Cell, Stuck }
 
@@ -50,6 +50,9 @@ pub spec fn is_masked(row: Bits, plain: Bits) -> Bool {
   is_mask(row.xor(plain))
 }
 
+type Toggles = [Bits; selector_size]
+type Pivots = [Cell; selector_size]
+
 // The result of solving the equations for a row's stuck cells.
 pub data Solution {
   // The row under a mask that satisfies `rank` independent equations. If it breaks any of the
@@ -59,32 +62,52 @@ pub data Solution {
 
   // The first `rank` of these are masks that each flip one of those equations' cells, and leave the
   // others' alone.
-  toggles: [Bits; selector_size],
+  toggles: Toggles,
+
+  // The first `rank` of these are those cells.
+  pivots: ProofOnly<Pivots>,
 } where 0 <= rank <= selector_size
 
 // Masks `plain` so that it agrees with the stuck cells, by Gauss-Jordan elimination.
 pub simd fn solve(plain: Bits, stuck: Stuck) -> Solution {
-  claim is_masked(result.row, plain)
-  claim every toggle in result.toggles { is_mask(toggle) }
+  claim result.solves(plain, stuck)
 
   proof generators_are_masks()
+  proof selector_cells_are_pivots(stuck.cells)
+  spec var pivots = selector_cells
   var row = plain, toggles = generators, rank = 0
   for next in 0..selector_size {
+    invariant 0 <= rank <= next
     invariant is_masked(row, plain)
     invariant every toggle in toggles { is_mask(toggle) }
+    invariant are_pivots(pivots, toggles, rank, next)
+    invariant pivots_decide(stuck.cells, pivots, rank, next)
+    invariant fits_pivots(row, stuck, pivots, rank)
 
     pivot = toggles[next]
+    proof dropping_a_pivot(stuck.cells, pivots, toggles, rank, next)
     cell = pivot.intersection(stuck.cells).first() else continue
-    for edit toggle in toggles { toggle = xor_if(toggle.has(cell), toggle, pivot) }
+    proof trading_a_pivot(stuck.cells, pivots, toggles, rank, next, cell)
     proof masking_again(row, plain, pivot)
-    row = xor_if(row.has(cell) != stuck.values.has(cell), row, pivot)
+    for edit toggle in toggles { toggle = with_cell(toggle, cell, false, pivot) }
+    row = with_cell(row, cell, stuck.values.has(cell), pivot)
 
     // A mask that was skipped covers no stuck cell, so it can be overwritten.
     toggles[rank] = pivot
+    spec pivots = with_pivot(pivots, rank, cell)
     rank += 1
   }
 
-  Solution { row, rank, toggles }
+  Solution { row, rank, toggles, pivots: proof_only(pivots) }
+}
+
+// All that `nothing_is_overlooked` needs to know of a solution.
+pub spec fn Solution.solves(self, plain: Bits, stuck: Stuck) -> Bool {
+  is_masked(@row, plain)
+    and (every toggle in @toggles { is_mask(toggle) })
+    and are_pivots(@pivots, @toggles, @rank, selector_size)
+    and pivots_decide(stuck.cells, @pivots, @rank, selector_size)
+    and fits_pivots(@row, stuck, @pivots, @rank)
 }
 
 // Tries the row under every mask that breaks at most `limit` of the solved equations, and returns
@@ -96,23 +119,44 @@ pub fn Solution.find_nearby(self, limit: Int, attempt: fn(Bits) -> Bits?) -> Bit
     any row: Bits { @leads(@row, row, @rank, limit) and attempt(row) == result }
   }
 
-  prove @leads(@row, @row, @rank, limit)
+  claim if result is none {
+    every row: Bits {
+      if @leads(@row, row, @rank, limit) { attempt(row) is none }
+    }
+  }
+
   if attempt(@row) is some(found) { return found }
   for first in 0..@rank {
+    invariant every row: Bits {
+      if @leads(@row, row, first, limit) { attempt(row) is none }
+    }
+
     once = @row.xor(@toggles[first])
-    proof toggling_once(self, @row, @rank, limit, first)
+    proof toggling_first(self, @row, first, @rank, limit)
+    prove @leads(once, once, first, limit - 1)
     if attempt(once) is some(found) { return found }
     if limit < 2 { continue }
 
     for second in 0..first {
+      invariant every row: Bits {
+        if @leads(once, row, second, limit - 1) { attempt(row) is none }
+      }
+
       twice = once.xor(@toggles[second])
-      proof toggling_twice(self, @row, @rank, limit, first, second)
+      proof toggling_first(self, once, second, first, limit - 1)
+      prove @leads(twice, twice, second, limit - 2)
       if attempt(twice) is some(found) { return found }
       if limit < 3 { continue }
 
       for third in 0..second {
-        proof toggling_thrice(self, first, second, third)
-        if attempt(twice.xor(@toggles[third])) is some(found) { return found }
+        invariant every row: Bits {
+          if @leads(twice, row, third, limit - 2) { attempt(row) is none }
+        }
+
+        thrice = twice.xor(@toggles[third])
+        proof toggling_first(self, twice, third, second, limit - 2)
+        prove @leads(thrice, thrice, third, limit - 3)
+        if attempt(thrice) is some(found) { return found }
       }
     }
   }
@@ -122,14 +166,26 @@ pub fn Solution.find_nearby(self, limit: Int, attempt: fn(Bits) -> Bits?) -> Bit
 
 // Whether at most `limit` of the first `count` toggles turn one row into the other.
 pub spec fn Solution.leads(self, from: Bits, to: Bits, count: Int, limit: Int) -> Bool {
-  opaque
-
   require 0 <= count <= selector_size
   decreases count
+  claim if from == to { result }
 
-  from == to
-    or (limit > 0
-      and any last in 0..count { @leads(from.xor(@toggles[last]), to, last, limit - 1) })
+  if count == 0 or limit <= 0 { return from == to }
+  @leads(from, to, count - 1, limit)
+    or @leads(from.xor(@toggles[count - 1]), to, count - 1, limit - 1)
+}
+
+// Gives one of a row's cells a value, by XORing in a mask that has that cell if it must.
+inline fn with_cell(row: Bits, cell: Cell, value: Bool, mask: Bits) -> Bits {
+  claim result == row or result == row.xor(mask)
+  claim if is_mask(row) and is_mask(mask) { is_mask(result) }
+  claim every other in 0..bits.cells_per_row {
+    result.holds(other) == (row.holds(other) != (row.holds(cell) != value and mask.holds(other)))
+  }
+
+  proof masks_combine(row, mask)
+  proof bits.xor_by_cell(row, mask)
+  xor_if(row.has(cell) != value, row, mask)
 }
 
 // This has no branch, since the solver's conditions are as good as random.

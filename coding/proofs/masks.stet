@@ -107,69 +107,3 @@ proof fn generators_are_masks() {
   claim is_mask(bits.zeros)
   claim every bit in 0..selector_size { is_mask(generators[bit]) }
 }
-
-pub proof fn toggling_stays_masked(
-  solution: Solution,
-  plain: Bits,
-  from: Bits,
-  to: Bits,
-  count: Int,
-  limit: Int,
-) {
-  require 0 <= count <= selector_size, solution.leads(from, to, count, limit)
-  require is_masked(from, plain), every toggle in solution.toggles { is_mask(toggle) }
-  decreases count
-  claim is_masked(to, plain)
-
-  unfold solution.leads(from, to, count, limit)
-  prove every last in 0..count {
-    if solution.leads(from.xor(solution.toggles[last]), to, last, limit - 1) {
-      is_masked(to, plain)
-    }
-  } by {
-    masking_again(from, plain, solution.toggles[last])
-    toggling_stays_masked(solution, plain, from.xor(solution.toggles[last]), to, last, limit - 1)
-  }
-}
-
-proof fn toggling_once(solution: Solution, row: Bits, count: Int, limit: Int, first: Int) {
-  require 0 <= first < count <= selector_size, limit >= 1
-  claim solution.leads(row, row.xor(solution.toggles[first]), count, limit)
-
-  once = row.xor(solution.toggles[first])
-  prove solution.leads(once, once, first, limit - 1)
-}
-
-proof fn toggling_twice(
-  solution: Solution,
-  row: Bits,
-  count: Int,
-  limit: Int,
-  first: Int,
-  second: Int,
-) {
-  require 0 <= second < first < count <= selector_size, limit >= 2
-  claim solution.leads(
-    row,
-    row.xor(solution.toggles[first]).xor(solution.toggles[second]),
-    count,
-    limit,
-  )
-
-  toggling_once(solution, row.xor(solution.toggles[first]), first, limit - 1, second)
-}
-
-proof fn toggling_thrice(solution: Solution, first: Int, second: Int, third: Int) {
-  spec once = solution.row.xor(solution.toggles[first])
-
-  require 0 <= third < second < first < solution.rank
-
-  claim solution.leads(
-    solution.row,
-    once.xor(solution.toggles[second]).xor(solution.toggles[third]),
-    solution.rank,
-    3,
-  )
-
-  toggling_twice(solution, once, first, 2, second, third)
-}

@@ -1,0 +1,44 @@
+// What the operations on whole rows do to each cell.
+
+part of bits
+
+pub proof fn xor_by_cell(a: Bits, b: Bits) {
+  claim every cell in 0..cells_per_row {
+    a.xor(b).holds(cell) == (a.holds(cell) != b.holds(cell))
+  } by {
+    xor_at(a, b, cell)
+  }
+}
+
+pub proof fn xor_at(a: Bits, b: Bits, cell: Cell) {
+  claim a.xor(b).holds(cell) == (a.holds(cell) != b.holds(cell))
+}
+
+pub proof fn intersection_at(a: Bits, b: Bits, cell: Cell) {
+  claim a.intersection(b).holds(cell) == (a.holds(cell) and b.holds(cell))
+}
+
+pub proof fn single_at(cell: Cell, other: Cell) {
+  claim single(cell).holds(other) == (cell == other)
+}
+
+pub proof fn flipping_counts(row: Bits, cell: Cell) {
+  claim row.xor(single(cell)).count() == row.count() + if row.holds(cell) { -1 } else { 1 }
+
+  flipping_counts_in_word(row.words[cell / 64], cell % 64)
+  cases cell / 64
+}
+
+proof fn flipping_counts_in_word(word: u64, bit: Int) {
+  require 0 <= bit < 64
+  claim (word ^ (u64(1) <<% bit)).count_ones()
+    == word.count_ones() + if has_bit(word, bit) { -1 } else { 1 }
+}
+
+pub proof fn conflict_at(stuck: Stuck, row: Bits, cell: Cell) {
+  claim stuck.conflicts(row).holds(cell)
+    == (stuck.cells.holds(cell) and row.holds(cell) != stuck.values.holds(cell))
+
+  xor_at(row, stuck.values, cell)
+  intersection_at(row.xor(stuck.values), stuck.cells, cell)
+}
