@@ -10,7 +10,7 @@
 
 pub module
 
-part proofs/codec
+part proofs/codec, proofs/fewest
 
 import ./bits { Bits, Stuck }
 import ./coding/masks { Solution }
@@ -32,23 +32,46 @@ const check_total: u64 = 0xb7ed
 // Returns a row that decodes to the entry and agrees with the stuck cells, if there is one. No
 // other such row spends fewer pointers.
 pub fn encode(entry: Entry, stuck: Stuck) -> Bits? {
-  claim if result is some(row) { decode(row) == entry }
-  claim if result is some(row) { stuck.conflicts(row).is_empty() }
-
-  prove every row: Bits {
-    if stands_for(row, pack(entry)) { decode(row) == entry }
-  } by {
-    decoding_unpacks(row, pack(entry))
+  claim if result is some(row) { is_encoding(row, entry, stuck) }
+  claim every rival: Bits {
+    if is_encoding(rival, entry, stuck) {
+      result is some(row) and pointers_spent(row) <= pointers_spent(rival)
+    }
   }
 
-  fit(pack(entry), stuck)
+  proof encodings_are_disguises(entry, stuck)
+  disguise(pack(entry), stuck)
+}
+
+// Whether a row reads as the entry, and can be written in spite of the stuck cells.
+pub spec fn is_encoding(row: Bits, entry: Entry, stuck: Stuck) -> Bool {
+  opaque
+  decode(row) == entry and stuck.conflicts(row).is_empty()
+}
+
+// If any mask fits, no pointer is spent, unless all nine of a pointer's cells are stuck.
+pub proof fn a_mask_comes_first(entry: Entry, stuck: Stuck, selector: Bits) {
+  spec masked = pack(entry).xor(masks.named_by(selector))
+
+  claim if masks.covered(stuck.conflicts(masked)).is_empty() and pointers.none_is_frozen(stuck) {
+    encode(entry, stuck) is some(row) and pointers_spent(row) == 0
+  } by {
+    masks.names_a_mask(selector)
+    a_fitting_mask_is_a_rival(pack(entry), masks.named_by(selector), stuck)
+    encodings_are_disguises(entry, stuck)
+    prove is_encoding(masked.union(pointers.idle(stuck)), entry, stuck)
+  }
 }
 
 // Hides the stuck cells of a plain row, with a mask and as few pointers as it takes.
-fn fit(plain: Bits, stuck: Stuck) -> Bits? {
+fn disguise(plain: Bits, stuck: Stuck) -> Bits? {
   proved require is_plain(plain)
-  claim if result is some(row) { stands_for(row, plain) }
-  claim if result is some(row) { stuck.conflicts(row).is_empty() }
+  claim if result is some(row) { is_disguise(row, plain, stuck) }
+  claim needs(
+    if result is some(row) { pointers.spent(row) } else { pointers.pointer_count + 1 },
+    plain,
+    stuck,
+  )
 
   proof plain_reads_as_itself(plain)
   if stuck.conflicts(plain).is_empty() { return plain }
@@ -57,11 +80,13 @@ fn fit(plain: Bits, stuck: Stuck) -> Bits? {
   idle = pointers.idle(stuck)
   solution = masks.solve(plain.xor(pointers.flips(idle)), stuck)
   row = solution.row.union(idle)
-  proof reads_back(plain, idle, solution.row, bits.zeros, idle)
+  proof masking_does_its_best(plain, solution, stuck)
   if stuck.conflicts(row).is_empty() { return row }
 
-  proof nearby_rows_read_back(plain, solution, idle, stuck)
-  for budget in 1..=pointers.pointer_count {
+  for budget in 1..pointers.pointer_count + 1 {
+    invariant needs(pointers.spent(idle) + budget, plain, stuck)
+
+    proof repair_does_its_best(plain, solution, stuck, budget)
     if repair(solution, idle, stuck, budget) is some(repaired) { return repaired }
   }
 
@@ -95,6 +120,14 @@ fn repair(solution: Solution, idle: Bits, stuck: Stuck, budget: Int) -> Bits? {
     any masked: Bits {
       solution.leads(solution.row, masked, solution.rank, budget)
         and patch(masked, idle, stuck, budget) == result
+    }
+  }
+
+  claim if result is none {
+    every masked: Bits {
+      if solution.leads(solution.row, masked, solution.rank, budget) {
+        patch(masked, idle, stuck, budget) is none
+      }
     }
   }
 

@@ -42,3 +42,22 @@ pub proof fn conflict_at(stuck: Stuck, row: Bits, cell: Cell) {
   xor_at(row, stuck.values, cell)
   intersection_at(row.xor(stuck.values), stuck.cells, cell)
 }
+
+// A set of cells without its first.
+pub spec fn Bits.rest(self) -> Bits {
+  if @first() is some(cell) { @xor(single(cell)) } else { self }
+}
+
+pub proof fn taking_the_first(set: Bits) {
+  claim set.count() == if set.first() is none { 0 } else { set.rest().count() + 1 }
+  claim every cell in 0..cells_per_row {
+    set.rest().holds(cell) == (set.holds(cell) and set.first() != cell)
+  } by {
+    if set.first() is some(first) {
+      xor_at(set, single(first), cell)
+      single_at(first, cell)
+    }
+  }
+
+  if set.first() is some(first) { flipping_counts(set, first) } else { prove set == zeros }
+}

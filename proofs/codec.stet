@@ -12,22 +12,71 @@ spec fn stands_for(row: Bits, plain: Bits) -> Bool {
   masks.covered(repaired.xor(masks.named_by(repaired))) == plain
 }
 
-proof fn decoding_unpacks(row: Bits, plain: Bits) {
-  require stands_for(row, plain)
-  claim decode(row) == unpack(plain)
+spec fn is_disguise(row: Bits, plain: Bits, stuck: Stuck) -> Bool {
+  opaque
+  stands_for(row, plain) and stuck.conflicts(row).is_empty()
+}
+
+proof fn encodings_are_disguises(entry: Entry, stuck: Stuck) {
+  claim every row: Bits {
+    is_encoding(row, entry, stuck) == is_disguise(row, pack(entry), stuck)
+  } by {
+    decoding_unpacks(row, entry)
+  }
+}
+
+proof fn decoding_unpacks(row: Bits, entry: Entry) {
+  claim (decode(row) == entry) == stands_for(row, pack(entry))
 
   repaired = row.xor(pointers.flips(row))
-  unpacking_ignores_pointers(repaired.xor(masks.named_by(repaired)))
-  unfold stands_for(row, plain)
+  unmasked = repaired.xor(masks.named_by(repaired))
+  unpacking_ignores_pointers(unmasked)
+  masks.names_a_mask(repaired)
+  packing_undoes_unpacking(masks.covered(unmasked))
+  unfold stands_for(row, pack(entry))
+}
+
+proof fn packing_undoes_unpacking(plain: Bits) {
+  require is_plain(plain)
+  claim if unpack(plain) is some(entry) { pack(entry) == plain }
+
+  if unpack(plain) is some(entry) {
+    [low, middle, high, slot] = plain.words
+    prove entry.slot == slot
+    prove entry.record.load_le64(0) == low
+    prove entry.record.load_le64(8) == middle
+    prove entry.record.load_le32(16) == u32.wrap(high)
+    prove entry.record.load_le16(20) == u16.wrap(high >> 32)
+    only_one_check_passes(low ^ middle, high, spread(slot))
+  }
+}
+
+proof fn only_one_check_passes(before: u64, high: u64, after: u64) {
+  spec bytes = u64(u32.wrap(high)) | (u64(u16.wrap(high >> 32)) << 32)
+
+  require folded(before ^ high ^ after) == check_total
+
+  claim high == bytes | ((folded(before ^ bytes ^ after) ^ check_total) << 48)
+
+  check = high >> 48
+  prove high == bytes | (check << 48)
+  prove before ^ high ^ after == before ^ bytes ^ after ^ (check << 48)
+  folding_in_a_check(before ^ bytes ^ after, check)
+  prove check == folded(before ^ bytes ^ after) ^ check_total
+}
+
+proof fn folding_in_a_check(word: u64, check: u64) {
+  require check < 1 << 16
+  claim folded(word ^ (check << 48)) ^ folded(word) == check by bits
 }
 
 proof fn unpacking_ignores_pointers(row: Bits) { claim unpack(row) == unpack(masks.covered(row)) }
 
 proof fn plain_reads_as_itself(plain: Bits) {
   require is_plain(plain)
-  claim stands_for(plain, plain)
+  claim stands_for(plain, plain) and pointers.spent(plain) == 0
 
-  prove pointers.flips(plain) == bits.zeros by {
+  prove pointers.flips(plain) == bits.zeros and pointers.spent(plain) == 0 by {
     pointers.only_pointer_cells_matter(plain, bits.zeros)
   }
 
@@ -41,6 +90,7 @@ proof fn reads_back(plain: Bits, idle: Bits, masked: Bits, wrong: Bits, aimed: B
   require masks.covered(aimed).is_empty(), masks.covered(wrong) == wrong
   require pointers.addressed(aimed) == pointers.addressed(idle).xor(wrong)
   claim stands_for(masked.xor(wrong).union(aimed), plain)
+  claim pointers.spent(masked.xor(wrong).union(aimed)) == pointers.spent(aimed)
   claim masks.covered(masked) == masked
 
   row = masked.xor(wrong).union(aimed)
@@ -99,36 +149,12 @@ proof fn patched_row_reads_back(plain: Bits, masked: Bits, idle: Bits, stuck: St
   require is_plain(plain), masks.covered(idle).is_empty()
   require masks.is_masked(masked, plain.xor(pointers.flips(idle)))
   claim if patch(masked, idle, stuck, budget) is some(row) {
-    stands_for(row, plain) and stuck.conflicts(row).is_empty()
+    is_disguise(row, plain, stuck) and pointers.spent(row) <= pointers.spent(idle) + budget
   }
 
   wrong = masks.covered(stuck.conflicts(masked))
   if pointers.aim(idle, wrong, stuck) is some(aimed) {
     reads_back(plain, idle, masked, wrong, aimed)
     patched_row_fits(masked, aimed, stuck)
-  }
-}
-
-proof fn nearby_rows_read_back(plain: Bits, solution: Solution, idle: Bits, stuck: Stuck) {
-  require is_plain(plain), masks.covered(idle).is_empty()
-  require masks.is_masked(solution.row, plain.xor(pointers.flips(idle)))
-  require every toggle in solution.toggles { masks.is_mask(toggle) }
-  claim every budget in 1..4 {
-    every masked: Bits {
-      if solution.leads(solution.row, masked, solution.rank, budget)
-          and patch(masked, idle, stuck, budget) is some(row) {
-        stands_for(row, plain) and stuck.conflicts(row).is_empty()
-      }
-    }
-  } by {
-    masks.toggling_stays_masked(
-      solution,
-      plain.xor(pointers.flips(idle)),
-      solution.row,
-      masked,
-      solution.rank,
-      budget,
-    )
-    patched_row_reads_back(plain, masked, idle, stuck, budget)
   }
 }

@@ -47,6 +47,7 @@ proof fn aiming_one(earlier: Bits, row: Bits, pointer: Pointer, target: Cell, le
   }
 
   claim addressed(row).xor(left.xor(bits.single(target))) == addressed(earlier).xor(left)
+  claim spent(row) == spent(earlier) + 1
 
   prove address_in(field(row, pointer)) == bits.single(target)
   prove address_in(field(earlier, pointer)) == bits.zeros
@@ -64,4 +65,24 @@ proof fn aiming_one(earlier: Bits, row: Bits, pointer: Pointer, target: Cell, le
       xors_cancel(first, second, bits.single(target), left)
     }
   }
+}
+
+// The row is the idle one, with one more pointer spent on each of the targets.
+pub spec fn is_aimed(row: Bits, idle_row: Bits, targets: Bits) -> Bool {
+  masks.covered(row) == masks.covered(idle_row)
+    and addressed(row) == addressed(idle_row).xor(targets)
+    and spent(row) == spent(idle_row) + targets.count()
+}
+
+pub proof fn all_can_rest(stuck: Stuck) {
+  spec row = idle(stuck)
+
+  require none_is_frozen(stuck)
+
+  claim spent(row) == 0 and flips(row) == bits.zeros
+
+  prove not is_in_use(field(row, 0))
+    and not is_in_use(field(row, 1))
+    and not is_in_use(field(row, 2))
+  prove addressed(row) == bits.zeros
 }
