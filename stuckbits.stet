@@ -118,6 +118,11 @@ pub fn Store.read(self, slot: Int) -> Record fails Problem uses Cells {
 // Replaces a slot's record. It returns only once the record has been read back, and every row that
 // couldn't hold it has been retired.
 pub fn Store.write(edit self, slot: Int, record: Record) -> Receipt fails Problem uses Cells {
+  spec is_slot = 0 <= slot < old @row_of.size
+  spec entry = Entry { slot, record }
+  spec home = old @row_of[slot]
+  spec is_outranked = (old @outranked).has(slot)
+
   // Other slots stay where they are, and their rows aren't touched.
   claim @row_of.size == old @row_of.size
   claim every other, row in old @row_of { other == slot or @row_of[other] == row }
@@ -137,6 +142,27 @@ pub fn Store.write(edit self, slot: Int, record: Record) -> Receipt fails Proble
   // By then, every row that couldn't hold it has been retired.
   claim if succeeds {
     after rows.put(target, _) returned none { Store.retire(row: target) returned _ }
+  }
+
+  // It spends no more pointers than the row's stuck cells call for.
+  claim if succeeds { rows.needs(result.pointers_spent, result.row, entry) }
+
+  // It takes the first row that will do, and is only refused if there's none.
+  claim (fails :no_such_slot) == not is_slot
+  claim if is_slot and (fails or result.row != home) { is_outranked or is_no_use(home, entry) }
+  claim if is_slot {
+    every row in old @next_spare..@next_spare {
+      (succeeds and row == result.row) or is_no_use(row, entry)
+    }
+  }
+
+  claim if is_slot and fails {
+    any Cells.row_count returned count { @next_spare >= count }
+  }
+
+  // A row that can hold the record isn't retired.
+  claim before rows.erase(row, _) {
+    is_slot and (is_no_use(row, entry) or (row == home and is_outranked))
   }
 
   row = @row_of.get(slot) else fail :no_such_slot
@@ -216,6 +242,9 @@ fn Store.overwrite(edit self, row: u32, entry: Entry, before: Bits) -> Receipt f
 fn Store.move(edit self, entry: Entry) -> Receipt? {
   var rows_retired = 0
   for row in @next_spare..Cells.row_count() {
+    invariant @next_spare == row
+    invariant every passed in old @next_spare..row { is_no_use(passed, entry) }
+
     @next_spare = row + 1
     if rows.is_marked_retired(Cells.read(row)) { continue }
 
@@ -244,4 +273,10 @@ fn Store.erase(edit self, row: u32, pattern: Bits) {
   if row >= @row_of.size and @row_of.get(frozen.slot) is some(current) and current < row {
     @outranked.add(frozen.slot)
   }
+}
+
+// The row was already retired, or its read-backs show that no encoding of the entry fits it.
+spec fn is_no_use(row: u32, entry: Entry) -> Bool {
+  (any Cells.read(target) returned held { target == row and rows.is_marked_retired(held) })
+    or rows.cannot_hold(row, entry)
 }

@@ -1,8 +1,39 @@
 // Writes to one row at a time, and believes only what it reads back.
 
+part proofs/rows
+
 import ../bits { Bits, Stuck }
 import ../cells { Cells }
 import ../codec { Entry }
+import ../coding/pointers { pointer_count }
+
+// Writes a row, and returns what it really holds.
+fn write_and_read(row: u32, wanted: Bits) -> Bits {
+  claim Cells.write(row, wanted) called and Cells.write.calls.size == 1
+  claim after Cells.write(_, _) returned _ {
+    last Cells.read(row) returned found and found == result
+  }
+
+  Cells.write(row, wanted)
+  Cells.read(row)
+}
+
+// Each cell of the row that has failed to take a value is stuck at the other one in `truth`.
+pub spec fn explains(truth: Stuck, row: u32) -> Bool {
+  every write_and_read(target, wanted) returned found {
+    target != row or is_explained(truth, wanted, found)
+  }
+}
+
+// Whichever cells are really stuck, no encoding of the entry fits the row with fewer pointers.
+pub spec fn needs(pointers: Int, row: u32, entry: Entry) -> Bool {
+  every truth: Stuck {
+    if explains(truth, row) { takes_at_least(pointers, entry, truth) }
+  }
+}
+
+// It would take more pointers than a row has.
+pub spec fn cannot_hold(row: u32, entry: Entry) -> Bool { needs(pointer_count + 1, row, entry) }
 
 // Stores an entry, and returns what the row now holds. If the row can't hold it, this returns none,
 // and may have left anything there.
@@ -14,22 +45,35 @@ pub fn put(row: u32, entry: Entry) -> Bits? {
   claim before Cells.write(target, _) { target == row }
   claim if result is some(held) { last Cells.read(row) returned found and found == held }
   claim if result is some(held) { codec.decode(held) == entry }
+  claim if result is some(held) {
+    needs(codec.pointers_spent(held), row, entry)
+  } else {
+    cannot_hold(row, entry)
+  }
+
   claim terminates
 
   var stuck = Stuck.new()
   loop {
+    invariant every truth: Stuck {
+      if explains(truth, row) { is_part_of(stuck, truth) }
+    }
+
     // Each pass finds another stuck cell.
     decreases stuck.room_left()
 
+    proof knowing_less_costs_nothing(entry, stuck)
     wanted = try codec.encode(entry, stuck)
-    Cells.write(row, wanted)
-    found = Cells.read(row)
+    found = write_and_read(row, wanted)
     if found == wanted { return found }
 
     // If only cells that we'd allowed for are wrong, they're changing by themselves.
     wrong = found.xor(wanted)
+    proof stuck_cells_stay_stuck(entry, stuck, wanted, found)
     if wrong.without(stuck.cells).is_empty() { return none }
+    spec known = stuck
     stuck.add(wrong, found)
+    proof learning_the_truth(known, stuck, wanted, found)
   }
 }
 
@@ -38,12 +82,10 @@ pub fn put(row: u32, entry: Entry) -> Bits? {
 pub fn erase(row: u32, pattern: Bits) -> Entry? {
   claim before Cells.write(target, _) { target == row }
 
-  Cells.write(row, pattern)
-  var found = Cells.read(row)
+  var found = write_and_read(row, pattern)
   for cell in 0..bits.cells_per_row {
     if codec.decode(found) is none { return none }
-    Cells.write(row, found.xor(bits.only(cell)))
-    found = Cells.read(row)
+    found = write_and_read(row, found.xor(bits.only(cell)))
   }
 
   codec.decode(found)
@@ -65,17 +107,14 @@ pub fn is_marked_retired(held: Bits) -> Bool {
 // Undoes a failed `put`, and returns whether the row holds its old entry again. That can only go
 // wrong if a cell has failed since the row held `before`.
 pub fn restore(row: u32, before: Bits, entry: Entry) -> Bool {
-  Cells.write(row, before)
-  Cells.read(row) == before or put(row, entry) is not none
+  write_and_read(row, before) == before or put(row, entry) is not none
 }
 
 // Finds every stuck cell, by turning the whole row over and back. A cell that wears out on the way
 // over leaves the row changed. One that wears out on the way back can't be seen yet.
 pub fn probe(row: u32, held: Bits) -> Stuck {
-  Cells.write(row, held.inverted())
-  turned = Cells.read(row)
-  Cells.write(row, held)
-  restored = Cells.read(row)
+  turned = write_and_read(row, held.inverted())
+  restored = write_and_read(row, held)
 
   var stuck = Stuck.new()
   stuck.add(turned.xor(restored).inverted(), restored)
