@@ -60,6 +60,15 @@ pub type Store {
   claim every slot in 0..@row_of.size {
     every other in 0..slot { @row_of[other] != @row_of[slot] }
   }
+  // A row that has been dropped is never used or written again.
+  claim every pub method {
+    every row: u32 {
+      if (old self).has_dropped(row) { @has_dropped(row) }
+    }
+  }
+  claim every pub method {
+    before Cells.write(row, _) { not (old self).has_dropped(row) }
+  }
 
 // Fills every slot with zeros, whatever the memory held. Rows that were retired stay retired.
 pub fn Store.format(slot_count: SlotCount) -> Store fails Problem uses Cells {
@@ -130,6 +139,9 @@ pub fn Store.write(edit self, slot: Int, record: Record) -> Receipt fails Proble
     every other, row in old @row_of { other == slot or row != target }
   }
 
+  // Every write is read back, so a row's last read is also what's left there.
+  claim never uses Cells.write except [rows.write_and_read]
+
   // The slot's row is one where the record was put and read back, and then left alone.
   claim if succeeds {
     @row_of[slot] == result.row and any rows.put(target, stored) returned some(_) {
@@ -143,6 +155,12 @@ pub fn Store.write(edit self, slot: Int, record: Record) -> Receipt fails Proble
   claim if succeeds {
     after rows.put(target, _) returned none { Store.retire(row: target) returned _ }
   }
+
+  claim every row in old @next_spare..@next_spare {
+    (succeeds and row == result.row) or (rows.is_retired(row) and @has_dropped(row))
+  }
+
+  claim if succeeds and result.row != home { rows.is_retired(home) and @has_dropped(home) }
 
   // It spends no more pointers than the row's stuck cells call for.
   claim if succeeds { rows.needs(result.pointers_spent, result.row, entry) }
@@ -173,6 +191,8 @@ pub fn Store.write(edit self, slot: Int, record: Record) -> Receipt fails Proble
 // writes that change every cell. If it wears one out, the record is written again, which can retire
 // the row, or fail as any write can.
 pub fn Store.inspect(edit self, row: u32) -> Health fails Problem uses Cells {
+  claim never uses Cells.write except [rows.write_and_read]
+
   if row >= Cells.row_count() { fail :no_such_row }
   before = Cells.read(row)
   if rows.is_marked_retired(before) { return :retired }
@@ -221,6 +241,12 @@ fn Store.slot_in(self, row: u32, held: Bits) -> Slot? {
 // Puts an entry in its slot's row, or else in a spare. `before` is what that row held while it had
 // the slot's last record, and is what to go back to if no row will do.
 fn Store.overwrite(edit self, row: u32, entry: Entry, before: Bits) -> Receipt fails Problem {
+  claim if row < old @next_spare {
+    every spare in old @next_spare..@next_spare {
+      (succeeds and spare == result.row) or rows.is_retired(spare)
+    }
+  }
+
   is_usable = not rows.is_marked_retired(before) and not @outranked.has(entry.slot)
   if is_usable and rows.put(row, entry) is some(held) {
     return Receipt { row, pointers_spent: codec.pointers_spent(held), rows_retired: 0 }
@@ -240,9 +266,16 @@ fn Store.overwrite(edit self, row: u32, entry: Entry, before: Bits) -> Receipt f
 // Puts an entry in the first spare that can hold it, and then retires the row that its slot has
 // left.
 fn Store.move(edit self, entry: Entry) -> Receipt? {
+  claim every row in old @next_spare..@next_spare {
+    (result is some(receipt) and row == receipt.row) or rows.is_retired(row)
+  }
+
+  claim if result is none { @row_of == old @row_of }
+
   var rows_retired = 0
   for row in @next_spare..Cells.row_count() {
     invariant @next_spare == row
+    invariant every passed in old @next_spare..row { rows.is_retired(passed) }
     invariant every passed in old @next_spare..row { is_no_use(passed, entry) }
 
     @next_spare = row + 1
@@ -263,6 +296,9 @@ fn Store.move(edit self, entry: Entry) -> Receipt? {
 
 // Marks a row as retired, and returns false if it already was.
 fn Store.retire(edit self, row: u32) -> Bool {
+  claim rows.is_retired(row) and rows.only_touches(row)
+  claim @row_of == old @row_of and @next_spare == old @next_spare
+
   if rows.is_marked_retired(Cells.read(row)) { return false }
   @erase(row, rows.retired_mark)
   true
@@ -279,4 +315,9 @@ fn Store.erase(edit self, row: u32, pattern: Bits) {
 spec fn is_no_use(row: u32, entry: Entry) -> Bool {
   (any Cells.read(target) returned held { target == row and rows.is_marked_retired(held) })
     or rows.cannot_hold(row, entry)
+}
+
+// The row is neither a slot's nor a spare.
+spec fn Store.has_dropped(self, row: u32) -> Bool {
+  row < @next_spare and every used in @row_of { used != row }
 }

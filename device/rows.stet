@@ -18,6 +18,11 @@ fn write_and_read(row: u32, wanted: Bits) -> Bits {
   Cells.read(row)
 }
 
+pub spec fn only_touches(row: u32) -> Bool {
+  (every Cells.read(target) returned _ { target == row })
+    and every Cells.write(target, _) returned _ { target == row }
+}
+
 // Each cell of the row that has failed to take a value is stuck at the other one in `truth`.
 pub spec fn explains(truth: Stuck, row: u32) -> Bool {
   every write_and_read(target, wanted) returned found {
@@ -43,6 +48,7 @@ pub spec fn cannot_hold(row: u32, entry: Entry) -> Bool { needs(pointer_count + 
 // so knowing only some never wastes a pointer or a row.
 pub fn put(row: u32, entry: Entry) -> Bits? {
   claim before Cells.write(target, _) { target == row }
+  claim only_touches(row)
   claim if result is some(held) { last Cells.read(row) returned found and found == held }
   claim if result is some(held) { codec.decode(held) == entry }
   claim if result is some(held) {
@@ -55,6 +61,7 @@ pub fn put(row: u32, entry: Entry) -> Bits? {
 
   var stuck = Stuck.new()
   loop {
+    invariant only_touches(row)
     invariant every truth: Stuck {
       if explains(truth, row) { is_part_of(stuck, truth) }
     }
@@ -81,9 +88,16 @@ pub fn put(row: u32, entry: Entry) -> Bits? {
 // there's none, this returns the entry that's frozen there.
 pub fn erase(row: u32, pattern: Bits) -> Entry? {
   claim before Cells.write(target, _) { target == row }
+  claim only_touches(row)
+  claim last Cells.read(row) returned held and codec.decode(held) == result
+  claim if pattern == retired_mark { is_retired(row) }
 
   var found = write_and_read(row, pattern)
   for cell in 0..bits.cells_per_row {
+    invariant only_touches(row)
+    invariant last Cells.read(row) returned held and held == found
+    invariant if pattern == retired_mark { is_retired(row) }
+
     if codec.decode(found) is none { return none }
     found = write_and_read(row, found.xor(bits.only(cell)))
   }
@@ -104,9 +118,19 @@ pub fn is_marked_retired(held: Bits) -> Bool {
   held.xor(retired_mark).count() <= bits.cells_per_row / 4 + 1 and codec.decode(held) is none
 }
 
+// The row was last seen with the mark, or it was given the mark and is too worn to show it.
+pub spec fn is_retired(row: u32) -> Bool {
+  (last Cells.read(row) returned held and is_marked_retired(held))
+    or any write_and_read(target, wanted) returned found {
+      target == row and wanted == retired_mark and not is_marked_retired(found)
+    }
+}
+
 // Undoes a failed `put`, and returns whether the row holds its old entry again. That can only go
 // wrong if a cell has failed since the row held `before`.
 pub fn restore(row: u32, before: Bits, entry: Entry) -> Bool {
+  claim only_touches(row)
+
   write_and_read(row, before) == before or put(row, entry) is not none
 }
 
