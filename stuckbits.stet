@@ -61,7 +61,7 @@ pub type Store {
     every other in 0..slot { @row_of[other] != @row_of[slot] }
   }
   // A row that has been dropped is never used or written again.
-  claim every pub method {
+  claim every method {
     every row: u32 {
       if (old self).has_dropped(row) { @has_dropped(row) }
     }
@@ -208,6 +208,7 @@ pub fn Store.inspect(edit self, row: u32) -> Health fails Problem uses Cells {
       if @overwrite(row, entry, before).row != row { return :retired }
     } else {
       @erase(row, bits.zeros)
+      if slot is none and row < @next_spare { return :retired }
     }
   }
 
@@ -270,7 +271,18 @@ fn Store.move(edit self, entry: Entry) -> Receipt? {
     (result is some(receipt) and row == receipt.row) or rows.is_retired(row)
   }
 
-  claim if result is none { @row_of == old @row_of }
+  claim every row in old @next_spare..@next_spare {
+    (result is some(receipt) and row == receipt.row) or is_no_use(row, entry)
+  }
+
+  claim if result is some(receipt) {
+    @row_of == (old @row_of).with_item_at(entry.slot, receipt.row)
+      and old @next_spare <= receipt.row
+      and @next_spare == receipt.row + 1
+      and rows.is_retired(old @row_of[entry.slot])
+  } else {
+    @row_of == old @row_of and @next_spare >= old @next_spare
+  }
 
   var rows_retired = 0
   for row in @next_spare..Cells.row_count() {
@@ -297,7 +309,12 @@ fn Store.move(edit self, entry: Entry) -> Receipt? {
 // Marks a row as retired, and returns false if it already was.
 fn Store.retire(edit self, row: u32) -> Bool {
   claim rows.is_retired(row) and rows.only_touches(row)
-  claim @row_of == old @row_of and @next_spare == old @next_spare
+  claim @row_of == old @row_of
+  claim if row < old @next_spare {
+    @next_spare == old @next_spare
+  } else {
+    @next_spare >= old @next_spare
+  }
 
   if rows.is_marked_retired(Cells.read(row)) { return false }
   @erase(row, rows.retired_mark)
@@ -308,6 +325,9 @@ fn Store.erase(edit self, row: u32, pattern: Bits) {
   frozen = rows.erase(row, pattern) else return
   if row >= @row_of.size and @row_of.get(frozen.slot) is some(current) and current < row {
     @outranked.add(frozen.slot)
+
+    // A spare before this row would be outranked too. `open` passes over those as well.
+    @next_spare = max(@next_spare, row + 1)
   }
 }
 

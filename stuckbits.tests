@@ -282,3 +282,27 @@ test "with a spare, the record survives that damage" with Cells = weak_chip(2) {
   expect store.inspect(0) == :retired
   expect store.read(0) == filled(0) and Store.open(1).read(0) == filled(0)
 }
+
+// A chip whose row 2 can be set to freeze with some contents, as soon as it's written.
+type Freezing { rows: List<Bits>, contents: Bits? = none }
+
+Freezing is Cells {
+  fn row_count(self) -> u32 { u32(@rows.size) }
+  fn read(self, row: u32) -> Bits { @rows[row] }
+
+  fn write(edit self, row: u32, wanted: Bits) {
+    @rows[row] = if row == 2 { @contents else wanted } else { wanted }
+  }
+}
+
+test "a spare that freezes with an entry as it's inspected can't outrank the next write" {
+  var chip = Freezing { rows: List.filled(4, bits.zeros) }
+  var store = with Cells = edit chip { Store.format(1) }
+  chip.contents = plain.row_for(Entry { slot: 0, record: filled(66) }, bits.zeros)
+  with Cells = edit chip {
+    health = store.inspect(2)
+    _ = store.write(0, filled(1))
+    expect Store.open(1).read(0) == filled(1)
+    expect health == :retired
+  }
+}
