@@ -7,6 +7,8 @@
 
 pub module
 
+part terms/placing, terms/recovery, proofs/store
+
 import ./bits { Bits }
 import ./cells { Cells }
 import ./codec { Entry, Slot }
@@ -60,6 +62,20 @@ pub type Store {
   claim every slot in 0..@row_of.size {
     every other in 0..slot { @row_of[other] != @row_of[slot] }
   }
+  // A slot is in its own row or a spare, which is where `open` looks for it.
+  claim every slot, row in @row_of { row == slot or row >= @row_of.size }
+  // The store never forgets an entry that could outrank a slot's.
+  claim every method { @remembers(old self) }
+  claim every pub method { @accounts_for_call(old self) }
+  claim every pub method { @still_describes(old self) }
+  // A slot is only outranked by a row that couldn't be erased.
+  claim every method {
+    every slot: Slot {
+      not @outranked.has(slot)
+        or (old @outranked).has(slot)
+        or any rows.erase(_, _) returned some(frozen) { frozen.slot == slot }
+    }
+  }
   // A row that has been dropped is never used or written again.
   claim every method {
     every row: u32 {
@@ -85,14 +101,65 @@ pub fn Store.format(slot_count: SlotCount) -> Store fails Problem uses Cells {
 // Finds the records in memory that was formatted with the same `slot_count`. It writes only to
 // spares that are neither blank, retired nor readable.
 pub fn Store.open(slot_count: SlotCount) -> Store fails Problem uses Cells {
+  claim never uses Cells.write except [rows.write_and_read]
+  claim before Cells.write(row, _) {
+    row >= slot_count
+      and any Cells.read(target) returned held { target == row and codec.decode(held) is none }
+  }
+
+  claim if fails {
+    fails :too_few_rows and any Cells.row_count returned count { count < slot_count }
+  }
+
+  claim if succeeds {
+    result.row_of.size == slot_count and result.outranked.is_empty()
+  }
+
+  // It finds each record that an earlier store held.
+  claim every memory: List<Bits> {
+    if succeeds and reads_as(memory) and has_rows(memory.size) {
+      result.describes(memory) and every earlier: Store {
+        every entry: Entry {
+          if earlier.slot_count() == slot_count
+              and earlier.describes(memory)
+              and earlier.holds(entry, memory)
+              and not earlier.outranked.has(entry.slot) {
+            result.holds(entry, memory)
+          }
+        }
+      }
+    }
+  }
+
   if slot_count > Cells.row_count() { fail :too_few_rows }
 
   var row_of = List.filled_by(slot_count, slot => u32(slot)), next_spare = u32(slot_count)
   for row in u32(slot_count)..Cells.row_count() {
+    invariant row_of.size == slot_count and slot_count <= next_spare <= max(row, slot_count)
+    invariant every slot, used in row_of {
+      used < next_spare and (used == slot or used >= slot_count)
+    }
+
+    invariant every slot in 0..row_of.size {
+      every other in 0..slot { row_of[other] != row_of[slot] }
+    }
+
+    invariant every spare in u32(slot_count)..row {
+      last Cells.read(spare) returned held and not outranks(spare, held, row_of)
+    }
+
+    invariant every slot, used in row_of {
+      used == slot or (last Cells.read(used) returned held and is_for(slot, held))
+    }
+
     if entry_in_spare(row) is some(entry) and entry.slot < slot_count {
       row_of[entry.slot] = row
       next_spare = row + 1
     }
+  }
+
+  prove every memory: List<Bits> {
+    if reads_as(memory) and has_rows(memory.size) { is_rebuilt(row_of, memory) }
   }
 
   Store { row_of, next_spare }
@@ -101,7 +168,11 @@ pub fn Store.open(slot_count: SlotCount) -> Store fails Problem uses Cells {
 // A damaged entry is erased. Otherwise one more failure could make it pass its check again, and it
 // would outrank whatever its slot had been given since.
 fn entry_in_spare(row: u32) -> Entry? {
+  claim rows.only_touches(row)
+  claim last Cells.read(row) returned left and codec.decode(left) == result
+
   held = Cells.read(row)
+  proof codec.blank_rows_hold_nothing(held)
   if held.is_empty() or rows.is_marked_retired(held) { return none }
   codec.decode(held) else rows.erase(row, bits.zeros)
 }
@@ -116,6 +187,14 @@ pub fn Store.read(self, slot: Int) -> Record fails Problem uses Cells {
       and codec.decode(held) is some(entry)
       and entry.slot == slot
       and entry.record == result
+  }
+
+  claim every memory: List<Bits> {
+    every entry: Entry {
+      if entry.slot == slot and @holds(entry, memory) and reads_as(memory) {
+        succeeds and result == entry.record
+      }
+    }
   }
 
   row = @row_of.get(slot) else fail :no_such_slot
@@ -143,40 +222,30 @@ pub fn Store.write(edit self, slot: Int, record: Record) -> Receipt fails Proble
   claim never uses Cells.write except [rows.write_and_read]
 
   // The slot's row is one where the record was put and read back, and then left alone.
-  claim if succeeds {
-    @row_of[slot] == result.row and any rows.put(target, stored) returned some(_) {
-      target == result.row and stored.slot == slot and stored.record == record
-    }
-  }
-
-  claim after rows.put(target, _) returned some(_) { Cells.write(target) never called }
+  claim if succeeds { @row_of[slot] == result.row and @has_put(entry, result) }
 
   // By then, every row that couldn't hold it has been retired.
-  claim if succeeds {
-    after rows.put(target, _) returned none { Store.retire(row: target) returned _ }
-  }
-
-  claim every row in old @next_spare..@next_spare {
-    (succeeds and row == result.row) or (rows.is_retired(row) and @has_dropped(row))
-  }
-
   claim if succeeds and result.row != home { rows.is_retired(home) and @has_dropped(home) }
+  claim if is_slot { @passed_over_no_good_spare(entry, old self) }
 
-  // It spends no more pointers than the row's stuck cells call for.
-  claim if succeeds { rows.needs(result.pointers_spent, result.row, entry) }
+  // The record can be read.
+  claim every now: List<Bits> {
+    if succeeds and reads_as(now) { @holds(entry, now) }
+  }
+
+  // No other record is harmed, and nor is the old one if there's no room.
+  claim every kept: Entry {
+    if kept.slot != slot { @still_holds(kept, old self) }
+  }
+
+  claim every kept: Entry {
+    if kept.slot == slot and fails :no_room { @still_holds(kept, old self) }
+  }
 
   // It takes the first row that will do, and is only refused if there's none.
   claim (fails :no_such_slot) == not is_slot
   claim if is_slot and (fails or result.row != home) { is_outranked or is_no_use(home, entry) }
-  claim if is_slot {
-    every row in old @next_spare..@next_spare {
-      (succeeds and row == result.row) or is_no_use(row, entry)
-    }
-  }
-
-  claim if is_slot and fails {
-    any Cells.row_count returned count { @next_spare >= count }
-  }
+  claim if is_slot and fails { @has_no_spares() and (fails :no_room or fails :record_lost) }
 
   // A row that can hold the record isn't retired.
   claim before rows.erase(row, _) {
@@ -184,6 +253,7 @@ pub fn Store.write(edit self, slot: Int, record: Record) -> Receipt fails Proble
   }
 
   row = @row_of.get(slot) else fail :no_such_slot
+  prove every other, used in @row_of { other == slot or used != row }
   @overwrite(row, Entry { slot, record }, before: Cells.read(row))
 }
 
@@ -192,6 +262,17 @@ pub fn Store.write(edit self, slot: Int, record: Record) -> Receipt fails Proble
 // the row, or fail as any write can.
 pub fn Store.inspect(edit self, row: u32) -> Health fails Problem uses Cells {
   claim never uses Cells.write except [rows.write_and_read]
+
+  // Every record is kept, unless it was in this row and is reported lost.
+  claim every kept: Entry {
+    if (old @row_of).get(kept.slot) != row { @still_holds(kept, old self) }
+  }
+
+  claim every kept: Entry {
+    if (old @row_of).get(kept.slot) == row and not fails :record_lost {
+      @still_holds(kept, old self)
+    }
+  }
 
   if row >= Cells.row_count() { fail :no_such_row }
   before = Cells.read(row)
@@ -202,20 +283,10 @@ pub fn Store.inspect(edit self, row: u32) -> Health fails Problem uses Cells {
   if slot is none and row < @next_spare { return :retired }
 
   stuck = rows.probe(row, before)
-  if Cells.read(row) != before {
-    if codec.decode(before) is some(entry) and entry.slot == slot {
-      // What the probe left may pass the check, so it mustn't be taken for the old record.
-      if @overwrite(row, entry, before).row != row { return :retired }
-    } else {
-      @erase(row, bits.zeros)
-      if slot is none and row < @next_spare { return :retired }
-    }
-  }
-
-  held = Cells.read(row)
+  pointers_spent = @mend(row, before) else return :retired
   wear = Wear {
     stuck_cells: stuck.cells.count(),
-    pointers_spent: if codec.decode(held) is none { 0 } else { codec.pointers_spent(held) },
+    pointers_spent,
     tolerance: codec.tolerance(stuck),
   }
 
@@ -239,14 +310,53 @@ fn Store.slot_in(self, row: u32, held: Bits) -> Slot? {
   try @row_of.find(row)
 }
 
+// Undoes any harm that a probe did to a row which held `before`. Returns how many pointers the row
+// now spends, or none if it has gone out of use.
+fn Store.mend(edit self, row: u32, before: Bits) -> Int? fails Problem {
+  spec is_home = codec.decode(before) is some(entry) and (old @row_of).get(entry.slot) == row
+
+  claim (old self).only_wrote_spares_and(row)
+  claim @accounts_for_writes()
+  claim @accounts_for_read(row) or was_left_with(row, codec.decode(before))
+  claim every slot, used in old @row_of { used == row or @row_of[slot] == used }
+  claim if codec.decode(before) is some(entry) and is_home and not fails :record_lost {
+    was_left_with(@row_of[entry.slot], entry)
+  }
+
+  held = codec.decode(before)
+  if Cells.read(row) == before {
+    return if held is none { 0 } else { codec.pointers_spent(before) }
+  }
+
+  // What the probe left may pass the check, so it mustn't be taken for the old record.
+  if held is some(entry) and @row_of.get(entry.slot) == row {
+    receipt = @overwrite(row, entry, before)
+    return if receipt.row == row { receipt.pointers_spent } else { none }
+  }
+
+  was_spare = row >= @next_spare
+  @erase(row, bits.zeros)
+  if was_spare and row < @next_spare { none } else { 0 }
+}
+
 // Puts an entry in its slot's row, or else in a spare. `before` is what that row held while it had
 // the slot's last record, and is what to go back to if no row will do.
 fn Store.overwrite(edit self, row: u32, entry: Entry, before: Bits) -> Receipt fails Problem {
-  claim if row < old @next_spare {
-    every spare in old @next_spare..@next_spare {
-      (succeeds and spare == result.row) or rows.is_retired(spare)
-    }
+  proved require @row_of.get(entry.slot) == row
+  claim @row_of == (old @row_of).with_item_at(entry.slot, if succeeds { result.row } else { row })
+  claim (old self).only_wrote_spares_and(row)
+  claim @passed_over_no_good_spare(entry, old self)
+  claim @accounts_for_writes() and @accounts_for_read(row)
+  claim if succeeds { @has_put(entry, result) }
+  claim if succeeds and result.row != row { result.row >= old @next_spare and rows.is_retired(row) }
+  claim if fails or result.row != row {
+    (old @outranked).has(entry.slot)
+      or rows.is_marked_retired(before)
+      or rows.cannot_hold(row, entry)
   }
+
+  claim if fails { @has_no_spares() and (fails :no_room or fails :record_lost) }
+  claim if fails :no_room { was_left_with(row, codec.decode(before)) }
 
   is_usable = not rows.is_marked_retired(before) and not @outranked.has(entry.slot)
   if is_usable and rows.put(row, entry) is some(held) {
@@ -267,26 +377,27 @@ fn Store.overwrite(edit self, row: u32, entry: Entry, before: Bits) -> Receipt f
 // Puts an entry in the first spare that can hold it, and then retires the row that its slot has
 // left.
 fn Store.move(edit self, entry: Entry) -> Receipt? {
-  claim every row in old @next_spare..@next_spare {
-    (result is some(receipt) and row == receipt.row) or rows.is_retired(row)
-  }
+  spec home = old @row_of[entry.slot]
 
-  claim every row in old @next_spare..@next_spare {
-    (result is some(receipt) and row == receipt.row) or is_no_use(row, entry)
-  }
-
+  proved require entry.slot < @row_of.size
+  claim (old self).only_wrote_spares_and(home)
+  claim @passed_over_no_good_spare(entry, old self)
+  claim @accounts_for_writes()
+  claim if result is none { @row_of == old @row_of and @has_no_spares() }
   claim if result is some(receipt) {
     @row_of == (old @row_of).with_item_at(entry.slot, receipt.row)
-      and old @next_spare <= receipt.row
-      and @next_spare == receipt.row + 1
-      and rows.is_retired(old @row_of[entry.slot])
-  } else {
-    @row_of == old @row_of and @next_spare >= old @next_spare
+      and receipt.row >= old @next_spare
+      and @has_put(entry, receipt)
   }
+
+  claim if result is not none { rows.is_retired(home) and @accounts_for_read(home) }
 
   var rows_retired = 0
   for row in @next_spare..Cells.row_count() {
-    invariant @next_spare == row
+    invariant @next_spare == row and @row_of == old @row_of
+    invariant @remembers(old self) and @accounts_for_writes()
+    invariant (old self).only_wrote_spares_and(old @row_of[entry.slot])
+    invariant every Cells.write(target, _) returned _ { target < row }
     invariant every passed in old @next_spare..row { rows.is_retired(passed) }
     invariant every passed in old @next_spare..row { is_no_use(passed, entry) }
 
@@ -309,6 +420,7 @@ fn Store.move(edit self, entry: Entry) -> Receipt? {
 // Marks a row as retired, and returns false if it already was.
 fn Store.retire(edit self, row: u32) -> Bool {
   claim rows.is_retired(row) and rows.only_touches(row)
+  claim @accounts_for_read(row)
   claim @row_of == old @row_of
   claim if row < old @next_spare {
     @next_spare == old @next_spare
@@ -322,6 +434,8 @@ fn Store.retire(edit self, row: u32) -> Bool {
 }
 
 fn Store.erase(edit self, row: u32, pattern: Bits) {
+  claim @accounts_for_read(row) and rows.only_touches(row) and @row_of == old @row_of
+
   frozen = rows.erase(row, pattern) else return
   if row >= @row_of.size and @row_of.get(frozen.slot) is some(current) and current < row {
     @outranked.add(frozen.slot)
@@ -329,15 +443,4 @@ fn Store.erase(edit self, row: u32, pattern: Bits) {
     // A spare before this row would be outranked too. `open` passes over those as well.
     @next_spare = max(@next_spare, row + 1)
   }
-}
-
-// The row was already retired, or its read-backs show that no encoding of the entry fits it.
-spec fn is_no_use(row: u32, entry: Entry) -> Bool {
-  (any Cells.read(target) returned held { target == row and rows.is_marked_retired(held) })
-    or rows.cannot_hold(row, entry)
-}
-
-// The row is neither a slot's nor a spare.
-spec fn Store.has_dropped(self, row: u32) -> Bool {
-  row < @next_spare and every used in @row_of { used != row }
 }

@@ -130,6 +130,11 @@ pub spec fn is_retired(row: u32) -> Bool {
 // wrong if a cell has failed since the row held `before`.
 pub fn restore(row: u32, before: Bits, entry: Entry) -> Bool {
   claim only_touches(row)
+  claim if result and codec.decode(before) == entry {
+    last Cells.read(row) returned held and codec.decode(held) == entry
+  }
+
+  claim result or cannot_hold(row, entry)
 
   write_and_read(row, before) == before or put(row, entry) is not none
 }
@@ -137,6 +142,8 @@ pub fn restore(row: u32, before: Bits, entry: Entry) -> Bool {
 // Finds every stuck cell, by turning the whole row over and back. A cell that wears out on the way
 // over leaves the row changed. One that wears out on the way back can't be seen yet.
 pub fn probe(row: u32, held: Bits) -> Stuck {
+  claim only_touches(row)
+
   turned = write_and_read(row, held.inverted())
   restored = write_and_read(row, held)
 
