@@ -58,8 +58,6 @@ pub proof fn a_mask_comes_first(entry: Entry, stuck: Stuck, selector: Bits) {
   } by {
     masks.names_a_mask(selector)
     a_fitting_mask_is_a_rival(pack(entry), masks.named_by(selector), stuck)
-    encodings_are_disguises(entry, stuck)
-    prove is_encoding(masked.union(pointers.idle(stuck)), entry, stuck)
   }
 }
 

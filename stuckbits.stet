@@ -140,10 +140,6 @@ pub fn Store.open(slot_count: SlotCount) -> Store fails Problem uses Cells {
       used < next_spare and (used == slot or used >= slot_count)
     }
 
-    invariant every slot in 0..row_of.size {
-      every other in 0..slot { row_of[other] != row_of[slot] }
-    }
-
     invariant every spare in u32(slot_count)..row {
       last Cells.read(spare) returned held and not outranks(spare, held, row_of)
     }

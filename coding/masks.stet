@@ -72,17 +72,17 @@ pub data Solution {
 pub simd fn solve(plain: Bits, stuck: Stuck) -> Solution {
   claim result.solves(plain, stuck)
 
-  proof generators_are_masks()
   proof selector_cells_are_pivots(stuck.cells)
   spec var pivots = selector_cells
   var row = plain, toggles = generators, rank = 0
   for next in 0..selector_size {
-    invariant 0 <= rank <= next
     invariant is_masked(row, plain)
     invariant every toggle in toggles { is_mask(toggle) }
-    invariant are_pivots(pivots, toggles, rank, next)
-    invariant pivots_decide(stuck.cells, pivots, rank, next)
     invariant fits_pivots(row, stuck, pivots, rank)
+
+    // These two are why no mask is overlooked.
+    invariant are_pivots(pivots, toggles, rank, next)
+      and pivots_decide(stuck.cells, pivots, rank, next)
 
     pivot = toggles[next]
     proof dropping_a_pivot(stuck.cells, pivots, toggles, rank, next)

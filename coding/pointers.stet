@@ -78,12 +78,7 @@ pub fn aim(idle_row: Bits, targets: Bits, stuck: Stuck) -> Bits? {
 
   if targets.count() > pointer_count { return none }
 
-  for index, order in orders {
-    invariant if fit(idle_row, stuck) {
-      every tried in 0..index { no_rival_follows(orders[tried], idle_row, targets, stuck) }
-    }
-
-    prove has_no_repeats(order) by { cases index }
+  for order in orders {
     proof misfit_has_no_rival(order, idle_row, targets, stuck)
     if aim_in_order(idle_row, targets, order) is some(row) and fit(row, stuck) { return row }
   }

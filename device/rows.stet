@@ -94,7 +94,6 @@ pub fn erase(row: u32, pattern: Bits) -> Entry? {
 
   var found = write_and_read(row, pattern)
   for cell in 0..bits.cells_per_row {
-    invariant only_touches(row)
     invariant last Cells.read(row) returned held and held == found
     invariant if pattern == retired_mark { is_retired(row) }
 

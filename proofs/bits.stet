@@ -3,11 +3,7 @@
 part of bits
 
 pub proof fn xor_by_cell(a: Bits, b: Bits) {
-  claim every cell in 0..cells_per_row {
-    a.xor(b).holds(cell) == (a.holds(cell) != b.holds(cell))
-  } by {
-    xor_at(a, b, cell)
-  }
+  claim every cell in 0..cells_per_row { a.xor(b).holds(cell) == (a.holds(cell) != b.holds(cell)) }
 }
 
 pub proof fn xor_at(a: Bits, b: Bits, cell: Cell) {
@@ -26,7 +22,6 @@ pub proof fn flipping_counts(row: Bits, cell: Cell) {
   claim row.xor(single(cell)).count() == row.count() + if row.holds(cell) { -1 } else { 1 }
 
   flipping_counts_in_word(row.words[cell / 64], cell % 64)
-  cases cell / 64
 }
 
 proof fn flipping_counts_in_word(word: u64, bit: Int) {

@@ -33,7 +33,6 @@ proof fn decoding_unpacks(row: Bits, entry: Entry) {
   unpacking_ignores_pointers(unmasked)
   masks.names_a_mask(repaired)
   packing_undoes_unpacking(masks.covered(unmasked))
-  unfold stands_for(row, pack(entry))
 }
 
 proof fn packing_undoes_unpacking(plain: Bits) {
@@ -59,10 +58,8 @@ proof fn only_one_check_passes(before: u64, high: u64, after: u64) {
   claim high == bytes | ((folded(before ^ bytes ^ after) ^ check_total) << 48)
 
   check = high >> 48
-  prove high == bytes | (check << 48)
   prove before ^ high ^ after == before ^ bytes ^ after ^ (check << 48)
   folding_in_a_check(before ^ bytes ^ after, check)
-  prove check == folded(before ^ bytes ^ after) ^ check_total
 }
 
 proof fn folding_in_a_check(word: u64, check: u64) {
@@ -76,12 +73,7 @@ proof fn plain_reads_as_itself(plain: Bits) {
   require is_plain(plain)
   claim stands_for(plain, plain) and pointers.spent(plain) == 0
 
-  prove pointers.flips(plain) == bits.zeros and pointers.spent(plain) == 0 by {
-    pointers.only_pointer_cells_matter(plain, bits.zeros)
-  }
-
-  masks.only_the_selector_matters(plain, bits.zeros)
-  unfold stands_for(plain, plain)
+  prove pointers.flips(plain) == bits.zeros and pointers.spent(plain) == 0
 }
 
 // A masked row still reads back if some of its cells are flipped, and pointers are aimed at those.
@@ -101,7 +93,6 @@ proof fn reads_back(plain: Bits, idle: Bits, masked: Bits, wrong: Bits, aimed: B
   flips_cancel(plain, pointers.addressed(idle), masked, wrong, aimed)
   pointers.only_pointer_cells_matter(row, aimed)
   masks.only_the_selector_matters(row.xor(pointers.flips(row)), mask)
-  unfold stands_for(row, plain)
 }
 
 proof fn flips_cancel(plain: Bits, forced: Bits, masked: Bits, wrong: Bits, aimed: Bits) {
@@ -126,7 +117,6 @@ proof fn patched_row_fits(masked: Bits, aimed: Bits, stuck: Stuck) {
 
   claim stuck.conflicts(row).is_empty()
 
-  prove masks.covered(aimed) == bits.zeros
   prove stuck.conflicts(aimed).without(masks.masked_cells) == bits.zeros
   prove every at in 0..4 { stuck.conflicts(row).words[at] == 0 } by {
     patched_word_fits(
@@ -136,7 +126,6 @@ proof fn patched_row_fits(masked: Bits, aimed: Bits, stuck: Stuck) {
       stuck.values.words[at],
       masks.masked_cells.words[at],
     )
-    cases at
   }
 }
 
@@ -165,6 +154,5 @@ pub proof fn blank_rows_hold_nothing(row: Bits) {
     prove pointers.addressed(row) == bits.zeros
     prove pointers.flips(row) == bits.zeros
     prove row.xor(pointers.flips(row)) == bits.zeros
-    prove masks.named_by(bits.zeros) == bits.zeros
   }
 }

@@ -32,8 +32,6 @@ proof fn unpatching_conflicts(rival: Bits, extra: Bits, stuck: Stuck) {
   claim masks.covered(stuck.conflicts(unpatched(rival, extra)))
     == extra.intersection(masks.covered(stuck.cells))
   claim pointers.fit(rival, stuck)
-
-  prove stuck.conflicts(rival) == bits.zeros
 }
 
 proof fn search_matches_a_rival(
@@ -58,7 +56,6 @@ proof fn search_matches_a_rival(
   unfold stands_for(rival, plain)
   prove masks.is_masked(unpatched(rival, extra), plain.xor(pointers.flips(idle))) by {
     masks.names_a_mask(repaired)
-    masks.masks_are_covered(masks.named_by(repaired))
     unpatching_leaves_a_mask(
       rival,
       pointers.addressed(rival),
@@ -103,7 +100,6 @@ proof fn masking_does_its_best(plain: Bits, solution: Solution, stuck: Stuck) {
     needs(pointers.spent(idle) + 1, plain, stuck)
   }
 
-  prove solution.row.xor(bits.zeros) == solution.row
   reads_back(plain, idle, solution.row, bits.zeros, idle)
   prove every rival: Bits {
     if is_disguise(rival, plain, stuck) and pointers.spent(rival) <= pointers.spent(idle) {

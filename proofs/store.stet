@@ -61,6 +61,4 @@ proof fn describing_goes_on(store: Store, before: Store, earlier: [Bits], now: [
   claim if store.accounts_for_changes(before, earlier, now) and before.describes(earlier) {
     store.describes(now)
   }
-
-  unfold store.accounts_for_changes(before, earlier, now)
 }

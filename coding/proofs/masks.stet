@@ -24,9 +24,9 @@ proof fn tables_are_linear(a: u64, b: u64) {
 
 proof fn tables_spell_selectors(a: u64) {
   require a < 64
-  claim low_masks[a].words[3] >> 20 == a by { cases a }
-  claim middle_masks[a].words[3] >> 20 == a << 6 by { cases a }
-  claim if a < 32 { high_masks[a].words[3] >> 20 == a << 12 } by { cases a }
+  claim low_masks[a].words[3] >> 20 == a
+  claim middle_masks[a].words[3] >> 20 == a << 6
+  claim if a < 32 { high_masks[a].words[3] >> 20 == a << 12 }
 }
 
 proof fn xors_regroup(a: Bits, b: Bits, c: Bits, x: Bits, y: Bits, z: Bits) {
@@ -101,9 +101,4 @@ proof fn masking_again(row: Bits, plain: Bits, mask: Bits) {
 
   masks_combine(row.xor(plain), mask)
   prove row.xor(mask).xor(plain) == row.xor(plain).xor(mask)
-}
-
-proof fn generators_are_masks() {
-  claim is_mask(bits.zeros)
-  claim every bit in 0..selector_size { is_mask(generators[bit]) }
 }

@@ -77,7 +77,6 @@ proof fn steering_arrives(
   (cell, toggle) = (pivots[count - 1], solution.toggles[count - 1])
   if from.holds(cell) == goal.holds(cell) {
     steering_arrives(solution, from, goal, count - 1, wrong, limit)
-    unfold solution.leads(from, end, count - 1, limit)
   } else {
     (next, rest) = (from.xor(toggle), wrong.xor(bits.single(cell)))
     bits.flipping_counts(wrong, cell)
@@ -119,7 +118,6 @@ proof fn pivots_decide_conflicts(solution: Solution, plain: Bits, stuck: Stuck, 
     bits.xor_by_cell(a, b)
   }
 
-  unfold pivots_decide(stuck.cells, solution.pivots, solution.rank, selector_size)
   same_conflicts(a, b, stuck)
 }
 

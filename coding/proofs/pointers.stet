@@ -37,7 +37,6 @@ pub proof fn only_pointer_cells_matter(a: Bits, b: Bits) {
   claim flips(a) == flips(b) and spent(a) == spent(b)
 
   prove field(a, 0) == field(b, 0) and field(a, 1) == field(b, 1) and field(a, 2) == field(b, 2)
-  prove addressed(a) == addressed(b)
 }
 
 proof fn aiming_one(earlier: Bits, row: Bits, pointer: Pointer, target: Cell, left: Bits) {
@@ -52,8 +51,6 @@ proof fn aiming_one(earlier: Bits, row: Bits, pointer: Pointer, target: Cell, le
   prove address_in(field(row, pointer)) == bits.single(target)
   prove address_in(field(earlier, pointer)) == bits.zeros
 
-  unfold addressed(row)
-  unfold addressed(earlier)
   (first, second, third) =
     (address_in(field(row, 0)), address_in(field(row, 1)), address_in(field(row, 2)))
   if pointer == 0 {

@@ -23,6 +23,7 @@ spec fn mixes(row: Bits, a: Bits, b: Bits) -> Bool {
 proof fn mixtures_fit(row: Bits, a: Bits, b: Bits, stuck: Stuck) {
   claim if mixes(row, a, b) and fit(a, stuck) and fit(b, stuck) { fit(row, stuck) }
 
+  // Each pointer fits or doesn't, whatever the others hold.
   fitting_by_field(row, stuck)
   fitting_by_field(a, stuck)
   fitting_by_field(b, stuck)
@@ -40,24 +41,11 @@ proof fn rivals_keep_forced(rival: Bits, stuck: Stuck) {
   claim keeps_forced(rival, idle(stuck))
 
   fitting_by_field(rival, stuck)
-  fitting_by_field(idle(stuck), stuck)
   prove every pointer in 0..pointer_count {
     if is_in_use(field(idle(stuck), pointer)) {
       field(rival, pointer) == field(idle(stuck), pointer)
     }
-  } by {
-    prove field_fits(rival, stuck, pointer) and field_fits(idle(stuck), stuck, pointer) by {
-      cases pointer
-    }
-
-    frozen_field(rival, stuck, pointer)
-    frozen_field(idle(stuck), stuck, pointer)
   }
-}
-
-proof fn frozen_field(row: Bits, stuck: Stuck, pointer: Pointer) {
-  require field_fits(row, stuck, pointer), field(stuck.cells, pointer) == all_nine
-  claim field(row, pointer) == field(stuck.values, pointer)
 }
 
 // The pointer is free in the idle row, and the rival aims it at the cell.
@@ -93,13 +81,12 @@ proof fn addressed_at(row: Bits, cell: Cell) {
       != (is_in_use(c) and c & 0xff == cell))
 
   unfold addressed(row)
-  prove not bits.zeros.holds(cell)
+
+  // Each pointer flips just the cell at its address.
   address_at(a, cell)
   address_at(b, cell)
   address_at(c, cell)
   bits.xor_at(bits.zeros, address_in(a), cell)
-  bits.xor_at(bits.zeros.xor(address_in(a)), address_in(b), cell)
-  bits.xor_at(bits.zeros.xor(address_in(a)).xor(address_in(b)), address_in(c), cell)
 }
 
 // From its `at`th on, the order's pointers are those that the rival aims at the targets, lowest
@@ -161,10 +148,6 @@ proof fn some_order_follows(rival: Bits, idle_row: Bits, targets: Bits) {
         and serves(rival, idle_row, order[2], third) {
       follows(rival, idle_row, order, 0, targets)
     }
-  } by {
-    prove follows(rival, idle_row, order, 3, third.rest())
-    prove follows(rival, idle_row, order, 2, third)
-    prove follows(rival, idle_row, order, 1, second)
   }
 
   prove serves(rival, idle_row, 0, targets)
@@ -203,9 +186,6 @@ proof fn every_order_is_listed(one: Pointer, two: Pointer) {
   claim any order in orders {
     order[0] == one and order[1] == two and order[2] == 3 - one - two
   }
-
-  order = orders[2 * one + Int(two > 3 - one - two)]
-  prove order[0] == one and order[1] == two and order[2] == 3 - one - two by { cases one, two }
 }
 
 // The rival aims the pointer at the first of the targets, if there are any.

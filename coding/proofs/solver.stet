@@ -60,8 +60,6 @@ proof fn selector_cells_are_pivots(cells: Bits) {
     every other in 0..selector_size {
       generators[one].holds(selector_cells[other]) == (one == other)
     }
-  } by {
-    generators_spell_one_bit(one, other)
   }
 
   prove every mask: Bits {
@@ -71,30 +69,9 @@ proof fn selector_cells_are_pivots(cells: Bits) {
   }
 }
 
-proof fn selector_cell_is_bit(row: Bits, bit: Int) {
-  require 0 <= bit < selector_size
-  claim row.holds(selector_cells[bit]) == has_bit(selector_of(row), bit) by { cases bit }
-}
-
-proof fn generators_spell_one_bit(one: Int, other: Int) {
-  require 0 <= one < selector_size, 0 <= other < selector_size
-  claim generators[one].holds(selector_cells[other]) == (one == other)
-
-  prove selector_of(generators[one]) == u64(1) << one by { cases one }
-
-  selector_cell_is_bit(generators[one], other)
-}
-
 proof fn blank_selector_names_zeros(mask: Bits) {
   require is_mask(mask), misses_pivots(mask, selector_cells, 0, 0)
   claim mask == bits.zeros
-
-  selector = selector_of(mask)
-  unfold misses_pivots(mask, selector_cells, 0, 0)
-  if selector != 0 {
-    prove selector.trailing_zeros() < selector_size and has_bit(selector, selector.trailing_zeros())
-    selector_cell_is_bit(mask, selector.trailing_zeros())
-  }
 
   only_the_selector_matters(mask, bits.zeros)
 }
@@ -120,14 +97,11 @@ proof fn one_pivot_left(
   claim misses(mask, cells) or mask.intersection(cells) == toggles[next].intersection(cells)
 
   unfold pivots_decide(cells, pivots, rank, next)
-  unfold misses_pivots(mask, pivots, rank, next + 1)
   if mask.holds(pivots[next]) {
     masks_combine(mask, toggles[next])
     bits.xor_by_cell(mask, toggles[next])
     prove misses_pivots(mask.xor(toggles[next]), pivots, rank, next)
     misses_combine(mask, toggles[next], cells)
-  } else {
-    prove misses_pivots(mask, pivots, rank, next)
   }
 }
 
@@ -139,7 +113,6 @@ proof fn dropping_a_pivot(cells: Bits, pivots: Pivots, toggles: Toggles, rank: I
   }
 
   if not toggles[next].intersection(cells).is_empty() { return }
-  prove toggles[next].intersection(cells) == bits.zeros
   prove every mask: Bits {
     if is_mask(mask) and misses_pivots(mask, pivots, rank, next + 1) { misses(mask, cells) }
   } by {
@@ -173,18 +146,9 @@ proof fn trading_a_pivot(
   claim pivots_decide(cells, traded, rank + 1, next + 1)
 
   bits.intersection_at(toggles[next], cells, cell)
-  prove toggles[next].intersection(cells).holds(cell)
   prove every mask: Bits {
     if is_mask(mask) and misses_pivots(mask, traded, rank + 1, next + 1) { misses(mask, cells) }
   } by {
-    unfold misses_pivots(mask, traded, rank + 1, next + 1)
-    prove not mask.holds(traded[rank])
-    prove every index in 0..selector_size {
-      if is_in_play(index, rank, next + 1) { traded[index] == pivots[index] }
-    }
-
-    prove misses_pivots(mask, pivots, rank, next + 1)
     one_pivot_left(mask, cells, pivots, toggles, rank, next)
-    bits.intersection_at(mask, cells, cell)
   }
 }

@@ -28,7 +28,6 @@ proof fn fitting_a_part(row: Bits, known: Stuck, truth: Stuck) {
   require is_part_of(known, truth), truth.conflicts(row).is_empty()
   claim known.conflicts(row).is_empty()
 
-  unfold is_part_of(known, truth)
   prove truth.conflicts(row) == bits.zeros
   prove known.conflicts(row) == bits.zeros
 }
@@ -59,7 +58,6 @@ proof fn stuck_cells_stay_stuck(entry: Entry, known: Stuck, wanted: Bits, found:
       not found.xor(wanted).without(known.cells).is_empty()
     }
   } by {
-    prove known.conflicts(wanted).is_empty()
     no_known_cell_is_wrong(known, truth, wanted, found)
   }
 }
@@ -72,7 +70,6 @@ proof fn no_known_cell_is_wrong(known: Stuck, truth: Stuck, wanted: Bits, found:
   claim found == wanted
 
   unfold is_part_of(known, truth)
-  unfold is_explained(truth, wanted, found)
   prove known.conflicts(wanted) == bits.zeros
   wrong = found.xor(wanted)
   prove wrong.without(known.cells) == bits.zeros
