@@ -6,6 +6,8 @@ part of stuckbits
 // cells call for, and no later row outranks it.
 spec fn Store.has_put(self, entry: Entry, receipt: Receipt) -> Bool {
   was_left_with(receipt.row, entry)
+    and (last Cells.read(receipt.row) returned held
+      and codec.pointers_spent(held) == receipt.pointers_spent)
     and rows.needs(receipt.pointers_spent, receipt.row, entry)
     and not @outranked.has(entry.slot)
 }
