@@ -14,7 +14,7 @@
 3. A row that can't hold a record is retired before success is reported. A row that can hold it
    isn't retired.
 4. Writing one record never harms another, and a write that's refused leaves the old record readable,
-   or says that it's lost.
+   or says that it's lost. The same goes for an inspection.
 5. A row never has less tolerance than it reports. A cell that wears out as the inspection ends
    counts as the first of the further failures.
 
@@ -26,6 +26,12 @@
   one of the slot's retired rows was too frozen to erase. Then it reads as that row's old record.
 - Rule 1 relies on the check in one case: cells that change by themselves in a spare, until it passes
   for another slot's entry. For random damage that's about one chance in 2^36 for each slot.
+- If a write or an inspection finds that a spare has frozen with such an entry, the spares before it
+  go out of use, and that slot's next write moves past it. Until then, a restart gives the frozen entry.
+- An inspection can wear a row until it can't hold its own record. With no spare that will do, it
+  retires the row and fails with `:record_lost`.
+- A slot whose record was reported lost reads as `:damaged` until it's written again, unless one of
+  its rows was too frozen to erase.
 - A row is retired by the first record that it can't hold, though it might hold others. The exception
   is when no spare will do either: the write is refused, and the row stays in use with its old record.
 - A retired row stays retired after `format`, unless it's too worn to show its mark. That takes more

@@ -41,7 +41,7 @@ fn main() {
 | `Store.open(slots)` | Finds the records again, from the cells alone. |
 | `write(slot, record)` | Returns the row it used, the pointers it spent and how many rows it retired. With no spare that will do, it fails with `:no_room` and keeps the old record, or with `:record_lost` if failing cells have taken that too. |
 | `read(slot)` | Returns the record, or fails with `:damaged` if it finds that a cell has changed since. |
-| `inspect(row)` | Reports a row's use, stuck cells, spent pointers and remaining tolerance. It flips every cell twice, so call it sparingly. |
+| `inspect(row)` | Reports a row's use, stuck cells, spent pointers and remaining tolerance. It flips every cell twice, so call it sparingly. If that wears cells out, it writes the record again, and can fail as a write does. |
 | `spares_left()` | Counts the rows that are still free. |
 
 `Chip.wearing` simulates cells that wear out as they're written. For real memory, provide the three
@@ -63,21 +63,45 @@ include the simulated chip. A write takes another pass each time that it finds m
 | 30 | 30 ns | 9 µs | 2.5 | 41,186 |
 
 ## What's proved
-- A write only succeeds once the slot's row has been read back, and it doesn't write there again.
-- Before it succeeds, it has run the retirement of every row that it tried and couldn't use.
+**Of the codec,** for every record and every set of stuck cells:
+- An encoded row decodes to its record and slot, and agrees with the stuck cells.
+- No other such row spends fewer pointers, and `encode` only gives up if there's none.
+- If any mask fits, no pointer is spent, unless all nine of a pointer's cells are stuck.
+
+**Of records,** as long as the cells keep what was last read from them:
+- After a write succeeds, `read` returns exactly that record.
+- A write leaves every other record readable, and its slot's old one too if it fails with `:no_room`.
+  An inspection leaves them all readable, except its own row's if it fails with `:record_lost`.
+- After any such calls, `open` with the same number of slots finds each of those records again. This
+  leaves out a slot whose entry turned up in a spare that couldn't be erased, until that slot's next
+  successful write. It also supposes that no damaged spare turns into an entry as `open` erases it.
+
+Each of those is a claim about one call, and terms/recovery.stet says how they fit together.
+
+**Of rows:**
+- A write takes the first row that can hold its record, and its receipt has the fewest pointers that
+  the row's stuck cells allow. It's only refused if there's no such slot, or if neither the slot's row
+  nor any spare will do. It passes over a row that shows the retirement mark, and a slot's row that
+  an unerasable spare outranks. Otherwise it never retires a row that could hold the record.
+- By the time a write succeeds, each row that it passed over shows the mark, or was given the mark
+  and didn't show it when it was read back. That Store never uses or writes such a row again.
 - A write never moves another slot or touches its row, and no two slots ever share a row.
 - A read writes nothing, reads at most one row, and only returns a record that the row decodes to for
   that slot.
 - The retries on one row come to an end, whatever its cells do.
 
-That the row which was read back decodes to the record is **checked on every write**.
+The proofs are about calls that return, so they don't rule out a panic.
 
 These are **only tested**:
-- Encoding, decoding, and spending the fewest pointers. They're compared with a plain decoder and a
-  search of all 131,072 masks.
-- That a write succeeds whenever a row can hold it, that a retired row stays out of use, that `open`
-  finds every record, and that a refused write keeps the old one. The store is compared with a model
-  that knows every stuck cell, and run on chips that wear out in the middle of writes.
-- `inspect` and the tolerance that it reports, and that one changed cell never gives a wrong record.
+- That a row has the layout that codec.stet describes, and how its spent pointers are counted. The
+  claims take `decode` and `pointers_spent` as given, and tests compare them with a plain decoder.
+- Tolerance, including that any 5 stuck cells can be masked and any 8 survived. It's compared with a
+  plain version, and tried with cells that are chosen to do harm.
+- `format`, `spares_left`, a receipt's count of retired rows, and what `inspect` reports. The store is
+  compared with a model that knows every stuck cell and searches all 131,072 masks. It's also run on
+  chips that wear out in the middle of writes and inspections.
+- That the mark is recognized through 64 stuck cells, that a retired row stays out of use after a
+  restart, and that one working masked cell is enough to erase an entry.
+- That one changed cell never gives a wrong record.
 
 NOTES.md has the rules, and says what can happen once a cell fails under a stored record.
