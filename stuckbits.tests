@@ -306,3 +306,16 @@ test "a spare that freezes with an entry as it's inspected can't outrank the nex
     expect health == :retired
   }
 }
+
+// With these twelve cells set, a blank row is slot 0's entry for a record of zeros.
+test "cells that stuck in a spare before a write can't undo it at the next restart" {
+  var chip = Chip.new(4)
+  var store = format(edit chip, 1)
+  for cell in [176, 178, 179, 181, 182, 183, 184, 185, 186, 188, 189, 191] {
+    chip.stick(3, cell, true)
+  }
+
+  receipt = with Cells = edit chip { store.write(0, filled(9)) }
+  expect read(edit chip, 1, 0) == filled(9)
+  expect receipt == Receipt { row: 0, pointers_spent: 0, rows_retired: 0 }
+}
