@@ -229,6 +229,11 @@ pub fn Store.write(edit self, slot: Int, record: Record) -> Receipt fails Proble
     if succeeds and reads_as(now) { @holds(entry, now) }
   }
 
+  // It's the one that `open` would find, whichever cells had failed before the call.
+  claim every now: List<Bits> {
+    if succeeds and reads_as(now) and has_rows(now.size) { @is_unrivaled(slot, now) }
+  }
+
   // No other record is harmed, and nor is the old one if there's no room.
   claim every kept: Entry {
     if kept.slot != slot { @still_holds(kept, old self) }

@@ -12,6 +12,12 @@ pub spec fn Store.holds(self, entry: Entry, memory: [Bits]) -> Bool {
   @row_of.get(entry.slot) is some(row) and row < memory.size and codec.decode(memory[row]) == entry
 }
 
+// No spare after the slot's row passes for one of its entries.
+pub spec fn Store.is_unrivaled(self, slot: Int, memory: [Bits]) -> Bool {
+  @row_of.get(slot) is some(home)
+    and every row, held in memory { row < @row_of.size or row <= home or not is_for(slot, held) }
+}
+
 // No row outranks a slot's own without the store knowing of it.
 pub spec fn Store.describes(self, memory: [Bits]) -> Bool {
   every row, held in memory { @accounts_for(row, codec.decode(held)) }

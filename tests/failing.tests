@@ -1,0 +1,63 @@
+// Makes cells fail between calls, in the ways that random ones almost never would.
+
+import random { Rng }
+import stuckbits { Record, Store }
+import ../bits
+import ../cells { Cells }
+import ../codec { Entry }
+import ../helpers { random_record }
+import ../plain
+import ../simulated { Chip }
+
+const slot_count = 3
+const row_count = 12
+
+// Sticks just the cells that it takes for a row to pass for one of a slot's entries.
+fn forge(edit chip: Chip, row: u32, slot: codec.Slot) {
+  held = chip.peek(row)
+  record = plain.decode(held)?.record else [u8(0); 22]
+  forged = plain.row_for(Entry { slot, record }, held)
+  for cell in 0..256 {
+    if held.has(cell) != forged.has(cell) { chip.stick(row, cell, forged.has(cell)) }
+  }
+}
+
+fn freeze(edit chip: Chip, row: u32, count: Int) {
+  for cell in 0..count { chip.freeze(row, cell) }
+}
+
+test "whatever failed before it, a record survives restarts until another cell fails" (seed: Int) {
+  var rng = random.new(seed), chip = Chip.new(row_count)
+  var store = with Cells = edit chip { Store.format(slot_count) }
+
+  // The records that have been acknowledged since the last failure.
+  var promised = Map<Int, Record>()
+  for _ in 0..60 {
+    (slot, row) = (rng.below(slot_count), u32(rng.below(row_count)))
+    match rng.below(10) {
+      0 => {
+        forge(edit chip, row, slot)
+        promised.clear()
+      }
+      1 => freeze(edit chip, row, if rng.chance(0.5) { 60 } else { 256 })
+      2 => store = with Cells = edit chip { Store.open(slot_count) }
+      3 => _ = with Cells = edit chip { store.inspect(row) }
+      else => with Cells = edit chip {
+        record = random_record(edit rng)
+        {
+          _ = store.write(slot, record)
+          promised[slot] = record
+        } catch problem {
+          expect problem == :no_room or (problem == :record_lost and not promised.has(slot))
+        }
+      }
+    }
+
+    with Cells = copy chip {
+      restarted = Store.open(slot_count)
+      for kept, record in promised {
+        expect store.read(kept) == record and restarted.read(kept) == record
+      }
+    }
+  }
+}
