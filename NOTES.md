@@ -24,10 +24,9 @@
   row can pass the 16-bit check, and give a wrong record.
 - A spare that's damaged can't say whose it was. After a restart its slot reads as `:damaged`, unless
   one of the slot's retired rows was too frozen to erase. Then it reads as that row's old record.
-- Rule 1 relies on the check in one case: cells that change by themselves in a spare, until it passes
-  for another slot's entry. For random damage that's about one chance in 2^36 for each slot.
-- If a write or an inspection finds that a spare has frozen with such an entry, the spares before it
-  go out of use, and that slot's next write moves past it. Until then, a restart gives the frozen entry.
+- Cells that change by themselves can make a spare pass for a slot's entry. If a restart comes before
+  that slot's next write, the slot reads as that entry and moves there. Otherwise the write erases it.
+  If it's frozen, retired or another slot's row, the write moves past it instead, or is refused.
 - An inspection can wear a row until it can't hold its own record. With no spare that will do, it
   retires the row and fails with `:record_lost`.
 - A slot whose record was reported lost reads as `:damaged` until it's written again, unless one of

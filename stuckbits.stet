@@ -48,14 +48,7 @@ pub data Wear {
 }
 
 // All of this is worked out again by `open`, and none of it says which cells are bad.
-pub type Store {
-  row_of: List<u32>,
-  next_spare: u32,
-
-  // Slots that a later row claims, because it froze with an entry of theirs that we didn't put
-  // there. They have to move past it before another write is acknowledged.
-  outranked: Set<Slot> = Set(),
-} where row_of.size <= codec.max_slots
+pub type Store { row_of: List<u32>, next_spare: u32 } where row_of.size <= codec.max_slots
   // No two slots share a row, and no slot's row will be given out as a spare.
   claim @row_of.size <= @next_spare
   claim every row in @row_of { row < @next_spare }
@@ -64,18 +57,8 @@ pub type Store {
   }
   // A slot is in its own row or a spare, which is where `open` looks for it.
   claim every slot, row in @row_of { row == slot or row >= @row_of.size }
-  // The store never forgets an entry that could outrank a slot's.
-  claim every method { @remembers(old self) }
-  claim every pub method { @accounts_for_call(old self) }
-  claim every pub method { @still_describes(old self) }
-  // A slot is only outranked by a row that couldn't be erased.
-  claim every method {
-    every slot: Slot {
-      not @outranked.has(slot)
-        or (old @outranked).has(slot)
-        or any rows.erase(_, _) returned some(frozen) { frozen.slot == slot }
-    }
-  }
+  // No call gives a slot a rival, unless that's in a row which couldn't be erased.
+  claim every pub method { @made_no_rival(old self) }
   // A row that has been dropped is never used or written again.
   claim every method {
     every row: u32 {
@@ -94,7 +77,13 @@ pub fn Store.format(slot_count: SlotCount) -> Store fails Problem uses Cells {
   }
 
   var store = Store.open(slot_count)
-  for slot in 0..slot_count { _ = store.write(slot, [0; record_size]) }
+  for slot in 0..slot_count {
+    // `open` has just given the slot the last row that claims it, so no later row is a rival.
+    row = store.row_of[slot]
+    entry = Entry { slot, record: [0; record_size] }
+    _ = store.overwrite(row, entry, before: Cells.read(row), earliest: row)
+  }
+
   store
 }
 
@@ -111,20 +100,17 @@ pub fn Store.open(slot_count: SlotCount) -> Store fails Problem uses Cells {
     fails :too_few_rows and any Cells.row_count returned count { count < slot_count }
   }
 
-  claim if succeeds {
-    result.row_of.size == slot_count and result.outranked.is_empty()
-  }
+  claim if succeeds { result.row_of.size == slot_count }
 
   // It finds each record that an earlier store held.
   claim every memory: List<Bits> {
     if succeeds and reads_as(memory) and has_rows(memory.size) {
-      result.describes(memory) and every earlier: Store {
+      every earlier: Store {
         every entry: Entry {
           if earlier.slot_count() == slot_count
-              and earlier.describes(memory)
               and earlier.holds(entry, memory)
-              and not earlier.outranked.has(entry.slot) {
-            result.holds(entry, memory)
+              and earlier.is_unrivaled(entry.slot, memory) {
+            result.holds(entry, memory) and result.is_unrivaled(entry.slot, memory)
           }
         }
       }
@@ -205,7 +191,6 @@ pub fn Store.write(edit self, slot: Int, record: Record) -> Receipt fails Proble
   spec is_slot = 0 <= slot < old @row_of.size
   spec entry = Entry { slot, record }
   spec home = old @row_of[slot]
-  spec is_outranked = (old @outranked).has(slot)
 
   // Other slots stay where they are, and their rows aren't touched.
   claim @row_of.size == old @row_of.size
@@ -245,17 +230,23 @@ pub fn Store.write(edit self, slot: Int, record: Record) -> Receipt fails Proble
 
   // It takes the first row that will do, and is only refused if there's none.
   claim (fails :no_such_slot) == not is_slot
-  claim if is_slot and (fails or result.row != home) { is_outranked or is_no_use(home, entry) }
+  claim if is_slot and (fails or result.row != home) {
+    (old self).was_outranked(slot) or is_no_use(home, entry)
+  }
+
   claim if is_slot and fails { @has_no_spares() and (fails :no_room or fails :record_lost) }
 
   // A row that can hold the record isn't retired.
-  claim before rows.erase(row, _) {
-    is_slot and (is_no_use(row, entry) or (row == home and is_outranked))
+  claim before rows.erase(row, pattern) {
+    pattern == bits.zeros
+      or (is_slot and (is_no_use(row, entry) or (row == home and (old self).was_outranked(slot))))
   }
 
   row = @row_of.get(slot) else fail :no_such_slot
   prove every other, used in @row_of { other == slot or used != row }
-  @overwrite(row, Entry { slot, record }, before: Cells.read(row))
+  before = Cells.read(row)
+  earliest = @clear_rivals(slot)
+  @overwrite(row, Entry { slot, record }, before, earliest)
 }
 
 // Tests every cell of a row, and reports its remaining tolerance. That wears the row as much as two
@@ -331,18 +322,38 @@ fn Store.mend(edit self, row: u32, before: Bits) -> Int? fails Problem {
 
   // What the probe left may pass the check, so it mustn't be taken for the old record.
   if held is some(entry) and @row_of.get(entry.slot) == row {
-    receipt = @overwrite(row, entry, before)
+    earliest = @clear_rivals(entry.slot)
+    receipt = @overwrite(row, entry, before, earliest)
     return if receipt.row == row { receipt.pointers_spent } else { none }
   }
 
   was_spare = row >= @next_spare
-  @erase(row, bits.zeros)
+  @erase(row)
   if was_spare and row < @next_spare { none } else { 0 }
 }
 
-// Puts an entry in its slot's row, or else in a spare. `before` is what that row held while it had
-// the slot's last record, and is what to go back to if no row will do.
-fn Store.overwrite(edit self, row: u32, entry: Entry, before: Bits) -> Receipt fails Problem {
+// A slot's rivals are the other rows that `open` could take for its own: old copies that froze, and
+// rows that failing cells have turned into its entries. This erases those that are in free spares,
+// and returns the earliest row that outranks the rest.
+fn Store.clear_rivals(edit self, slot: Slot) -> u32 {
+  proved require slot < @row_of.size
+
+  for row in reverse u32(@row_of.size)..Cells.row_count() {
+    if not is_for(slot, Cells.read(row)) or row == @row_of[slot] { continue }
+    if row >= @next_spare { @erase(row) }
+    if is_for(slot, Cells.read(row)) { return row + 1 }
+  }
+
+  0
+}
+
+fn is_for(slot: Int, held: Bits) -> Bool { codec.decode(held)?.slot == slot }
+
+// Puts an entry in its slot's row, or else in a spare, but in no row before `earliest`. `before` is
+// what the slot's row held while it had the last record, and is what to go back to if no row will
+// do.
+fn Store.overwrite(edit self, row: u32, entry: Entry, before: Bits, earliest: u32) -> Receipt
+    fails Problem {
   proved require @row_of.get(entry.slot) == row
   claim @row_of == (old @row_of).with_item_at(entry.slot, if succeeds { result.row } else { row })
   claim (old self).only_wrote_spares_and(row)
@@ -351,15 +362,13 @@ fn Store.overwrite(edit self, row: u32, entry: Entry, before: Bits) -> Receipt f
   claim if succeeds { @has_put(entry, result) }
   claim if succeeds and result.row != row { result.row >= old @next_spare and rows.is_retired(row) }
   claim if fails or result.row != row {
-    (old @outranked).has(entry.slot)
-      or rows.is_marked_retired(before)
-      or rows.cannot_hold(row, entry)
+    row < earliest or rows.is_marked_retired(before) or rows.cannot_hold(row, entry)
   }
 
   claim if fails { @has_no_spares() and (fails :no_room or fails :record_lost) }
   claim if fails :no_room { was_left_with(row, codec.decode(before)) }
 
-  is_usable = not rows.is_marked_retired(before) and not @outranked.has(entry.slot)
+  is_usable = not rows.is_marked_retired(before) and row >= earliest
   if is_usable and rows.put(row, entry) is some(held) {
     return Receipt { row, pointers_spent: codec.pointers_spent(held), rows_retired: 0 }
   }
@@ -371,7 +380,7 @@ fn Store.overwrite(edit self, row: u32, entry: Entry, before: Bits) -> Receipt f
     if rows.restore(row, before, kept) { fail :no_room }
   }
 
-  _ = @retire(row)
+  _ = retire(row)
   fail :record_lost
 }
 
@@ -396,7 +405,7 @@ fn Store.move(edit self, entry: Entry) -> Receipt? {
   var rows_retired = 0
   for row in @next_spare..Cells.row_count() {
     invariant @next_spare == row and @row_of == old @row_of
-    invariant @remembers(old self) and @accounts_for_writes()
+    invariant @accounts_for_writes()
     invariant (old self).only_wrote_spares_and(old @row_of[entry.slot])
     invariant every Cells.write(target, _) returned _ { target < row }
     invariant every passed in old @next_spare..row { rows.is_retired(passed) }
@@ -407,41 +416,29 @@ fn Store.move(edit self, entry: Entry) -> Receipt? {
 
     if rows.put(row, entry) is some(held) {
       left = replace(edit @row_of[entry.slot], row)
-      _ = @outranked.swap_remove(entry.slot)
-      rows_retired += Int(@retire(left))
+      rows_retired += Int(retire(left))
       return Receipt { row, pointers_spent: codec.pointers_spent(held), rows_retired }
     }
 
-    rows_retired += Int(@retire(row))
+    rows_retired += Int(retire(row))
   }
 
   none
 }
 
 // Marks a row as retired, and returns false if it already was.
-fn Store.retire(edit self, row: u32) -> Bool {
-  claim rows.is_retired(row) and rows.only_touches(row)
-  claim @accounts_for_read(row)
-  claim @row_of == old @row_of
-  claim if row < old @next_spare {
-    @next_spare == old @next_spare
-  } else {
-    @next_spare >= old @next_spare
-  }
+fn retire(row: u32) -> Bool {
+  claim rows.is_retired(row) and rows.only_touches(row) and is_erased(row)
 
   if rows.is_marked_retired(Cells.read(row)) { return false }
-  @erase(row, rows.retired_mark)
+  _ = rows.erase(row, rows.retired_mark)
   true
 }
 
-fn Store.erase(edit self, row: u32, pattern: Bits) {
-  claim @accounts_for_read(row) and rows.only_touches(row) and @row_of == old @row_of
+// A spare that's frozen with an entry goes out of use, and so do those before it, which it
+// outranks.
+fn Store.erase(edit self, row: u32) {
+  claim is_erased(row) and rows.only_touches(row) and @row_of == old @row_of
 
-  frozen = rows.erase(row, pattern) else return
-  if row >= @row_of.size and @row_of.get(frozen.slot) is some(current) and current < row {
-    @outranked.add(frozen.slot)
-
-    // A spare before this row would be outranked too. `open` passes over those as well.
-    @next_spare = max(@next_spare, row + 1)
-  }
+  if rows.erase(row, bits.zeros) is not none { @next_spare = max(@next_spare, row + 1) }
 }

@@ -3,19 +3,26 @@
 part of stuckbits
 
 // The receipt's row was last seen with the entry, which took no more pointers than the row's stuck
-// cells call for, and no later row outranks it.
+// cells call for.
 spec fn Store.has_put(self, entry: Entry, receipt: Receipt) -> Bool {
   was_left_with(receipt.row, entry)
     and (last Cells.read(receipt.row) returned held
       and codec.pointers_spent(held) == receipt.pointers_spent)
     and rows.needs(receipt.pointers_spent, receipt.row, entry)
-    and not @outranked.has(entry.slot)
 }
 
 // The row was seen to be retired, or its read-backs show that no encoding of the entry fits it.
 spec fn is_no_use(row: u32, entry: Entry) -> Bool {
   (any Cells.read(target) returned held { target == row and rows.is_marked_retired(held) })
     or rows.cannot_hold(row, entry)
+}
+
+// A later row was seen to pass for the slot's entry, and it wasn't a free spare or couldn't be
+// erased.
+spec fn Store.was_outranked(self, slot: Int) -> Bool {
+  @row_of.get(slot) is some(home)
+    and ((any Cells.read(row) returned held { home < row < @next_spare and is_for(slot, held) })
+      or froze_after(home, slot))
 }
 
 // Each spare that the call tried or skipped either took the entry, or was no use and is retired.

@@ -1,9 +1,9 @@
 // The terms in which a store claims that its records can be found again.
 //
-// A `memory` here is what every row holds between two calls. `open` returns a store that describes
-// the memory, and each later call leaves it so. After a write succeeds, the store holds its entry
-// until the slot is written again or reported lost. If a store holds an entry, then `read` returns
-// it, and unless its slot is outranked, the next store to be opened holds it too.
+// A `memory` here is what every row holds between two calls. After a write succeeds, the store
+// holds its entry and the slot is unrivaled, and later calls keep it so until the slot is written
+// again or reported lost. If a store holds an entry, then `read` returns it, and if its slot is
+// unrivaled, both are true of the next store to be opened.
 
 part of stuckbits
 
@@ -18,19 +18,6 @@ pub spec fn Store.is_unrivaled(self, slot: Int, memory: [Bits]) -> Bool {
     and every row, held in memory { row < @row_of.size or row <= home or not is_for(slot, held) }
 }
 
-// No row outranks a slot's own without the store knowing of it.
-pub spec fn Store.describes(self, memory: [Bits]) -> Bool {
-  every row, held in memory { @accounts_for(row, codec.decode(held)) }
-}
-
-spec fn Store.accounts_for(self, row: Int, held: Entry?) -> Bool {
-  if held is some(entry) and entry.slot < @row_of.size <= row {
-    row < @next_spare and (row <= @row_of[entry.slot] or @outranked.has(entry.slot))
-  } else {
-    true
-  }
-}
-
 spec fn Store.still_holds(self, entry: Entry, before: Store) -> Bool {
   every earlier: List<Bits> {
     every now: List<Bits> {
@@ -39,12 +26,21 @@ spec fn Store.still_holds(self, entry: Entry, before: Store) -> Bool {
   }
 }
 
-spec fn Store.still_describes(self, before: Store) -> Bool {
+spec fn Store.made_no_rival(self, before: Store) -> Bool {
   every earlier: List<Bits> {
     every now: List<Bits> {
-      if became(earlier, now) and before.describes(earlier) { @describes(now) }
+      every slot, home in @row_of {
+        not (became(earlier, now) and before.is_unrivaled(slot, earlier))
+          or @is_unrivaled(slot, now)
+          or froze_after(home, slot)
+      }
     }
   }
+}
+
+// The call tried to erase a row after `home`, and it was left with one of the slot's entries.
+spec fn froze_after(home: u32, slot: Int) -> Bool {
+  any rows.erase(row, _) returned some(frozen) { row > home and frozen.slot == slot }
 }
 
 // The memory held `earlier` as the call began, and the call has left `now`. The rows that it wrote

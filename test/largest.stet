@@ -2,13 +2,10 @@
 // panics if a record doesn't read back after the store is opened again.
 
 import random { Rng }
-import stuckbits { Record, Store }
+import stuckbits { Record, SlotCount, Store }
 import stuckbits/cells { Cells }
 import stuckbits/codec
 import stuckbits/simulated { Chip }
-
-const slot_count = codec.max_slots
-const row_count = 2 * slot_count
 
 fn random_record(edit rng: Rng) -> Record {
   var record = [u8(0); stuckbits.record_size]
@@ -16,7 +13,7 @@ fn random_record(edit rng: Rng) -> Record {
   record
 }
 
-fn worn_chip(stuck_per_row: Int, edit rng: Rng) -> Chip {
+fn worn_chip(row_count: u32, stuck_per_row: Int, edit rng: Rng) -> Chip {
   var chip = Chip.new(row_count)
   for row in u32(0)..row_count {
     while chip.stuck_cells(row).count() < stuck_per_row {
@@ -31,10 +28,11 @@ fn nanoseconds_each(start: MonotonicTime, count: Int) -> Int {
   (Clock.monotonic() - start).micros() * 1000 / count
 }
 
-fn measure(stuck_per_row: Int) -> List<Int> {
+fn measure(slot_count: SlotCount, spares: Int, stuck_per_row: Int) {
+  row_count = u32(slot_count + spares)
   var rng = random.new(stuck_per_row)
   records = List.filled_by(slot_count, _ => random_record(edit rng))
-  with Cells = worn_chip(stuck_per_row, edit rng) {
+  with Cells = worn_chip(row_count, stuck_per_row, edit rng) {
     var store = Store.format(slot_count), pointers = 0
     var start = Clock.monotonic()
     for slot, record in records { pointers += store.write(slot, record).pointers_spent }
@@ -50,7 +48,18 @@ fn measure(stuck_per_row: Int) -> List<Int> {
     var retired = 0
     start = Clock.monotonic()
     for row in u32(0)..row_count { retired += Int(store.inspect(row) == :retired) }
-    [stuck_per_row, read_time, write_time, nanoseconds_each(start, row_count), pointers, retired]
+    inspect_time = nanoseconds_each(start, row_count)
+    numbers = [
+      slot_count,
+      spares,
+      stuck_per_row,
+      read_time,
+      write_time,
+      inspect_time,
+      pointers,
+      retired,
+    ]
+    print_line(numbers.map(number => number.with_commas()))
   }
 }
 
@@ -59,8 +68,12 @@ fn print_line(columns: [Text]) {
 }
 
 fn main() {
-  print_line(["stuck cells", "read ns", "write ns", "inspect ns", "pointers", "retired"])
-  for stuck_per_row in [0, 5, 10, 15, 20, 25, 30] {
-    print_line(measure(stuck_per_row).map(number => number.with_commas()))
-  }
+  print_line([
+    "slots", "spares", "stuck cells", "read ns", "write ns", "inspect ns", "pointers", "retired",
+  ])
+  for stuck_per_row in [0, 5, 10, 15, 20, 25] { measure(codec.max_slots, 64, stuck_per_row) }
+
+  // Most of these rows need a spare, and every write reads each spare, so there are fewer slots.
+  measure(4096, 4096, 30)
+  measure(256, 65_536, 30)
 }
