@@ -319,3 +319,32 @@ test "cells that stuck in a spare before a write can't undo it at the next resta
   expect read(edit chip, 1, 0) == filled(9)
   expect receipt == Receipt { row: 0, pointers_spent: 0, rows_retired: 0 }
 }
+
+// A chip whose slots 0 and 1 have moved to rows 2 and 3.
+fn chip_with_moved_slots(row_count: u32) -> Chip {
+  var chip = Chip.new(row_count)
+  _ = format(edit chip, 2)
+  for slot in 0..2 {
+    wear_out(edit chip, u32(slot))
+    expect write(edit chip, 2, slot, 0x5a).row == 2 + slot
+  }
+
+  chip
+}
+
+test "one stuck cell and a restart don't cost a slot its spare" {
+  var chip = chip_with_moved_slots(4)
+  chip.stick(2, 0, true)
+  expect read(edit chip, 2, 0) fails :damaged
+  expect write(edit chip, 2, 0, 1) == Receipt { row: 2, pointers_spent: 0, rows_retired: 0 }
+  expect read(edit chip, 2, 0) == filled(1) and read(edit chip, 2, 1) == filled(0x5a)
+}
+
+test "formatting again keeps the good spares before a frozen one" {
+  var chip = chip_with_moved_slots(5)
+  freeze_row(edit chip, 3)
+  expect write(edit chip, 2, 1, 7).row == 4
+
+  _ = format(edit chip, 2)
+  expect read(edit chip, 2, 0) == filled(0) and read(edit chip, 2, 1) == filled(0)
+}
