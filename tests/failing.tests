@@ -1,4 +1,4 @@
-// Makes cells fail between calls, in the ways that random ones almost never would.
+// Makes cells fail between calls, often in ways that random ones almost never would.
 
 import random { Rng }
 import stuckbits { Record, Store }
@@ -58,6 +58,53 @@ test "whatever failed before it, a record survives restarts until another cell f
       for kept, record in promised {
         expect store.read(kept) == record and restarted.read(kept) == record
       }
+    }
+  }
+}
+
+// A row with eight stuck cells or fewer holds any record.
+fn sound_rows(chip: Chip) -> List<u32> {
+  List.filled_by(row_count, row => u32(row)).filter(row => chip.stuck_cells(row).count() <= 8)
+}
+
+test "no failure, restart or format takes a sound row out of use" (seed: Int) {
+  var rng = random.new(seed), chip = Chip.new(row_count)
+  var store = with Cells = edit chip { Store.format(slot_count) }
+  var used: List<u32> = [0, 1, 2], last_frozen: u32 = 0
+  for _ in 0..150 {
+    slot = rng.below(slot_count)
+    row = used[slot]
+    var is_refused = false
+    match rng.below(20) {
+      0..=1 => {
+        cell = rng.below(256)
+        if not chip.stuck_cells(row).has(cell) {
+          chip.stick(row, cell, not chip.peek(row).has(cell))
+        }
+      }
+      2..=3 => freeze(edit chip, row, rng.between(60, 200))
+      4 => {
+        freeze(edit chip, row, 256)
+        last_frozen = max(last_frozen, row)
+      }
+      5..=8 => store = with Cells = edit chip { Store.open(slot_count) }
+      9 => store = with Cells = edit chip {
+        Store.format(slot_count) catch _ { Store.open(slot_count) }
+      }
+      else => with Cells = edit chip {
+        used[slot] = store.write(slot, random_record(edit rng)).row catch _ {
+          is_refused = true
+          row
+        }
+      }
+    }
+
+    for sound in sound_rows(chip) {
+      health = with Cells = edit chip { store.inspect(sound) }
+      expect health != :retired
+
+      // A slot can't move to a row that one of its frozen copies would outrank.
+      if is_refused and sound > last_frozen { expect health is :in_use(owner, _) and owner != slot }
     }
   }
 }
