@@ -22,8 +22,11 @@
 - A cell that just stops changing doesn't harm the record that's in its row. One that sticks at the
   wrong value makes the slot read as `:damaged` until it's written again. Several that do so in one
   row can pass the 16-bit check, and give a wrong record.
-- A spare that's damaged can't say whose it was. After a restart its slot reads as `:damaged`, unless
-  one of the slot's retired rows was too frozen to erase. Then it reads as that row's old record.
+- A spare that's damaged can't say whose it was. After a restart it's free again, and its slot reads
+  as `:damaged`, unless one of the slot's retired rows was too frozen to erase. Then it reads as that
+  row's old record.
+- A slot can't move to a spare that comes before one of its frozen copies. So a write can be refused
+  while `spares_left` counts a spare that only other slots can use.
 - Cells that change by themselves can make a spare pass for a slot's entry. If a restart comes before
   that slot's next write, the slot reads as that entry and moves there. Otherwise the write erases it.
   If it's frozen, retired or another slot's row, the write moves past it instead, or is refused.
@@ -33,8 +36,9 @@
   its rows was too frozen to erase.
 - A row is retired by the first record that it can't hold, though it might hold others. The exception
   is when no spare will do either: the write is refused, and the row stays in use with its old record.
-- A retired row stays retired after `format`, unless it's too worn to show its mark. That takes more
-  than 64 stuck cells.
+- A retired row stays retired after a restart or `format`, unless it's too worn to show its mark, which
+  takes more than 64 stuck cells. Then it may count as a spare again if it looks like one, until a write
+  tries it. A restart retires any other unused spare that's as worn.
 - Pointers are chosen afresh for each write, so one that was spent can come back. One whose nine
   cells are all stuck in use counts as spent.
 - `open` can't tell that it was given a different number of slots from `format`. With fewer, the rows

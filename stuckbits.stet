@@ -1,9 +1,9 @@
 // Keeps records in memory whose cells are getting stuck.
 //
 // A store has a fixed number of slots, each of which holds one record. Slot n starts in row n, and
-// the rows after those are spares. When a row can't hold a record, its slot moves to the next
-// spare. Every row says which slot it holds, and a later row outranks an earlier one, so the cells
-// alone say where each record is, even if a retired row is frozen with an old copy.
+// the rows after those are spares. When a row can't hold a record, its slot moves to the first
+// free spare. Every row says which slot it holds, and a later row outranks an earlier one, so the
+// cells alone say where each record is, even if a retired row is frozen with an old copy.
 
 pub module
 
@@ -48,15 +48,23 @@ pub data Wear {
 }
 
 // All of this is worked out again by `open`, and none of it says which cells are bad.
-pub type Store { row_of: List<u32>, next_spare: u32 } where row_of.size <= codec.max_slots
+pub type Store {
+  row_of: List<u32>,
+
+  // For each row of the memory, whether a slot may move there.
+  is_free: List<Bool>,
+} where row_of.size <= codec.max_slots and row_of.size <= is_free.size <= u32.max_value()
   // No two slots share a row, and no slot's row will be given out as a spare.
-  claim @row_of.size <= @next_spare
-  claim every row in @row_of { row < @next_spare }
+  claim every row in 0..@row_of.size { not @is_free[row] }
+  claim every row in @row_of { row < @is_free.size and not @is_free[row] }
   claim every slot in 0..@row_of.size {
     every other in 0..slot { @row_of[other] != @row_of[slot] }
   }
   // A slot is in its own row or a spare, which is where `open` looks for it.
   claim every slot, row in @row_of { row == slot or row >= @row_of.size }
+  claim every method {
+    @is_free.size == old @is_free.size and @row_of.size == old @row_of.size
+  }
   // No call gives a slot a rival, unless that's in a row which couldn't be erased.
   claim every pub method { @made_no_rival(old self) }
   // A row that has been dropped is never used or written again.
@@ -88,7 +96,7 @@ pub fn Store.format(slot_count: SlotCount) -> Store fails Problem uses Cells {
 }
 
 // Finds the records in memory that was formatted with the same `slot_count`. It writes only to
-// spares that are neither blank, retired nor readable.
+// spares that hold no entry.
 pub fn Store.open(slot_count: SlotCount) -> Store fails Problem uses Cells {
   claim never uses Cells.write except [rows.write_and_read]
   claim before Cells.write(row, _) {
@@ -100,7 +108,14 @@ pub fn Store.open(slot_count: SlotCount) -> Store fails Problem uses Cells {
     fails :too_few_rows and any Cells.row_count returned count { count < slot_count }
   }
 
-  claim if succeeds { result.row_of.size == slot_count }
+  claim if succeeds {
+    result.row_of.size == slot_count and has_rows(result.row_count())
+  }
+
+  // Every spare is free unless it holds an entry or is retired.
+  claim if succeeds {
+    every row in u32(slot_count)..result.row_count() { result.is_free[row] or is_spoken_for(row) }
+  }
 
   // It finds each record that an earlier store held.
   claim every memory: List<Bits> {
@@ -117,16 +132,20 @@ pub fn Store.open(slot_count: SlotCount) -> Store fails Problem uses Cells {
     }
   }
 
-  if slot_count > Cells.row_count() { fail :too_few_rows }
+  row_count = Cells.row_count()
+  if slot_count > row_count { fail :too_few_rows }
 
-  var row_of = List.filled_by(slot_count, slot => u32(slot)), next_spare = u32(slot_count)
-  for row in u32(slot_count)..Cells.row_count() {
-    invariant row_of.size == slot_count and slot_count <= next_spare <= max(row, slot_count)
+  var row_of = List.filled_by(slot_count, slot => u32(slot))
+  var is_free = List.filled(row_count, false), is_later_row_used = false
+  for row in reverse u32(slot_count)..row_count {
+    invariant row_of.size == slot_count and is_free.size == row_count
+    invariant every unread in 0..row { not is_free[unread] }
     invariant every slot, used in row_of {
-      used < next_spare and (used == slot or used >= slot_count)
+      used == slot or (row <= used < row_count and not is_free[used])
     }
 
-    invariant every spare in u32(slot_count)..row {
+    invariant every spare in row..row_count { is_free[spare] or is_spoken_for(spare) }
+    invariant every spare in row..row_count {
       last Cells.read(spare) returned held and not outranks(spare, held, row_of)
     }
 
@@ -134,9 +153,13 @@ pub fn Store.open(slot_count: SlotCount) -> Store fails Problem uses Cells {
       used == slot or (last Cells.read(used) returned held and is_for(slot, held))
     }
 
-    if entry_in_spare(row) is some(entry) and entry.slot < slot_count {
-      row_of[entry.slot] = row
-      next_spare = row + 1
+    match rows.survey(row, may_be_dead: is_later_row_used) {
+      :holds(entry) if entry.slot < slot_count => {
+        row_of[entry.slot] = max(row_of[entry.slot], row)
+        is_later_row_used = true
+      }
+      :holds(_) | :free => is_free[row] = true
+      :retired => {}
     }
   }
 
@@ -144,22 +167,12 @@ pub fn Store.open(slot_count: SlotCount) -> Store fails Problem uses Cells {
     if reads_as(memory) and has_rows(memory.size) { is_rebuilt(row_of, memory) }
   }
 
-  Store { row_of, next_spare }
-}
-
-// A damaged entry is erased. Otherwise one more failure could make it pass its check again, and it
-// would outrank whatever its slot had been given since.
-fn entry_in_spare(row: u32) -> Entry? {
-  claim rows.only_touches(row)
-  claim last Cells.read(row) returned left and codec.decode(left) == result
-
-  held = Cells.read(row)
-  proof codec.blank_rows_hold_nothing(held)
-  if held.is_empty() or rows.is_marked_retired(held) { return none }
-  codec.decode(held) else rows.erase(row, bits.zeros)
+  Store { row_of, is_free }
 }
 
 pub fn Store.slot_count(self) -> Size { @row_of.size }
+
+fn Store.row_count(self) -> u32 { u32(@is_free.size) }
 
 // Reads one row, and writes nothing.
 pub fn Store.read(self, slot: Int) -> Record fails Problem uses Cells {
@@ -207,7 +220,7 @@ pub fn Store.write(edit self, slot: Int, record: Record) -> Receipt fails Proble
 
   // By then, every row that couldn't hold it has been retired.
   claim if succeeds and result.row != home { rows.is_retired(home) and @has_dropped(home) }
-  claim if is_slot { @passed_over_no_good_spare(entry, old self) }
+  claim if is_slot { @gave_up_no_good_spare(entry, old self) }
 
   // The record can be read.
   claim every now: List<Bits> {
@@ -216,7 +229,7 @@ pub fn Store.write(edit self, slot: Int, record: Record) -> Receipt fails Proble
 
   // It's the one that `open` would find, whichever cells had failed before the call.
   claim every now: List<Bits> {
-    if succeeds and reads_as(now) and has_rows(now.size) { @is_unrivaled(slot, now) }
+    if succeeds and reads_as(now) and now.size == @row_count() { @is_unrivaled(slot, now) }
   }
 
   // No other record is harmed, and nor is the old one if there's no room.
@@ -231,15 +244,20 @@ pub fn Store.write(edit self, slot: Int, record: Record) -> Receipt fails Proble
   // It takes the first row that will do, and is only refused if there's none.
   claim (fails :no_such_slot) == not is_slot
   claim if is_slot and (fails or result.row != home) {
-    (old self).was_outranked(slot) or is_no_use(home, entry)
+    (old self).was_outranked(slot, home) or is_no_use(home, entry)
   }
 
-  claim if is_slot and fails { @has_no_spares() and (fails :no_room or fails :record_lost) }
+  claim if is_slot and (fails or result.row != home) {
+    @tried_spares_before(if succeeds { result.row } else { @row_count() }, slot, old self)
+  }
+
+  claim if is_slot and fails { fails :no_room or fails :record_lost }
 
   // A row that can hold the record isn't retired.
   claim before rows.erase(row, pattern) {
     pattern == bits.zeros
-      or (is_slot and (is_no_use(row, entry) or (row == home and (old self).was_outranked(slot))))
+      or (is_slot
+        and (is_no_use(row, entry) or (row == home and (old self).was_outranked(slot, home))))
   }
 
   row = @row_of.get(slot) else fail :no_such_slot
@@ -266,13 +284,13 @@ pub fn Store.inspect(edit self, row: u32) -> Health fails Problem uses Cells {
     }
   }
 
-  if row >= Cells.row_count() { fail :no_such_row }
+  if row >= @row_count() { fail :no_such_row }
   before = Cells.read(row)
   if rows.is_marked_retired(before) { return :retired }
 
   // A retired row can be too worn to show its mark.
   slot = @slot_in(row, before)
-  if slot is none and row < @next_spare { return :retired }
+  if slot is none and not @is_free[row] { return :retired }
 
   stuck = rows.probe(row, before)
   pointers_spent = @mend(row, before) else return :retired
@@ -288,8 +306,8 @@ pub fn Store.inspect(edit self, row: u32) -> Health fails Problem uses Cells {
 // How many rows are neither in use nor retired. It reads each of them.
 pub fn Store.spares_left(self) -> Int uses Cells {
   var count = 0
-  for row in @next_spare..Cells.row_count() {
-    count += Int(not rows.is_marked_retired(Cells.read(row)))
+  for row in u32(@row_of.size)..@row_count() {
+    count += Int(@is_free[row] and not rows.is_marked_retired(Cells.read(row)))
   }
 
   count
@@ -297,7 +315,7 @@ pub fn Store.spares_left(self) -> Int uses Cells {
 
 // The slot that a row is being used for.
 fn Store.slot_in(self, row: u32, held: Bits) -> Slot? {
-  if row >= @next_spare { return none }
+  if @is_free[row] { return none }
   if codec.decode(held) is some(entry) and @row_of.get(entry.slot) == row { return entry.slot }
   try @row_of.find(row)
 }
@@ -327,9 +345,9 @@ fn Store.mend(edit self, row: u32, before: Bits) -> Int? fails Problem {
     return if receipt.row == row { receipt.pointers_spent } else { none }
   }
 
-  was_spare = row >= @next_spare
-  @erase(row)
-  if was_spare and row < @next_spare { none } else { 0 }
+  was_free = @is_free[row]
+  _ = @erase(row)
+  if was_free and not @is_free[row] { none } else { 0 }
 }
 
 // A slot's rivals are the other rows that `open` could take for its own: old copies that froze, and
@@ -338,13 +356,12 @@ fn Store.mend(edit self, row: u32, before: Bits) -> Int? fails Problem {
 fn Store.clear_rivals(edit self, slot: Slot) -> u32 {
   proved require slot < @row_of.size
 
-  for row in reverse u32(@row_of.size)..Cells.row_count() {
-    if not is_for(slot, Cells.read(row)) or row == @row_of[slot] { continue }
-    if row >= @next_spare { @erase(row) }
-    if is_for(slot, Cells.read(row)) { return row + 1 }
+  for row in reverse u32(@row_of.size)..@row_count() {
+    if row == @row_of[slot] or not is_for(slot, Cells.read(row)) { continue }
+    if not @is_free[row] or @erase(row)?.slot == slot { return row + 1 }
   }
 
-  0
+  u32(0)
 }
 
 fn is_for(slot: Int, held: Bits) -> Bool { codec.decode(held)?.slot == slot }
@@ -357,15 +374,17 @@ fn Store.overwrite(edit self, row: u32, entry: Entry, before: Bits, earliest: u3
   proved require @row_of.get(entry.slot) == row
   claim @row_of == (old @row_of).with_item_at(entry.slot, if succeeds { result.row } else { row })
   claim (old self).only_wrote_spares_and(row)
-  claim @passed_over_no_good_spare(entry, old self)
+  claim @gave_up_no_good_spare(entry, old self)
+  claim @tried_spares(earliest, if succeeds { result.row } else { @row_count() }, entry.slot)
+    or (succeeds and result.row == row)
   claim @accounts_for_writes() and @accounts_for_read(row)
-  claim if succeeds { @has_put(entry, result) }
-  claim if succeeds and result.row != row { result.row >= old @next_spare and rows.is_retired(row) }
+  claim if succeeds { @has_put(entry, result) and result.row >= earliest }
+  claim if succeeds and result.row != row { (old @is_free)[result.row] and rows.is_retired(row) }
   claim if fails or result.row != row {
     row < earliest or rows.is_marked_retired(before) or rows.cannot_hold(row, entry)
   }
 
-  claim if fails { @has_no_spares() and (fails :no_room or fails :record_lost) }
+  claim if fails { fails :no_room or fails :record_lost }
   claim if fails :no_room { was_left_with(row, codec.decode(before)) }
 
   is_usable = not rows.is_marked_retired(before) and row >= earliest
@@ -373,7 +392,7 @@ fn Store.overwrite(edit self, row: u32, entry: Entry, before: Bits, earliest: u3
     return Receipt { row, pointers_spent: codec.pointers_spent(held), rows_retired: 0 }
   }
 
-  if @move(entry) is some(receipt) { return receipt }
+  if @move(entry, earliest) is some(receipt) { return receipt }
 
   // The row isn't retired while it has the only copy of the old record.
   if codec.decode(before) is some(kept) and kept.slot == entry.slot {
@@ -384,61 +403,69 @@ fn Store.overwrite(edit self, row: u32, entry: Entry, before: Bits, earliest: u3
   fail :record_lost
 }
 
-// Puts an entry in the first spare that can hold it, and then retires the row that its slot has
-// left.
-fn Store.move(edit self, entry: Entry) -> Receipt? {
+// Puts an entry in the first spare from `earliest` on that can hold it, and then retires the row
+// that its slot has left.
+fn Store.move(edit self, entry: Entry, earliest: u32) -> Receipt? {
   spec home = old @row_of[entry.slot]
 
   proved require entry.slot < @row_of.size
   claim (old self).only_wrote_spares_and(home)
-  claim @passed_over_no_good_spare(entry, old self)
+  claim @gave_up_no_good_spare(entry, old self)
+  claim @tried_spares(earliest, result?.row else @row_count(), entry.slot)
   claim @accounts_for_writes()
-  claim if result is none { @row_of == old @row_of and @has_no_spares() }
+  claim if result is none { @row_of == old @row_of }
   claim if result is some(receipt) {
     @row_of == (old @row_of).with_item_at(entry.slot, receipt.row)
-      and receipt.row >= old @next_spare
+      and receipt.row >= earliest
+      and (old @is_free)[receipt.row]
       and @has_put(entry, receipt)
   }
 
   claim if result is not none { rows.is_retired(home) and @accounts_for_read(home) }
 
-  var rows_retired = 0
-  for row in @next_spare..Cells.row_count() {
-    invariant @next_spare == row and @row_of == old @row_of
-    invariant @accounts_for_writes()
-    invariant (old self).only_wrote_spares_and(old @row_of[entry.slot])
-    invariant every Cells.write(target, _) returned _ { target < row }
-    invariant every passed in old @next_spare..row { rows.is_retired(passed) }
-    invariant every passed in old @next_spare..row { is_no_use(passed, entry) }
+  left = @row_of[entry.slot]
+  var rows_retired = 0, is_left_frozen = false
+  for row in max(earliest, u32(@row_of.size))..@row_count() {
+    if not @is_free[row] or (is_left_frozen and row < left) { continue }
 
-    @next_spare = row + 1
-    if rows.is_marked_retired(Cells.read(row)) { continue }
+    if not rows.is_marked_retired(Cells.read(row)) and rows.put(row, entry) is some(held) {
+      retirement = retire(left)
+      is_left_frozen = retirement.frozen?.slot == entry.slot
+      if is_left_frozen and row < left {
+        // The old copy would outrank this one, so the spare is kept for another slot.
+        _ = @erase(row)
+        continue
+      }
 
-    if rows.put(row, entry) is some(held) {
-      left = replace(edit @row_of[entry.slot], row)
-      rows_retired += Int(retire(left))
+      @is_free[row] = false
+      @row_of[entry.slot] = row
+      rows_retired += Int(retirement.is_new)
       return Receipt { row, pointers_spent: codec.pointers_spent(held), rows_retired }
     }
 
-    rows_retired += Int(retire(row))
+    @is_free[row] = false
+    rows_retired += Int(retire(row).is_new)
   }
 
   none
 }
 
-// Marks a row as retired, and returns false if it already was.
-fn retire(row: u32) -> Bool {
-  claim rows.is_retired(row) and rows.only_touches(row) and is_erased(row)
+// Whether a row had yet to be marked, and the entry that's frozen there, if it couldn't be erased.
+data Retirement { is_new: Bool, frozen: Entry? }
 
-  if rows.is_marked_retired(Cells.read(row)) { return false }
-  _ = rows.erase(row, rows.retired_mark)
-  true
+fn retire(row: u32) -> Retirement {
+  claim rows.is_retired(row) and rows.only_touches(row) and is_erased(row)
+  claim was_left_with(row, result.frozen)
+
+  if rows.is_marked_retired(Cells.read(row)) { return Retirement { is_new: false, frozen: none } }
+  Retirement { is_new: true, frozen: rows.erase(row, rows.retired_mark) }
 }
 
-// A spare that's frozen with an entry goes out of use, and so do those before it, which it
-// outranks.
-fn Store.erase(edit self, row: u32) {
+// Blanks a row. If it's frozen with an entry, this returns that, and no slot may move there.
+fn Store.erase(edit self, row: u32) -> Entry? {
   claim is_erased(row) and rows.only_touches(row) and @row_of == old @row_of
 
-  if rows.erase(row, bits.zeros) is not none { @next_spare = max(@next_spare, row + 1) }
+  frozen = try rows.erase(row, bits.zeros)
+  @is_free[row] = false
+  frozen
 }

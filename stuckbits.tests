@@ -348,3 +348,40 @@ test "formatting again keeps the good spares before a frozen one" {
   _ = format(edit chip, 2)
   expect read(edit chip, 2, 0) == filled(0) and read(edit chip, 2, 1) == filled(0)
 }
+
+test "a slot can move back to a spare that has come free" {
+  var chip = chip_with_moved_slots(4)
+  chip.stick(2, 0, true)
+  for cell in 0..64 { chip.freeze(3, cell) }
+  expect write(edit chip, 2, 1, 7) == Receipt { row: 2, pointers_spent: 0, rows_retired: 1 }
+  expect read(edit chip, 2, 1) == filled(7)
+}
+
+test "it doesn't if its frozen copy would outrank that spare, which stays free" {
+  var chip = chip_with_moved_slots(4)
+  chip.stick(2, 0, true)
+  freeze_row(edit chip, 3)
+  expect write(edit chip, 2, 1, 7) fails :no_room
+  expect read(edit chip, 2, 1) == filled(0x5a)
+  expect write(edit chip, 2, 0, 7).row == 2
+}
+
+test "a retired spare that's too worn to show its mark stays retired after a restart" {
+  var chip = Chip.new(3)
+  stick_row(edit chip, 1, each(bits.zeros, bits.ones))
+  _ = format(edit chip, 1)
+  wear_out(edit chip, 0)
+  expect write(edit chip, 1, 0, 0x5a).row == 2
+  with Cells = edit chip { expect Store.open(1).spares_left() == 0 }
+}
+
+test "only the first restart tests a damaged spare" {
+  var chip = chip_with_moved_slots(4)
+  chip.stick(2, 0, true)
+  with Cells = edit chip {
+    expect Store.open(2).spares_left() == 1
+    writes = Cells.write.calls.size
+    expect Store.open(2).spares_left() == 1
+    expect writes > 0 and Cells.write.calls.size == writes
+  }
+}

@@ -111,11 +111,13 @@ pub const retired_mark: Bits = Bits {
   ],
 }
 
-// A retired row has stuck cells, so a quarter of its mark may be wrong. So may one more cell,
-// which `erase` flips if the worn mark happens to pass for an entry.
 pub fn is_marked_retired(held: Bits) -> Bool {
-  held.xor(retired_mark).count() <= bits.cells_per_row / 4 + 1 and codec.decode(held) is none
+  shows(retired_mark, held) and codec.decode(held) is none
 }
+
+// A marked row has stuck cells, so a quarter of its mark may be wrong. So may one more cell,
+// which `erase` flips if the worn mark happens to pass for an entry.
+fn shows(mark: Bits, held: Bits) -> Bool { held.xor(mark).count() <= bits.cells_per_row / 4 + 1 }
 
 // The row was last seen with the mark, or it was given the mark and is too worn to show it.
 pub spec fn is_retired(row: u32) -> Bool {
@@ -123,6 +125,34 @@ pub spec fn is_retired(row: u32) -> Bool {
     or any write_and_read(target, wanted) returned found {
       target == row and wanted == retired_mark and not is_marked_retired(found)
     }
+}
+
+// What's left in a spare that `survey` has tested, so that it isn't worn by a test at each restart.
+const free_mark: Bits = retired_mark.inverted()
+
+pub type Finding = holds(Entry) | free | retired
+
+// Works out what has become of a spare. If it `may_be_dead`, even a blank one is tested, since a
+// retired row whose cells are all stuck at 0 looks the same.
+pub fn survey(row: u32, may_be_dead: Bool) -> Finding {
+  claim only_touches(row)
+  claim last Cells.read(row) returned left
+    and codec.decode(left) == if result is :holds(entry) { some(entry) } else { none }
+  claim if result == :retired { is_retired(row) }
+
+  held = Cells.read(row)
+  if codec.decode(held) is some(entry) { return :holds(entry) }
+  if is_marked_retired(held) { return :retired }
+  if shows(free_mark, held) or (held.is_empty() and not may_be_dead) { return :free }
+
+  // A row that can show the mark, and didn't, was never retired. The test also erases a damaged
+  // entry, which one more failure could otherwise bring back.
+  is_usable = shows(retired_mark, write_and_read(row, retired_mark))
+  if erase(row, if is_usable { free_mark } else { retired_mark }) is some(frozen) {
+    return :holds(frozen)
+  }
+
+  if is_usable { :free } else { :retired }
 }
 
 // Undoes a failed `put`, and returns whether the row holds its old entry again. That can only go

@@ -35,3 +35,7 @@ spec fn Store.accounts_for_read(self, row: u32) -> Bool {
 spec fn Store.accounts_for_writes(self) -> Bool {
   every row: u32 { not Cells.write(row) called or @accounts_for_read(row) }
 }
+
+spec fn Store.tried_spares(self, start: u32, end: u32, slot: Int) -> Bool {
+  every row in start..end { @is_free.get(row) != true or froze_after(row, slot) }
+}

@@ -17,27 +17,43 @@ spec fn is_no_use(row: u32, entry: Entry) -> Bool {
     or rows.cannot_hold(row, entry)
 }
 
-// A later row was seen to pass for the slot's entry, and it wasn't a free spare or couldn't be
-// erased.
-spec fn Store.was_outranked(self, slot: Int) -> Bool {
-  @row_of.get(slot) is some(home)
-    and ((any Cells.read(row) returned held { home < row < @next_spare and is_for(slot, held) })
-      or froze_after(home, slot))
-}
-
-// Each spare that the call tried or skipped either took the entry, or was no use and is retired.
-spec fn Store.passed_over_no_good_spare(self, entry: Entry, before: Store) -> Bool {
-  (every Cells.write(row, _) returned _ { row < @next_spare })
-    and every row in before.next_spare..@next_spare {
-      @row_of.get(entry.slot) == row or (is_no_use(row, entry) and rows.is_retired(row))
+// A later row passed for the slot's entry, and couldn't be erased or wasn't the call's to erase.
+spec fn Store.was_outranked(self, slot: Int, row: u32) -> Bool {
+  froze_after(row, slot)
+    or any Cells.read(rival) returned held {
+      rival > row
+        and is_for(slot, held)
+        and @is_free.get(rival) == false
+        and @row_of.get(slot) != rival
     }
 }
 
-spec fn Store.has_no_spares(self) -> Bool {
-  any Cells.row_count returned count { @next_spare >= count }
+// Each spare that's no longer free took the entry, was no use and is retired, or couldn't be
+// erased.
+spec fn Store.gave_up_no_good_spare(self, entry: Entry, before: Store) -> Bool {
+  every row in u32(0)..@row_count() {
+    before.is_free.get(row) == @is_free[row]
+      or @row_of.get(entry.slot) == row
+      or (is_no_use(row, entry) and rows.is_retired(row))
+      or froze(row)
+  }
 }
 
-// The row is neither a slot's nor a spare.
+// Any spare before `end` that's still free would have been outranked.
+spec fn Store.tried_spares_before(self, end: u32, slot: Int, before: Store) -> Bool {
+  every row in u32(0)..end { @is_free.get(row) != true or before.was_outranked(slot, row) }
+}
+
+spec fn froze(row: u32) -> Bool {
+  any rows.erase(target, _) returned some(_) { target == row }
+}
+
+// The row was last seen with an entry, or it's retired.
+spec fn is_spoken_for(row: u32) -> Bool {
+  (last Cells.read(row) returned held and codec.decode(held) is not none) or rows.is_retired(row)
+}
+
+// The row is neither a slot's nor free.
 spec fn Store.has_dropped(self, row: u32) -> Bool {
-  row < @next_spare and every used in @row_of { used != row }
+  @is_free.get(row) == false and every used in @row_of { used != row }
 }
