@@ -63,10 +63,11 @@ pub type Store {
   // A slot is in its own row or a spare, which is where `open` looks for it.
   claim every slot, row in @row_of { row == slot or row >= @row_of.size }
   claim every method {
-    @is_free.size == old @is_free.size and @row_of.size == old @row_of.size
+    @row_of.size == old @row_of.size and @freed_nothing(old self)
   }
   // No call gives a slot a rival, unless that's in a row which couldn't be erased.
-  claim every pub method { @made_no_rival(old self) }
+  claim every pub method { @made_no_rival() }
+  claim every pub method { @moved_past_rivals(old self) }
   // A row that has been dropped is never used or written again.
   claim every method {
     every row: u32 {
@@ -222,6 +223,8 @@ pub fn Store.write(edit self, slot: Int, record: Record) -> Receipt fails Proble
   claim if succeeds and result.row != home { rows.is_retired(home) and @has_dropped(home) }
   claim if is_slot { @gave_up_no_good_spare(entry, old self) }
 
+  claim @accounts_for_writes()
+
   // The record can be read.
   claim every now: List<Bits> {
     if succeeds and reads_as(now) { @holds(entry, now) }
@@ -264,7 +267,18 @@ pub fn Store.write(edit self, slot: Int, record: Record) -> Receipt fails Proble
   prove every other, used in @row_of { other == slot or used != row }
   before = Cells.read(row)
   earliest = @clear_rivals(slot)
-  @overwrite(row, Entry { slot, record }, before, earliest)
+  prove row >= earliest or (old self).was_outranked(slot, row)
+  receipt = @overwrite(row, Entry { slot, record }, before, earliest)
+  prove @saw_no_rival(slot, receipt.row)
+  prove every now: List<Bits> {
+    every spare in u32(@row_of.size)..@row_count() {
+      if reads_as(now) and spare > receipt.row {
+        was_left_without(spare, slot) and spare < now.size and not is_for(slot, now[spare])
+      }
+    }
+  }
+
+  receipt
 }
 
 // Tests every cell of a row, and reports its remaining tolerance. That wears the row as much as two
@@ -327,6 +341,7 @@ fn Store.mend(edit self, row: u32, before: Bits) -> Int? fails Problem {
 
   claim (old self).only_wrote_spares_and(row)
   claim @accounts_for_writes()
+  claim every slot, used in @row_of { (old @row_of).get(slot) == used or @saw_no_rival(slot, used) }
   claim @accounts_for_read(row) or was_left_with(row, codec.decode(before))
   claim every slot, used in old @row_of { used == row or @row_of[slot] == used }
   claim if codec.decode(before) is some(entry) and is_home and not fails :record_lost {
@@ -352,13 +367,21 @@ fn Store.mend(edit self, row: u32, before: Bits) -> Int? fails Problem {
 
 // A slot's rivals are the other rows that `open` could take for its own: old copies that froze, and
 // rows that failing cells have turned into its entries. This erases those that are in free spares,
-// and returns the earliest row that outranks the rest.
+// and returns the last of the others, or 0 if there are none.
 fn Store.clear_rivals(edit self, slot: Slot) -> u32 {
   proved require slot < @row_of.size
+  claim @only_erased_spares(old self)
+  claim @saw_no_rival(slot, result)
+  claim every row in u32(0)..result { (old self).was_outranked(slot, row) }
 
   for row in reverse u32(@row_of.size)..@row_count() {
+    invariant @only_erased_spares(old self)
+    invariant every unread in 0..row { @is_free[unread] == (old @is_free)[unread] }
+    invariant every Cells.write(target, _) returned _ { target >= row }
+    invariant @saw_no_rival(slot, Int(row) - 1)
+
     if row == @row_of[slot] or not is_for(slot, Cells.read(row)) { continue }
-    if not @is_free[row] or @erase(row)?.slot == slot { return row + 1 }
+    if not @is_free[row] or @erase(row)?.slot == slot { return row }
   }
 
   u32(0)
@@ -373,11 +396,12 @@ fn Store.overwrite(edit self, row: u32, entry: Entry, before: Bits, earliest: u3
     fails Problem {
   proved require @row_of.get(entry.slot) == row
   claim @row_of == (old @row_of).with_item_at(entry.slot, if succeeds { result.row } else { row })
-  claim (old self).only_wrote_spares_and(row)
+  claim (old self).only_touched_spares_and(row)
   claim @gave_up_no_good_spare(entry, old self)
   claim @tried_spares(earliest, if succeeds { result.row } else { @row_count() }, entry.slot)
     or (succeeds and result.row == row)
-  claim @accounts_for_writes() and @accounts_for_read(row)
+  claim @accounts_for_all() and @accounts_for_read(row)
+  claim if succeeds { left_no_rival_after(result.row, row, entry.slot) }
   claim if succeeds { @has_put(entry, result) and result.row >= earliest }
   claim if succeeds and result.row != row { (old @is_free)[result.row] and rows.is_retired(row) }
   claim if fails or result.row != row {
@@ -409,10 +433,11 @@ fn Store.move(edit self, entry: Entry, earliest: u32) -> Receipt? {
   spec home = old @row_of[entry.slot]
 
   proved require entry.slot < @row_of.size
-  claim (old self).only_wrote_spares_and(home)
+  claim (old self).only_touched_spares_and(home)
   claim @gave_up_no_good_spare(entry, old self)
   claim @tried_spares(earliest, result?.row else @row_count(), entry.slot)
-  claim @accounts_for_writes()
+  claim @accounts_for_all()
+  claim if result is some(receipt) { left_no_rival_after(receipt.row, home, entry.slot) }
   claim if result is none { @row_of == old @row_of }
   claim if result is some(receipt) {
     @row_of == (old @row_of).with_item_at(entry.slot, receipt.row)
@@ -426,6 +451,17 @@ fn Store.move(edit self, entry: Entry, earliest: u32) -> Receipt? {
   left = @row_of[entry.slot]
   var rows_retired = 0, is_left_frozen = false
   for row in max(earliest, u32(@row_of.size))..@row_count() {
+    invariant @row_of == old @row_of and @freed_nothing(old self)
+    invariant every untried in row..@row_count() { @is_free[untried] == (old @is_free)[untried] }
+    invariant (old self).only_touched_spares_and(left)
+    invariant every other: u32 {
+      not was_touched(other) or ((other < row or other == left) and is_erased(other))
+    }
+
+    invariant @gave_up_no_good_spare(entry, old self)
+    invariant @tried_spares(earliest, row, entry.slot)
+    invariant if is_left_frozen { left > 0 and froze_after(left - 1, entry.slot) }
+
     if not @is_free[row] or (is_left_frozen and row < left) { continue }
 
     if not rows.is_marked_retired(Cells.read(row)) and rows.put(row, entry) is some(held) {

@@ -26,16 +26,32 @@ spec fn Store.still_holds(self, entry: Entry, before: Store) -> Bool {
   }
 }
 
-spec fn Store.made_no_rival(self, before: Store) -> Bool {
+// No row whose entry the call changed outranks a slot's, unless it couldn't be erased.
+spec fn Store.made_no_rival(self) -> Bool {
   every earlier: List<Bits> {
     every now: List<Bits> {
-      every slot, home in @row_of {
-        not (became(earlier, now) and before.is_unrivaled(slot, earlier))
-          or @is_unrivaled(slot, now)
-          or froze_after(home, slot)
+      not became(earlier, now) or every row, held in now {
+        codec.decode(held) == codec.decode(earlier[row])
+          or not outranks(row, held, @row_of)
+          or froze(u32(row))
       }
     }
   }
+}
+
+// Each slot that the call moved is unrivaled in its new row.
+spec fn Store.moved_past_rivals(self, before: Store) -> Bool {
+  every now: List<Bits> {
+    every slot, row in @row_of {
+      if reads_as(now) and now.size == @row_count() and before.row_of.get(slot) != row {
+        @is_unrivaled(slot, now)
+      }
+    }
+  }
+}
+
+spec fn outranks(row: Int, held: Bits, row_of: [u32]) -> Bool {
+  codec.decode(held) is some(entry) and entry.slot < row_of.size <= row and row > row_of[entry.slot]
 }
 
 // The call tried to erase a row after `home`, and it was left with one of the slot's entries.
