@@ -385,3 +385,15 @@ test "only the first restart tests a damaged spare" {
     expect writes > 0 and Cells.write.calls.size == writes
   }
 }
+
+test "a format that fails doesn't say that a record was kept, and clears the other slots" {
+  var chip = Chip.new(3)
+  _ = format(edit chip, 2)
+  for slot in 0..2 { _ = write(edit chip, 2, slot, 9) }
+  freeze_row(edit chip, 0)
+  expect write(edit chip, 2, 0, 0x5a).row == 2
+  for cell in 0..64 { chip.freeze(2, cell) }
+
+  expect format(edit chip, 2) fails :record_lost
+  expect read(edit chip, 2, 1) == filled(0)
+}
