@@ -108,3 +108,31 @@ test "no failure, restart or format takes a sound row out of use" (seed: Int) {
     }
   }
 }
+
+test "a format clears every slot that has a sound row, and only fails if one is lost" (seed: Int) {
+  var rng = random.new(seed), chip = Chip.new(slot_count + 1)
+  var store = with Cells = edit chip { Store.format(slot_count) }
+  for _ in 0..3 {
+    for slot in 0..slot_count {
+      with Cells = edit chip {
+        _ = store.write(slot, random_record(edit rng)) catch :no_room {}
+      }
+    }
+
+    freeze(edit chip, u32(rng.below(slot_count + 1)), if rng.chance(0.5) { 60 } else { 256 })
+  }
+
+  sound =
+    List.filled_by(slot_count, slot => slot).filter(slot => chip.stuck_cells(u32(slot)).is_empty())
+  with Cells = edit chip {
+    var is_lost = false
+    store = Store.format(slot_count) catch :record_lost {
+      is_lost = true
+      Store.open(slot_count)
+    }
+
+    is_clear =
+      List.filled_by(slot_count, slot => (store.read(slot) == [u8(0); 22]) catch :damaged { false })
+    expect sound.all(slot => is_clear[slot]) and is_lost == is_clear.has(false)
+  }
+}
