@@ -78,21 +78,26 @@ pub type Store {
     before Cells.write(row, _) { not (old self).has_dropped(row) }
   }
 
-// Fills every slot with zeros, whatever the memory held. Rows that were retired stay retired.
+// Fills every slot with zeros, whatever the memory held. Rows that were retired stay retired. If
+// no row will do for some slot, it fills the others, and then fails with `:record_lost`.
 pub fn Store.format(slot_count: SlotCount) -> Store fails Problem uses Cells {
   for row in u32(slot_count)..Cells.row_count() {
     // An entry that can't be erased is found by `open`, and then outranked like any old copy.
     if not rows.is_marked_retired(Cells.read(row)) { _ = rows.erase(row, bits.zeros) }
   }
 
-  var store = Store.open(slot_count)
+  var store = Store.open(slot_count), is_any_lost = false
   for slot in 0..slot_count {
     // `open` has just given the slot the last row that claims it, so no later row is a rival.
     row = store.row_of[slot]
     entry = Entry { slot, record: [0; record_size] }
-    _ = store.overwrite(row, entry, before: Cells.read(row), earliest: row)
+    _ = store.overwrite(row, entry, before: Cells.read(row), earliest: row) catch _ {
+      _ = retire(row)  // What it kept may not be the slot's last record, and is meant to go anyway.
+      is_any_lost = true
+    }
   }
 
+  if is_any_lost { fail :record_lost }
   store
 }
 
