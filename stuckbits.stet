@@ -249,6 +249,18 @@ pub fn Store.write(edit self, slot: Int, record: Record) -> Receipt fails Proble
     if kept.slot == slot and fails :no_room { @still_holds(kept, old self) }
   }
 
+  // The old record is only given up if its row can no longer hold even that.
+  claim every earlier: List<Bits> {
+    every kept: Entry {
+      if fails :record_lost
+          and began_with(earlier)
+          and kept.slot == slot
+          and (old self).holds(kept, earlier) {
+        rows.cannot_hold(home, kept)
+      }
+    }
+  }
+
   // It takes the first row that will do, and is only refused if there's none.
   claim (fails :no_such_slot) == not is_slot
   claim if is_slot and (fails or result.row != home) {
@@ -303,6 +315,15 @@ pub fn Store.inspect(edit self, row: u32) -> Health fails Problem uses Cells {
     }
   }
 
+  // That only happens if the row can no longer hold it.
+  claim every earlier: List<Bits> {
+    if fails :record_lost and began_with(earlier) {
+      earlier.get(row) is some(held)
+        and codec.decode(held) is some(kept)
+        and rows.cannot_hold(row, kept)
+    }
+  }
+
   if row >= @row_count() { fail :no_such_row }
   before = Cells.read(row)
   if rows.is_marked_retired(before) { return :retired }
@@ -351,6 +372,10 @@ fn Store.mend(edit self, row: u32, before: Bits) -> Int? fails Problem {
   claim every slot, used in old @row_of { used == row or @row_of[slot] == used }
   claim if codec.decode(before) is some(entry) and is_home and not fails :record_lost {
     was_left_with(@row_of[entry.slot], entry)
+  }
+
+  claim if fails :record_lost {
+    codec.decode(before) is some(entry) and rows.cannot_hold(row, entry)
   }
 
   held = codec.decode(before)
@@ -415,6 +440,9 @@ fn Store.overwrite(edit self, row: u32, entry: Entry, before: Bits, earliest: u3
 
   claim if fails { fails :no_room or fails :record_lost }
   claim if fails :no_room { was_left_with(row, codec.decode(before)) }
+  claim if fails :record_lost and codec.decode(before) is some(kept) and kept.slot == entry.slot {
+    rows.cannot_hold(row, kept)
+  }
 
   is_usable = not rows.is_marked_retired(before) and row >= earliest
   if is_usable and rows.put(row, entry) is some(held) {
