@@ -397,3 +397,20 @@ test "a format that fails doesn't say that a record was kept, and clears the oth
   expect format(edit chip, 2) fails :record_lost
   expect read(edit chip, 2, 1) == filled(0)
 }
+
+test "a spare whose only working cells are in a pointer can't undo a write as it's erased" {
+  (one, other) = (each(229..238), each(229..238))
+  var chip = Chip.new(2)
+  var store = format(edit chip, 1)
+
+  // This is an entry, but for a pointer at cell 228. Other addresses can be past the masked cells.
+  var held = plain.row_for(Entry { slot: 0, record: filled(66) }, bits.zeros)
+  held.words[3] |= plain.pointer_to(228) << 37
+  with Cells = edit chip { Cells.write(1, held) }
+  for cell in 0..256 {
+    if cell != one and cell != other { chip.freeze(1, cell) }
+  }
+
+  _ = with Cells = edit chip { store.write(0, filled(1)) }
+  expect read(edit chip, 1, 0) == filled(1)
+}
