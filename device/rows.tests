@@ -55,6 +55,23 @@ test "one working cell is enough to erase an entry" {
   expect plain.decode(chip.peek(0)) is none
 }
 
+test "a row is erased if any values of its working cells hold no entry" (seed: Int) {
+  var rng = random.new(seed)
+  for _ in 0..20 {
+    held = plain.row_for(random_entry(edit rng), random_bits(edit rng))
+    var working = bits.zeros, reachable: List<Bits> = [held]
+    for _ in 0..rng.between(1, 4) {
+      cell = bits.only(rng.between(226, 255))
+      working = working.union(cell)
+      reachable.append(reachable.map(row => row.xor(cell)))
+    }
+
+    var chip = chip_with(stuck_at(working.inverted(), held))
+    frozen = with Cells = edit chip { erase(0, held) }
+    expect (frozen is none) == reachable.any(row => plain.decode(row) is none)
+  }
+}
+
 test "a frozen entry is reported" (entry: Entry) {
   var chip = chip_with(stuck_at(bits.ones, plain.row_for(entry, bits.zeros)))
   with Cells = edit chip { expect erase(0, retired_mark) == entry }
