@@ -43,6 +43,20 @@ pub fn spent(row: Bits) -> Int { count(pointer => is_in_use(field(row, pointer))
 // How many pointers have no stuck cell, and so can be aimed anywhere.
 pub fn healthy(stuck: Stuck) -> Int { count(pointer => field(stuck.cells, pointer) == 0) }
 
+// Every way in which one pointer can change, if only these cells work.
+pub fn changes(working: Bits) -> List<Bits> {
+  var found = List<Bits>()
+  for pointer in 0..pointer_count {
+    for value in u64(1)..=all_nine {
+      var change = bits.zeros
+      set_field(edit change, pointer, value)
+      if change.without(working).is_empty() { found.push(change) }
+    }
+  }
+
+  found
+}
+
 // Each pointer has a cell that still works.
 pub spec fn none_is_frozen(stuck: Stuck) -> Bool {
   every pointer in 0..pointer_count { field(stuck.cells, pointer) != all_nine }

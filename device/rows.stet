@@ -84,21 +84,35 @@ pub fn put(row: u32, entry: Entry) -> Bits? {
   }
 }
 
-// Overwrites a row so that it holds no entry. One working masked cell is enough for that. If
-// there's none, this returns the entry that's frozen there.
+// Overwrites a row so that it holds no entry. If its working cells can't do that, this returns the
+// entry that's frozen there.
 pub fn erase(row: u32, pattern: Bits) -> Entry? {
   claim before Cells.write(target, _) { target == row }
   claim only_touches(row)
   claim last Cells.read(row) returned held and codec.decode(held) == result
   claim if pattern == retired_mark { is_retired(row) }
 
-  var found = write_and_read(row, pattern)
+  // One working masked cell is enough.
+  var found = write_and_read(row, pattern), working = bits.zeros
   for cell in 0..bits.cells_per_row {
     invariant last Cells.read(row) returned held and held == found
     invariant if pattern == retired_mark { is_retired(row) }
 
     if codec.decode(found) is none { return none }
-    found = write_and_read(row, found.xor(bits.only(cell)))
+    flipped = write_and_read(row, found.xor(bits.only(cell)))
+    working = working.union(flipped.xor(found))
+    found = flipped
+  }
+
+  // Failing that, a pointer may reach one. If no pointer can spoil the check alone, nor can
+  // several.
+  start = found
+  for change in pointers.changes(working) {
+    invariant last Cells.read(row) returned held and held == found
+    invariant if pattern == retired_mark { is_retired(row) }
+
+    if codec.decode(found) is none { return none }
+    found = write_and_read(row, start.xor(change))
   }
 
   codec.decode(found)
