@@ -5,14 +5,25 @@
 - **Must a write survive a power cut?** SPEC.md only speaks of stuck cells, so it doesn't. Records
   are overwritten in place, and a cut can leave the one that was being written unreadable.
 - **What is a row's tolerance?** Here it's a guarantee: that many more cells can stick, wherever and
-  however they like, and the row will still hold any record. Most rows last well beyond it.
+  however they like, and the row will still hold any record. Most rows last well beyond it. Cells
+  that wear out on an inspection's last write can't be seen, so they count against what it reports.
+- **May a write take longer the more spares there are?** It reads each of them, which rule 1 needs.
+  That's little on a ring, but about a millisecond with 65,536. Without it, a spare in which a dozen
+  cells have changed by themselves has about one chance in a million of undoing a write, with six slots.
+- **Once another cell has failed, may a read give a wrong record?** SPEC.md allows it, and here it can.
+  About 4% of pairs of changed cells pass the check. A stronger check would change the format. And if a
+  slot's spare is damaged, a restart can bring back an old copy from a row that was too frozen to erase.
+- **Should the memory record its number of slots?** It doesn't. If `open` is given too few, the missing
+  slots' rows become spares, and their records can be overwritten. A header would cost a row.
+- **Should one refused write retire every spare that it tries?** It does, though they might hold other
+  records. Keeping them would use worn memory for longer, but each refusal would wear them again.
 
 ## Rules that must always hold
 1. Every acknowledged record reads back exactly until another cell fails, even after a restart, with
    no list of bad cells. That includes rows whose bookkeeping cells are the stuck ones.
 2. A repair pointer is spent only when no mask fits, and no more are spent than it takes.
 3. A row that can't hold a record is retired before success is reported. A row that can hold it
-   isn't retired.
+   isn't retired, unless a later row outranks it, as below.
 4. Writing one record never harms another, and a write that's refused leaves the old record readable,
    or says that it's lost. The same goes for an inspection.
 5. A row never has less tolerance than it reports. A cell that wears out as the inspection ends
@@ -28,8 +39,8 @@
 - A slot can't move to a spare that comes before one of its frozen copies. So a write can be refused
   while `spares_left` counts a spare that only other slots can use.
 - Cells that change by themselves can make a spare pass for a slot's entry. If a restart comes before
-  that slot's next write, the slot reads as that entry and moves there. Otherwise the write erases it.
-  If it's frozen, retired or another slot's row, the write moves past it instead, or is refused.
+  that slot's next write, the slot reads as that entry, and its own row goes out of use. Otherwise the
+  write erases it, or if it's frozen, retired or another slot's row, moves past it or is refused.
 - An inspection can wear a row until it can't hold its own record. With no spare that will do, it
   retires the row and fails with `:record_lost`.
 - A slot whose record was reported lost reads as `:damaged` until it's written again, unless one of
@@ -38,9 +49,7 @@
   is when no spare will do either: the write is refused, and the row stays in use with its old record.
 - A retired row stays retired after a restart or `format`, unless it's too worn to show its mark, which
   takes more than 64 stuck cells. Then it may count as a spare again if it looks like one, until a write
-  tries it. A restart retires any other unused spare that's as worn.
+  tries it. A restart can also retire an unused spare that's as worn.
 - Pointers are chosen afresh for each write, so one that was spent can come back. One whose nine
   cells are all stuck in use counts as spent.
-- `open` can't tell that it was given a different number of slots from `format`. With fewer, the rows
-  of the missing slots become spares.
-- Only one Store may use a memory at a time. Opening another replaces it.
+- Only one Store may use a memory at a time. Opening or copying another replaces it.

@@ -37,8 +37,8 @@ fn main() {
 
 | Call | What it does |
 |-|-|
-| `Store.format(slots)` | Fills up to 65,536 slots with zeros. The remaining rows are spares. |
-| `Store.open(slots)` | Finds the records again, from the cells alone. |
+| `Store.format(slots)` | Fills up to 65,536 slots with zeros. The remaining rows are spares. If no row will do for some slot, it fills the others and fails with `:record_lost`. |
+| `Store.open(slots)` | Finds the records again, from the cells alone. It erases damaged spares, and frees those that still work. |
 | `write(slot, record)` | Returns the row it used, the pointers it spent and how many rows it retired. With no spare that will do, it fails with `:no_room` and keeps the old record, or with `:record_lost` if failing cells have taken that too. |
 | `read(slot)` | Returns the record, or fails with `:damaged` if it finds that a cell has changed since. |
 | `inspect(row)` | Reports a row's use, stuck cells, spent pointers and remaining tolerance. It flips every cell twice, so call it sparingly. If that wears cells out, it writes the record again, and can fail as a write does. |
@@ -51,16 +51,18 @@ operations of the `Cells` port in cells.stet. To place rows yourself, use `encod
 `stet run demo/main.stet` wears out a smart ring's memory, and shows its rows as they go.
 
 ## Speed
-test/largest.stet fills 65,536 slots and times them. These are from one core of an x86-64 server, and
-include the simulated chip. A write takes another pass each time that it finds more stuck cells.
+test/largest.stet fills stores and times them. These are from one core of an x86-64 server, and
+include the simulated chip. A write takes another pass each time that it finds more stuck cells. It
+also reads every spare, at 7 to 20 ns each, in case failing cells have made one pass for its slot's row.
 
-| Stuck cells in each row | Read | Write | Pointers per record | Rows retired |
-|-:|-:|-:|-:|-:|
-| 0 | 15 ns | 44 ns | 0 | 0 |
-| 5 | 20 ns | 0.5 µs | 0 | 0 |
-| 15 | 25 ns | 1.8 µs | 0.05 | 0 |
-| 25 | 30 ns | 3.4 µs | 1.5 | 16 |
-| 30 | 30 ns | 9 µs | 2.5 | 41,186 |
+| Slots | Spares | Stuck cells in each row | Read | Write | Pointers per record | Rows retired |
+|-:|-:|-:|-:|-:|-:|-:|
+| 65,536 | 64 | 0 | 20 ns | 0.45 µs | 0 | 0 |
+| 65,536 | 64 | 5 | 20 ns | 0.9 µs | 0 | 0 |
+| 65,536 | 64 | 15 | 25 ns | 2 µs | 0.05 | 0 |
+| 65,536 | 64 | 25 | 30 ns | 4 µs | 1.5 | 16 |
+| 4,096 | 4,096 | 30 | 30 ns | 60 µs | 2.5 | 2,537 |
+| 256 | 65,536 | 30 | 40 ns | 1.5 ms | 2.5 | 152 |
 
 ## What's proved
 **Of the codec,** for every record and every set of stuck cells:
@@ -72,18 +74,22 @@ include the simulated chip. A write takes another pass each time that it finds m
 - After a write succeeds, `read` returns exactly that record.
 - A write leaves every other record readable, and its slot's old one too if it fails with `:no_room`.
   An inspection leaves them all readable, except its own row's if it fails with `:record_lost`.
-- After any such calls, `open` with the same number of slots finds each of those records again. This
-  leaves out a slot whose entry turned up in a spare that couldn't be erased, until that slot's next
-  successful write. It also supposes that no damaged spare turns into an entry as `open` erases it.
+- A record is only reported lost if its row can no longer hold it, or had lost it already.
+- After any such calls, `open` with the same number of slots finds each of those records again,
+  whichever cells had failed before it was written. The exception is a spare that a later call tries
+  to erase, and that's left with an entry for that slot. That this takes another failure is only tested.
 
 Each of those is a claim about one call, and terms/recovery.stet says how they fit together.
 
 **Of rows:**
 - A write takes the first row that can hold its record, and its receipt has the fewest pointers that
   the row's stuck cells allow. It's only refused if there's no such slot, or if neither the slot's row
-  nor any spare will do. It passes over a row that shows the retirement mark, and a slot's row that
-  an unerasable spare outranks. Otherwise it never retires a row that could hold the record.
-- By the time a write succeeds, each row that it passed over shows the mark, or was given the mark
+  nor any free spare will do. It passes over a row that shows the retirement mark, and one that's
+  outranked: a later row passes for the slot's, and is frozen, retired or another slot's. Otherwise it
+  only gives up a row that can't hold the record, or a spare that can't be erased.
+- After `open`, every spare is free unless it holds an entry, shows the mark, or was given the mark
+  and didn't show it.
+- By the time a write succeeds, each row that it retired shows the mark, or was given the mark
   and didn't show it when it was read back. That Store never uses or writes such a row again.
 - A write never moves another slot or touches its row, and no two slots ever share a row.
 - A read writes nothing, reads at most one row, and only returns a record that the row decodes to for
@@ -101,7 +107,8 @@ These are **only tested**:
   compared with a model that knows every stuck cell and searches all 131,072 masks. It's also run on
   chips that wear out in the middle of writes and inspections.
 - That the mark is recognized through 64 stuck cells, that a retired row stays out of use after a
-  restart, and that one working masked cell is enough to erase an entry.
+  restart, and that a row is erased whenever its working cells allow it.
+- That a restart or a format doesn't retire a sound row.
 - That one changed cell never gives a wrong record.
 
 NOTES.md has the rules, and says what can happen once a cell fails under a stored record.

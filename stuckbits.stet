@@ -65,7 +65,7 @@ pub type Store {
   claim every method {
     @row_of.size == old @row_of.size and @freed_nothing(old self)
   }
-  // No call gives a slot a rival, unless that's in a row which couldn't be erased.
+  // No call lets a spare outrank a slot's row, unless that spare couldn't be erased.
   claim every pub method { @made_no_rival() }
   claim every pub method { @moved_past_rivals(old self) }
   // A row that has been dropped is never used or written again.
@@ -228,6 +228,7 @@ pub fn Store.write(edit self, slot: Int, record: Record) -> Receipt fails Proble
   claim if succeeds and result.row != home { rows.is_retired(home) and @has_dropped(home) }
   claim if is_slot { @gave_up_no_good_spare(entry, old self) }
 
+  // No row that it wrote outranks a slot's, unless it couldn't be erased.
   claim @accounts_for_writes()
 
   // The record can be read.

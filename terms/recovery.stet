@@ -4,6 +4,9 @@
 // holds its entry and the slot is unrivaled, and later calls keep it so until the slot is written
 // again or reported lost. If a store holds an entry, then `read` returns it, and if its slot is
 // unrivaled, both are true of the next store to be opened.
+//
+// A slot stays unrivaled by two claims: `made_no_rival` if it stays in its row, and
+// `moved_past_rivals` if it doesn't.
 
 part of stuckbits
 
