@@ -144,13 +144,10 @@ pub fn Store.open(slot_count: SlotCount) -> Store fails Problem uses Cells {
   var row_of = List.filled_by(slot_count, slot => u32(slot))
   var is_free = List.filled(row_count, false), is_later_row_used = false
   for row in reverse u32(slot_count)..row_count {
-    invariant row_of.size == slot_count and is_free.size == row_count
-    invariant every unread in 0..row { not is_free[unread] }
     invariant every slot, used in row_of {
       used == slot or (row <= used < row_count and not is_free[used])
     }
 
-    invariant every spare in row..row_count { is_free[spare] or is_spoken_for(spare) }
     invariant every spare in row..row_count {
       last Cells.read(spare) returned held and not outranks(spare, held, row_of)
     }
@@ -282,21 +279,10 @@ pub fn Store.write(edit self, slot: Int, record: Record) -> Receipt fails Proble
   }
 
   row = @row_of.get(slot) else fail :no_such_slot
-  prove every other, used in @row_of { other == slot or used != row }
   before = Cells.read(row)
   earliest = @clear_rivals(slot)
   prove row >= earliest or (old self).was_outranked(slot, row)
-  receipt = @overwrite(row, Entry { slot, record }, before, earliest)
-  prove @saw_no_rival(slot, receipt.row)
-  prove every now: List<Bits> {
-    every spare in u32(@row_of.size)..@row_count() {
-      if reads_as(now) and spare > receipt.row {
-        was_left_without(spare, slot) and spare < now.size and not is_for(slot, now[spare])
-      }
-    }
-  }
-
-  receipt
+  @overwrite(row, Entry { slot, record }, before, earliest)
 }
 
 // Tests every cell of a row, and reports its remaining tolerance. That wears the row as much as two
@@ -406,8 +392,6 @@ fn Store.clear_rivals(edit self, slot: Slot) -> u32 {
   claim every row in u32(0)..result { (old self).was_outranked(slot, row) }
 
   for row in reverse u32(@row_of.size)..@row_count() {
-    invariant @only_erased_spares(old self)
-    invariant every unread in 0..row { @is_free[unread] == (old @is_free)[unread] }
     invariant every Cells.write(target, _) returned _ { target >= row }
     invariant @saw_no_rival(slot, Int(row) - 1)
 

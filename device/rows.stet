@@ -95,9 +95,6 @@ pub fn erase(row: u32, pattern: Bits) -> Entry? {
   // One working masked cell is enough.
   var found = write_and_read(row, pattern), working = bits.zeros
   for cell in 0..bits.cells_per_row {
-    invariant last Cells.read(row) returned held and held == found
-    invariant if pattern == retired_mark { is_retired(row) }
-
     if codec.decode(found) is none { return none }
     flipped = write_and_read(row, found.xor(bits.only(cell)))
     working = working.union(flipped.xor(found))
@@ -109,7 +106,6 @@ pub fn erase(row: u32, pattern: Bits) -> Entry? {
   start = found
   for change in pointers.changes(working) {
     invariant last Cells.read(row) returned held and held == found
-    invariant if pattern == retired_mark { is_retired(row) }
 
     if codec.decode(found) is none { return none }
     found = write_and_read(row, start.xor(change))

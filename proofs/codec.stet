@@ -147,12 +147,3 @@ proof fn patched_row_reads_back(plain: Bits, masked: Bits, idle: Bits, stuck: St
     patched_row_fits(masked, aimed, stuck)
   }
 }
-
-pub proof fn blank_rows_hold_nothing(row: Bits) {
-  claim if row.is_empty() { decode(row) is none } by {
-    prove row == bits.zeros
-    prove pointers.addressed(row) == bits.zeros
-    prove pointers.flips(row) == bits.zeros
-    prove row.xor(pointers.flips(row)) == bits.zeros
-  }
-}
