@@ -52,4 +52,4 @@
   tries it. A restart can also retire an unused spare that's as worn.
 - Pointers are chosen afresh for each write, so one that was spent can come back. One whose nine
   cells are all stuck in use counts as spent.
-- Only one Store may use a memory at a time. Opening or copying another replaces it.
+- Only one Store may use a memory at a time. Opening another replaces it, and so does using a copy.
