@@ -1,22 +1,10 @@
 # Notes
 
 ## Open questions
-- **How large is a record?** SPEC.md doesn't say. Here it's 22 bytes, in a row of 256 cells.
-- **Must a write survive a power cut?** SPEC.md only speaks of stuck cells, so it doesn't. Records
-  are overwritten in place, and a cut can leave the one that was being written unreadable.
-- **What is a row's tolerance?** Here it's a guarantee: that many more cells can stick, wherever and
-  however they like, and the row will still hold any record. Most rows last well beyond it. Cells
-  that wear out on an inspection's last write can't be seen, so they count against what it reports.
-- **May a write take longer the more spares there are?** It reads each of them, which rule 1 needs.
-  That's little on a ring, but about a millisecond with 65,536. Without it, a spare in which a dozen
-  cells have changed by themselves has about one chance in a million of undoing a write, with six slots.
 - **Once another cell has failed, may a read give a wrong record?** SPEC.md allows it, and here it can.
-  About 4% of pairs of changed cells pass the check. A stronger check would change the format. And if a
-  slot's spare is damaged, a restart can bring back an old copy from a row that was too frozen to erase.
+  About 4% of pairs of changed cells pass the check. A stronger check would change the format.
 - **Should the memory record its number of slots?** It doesn't. If `open` is given too few, the missing
   slots' rows become spares, and their records can be overwritten. A header would cost a row.
-- **Should one refused write retire every spare that it tries?** It does, though they might hold other
-  records. Keeping them would use worn memory for longer, but each refusal would wear them again.
 
 ## Rules that must always hold
 1. Every acknowledged record reads back exactly until another cell fails, even after a restart, with
@@ -26,16 +14,22 @@
    isn't retired, unless a later row outranks it, as below.
 4. Writing one record never harms another, and a write that's refused leaves the old record readable,
    or says that it's lost. The same goes for an inspection.
-5. A row never has less tolerance than it reports. A cell that wears out as the inspection ends
-   counts as the first of the further failures.
+5. A row's tolerance is a guarantee: that many more cells can stick, wherever and however they like,
+   and the row will still hold any record. A cell that wears out as the inspection ends counts as the
+   first of them.
 
 ## Other rules
+- A record is 22 bytes, in a row of 256 cells.
+- A write isn't promised to survive a power cut. Records are overwritten in place, so a cut can leave
+  the one that was being written unreadable.
+- A write may read every spare, which rule 1 needs, and may leave a good row that a later one outranks.
+- A refused write retires every spare that it tried, though they might hold other records.
 - A cell that just stops changing doesn't harm the record that's in its row. One that sticks at the
   wrong value makes the slot read as `:damaged` until it's written again. Several that do so in one
   row can pass the 16-bit check, and give a wrong record.
 - A spare that's damaged can't say whose it was. After a restart it's free again, and its slot reads
-  as `:damaged`, unless one of the slot's retired rows was too frozen to erase. Then it reads as that
-  row's old record.
+  as `:damaged`, unless one of the slot's retired rows was too frozen to erase. Then that old copy
+  may come back.
 - A slot can't move to a spare that comes before one of its frozen copies. So a write can be refused
   while `spares_left` counts a spare that only other slots can use.
 - Cells that change by themselves can make a spare pass for a slot's entry. If a restart comes before
