@@ -414,3 +414,23 @@ test "a spare whose only working cells are in a pointer can't undo a write as it
   _ = with Cells = edit chip { store.write(0, filled(1)) }
   expect read(edit chip, 1, 0) == filled(1)
 }
+
+test "two changed cells are reported as damage, and the record can be written again" {
+  var chip = Chip.new(8)
+  var store = format(edit chip, 6)
+  _ = with Cells = edit chip { store.write(0, filled(72)) }
+  for cell in [0, 16] { chip.stick(0, cell, true) }
+
+  with Cells = edit chip { expect store.read(0) fails :damaged }
+  expect read(edit chip, 6, 0) fails :damaged
+  expect write(edit chip, 6, 0, 72) == Receipt { row: 0, pointers_spent: 0, rows_retired: 0 }
+  expect read(edit chip, 6, 0) == filled(72)
+}
+
+test "so they are if one of them is a pointer's" {
+  var chip = Chip.new(8)
+  var store = format(edit chip, 6)
+  _ = with Cells = edit chip { store.write(0, filled(72)) }
+  for cell in [16, 237] { chip.stick(0, cell, true) }
+  with Cells = edit chip { expect store.read(0) fails :damaged }
+}
