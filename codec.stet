@@ -97,6 +97,12 @@ pub fn decode(row: Bits) -> Entry? {
   unpack(repaired.xor(masks.named_by(repaired)))
 }
 
+// A row in which up to three cells have changed never passes for another record, or another slot's.
+pub proof fn three_changes_give_no_other_entry(row: Bits, changed: Bits) {
+  require row.xor(changed).count() <= 3
+  claim decode(row) is none or decode(changed) is none or decode(changed) == decode(row)
+}
+
 // How many of a row's three repair pointers are in use.
 pub fn pointers_spent(row: Bits) -> Int { pointers.spent(row) }
 

@@ -32,6 +32,38 @@ test "one cell that changes later never gives a wrong record" (seed: Int) {
   }
 }
 
+// Changes each cell from `first` on, with up to `more` later ones.
+fn expect_no_other_entry(row: Bits, entry: Entry, more: Int, first: Int = 0) {
+  for cell in first..256 {
+    changed = row.xor(bits.only(cell))
+    if decode(changed) is some(decoded) { expect decoded == entry }
+    if more > 0 { expect_no_other_entry(changed, entry, more - 1, cell + 1) }
+  }
+}
+
+test "nor do any two or three, in a healthy row" {
+  entry = Entry { slot: 0, record: [u8(72); 22] }
+  row = encode(entry, Stuck.new()) else panic("a healthy row holds anything")
+  expect_no_other_entry(row, entry, more: 2)
+}
+
+test "nor in a row that needed a mask and two pointers" {
+  entry = Entry { slot: 5, record: [u8(72); 22] }
+  stuck = stuck_at(List.filled_by(22, n => 7 * n), bits.ones)
+  row = encode(entry, stuck) else panic("two pointers are enough")
+  expect pointers_spent(row) == 2 and not masks.named_by(row).is_empty()
+  expect_no_other_entry(row, entry, more: 2)
+}
+
+test "nor under any mask and pointers" (entry: Entry, seed: Int) {
+  var rng = random.new(seed)
+  row = plain.row_for(entry, random_bits(edit rng))
+
+  // One change is often to the selector or a pointer, since those do the most harm.
+  first = rng.between(212 * rng.below(2), 255)
+  expect_no_other_entry(row.xor(bits.only(first)), entry, more: 1)
+}
+
 // Rows are linear in their slot, so comparing each slot with slot 0 covers every pair.
 test "it takes eight changed cells to turn an unmasked row into another slot's" {
   record = [u8(0); 22]
