@@ -1,8 +1,6 @@
 # Notes
 
 ## Open questions
-- **Once another cell has failed, may a read give a wrong record?** SPEC.md allows it, and here it can.
-  About 4% of pairs of changed cells pass the check. A stronger check would change the format.
 - **Should the memory record its number of slots?** It doesn't. If `open` is given too few, the missing
   slots' rows become spares, and their records can be overwritten. A header would cost a row.
 
@@ -17,6 +15,8 @@
 5. A row's tolerance is a guarantee: that many more cells can stick, wherever and however they like,
    and the row will still hold any record. A cell that wears out as the inspection ends counts as the
    first of them.
+6. A row in which up to three cells have changed never passes for a different record, or for another
+   slot's. That goes for all 256 cells, under any mask and pointers.
 
 ## Other rules
 - A record is 22 bytes, in a row of 256 cells.
@@ -25,8 +25,8 @@
 - A write may read every spare, which rule 1 needs, and may leave a good row that a later one outranks.
 - A refused write retires every spare that it tried, though they might hold other records.
 - A cell that just stops changing doesn't harm the record that's in its row. One that sticks at the
-  wrong value makes the slot read as `:damaged` until it's written again. Several that do so in one
-  row can pass the 16-bit check, and give a wrong record.
+  wrong value makes the slot read as `:damaged` until it's written again, unless the record doesn't
+  depend on it.
 - A spare that's damaged can't say whose it was. After a restart it's free again, and its slot reads
   as `:damaged`, unless one of the slot's retired rows was too frozen to erase. Then that old copy
   may come back.

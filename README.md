@@ -8,6 +8,12 @@ spare. Reading needs no list of bad cells: it takes one row, three table lookups
 A row of 256 cells holds a record of 22 bytes. Any 5 stuck cells can be masked, a row with any 8 still
 holds every record, and most rows last to about 25. Masks' selectors and pointers may be among them.
 
+If one, two or three cells of a row change under a record, `read` returns that record or fails with
+`:damaged`. Four or more may get through, and give a wrong record: about one set of four in 2,600 does.
+
+**Format memory again if it was written by a version with only the 16-bit check.** Its records aren't
+carried over, and most of them read as `:damaged`.
+
 ## Using it
 Add the package with `stet add DIR ring/stuckbits`, where DIR is this folder.
 

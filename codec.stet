@@ -4,7 +4,7 @@
 //     cells 0..176    the record
 //           176..192  a check, which tells a record from a blank or damaged row
 //           192..208  the slot that the record belongs to
-//           208..212  zeros
+//           208..212  a second check, for changes that cancel out in the first
 //           212..229  the selector of the mask that all of those cells are written under
 //           229..256  three repair pointers, for the stuck cells that no mask can fit
 
@@ -25,9 +25,17 @@ pub type Slot = Int where 0 <= it < max_slots
 // What a row holds.
 pub data Entry { slot: Slot, record: Record }
 
-// The 16-bit pieces of the record, the check and the spread slot XOR to this. It has many ones, so
-// that a blank row is far from any entry.
+// The 16-bit pieces of the record, both checks and the spread slot XOR to this. It has many ones,
+// so that a blank row is far from any entry.
 const check_total: u64 = 0xb7ed
+
+// That can't tell the same bit of two pieces apart, so each of the record's pieces has a number for
+// the second check. As in a Hamming code, they skip 0, which stands for the first check's cells,
+// and 1, 2, 4 and 8, which stand for the second's own.
+const piece_numbers = [3, 5, 6, 7, 9, 10, 11, 12, 13, 14, 15]
+
+// For each bit of the second check, the record's cells whose piece has that bit in its number.
+const piece_groups = make_piece_groups()
 
 // Returns a row that decodes to the entry and agrees with the stuck cells, if there is one. No
 // other such row spends fewer pointers.
@@ -154,14 +162,16 @@ fn pack(entry: Entry) -> Bits {
   middle = record.load_le64(8)
   high = u64(record.load_le32(16)) | (u64(record.load_le16(20)) << 32)
   slot = u64(entry.slot)
-  check = folded(low ^ middle ^ high ^ spread(slot)) ^ check_total
-  Bits { words: [low, middle, high | (check << 48), slot] }
+  second = second_check(low, middle, high)
+  check = folded(low ^ middle ^ high ^ spread(slot) ^ second) ^ check_total
+  Bits { words: [low, middle, high | (check << 48), slot | (second << 16)] }
 }
 
 fn unpack(plain: Bits) -> Entry? {
   [low, middle, high, last] = plain.words
-  slot = last & 0xf_ffff
-  if slot >= max_slots or folded(low ^ middle ^ high ^ spread(slot)) != check_total { return none }
+  (slot, second) = (last & 0xffff, (last >> 16) & 0xf)
+  if folded(low ^ middle ^ high ^ spread(slot) ^ second) != check_total { return none }
+  if second_check(low, middle, high) != second { return none }
 
   var record = [u8(0); record_size]
   record.store_le64(0, low)
@@ -169,6 +179,30 @@ fn unpack(plain: Bits) -> Entry? {
   record.store_le32(16, u32.wrap(high))
   record.store_le16(20, u16.wrap(high >> 32))
   Entry { slot: Int(slot), record }
+}
+
+// Each of the record's ones counts as its piece's number, rotated within four bits by the one's
+// place in the piece. This is the XOR of those.
+fn second_check(low: u64, middle: u64, high: u64) -> u64 {
+  var total: u64 = 0
+  for bit, group in piece_groups {
+    total ^= ((low & group[0]) ^ (middle & group[1]) ^ (high & group[2])).rotate_left(bit)
+  }
+
+  piece = folded(total)
+  byte = piece ^ (piece >> 8)
+  (byte ^ (byte >> 4)) & 0xf
+}
+
+fn make_piece_groups() -> [[u64; 3]; 4] {
+  var groups = [[u64(0); 3]; 4]
+  for piece, number in piece_numbers {
+    for bit in 0..4 {
+      if ((number >> bit) & 1) == 1 { groups[bit][piece / 4] |= u64(0xffff) << (piece % 4 * 16) }
+    }
+  }
+
+  groups
 }
 
 // Gives each of a slot's bits seven places in the check. With these shifts, the unmasked rows of

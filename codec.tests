@@ -64,6 +64,12 @@ test "nor under any mask and pointers" (entry: Entry, seed: Int) {
   expect_no_other_entry(row.xor(bits.only(first)), entry, more: 1)
 }
 
+test "four can, as README.md says" {
+  entry = Entry { slot: 0, record: [u8(0); 22] }
+  changed = pack(entry).xor(Bits { words: [0x11_0011, 0, 0, 0] })
+  expect decode(changed) is some(decoded) and decoded != entry
+}
+
 // Rows are linear in their slot, so comparing each slot with slot 0 covers every pair.
 test "it takes eight changed cells to turn an unmasked row into another slot's" {
   record = [u8(0); 22]

@@ -6,6 +6,7 @@ import ./codec { Entry }
 const selector_start = 212
 const pointers_start = 229
 const generators: List<Bits> = List.filled_by(17, bit => mask_of(1 << bit))
+const piece_numbers: List<Int> = List.filled_by(16, n => n).filter(n => n.count_ones() > 1)
 
 fn number_at(row: Bits, start: Int, size: Int) -> Int {
   var number = 0
@@ -49,6 +50,17 @@ fn check_of(row: Bits) -> Int {
   var check = 0xb7ed
   for turn in [0, 1, 2, 3, 4, 6, 9] { check ^= Int(u16(number_at(row, 192, 16)).rotate_left(turn)) }
   for start in 0..176 by 16 { check ^= number_at(row, start, 16) }
+  check ^ number_at(row, 208, 4)
+}
+
+fn second_check_of(row: Bits) -> Int {
+  var check = 0
+  for cell in 0..176 {
+    if not row.has(cell) { continue }
+    number = piece_numbers[cell / 16]
+    for bit in 0..4 { check ^= ((number >> bit) % 2) << ((bit + cell) % 4) }
+  }
+
   check
 }
 
@@ -56,6 +68,8 @@ fn unmasked_row(entry: Entry) -> Bits {
   var row = bits.zeros
   for index, byte in entry.record { put_number(edit row, 8 * index, 8, byte) }
   put_number(edit row, 192, 16, entry.slot)
+  second_check = second_check_of(row)
+  put_number(edit row, 208, 4, second_check)
   check = check_of(row)
   put_number(edit row, 176, 16, check)
   row
@@ -71,7 +85,7 @@ pub fn decode(row: Bits) -> Entry? {
   repaired = with_pointers_applied(row)
   unmasked = repaired.xor(mask_of(number_at(repaired, selector_start, 17)))
   if number_at(unmasked, 176, 16) != check_of(unmasked) { return none }
-  if number_at(unmasked, 208, 4) != 0 { return none }
+  if number_at(unmasked, 208, 4) != second_check_of(unmasked) { return none }
 
   var record = [u8(0); 22]
   for index in 0..22 { record[index] = u8(number_at(unmasked, 8 * index, 8)) }

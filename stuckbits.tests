@@ -148,7 +148,7 @@ test "a spare that freezes with another slot's entry can't outrank that slot's n
   expect read(edit chip, 2, 0) == filled(1) and read(edit chip, 2, 1) == filled(3)
 }
 
-// Cells 0 and 16 count toward the same bit of the check, so changing both goes unnoticed.
+// Cells 0, 4, 16 and 20 cancel out in both checks, so changing all four goes unnoticed.
 test "a second failure can't bring back a damaged spare's old record" {
   var chip = Chip.new(4)
   _ = format(edit chip, 2)
@@ -157,7 +157,10 @@ test "a second failure can't bring back a damaged spare's old record" {
     expect write(edit chip, 2, slot, 0x5a).row == 2 + slot
   }
 
-  for row in u32(2)..4 { chip.stick(row, 0, true) }
+  for row in u32(2)..4 {
+    for cell in [0, 4, 20] { chip.stick(row, cell, not chip.peek(row).has(cell)) }
+  }
+
   var store = with Cells = edit chip { Store.open(2) }
   chip.stick(3, 16, true)
   with Cells = edit chip { expect store.write(1, filled(7)).row == 2 }
@@ -253,7 +256,7 @@ test "a spare that an inspection wears out is reported, and holds no entry" {
 }
 
 // In row 0 of this chip, the first 64 cells are stuck at 0, and four more stick as soon as they've
-// been set. Those cancel out in the check, and are too many for the pointers.
+// been set. Those cancel out in both checks, and are too many for the pointers.
 type Weak { rows: List<Bits> }
 
 Weak is Cells {
@@ -261,7 +264,7 @@ Weak is Cells {
   fn read(self, row: u32) -> Bits { @rows[row] }
 
   fn write(edit self, row: u32, wanted: Bits) {
-    worn_out = @rows[0].words[1] & 0x3_0003
+    worn_out = @rows[0].words[1] & 0x11_0011
     @rows[row] = wanted
     @rows[0].words[0] = 0
     @rows[0].words[1] |= worn_out

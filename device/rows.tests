@@ -90,7 +90,7 @@ test "the mark shows through 64 stuck cells" (seed: Int) {
 }
 
 test "it still shows if those cells made it pass for an entry" {
-  held = worn_mark(2725143956)
+  held = worn_mark(850457)
   expect held.xor(retired_mark).count() == 65 and is_marked_retired(held)
 }
 

@@ -40,13 +40,14 @@ proof fn packing_undoes_unpacking(plain: Bits) {
   claim if unpack(plain) is some(entry) { pack(entry) == plain }
 
   if unpack(plain) is some(entry) {
-    [low, middle, high, slot] = plain.words
+    [low, middle, high, last] = plain.words
+    (slot, second) = (last & 0xffff, (last >> 16) & 0xf)
     prove entry.slot == slot
     prove entry.record.load_le64(0) == low
     prove entry.record.load_le64(8) == middle
     prove entry.record.load_le32(16) == u32.wrap(high)
     prove entry.record.load_le16(20) == u16.wrap(high >> 32)
-    only_one_check_passes(low ^ middle, high, spread(slot))
+    only_one_check_passes(low ^ middle, high, spread(slot) ^ second)
   }
 }
 

@@ -63,7 +63,7 @@ test "as inspections wear cells out, a slot has its last record or was reported 
   _ = run(seed)
 }
 
-// In this run, an inspection wears out cells 50 and 114 together, which the check can't see.
+// Some inspections are refused in this run.
 expect run(94489280529) > 0
 
 // The cells that wear out as an inspection ends count as the first of the further failures.
