@@ -75,6 +75,9 @@ also reads every spare, at 7 to 20 ns each, in case failing cells have made one 
 - An encoded row decodes to its record and slot, and agrees with the stuck cells.
 - No other such row spends fewer pointers, and `encode` only gives up if there's none.
 - If any mask fits, no pointer is spent, unless all nine of a pointer's cells are stuck.
+- If a row decodes, then with any one, two or three of its cells changed it decodes to the same record
+  and slot, or to nothing. The proof uses a table of what each cell adds to the checks, which the build
+  tests in full.
 
 **Of records,** as long as the cells keep what was last read from them:
 - After a write succeeds, `read` returns exactly that record.
@@ -115,6 +118,5 @@ These are **only tested**:
 - That the mark is recognized through 64 stuck cells, that a retired row stays out of use after a
   restart, and that a row is erased whenever its working cells allow it.
 - That a restart or a format doesn't retire a sound row.
-- That one changed cell never gives a wrong record.
 
 NOTES.md has the rules, and says what can happen once a cell fails under a stored record.

@@ -10,9 +10,9 @@
 
 pub module
 
-part proofs/codec, proofs/fewest
+part proofs/changes, proofs/codec, proofs/fewest
 
-import ./bits { Bits, Stuck }
+import ./bits { Bits, Cell, Stuck }
 import ./coding/masks { Solution }
 import ./coding/pointers
 
@@ -109,6 +109,8 @@ pub fn decode(row: Bits) -> Entry? {
 pub proof fn three_changes_give_no_other_entry(row: Bits, changed: Bits) {
   require row.xor(changed).count() <= 3
   claim decode(row) is none or decode(changed) is none or decode(changed) == decode(row)
+
+  close_entries_are_equal(row, changed)
 }
 
 // How many of a row's three repair pointers are in use.
@@ -164,6 +166,9 @@ fn pack(entry: Entry) -> Bits {
   slot = u64(entry.slot)
   second = second_check(low, middle, high)
   check = folded(low ^ middle ^ high ^ spread(slot) ^ second) ^ check_total
+  proof second_check_ignores_the_first(low, middle, high, high | (check << 48))
+  proof its_own_check_passes(low ^ middle, high, spread(slot), second)
+  prove (slot | (second << 16)) & 0xffff == slot and ((slot | (second << 16)) >> 16) & 0xf == second
   Bits { words: [low, middle, high | (check << 48), slot | (second << 16)] }
 }
 
@@ -184,6 +189,8 @@ fn unpack(plain: Bits) -> Entry? {
 // Each of the record's ones counts as its piece's number, rotated within four bits by the one's
 // place in the piece. This is the XOR of those.
 fn second_check(low: u64, middle: u64, high: u64) -> u64 {
+  claim result < 16
+
   var total: u64 = 0
   for bit, group in piece_groups {
     total ^= ((low & group[0]) ^ (middle & group[1]) ^ (high & group[2])).rotate_left(bit)

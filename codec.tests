@@ -1,5 +1,4 @@
 import random
-import ./bits { Cell }
 import ./helpers { random_bits, random_entry, stick_more }
 import ./plain
 

@@ -47,20 +47,39 @@ proof fn packing_undoes_unpacking(plain: Bits) {
     prove entry.record.load_le64(8) == middle
     prove entry.record.load_le32(16) == u32.wrap(high)
     prove entry.record.load_le16(20) == u16.wrap(high >> 32)
-    only_one_check_passes(low ^ middle, high, spread(slot) ^ second)
+    second_check_ignores_the_first(
+      low,
+      middle,
+      high,
+      u64(u32.wrap(high)) | (u64(u16.wrap(high >> 32)) << 32),
+    )
+    only_one_check_passes(low ^ middle, high, spread(slot), second)
   }
 }
 
-proof fn only_one_check_passes(before: u64, high: u64, after: u64) {
+proof fn second_check_ignores_the_first(low: u64, middle: u64, high: u64, other: u64) {
+  require (high ^ other) & 0xffff_ffff_ffff == 0
+  claim second_check(low, middle, high) == second_check(low, middle, other) by bits
+}
+
+proof fn only_one_check_passes(before: u64, high: u64, slot: u64, second: u64) {
   spec bytes = u64(u32.wrap(high)) | (u64(u16.wrap(high >> 32)) << 32)
 
-  require folded(before ^ high ^ after) == check_total
+  require folded(before ^ high ^ slot ^ second) == check_total
 
-  claim high == bytes | ((folded(before ^ bytes ^ after) ^ check_total) << 48)
+  claim high == bytes | ((folded(before ^ bytes ^ slot ^ second) ^ check_total) << 48)
 
   check = high >> 48
-  prove before ^ high ^ after == before ^ bytes ^ after ^ (check << 48)
-  folding_in_a_check(before ^ bytes ^ after, check)
+  prove before ^ high ^ slot ^ second == before ^ bytes ^ slot ^ second ^ (check << 48)
+  folding_in_a_check(before ^ bytes ^ slot ^ second, check)
+}
+
+proof fn its_own_check_passes(before: u64, bytes: u64, slot: u64, second: u64) {
+  spec check = folded(before ^ bytes ^ slot ^ second) ^ check_total
+
+  require bytes < 1 << 48
+
+  claim folded(before ^ (bytes | (check << 48)) ^ slot ^ second) == check_total by bits
 }
 
 proof fn folding_in_a_check(word: u64, check: u64) {

@@ -33,7 +33,7 @@ proof fn xors_regroup(a: Bits, b: Bits, c: Bits, x: Bits, y: Bits, z: Bits) {
   claim a.xor(x).xor(b.xor(y)).xor(c.xor(z)) == a.xor(b).xor(c).xor(x.xor(y).xor(z))
 }
 
-proof fn naming_is_linear(a: Bits, b: Bits) {
+pub proof fn naming_is_linear(a: Bits, b: Bits) {
   claim named_by(a.xor(b)) == named_by(a).xor(named_by(b))
 
   (x, y, z) = (a.words[3] >> 20, b.words[3] >> 20, a.xor(b).words[3] >> 20)

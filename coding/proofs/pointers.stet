@@ -83,3 +83,100 @@ pub proof fn all_can_rest(stuck: Stuck) {
     and not is_in_use(field(row, 2))
   prove addressed(row) == bits.zeros
 }
+
+// A row, once its pointers have flipped their cells.
+pub spec fn repaired(row: Bits) -> Bits {
+  opaque
+  masks.covered(row.xor(addressed(row)))
+}
+
+// The one cell of the repaired row that flips when this cell changes. Changing a pointer's cell
+// puts that pointer in use or out of use, so it's the cell at the address that it has while it's in
+// use.
+pub spec fn effect(row: Bits, cell: Cell) -> Cell {
+  opaque
+  if cell < masks.masked_count { return cell }
+  pointer = (cell - masks.masked_count) / pointer_size
+  (before, after) = (field(row, pointer), field(row.xor(bits.single(cell)), pointer))
+  Int((if is_in_use(before) { before } else { after }) & 0xff)
+}
+
+pub proof fn one_change_flips_one_cell(row: Bits, cell: Cell) {
+  spec changed = row.xor(bits.single(cell))
+
+  claim repaired(changed) == repaired(row).xor(masks.covered(bits.single(effect(row, cell))))
+
+  unfold effect(row, cell)
+  unfold repaired(row)
+  unfold repaired(changed)
+  unfold addressed(row)
+  unfold addressed(changed)
+  changing_a_field(row, cell, 0)
+  changing_a_field(row, cell, 1)
+  changing_a_field(row, cell, 2)
+  if cell < masks.masked_count {
+    prove addressed(changed) == addressed(row)
+    flips_commute(row, bits.single(cell), addressed(row))
+  } else {
+    prove masks.covered(bits.single(cell)) == bits.zeros
+    flipped = bits.single(effect(row, cell))
+    pointer = (cell - masks.masked_count) / pointer_size
+    (before, after) = (field(row, pointer), field(changed, pointer))
+    changing_a_field(row, cell, pointer)
+    switching_a_pointer(before, after, effect(row, cell))
+    prove address_in(field(changed, pointer)) == address_in(field(row, pointer)).xor(flipped)
+    one_term_changes(
+      address_in(field(row, 0)),
+      address_in(field(row, 1)),
+      address_in(field(row, 2)),
+      flipped,
+    )
+    prove addressed(changed) == addressed(row).xor(flipped) by { cases pointer }
+    only_the_flip_is_covered(row, bits.single(cell), addressed(row), flipped)
+  }
+}
+
+proof fn switching_a_pointer(before: u64, after: u64, cell: Cell) {
+  require is_in_use(before) != is_in_use(after)
+  require cell == Int((if is_in_use(before) { before } else { after }) & 0xff)
+  claim address_in(after) == address_in(before).xor(bits.single(cell))
+
+  unfold address_in(before)
+  unfold address_in(after)
+  if is_in_use(before) {
+    prove address_in(before) == bits.single(cell) and address_in(after) == bits.zeros
+  } else {
+    prove address_in(after) == bits.single(cell) and address_in(before) == bits.zeros
+  }
+}
+
+proof fn flips_commute(row: Bits, cell: Bits, flips: Bits) {
+  claim masks.covered(row.xor(cell).xor(flips))
+    == masks.covered(row.xor(flips)).xor(masks.covered(cell))
+}
+
+proof fn only_the_flip_is_covered(row: Bits, cell: Bits, flips: Bits, flipped: Bits) {
+  require masks.covered(cell) == bits.zeros
+  claim masks.covered(row.xor(cell).xor(flips.xor(flipped)))
+    == masks.covered(row.xor(flips)).xor(masks.covered(flipped))
+}
+
+proof fn one_term_changes(a: Bits, b: Bits, c: Bits, change: Bits) {
+  spec empty = bits.zeros
+  spec total = empty.xor(a).xor(b).xor(c).xor(change)
+
+  claim empty.xor(a.xor(change)).xor(b).xor(c) == total
+  claim empty.xor(a).xor(b.xor(change)).xor(c) == total
+  claim empty.xor(a).xor(b).xor(c.xor(change)) == total
+}
+
+proof fn changing_a_field(row: Bits, cell: Cell, pointer: Pointer) {
+  spec (before, after) = (field(row, pointer), field(row.xor(bits.single(cell)), pointer))
+  spec start = masks.masked_count + pointer * pointer_size
+
+  claim if start <= cell < start + pointer_size {
+    is_in_use(after) != is_in_use(before)
+  } else {
+    after == before
+  }
+}
