@@ -437,3 +437,68 @@ test "so they are if one of them is a pointer's" {
   for cell in [16, 237] { chip.stick(0, cell, true) }
   with Cells = edit chip { expect store.read(0) fails :damaged }
 }
+
+// Six slots, each of which has a record of its number plus one.
+fn filled_chip(row_count: u32) -> Chip {
+  var chip = Chip.new(row_count)
+  _ = format(edit chip, 6)
+  for slot in 0..6 { _ = write(edit chip, 6, slot, u8(slot + 1)) }
+  chip
+}
+
+// Leaves a row with its record, and no room for one of 255s.
+fn freeze_start(edit chip: Chip, row: u32) {
+  for cell in 0..100 { chip.freeze(row, cell) }
+}
+
+fn expect_records(edit chip: Chip, bytes: [u8]) {
+  for slot, byte in bytes { expect read(edit chip, bytes.size, slot) == filled(byte) }
+}
+
+test "opening with too few slots doesn't give the missing slots' rows away" {
+  var chip = filled_chip(8)
+  freeze_start(edit chip, 0)
+  with Cells = edit chip {
+    var store = Store.open(4)
+    expect store.spares_left() == 2
+    expect store.read(4) fails :no_such_slot
+    expect store.write(4, filled(255)) fails :no_such_slot
+    expect store.write(0, filled(255)) == Receipt { row: 6, pointers_spent: 0, rows_retired: 1 }
+  }
+
+  expect_records(edit chip, [255, 2, 3, 4, 5, 6])
+}
+
+test "a write is refused if those are the only other rows" {
+  var chip = filled_chip(6)
+  freeze_start(edit chip, 0)
+  with Cells = edit chip {
+    var store = Store.open(4)
+    expect store.spares_left() == 0
+    expect store.write(0, filled(255)) fails :no_room
+  }
+
+  expect_records(edit chip, [1, 2, 3, 4, 5, 6])
+}
+
+test "a missing slot keeps the spare that it had moved to" {
+  var chip = filled_chip(8)
+  freeze_start(edit chip, 5)
+  expect write(edit chip, 6, 5, 255).row == 6
+  freeze_start(edit chip, 0)
+  with Cells = edit chip {
+    var store = Store.open(4)
+    expect store.inspect(5) == :retired
+    expect store.spares_left() == 1
+    expect store.write(0, filled(255)).row == 7
+  }
+
+  expect_records(edit chip, [255, 2, 3, 4, 5, 255])
+}
+
+test "formatting with fewer slots frees the missing slots' rows" {
+  with Cells = filled_chip(8) {
+    expect Store.format(4).spares_left() == 4
+    expect Store.open(4).spares_left() == 4
+  }
+}
