@@ -123,6 +123,13 @@ pub fn Store.open(slot_count: SlotCount) -> Store fails Problem uses Cells {
     every row in u32(slot_count)..result.row_count() { result.is_free[row] or is_spoken_for(row) }
   }
 
+  // If too few slots are given, this store will never use or write a missing slot's row.
+  claim if succeeds {
+    every row in u32(slot_count)..result.row_count() {
+      if was_left_with_slot_from(slot_count, row) { result.has_dropped(row) }
+    }
+  }
+
   // It finds each record that an earlier store held.
   claim every memory: List<Bits> {
     if succeeds and reads_as(memory) and has_rows(memory.size) {

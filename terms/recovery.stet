@@ -101,3 +101,8 @@ spec fn has_rows(count: Int) -> Bool {
 spec fn was_left_with(row: u32, entry: Entry?) -> Bool {
   last Cells.read(row) returned held and codec.decode(held) == entry
 }
+
+// The row was last seen with an entry for this slot or a later one.
+spec fn was_left_with_slot_from(first: Int, row: u32) -> Bool {
+  last Cells.read(row) returned held and codec.decode(held) is some(entry) and entry.slot >= first
+}
