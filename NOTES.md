@@ -1,12 +1,12 @@
 # Notes
 
 ## Open questions
-- **Should the memory record its number of slots?** It doesn't. If `open` is given too few, the missing
-  slots' rows become spares, and their records can be overwritten. A header would cost a row.
+None.
 
 ## Rules that must always hold
 1. Every acknowledged record reads back exactly until another cell fails, even after a restart, with
-   no list of bad cells. That includes rows whose bookkeeping cells are the stuck ones.
+   no list of bad cells. That includes rows whose bookkeeping cells are the stuck ones. README.md gives
+   the limits of opening with a different number of slots.
 2. A repair pointer is spent only when no mask fits, and no more are spent than it takes.
 3. A row that can't hold a record is retired before success is reported. A row that can hold it
    isn't retired, unless a later row outranks it, as below.
@@ -17,6 +17,7 @@
    first of them.
 6. A row in which up to three cells have changed never passes for a different record, or for another
    slot's. That goes for all 256 cells, under any mask and pointers.
+7. With too few slots given, no opening, write or inspection harms a missing slot's sound record.
 
 ## Other rules
 - A record is 22 bytes, in a row of 256 cells.
@@ -35,6 +36,9 @@
 - Cells that change by themselves can make a spare pass for a slot's entry. If a restart comes before
   that slot's next write, the slot reads as that entry, and its own row goes out of use. Otherwise the
   write erases it, or if it's frozen, retired or another slot's row, moves past it or is refused.
+- The memory has no header. So any spare that passes for a record of a slot beyond the count is
+  reserved, even if it's a frozen old copy or failing cells made it so. It stays reserved for as long
+  as that Store is used, whatever happens to its cells.
 - An inspection can wear a row until it can't hold its own record. With no spare that will do, it
   retires the row and fails with `:record_lost`.
 - A slot whose record was reported lost reads as `:damaged` until it's written again, unless one of

@@ -43,11 +43,11 @@ fn main() {
 
 | Call | What it does |
 |-|-|
-| `Store.format(slots)` | Fills up to 65,536 slots with zeros. The remaining rows are spares. If no row will do for some slot, it fills the others and fails with `:record_lost`. |
-| `Store.open(slots)` | Finds the records again, from the cells alone. It erases damaged spares, and frees those that still work. |
+| `Store.format(slots)` | Fills up to 65,536 slots with zeros. The remaining rows are spares, unless they're retired or too frozen to erase. If no row will do for some slot, it fills the others and fails with `:record_lost`. |
+| `Store.open(slots)` | Finds the records again, from the cells alone. It erases damaged spares, and frees those that still work. It reserves rows that hold records of slots beyond the count, as below. |
 | `write(slot, record)` | Returns the row it used, the pointers it spent and how many rows it retired. With no spare that will do, it fails with `:no_room` and keeps the old record, or with `:record_lost` if failing cells have taken that too. |
 | `read(slot)` | Returns the record, or fails with `:damaged` if it finds that a cell has changed since. |
-| `inspect(row)` | Reports a row's use, stuck cells, spent pointers and remaining tolerance. It flips every cell twice, so call it sparingly. If that wears cells out, it writes the record again, and can fail as a write does. |
+| `inspect(row)` | Reports a row's use, stuck cells, spent pointers and remaining tolerance. It flips every cell twice, so call it sparingly. If that wears cells out, it writes the record again, and can fail as a write does. A `:retired` or `:reserved` row is left alone. |
 | `spares_left()` | Counts the rows that are still free. |
 
 `Chip.wearing` simulates cells that wear out as they're written. For real memory, provide the three
@@ -55,6 +55,18 @@ operations of the `Cells` port in cells.stet. To place rows yourself, use `encod
 `tolerance` in codec.stet, which also describes the format.
 
 `stet run demo/main.stet` wears out a smart ring's memory, and shows its rows as they go.
+
+## Opening with a different number of slots
+The memory doesn't record how many slots it has. If `open` is given too few, as when firmware is rolled
+back, each row in which it finds a sound record of a missing slot is reserved. That Store never writes
+the row or moves a slot to it, `spares_left` doesn't count it, and `inspect` reports `:reserved`. Reading
+or writing a missing slot fails with `:no_such_slot`, and its record is there again with the full count.
+`format` frees reserved rows, unless they're too frozen to erase.
+
+There are two limits:
+- **A missing slot's damaged row can't be told from a spare.** A slot that moves there won't be found
+  with the full count. It then reads as `:damaged`, or as an old copy that was too frozen to erase.
+- **Opening with more slots than were formatted isn't supported,** and can lose records.
 
 ## Speed
 test/largest.stet fills stores and times them. These are from one core of an x86-64 server, and
@@ -96,6 +108,9 @@ Each of those is a claim about one call, and terms/recovery.stet says how they f
   nor any free spare will do. It passes over a row that shows the retirement mark, and one that's
   outranked: a later row passes for the slot's, and is frozen, retired or another slot's. Otherwise it
   only gives up a row that can't hold the record, or a spare that can't be erased.
+- `open` only writes to a spare that it has read without a record. It reserves just the spares that it
+  finds with a record of a slot beyond its count. That Store never writes one or moves a slot to it, and
+  `inspect` reports those rows, and no others, as `:reserved`.
 - After `open`, every spare is free unless it holds an entry, shows the mark, or was given the mark
   and didn't show it.
 - By the time a write succeeds, each row that it retired shows the mark, or was given the mark
@@ -112,11 +127,12 @@ These are **only tested**:
   claims take `decode` and `pointers_spent` as given, and tests compare them with a plain decoder.
 - Tolerance, including that any 5 stuck cells can be masked and any 8 survived. It's compared with a
   plain version, and tried with cells that are chosen to do harm.
-- `format`, `spares_left`, a receipt's count of retired rows, and what `inspect` reports. The store is
-  compared with a model that knows every stuck cell and searches all 131,072 masks. It's also run on
-  chips that wear out in the middle of writes and inspections.
+- `format`, `spares_left`, a receipt's count of retired rows, and the rest of what `inspect` reports.
+  The store is compared with a model that knows every stuck cell and searches all 131,072 masks. It's
+  also run on chips that wear out in the middle of writes and inspections.
 - That the mark is recognized through 64 stuck cells, that a retired row stays out of use after a
   restart, and that a row is erased whenever its working cells allow it.
 - That a restart or a format doesn't retire a sound row.
+- That after calls with too few slots, `open` with the full count finds every record again.
 
 NOTES.md has the rules, and says what can happen once a cell fails under a stored record.

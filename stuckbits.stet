@@ -35,8 +35,9 @@ Problem is Shown {
 // What a successful write did.
 pub data Receipt { row: u32, pointers_spent: Int, rows_retired: Int }
 
-// What a row is used for, and how worn it is.
-pub type Health = in_use(Slot, Wear) | spare(Wear) | retired
+// What a row is used for, and how worn it is. A reserved row was found with the record of a slot
+// beyond the store's count.
+pub type Health = in_use(Slot, Wear) | spare(Wear) | retired | reserved
 
 pub data Wear {
   stuck_cells: Int,
@@ -53,6 +54,9 @@ pub type Store {
 
   // For each row of the memory, whether a slot may move there.
   is_free: List<Bool>,
+
+  // The rows in which `open` found a record of a slot beyond its count.
+  reserved: Set<u32>,
 } where row_of.size <= codec.max_slots and row_of.size <= is_free.size <= u32.max_value()
   // No two slots share a row, and no slot's row will be given out as a spare.
   claim every row in 0..@row_of.size { not @is_free[row] }
@@ -65,6 +69,9 @@ pub type Store {
   claim every method {
     @row_of.size == old @row_of.size and @freed_nothing(old self)
   }
+  // A reserved row stays so, and counts as dropped.
+  claim every method { identical(@reserved, old @reserved) }
+  claim every row in @reserved { @has_dropped(row) }
   // No call lets a spare outrank a slot's row, unless that spare couldn't be erased.
   claim every pub method { @made_no_rival() }
   claim every pub method { @moved_past_rivals(old self) }
@@ -101,8 +108,8 @@ pub fn Store.format(slot_count: SlotCount) -> Store fails Problem uses Cells {
   store
 }
 
-// Finds the records in memory that was formatted with the same `slot_count`. It writes only to
-// spares that hold no entry.
+// Finds the records in memory that was formatted with `slot_count` slots, or with more, in which
+// case it reserves the rows of the others' records. It writes only to spares that hold no entry.
 pub fn Store.open(slot_count: SlotCount) -> Store fails Problem uses Cells {
   claim never uses Cells.write except [rows.write_and_read]
   claim before Cells.write(row, _) {
@@ -130,6 +137,13 @@ pub fn Store.open(slot_count: SlotCount) -> Store fails Problem uses Cells {
     }
   }
 
+  // Those are the rows that it reserves.
+  claim if succeeds {
+    every row: u32 {
+      result.reserved.has(row) == was_left_with_slot_from(slot_count, row)
+    }
+  }
+
   // It finds each record that an earlier store held.
   claim every memory: List<Bits> {
     if succeeds and reads_as(memory) and has_rows(memory.size) {
@@ -149,7 +163,8 @@ pub fn Store.open(slot_count: SlotCount) -> Store fails Problem uses Cells {
   if slot_count > row_count { fail :too_few_rows }
 
   var row_of = List.filled_by(slot_count, slot => u32(slot))
-  var is_free = List.filled(row_count, false), is_later_row_used = false
+  var is_free = List.filled(row_count, false), reserved = Set<u32>()
+  var is_later_row_used = false
   for row in reverse u32(slot_count)..row_count {
     invariant every slot, used in row_of {
       used == slot or (row <= used < row_count and not is_free[used])
@@ -163,12 +178,24 @@ pub fn Store.open(slot_count: SlotCount) -> Store fails Problem uses Cells {
       used == slot or (last Cells.read(used) returned held and is_for(slot, held))
     }
 
+    invariant every spare in reserved { row <= spare < row_count and not is_free[spare] }
+    invariant every spare: u32 {
+      reserved.has(spare) == was_left_with_slot_from(slot_count, spare)
+    }
+
+    invariant every Cells.read(target) returned _ { target >= row }
+
     match rows.survey(row, may_be_dead: is_later_row_used) {
-      :holds(entry) if entry.slot < slot_count => {
-        row_of[entry.slot] = max(row_of[entry.slot], row)
+      :holds(entry) => {
+        if entry.slot < slot_count {
+          row_of[entry.slot] = max(row_of[entry.slot], row)
+        } else {
+          reserved.add(row)
+        }
+
         is_later_row_used = true
       }
-      :holds(_) | :free => is_free[row] = true
+      :free => is_free[row] = true
       :retired => {}
     }
   }
@@ -177,7 +204,7 @@ pub fn Store.open(slot_count: SlotCount) -> Store fails Problem uses Cells {
     if reads_as(memory) and has_rows(memory.size) { is_rebuilt(row_of, memory) }
   }
 
-  Store { row_of, is_free }
+  Store { row_of, is_free, reserved }
 }
 
 pub fn Store.slot_count(self) -> Size { @row_of.size }
@@ -294,7 +321,7 @@ pub fn Store.write(edit self, slot: Int, record: Record) -> Receipt fails Proble
 
 // Tests every cell of a row, and reports its remaining tolerance. That wears the row as much as two
 // writes that change every cell. If it wears one out, the record is written again, which can retire
-// the row, or fail as any write can.
+// the row, or fail as any write can. It leaves a retired or reserved row alone.
 pub fn Store.inspect(edit self, row: u32) -> Health fails Problem uses Cells {
   claim never uses Cells.write except [rows.write_and_read]
 
@@ -318,7 +345,12 @@ pub fn Store.inspect(edit self, row: u32) -> Health fails Problem uses Cells {
     }
   }
 
+  claim (succeeds and result == :reserved) == @reserved.has(row)
+  claim if @reserved.has(row) { Cells.write never called }
+
   if row >= @row_count() { fail :no_such_row }
+  if @reserved.has(row) { return :reserved }
+
   before = Cells.read(row)
   if rows.is_marked_retired(before) { return :retired }
 
@@ -337,7 +369,7 @@ pub fn Store.inspect(edit self, row: u32) -> Health fails Problem uses Cells {
   if slot is some(owner) { :in_use(owner, wear) } else { :spare(wear) }
 }
 
-// How many rows are neither in use nor retired. It reads each of them.
+// How many rows are not in use, reserved or retired. It reads each of them.
 pub fn Store.spares_left(self) -> Int uses Cells {
   var count = 0
   for row in u32(@row_of.size)..@row_count() {

@@ -460,7 +460,7 @@ test "opening with too few slots doesn't give the missing slots' rows away" {
   freeze_start(edit chip, 0)
   with Cells = edit chip {
     var store = Store.open(4)
-    expect store.spares_left() == 2
+    expect store.spares_left() == 2 and store.inspect(4) == :reserved
     expect store.read(4) fails :no_such_slot
     expect store.write(4, filled(255)) fails :no_such_slot
     expect store.write(0, filled(255)) == Receipt { row: 6, pointers_spent: 0, rows_retired: 1 }
@@ -488,7 +488,7 @@ test "a missing slot keeps the spare that it had moved to" {
   freeze_start(edit chip, 0)
   with Cells = edit chip {
     var store = Store.open(4)
-    expect store.inspect(5) == :retired
+    expect store.inspect(5) == :retired and store.inspect(6) == :reserved
     expect store.spares_left() == 1
     expect store.write(0, filled(255)).row == 7
   }
@@ -501,4 +501,45 @@ test "formatting with fewer slots frees the missing slots' rows" {
     expect Store.format(4).spares_left() == 4
     expect Store.open(4).spares_left() == 4
   }
+}
+
+test "a row that's too frozen to erase is still reserved after that" {
+  var chip = filled_chip(8)
+  freeze_row(edit chip, 5)
+  var store = format(edit chip, 4)
+  with Cells = edit chip {
+    expect store.spares_left() == 3 and store.inspect(5) == :reserved
+  }
+}
+
+test "a reserved row isn't written, even once it's damaged or passes for a slot's" {
+  var chip = filled_chip(8)
+  var store = with Cells = edit chip { Store.open(4) }
+  forged = plain.row_for(Entry { slot: 0, record: filled(66) }, bits.zeros)
+  held = each(chip.peek(4), chip.peek(4).xor(bits.only(0)), forged)
+  with Cells = edit chip {
+    Cells.write(4, held)
+    writes = Cells.write.calls.size
+    expect store.inspect(4) == :reserved and Cells.write.calls.size == writes
+    _ = store.write(0, filled(9))
+  }
+
+  expect chip.peek(4) == held and read(edit chip, 4, 0) == filled(9)
+}
+
+test "a dead row that a missing slot has left isn't counted as a spare" {
+  var chip = filled_chip(8)
+  stick_row(edit chip, 5, bits.zeros)
+  expect write(edit chip, 6, 5, 255).row == 6
+  with Cells = edit chip { expect Store.open(4).spares_left() == 1 }
+}
+
+// README.md gives this limit.
+test "a missing slot's damaged row is taken for a spare, where all six slots won't look" {
+  var chip = filled_chip(8)
+  chip.stick(4, 1, true)
+  freeze_start(edit chip, 0)
+  expect write(edit chip, 4, 0, 255).row == 4 and read(edit chip, 4, 0) == filled(255)
+  expect read(edit chip, 6, 0) fails :damaged
+  expect read(edit chip, 6, 5) == filled(6)
 }

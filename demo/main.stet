@@ -21,6 +21,7 @@ fn describe(health: Health) -> Text {
     :in_use(slot, wear) => ("slot {slot}", wear)
     :spare(wear) => ("spare ", wear)
     :retired => return "retired"
+    :reserved => return "reserved"
   }
 
   outlook = if wear.tolerance is some(more) {

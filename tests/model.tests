@@ -63,6 +63,7 @@ fn run(steps: [Step], seed: Int) {
         expected = true_wear(chip, row)
         match with Cells = edit chip { store.inspect(row) } {
           :retired => expect row < next_spare and not row_of.has(row)
+          :reserved => panic("no slot is missing")
           :spare(wear) => expect not row_of.has(row) and wear == expected
           :in_use(slot, wear) => expect row_of[slot] == row and wear == expected
         }

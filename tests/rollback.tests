@@ -4,6 +4,7 @@ import random
 import stuckbits { Record, Store }
 import ../cells { Cells }
 import ../helpers { random_record }
+import ../plain
 import ../simulated { Chip }
 
 const slot_count = 5
@@ -22,7 +23,11 @@ test "whatever is done with too few slots, every record is there with all of the
     match rng.below(10) {
       0 => for cell in 0..min(rng.between(60, 300), 256) { chip.freeze(row_of[slot], cell) }
       1..=2 => store = with Cells = edit chip { Store.open(rng.between(0, slot_count)) }
-      3 => _ = with Cells = edit chip { store.inspect(row) }
+      3 => {
+        is_missing = plain.decode(chip.peek(row)) is some(held) and held.slot >= store.slot_count()
+        health = with Cells = edit chip { store.inspect(row) }
+        expect (health == :reserved) == is_missing
+      }
       else => with Cells = edit chip {
         record = random_record(edit rng)
         {
