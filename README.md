@@ -69,9 +69,10 @@ There are two limits:
 - **Opening with more slots than were formatted isn't supported,** and can lose records.
 
 ## Speed
-test/largest.stet fills stores and times them. These are from one core of an x86-64 server, and
-include the simulated chip. A write takes another pass each time that it finds more stuck cells. It
-also reads every spare, at 7 to 20 ns each, in case failing cells have made one pass for its slot's row.
+test/largest.stet fills stores and times them. The last line is from slow/largest.stet, which takes a
+minute or two and is run by hand. These are from one core of an x86-64 server, and include the
+simulated chip. A write takes another pass each time that it finds more stuck cells. It also reads
+every spare, at 7 to 25 ns each, in case failing cells have made one pass for its slot's row.
 
 | Slots | Spares | Stuck cells in each row | Read | Write | Pointers per record | Rows retired |
 |-:|-:|-:|-:|-:|-:|-:|
@@ -79,8 +80,9 @@ also reads every spare, at 7 to 20 ns each, in case failing cells have made one 
 | 65,536 | 64 | 5 | 20 ns | 0.9 µs | 0 | 0 |
 | 65,536 | 64 | 15 | 25 ns | 2 µs | 0.05 | 0 |
 | 65,536 | 64 | 25 | 30 ns | 4 µs | 1.5 | 16 |
-| 4,096 | 4,096 | 30 | 30 ns | 60 µs | 2.5 | 2,537 |
-| 256 | 65,536 | 30 | 40 ns | 1.5 ms | 2.5 | 152 |
+| 4,096 | 4,096 | 30 | 30 ns | 60 µs | 2.5 | 2,536 |
+| 256 | 65,536 | 30 | 30 ns | 1.3 ms | 2.5 | 144 |
+| 65,536 | 65,536 | 30 | 25 ns | 1.5 ms | 2.5 | 40,974 |
 
 ## What's proved
 **Of the codec,** for every record and every set of stuck cells:

@@ -28,7 +28,7 @@ fn nanoseconds_each(start: MonotonicTime, count: Int) -> Int {
   (Clock.monotonic() - start).micros() * 1000 / count
 }
 
-fn measure(slot_count: SlotCount, spares: Int, stuck_per_row: Int) {
+pub fn measure(slot_count: SlotCount, spares: Int, stuck_per_row: Int) {
   row_count = u32(slot_count + spares)
   var rng = random.new(stuck_per_row)
   records = List.filled_by(slot_count, _ => random_record(edit rng))
@@ -67,13 +67,18 @@ fn print_line(columns: [Text]) {
   Console.print(columns.map(column => column.pad_start(12)).join(""))
 }
 
-fn main() {
+pub fn print_heading() {
   print_line([
     "slots", "spares", "stuck cells", "read ns", "write ns", "inspect ns", "pointers", "retired",
   ])
+}
+
+fn main() {
+  print_heading()
   for stuck_per_row in [0, 5, 10, 15, 20, 25] { measure(codec.max_slots, 64, stuck_per_row) }
 
   // Most of these rows need a spare, and every write reads each spare, so there are fewer slots.
+  // slow/largest.stet has them all.
   measure(4096, 4096, 30)
   measure(256, 65_536, 30)
 }
