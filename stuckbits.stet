@@ -183,8 +183,6 @@ pub fn Store.open(slot_count: SlotCount) -> Store fails Problem uses Cells {
       reserved.has(spare) == was_left_with_slot_from(slot_count, spare)
     }
 
-    invariant every Cells.read(target) returned _ { target >= row }
-
     match rows.survey(row, may_be_dead: is_later_row_used) {
       :holds(entry) => {
         if entry.slot < slot_count {
@@ -345,6 +343,7 @@ pub fn Store.inspect(edit self, row: u32) -> Health fails Problem uses Cells {
     }
   }
 
+  // It reports just the reserved rows as that, and writes nothing for them.
   claim (succeeds and result == :reserved) == @reserved.has(row)
   claim if @reserved.has(row) { Cells.write never called }
 

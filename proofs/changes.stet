@@ -101,7 +101,6 @@ proof fn cells_never_cancel(known: CellSyndromes, start: Bits, a: Cell, b: Cell,
   sorted_cells_never_cancel(known, b, c, a)
   sorted_cells_never_cancel(known, c, a, b)
   sorted_cells_never_cancel(known, c, b, a)
-  prove pairs_off(a, b, c) or pairs_off(b, a, c) or pairs_off(c, a, b)
   a_pair_cancels(start, x, y, z)
 }
 
@@ -111,15 +110,10 @@ proof fn sums_add(a: u64, b: u64, c: u64, d: u64, w: u64, x: u64, y: u64, z: u64
   claim second_sum(a ^ w, b ^ x, c ^ y, d ^ z) == second_sum(a, b, c, d) ^ second_sum(w, x, y, z)
 
   second_checks_add(a, b, c, w, x, y)
-  nibbles_add(second_check(a, b, c), d, second_check(w, x, y), z)
 }
 
 proof fn second_checks_add(a: u64, b: u64, c: u64, w: u64, x: u64, y: u64) {
   claim second_check(a ^ w, b ^ x, c ^ y) == second_check(a, b, c) ^ second_check(w, x, y) by bits
-}
-
-proof fn nibbles_add(a: u64, d: u64, w: u64, z: u64) {
-  claim a ^ w ^ (((d ^ z) >> 16) & 0xf) == (a ^ ((d >> 16) & 0xf)) ^ (w ^ ((z >> 16) & 0xf)) by bits
 }
 
 proof fn halves_add(a: u64, b: u64, x: u64, y: u64) {
@@ -198,7 +192,6 @@ proof fn undoing_one_change(row: Bits, changes: Bits) {
   claim changes.rest().count() == max(changes.count() - 1, 0)
 
   bits.taking_the_first(changes)
-  unfold masked_cell(first_effect(rest, changes))
   if changes.first() is some(cell) {
     pointers.one_change_flips_one_cell(rest, cell)
     xors_undo(row, changes, bits.single(cell))

@@ -106,32 +106,23 @@ pub proof fn one_change_flips_one_cell(row: Bits, cell: Cell) {
 
   claim repaired(changed) == repaired(row).xor(masks.covered(bits.single(effect(row, cell))))
 
-  unfold effect(row, cell)
-  unfold repaired(row)
-  unfold repaired(changed)
-  unfold addressed(row)
-  unfold addressed(changed)
   changing_a_field(row, cell, 0)
   changing_a_field(row, cell, 1)
   changing_a_field(row, cell, 2)
   if cell < masks.masked_count {
-    prove addressed(changed) == addressed(row)
     flips_commute(row, bits.single(cell), addressed(row))
   } else {
     prove masks.covered(bits.single(cell)) == bits.zeros
     flipped = bits.single(effect(row, cell))
     pointer = (cell - masks.masked_count) / pointer_size
     (before, after) = (field(row, pointer), field(changed, pointer))
-    changing_a_field(row, cell, pointer)
     switching_a_pointer(before, after, effect(row, cell))
-    prove address_in(field(changed, pointer)) == address_in(field(row, pointer)).xor(flipped)
     one_term_changes(
       address_in(field(row, 0)),
       address_in(field(row, 1)),
       address_in(field(row, 2)),
       flipped,
     )
-    prove addressed(changed) == addressed(row).xor(flipped) by { cases pointer }
     only_the_flip_is_covered(row, bits.single(cell), addressed(row), flipped)
   }
 }
@@ -141,12 +132,8 @@ proof fn switching_a_pointer(before: u64, after: u64, cell: Cell) {
   require cell == Int((if is_in_use(before) { before } else { after }) & 0xff)
   claim address_in(after) == address_in(before).xor(bits.single(cell))
 
-  unfold address_in(before)
-  unfold address_in(after)
   if is_in_use(before) {
     prove address_in(before) == bits.single(cell) and address_in(after) == bits.zeros
-  } else {
-    prove address_in(after) == bits.single(cell) and address_in(before) == bits.zeros
   }
 }
 
