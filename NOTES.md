@@ -1,7 +1,10 @@
 # Notes
 
 ## Open questions
-None.
+1. Is chance an acceptable exception to rules 8 and 9? The ticket allows it for a half-written row
+   that passes for a reading. A half-written spare can also pass for another slot's record, and then
+   outranks it. That's taken to be allowed at the same odds, under one cut in a million. Ruling it out
+   would take a new row format, or several row writes in place of each write to a spare.
 
 ## Rules that must always hold
 1. Every acknowledged record reads back exactly until another cell fails, even after a restart, with
@@ -18,11 +21,17 @@ None.
 6. A row in which up to three cells have changed never passes for a different record, or for another
    slot's. That goes for all 256 cells, under any mask and pointers.
 7. With too few slots given, no opening, write or inspection harms a missing slot's sound record.
+8. No append, refused or cut short, loses the newest acknowledged reading, or harms a slot that it
+   didn't try. A reading that a restart has found counts as acknowledged.
+9. After a cut in an append, or in opening the store, a restart finds every record and reading,
+   except perhaps in the slots that the append tried. The interrupted reading is whole or absent. That
+   holds on worn rows, while a slot moves to a spare, and through cut after cut.
+10. Within the limits in README.md, numbers only rise: no two acknowledged readings share one.
+11. A log only returns readings that were appended, each once and under its own number. A half-written
+    row passes for one only by chance, under one cut in a million, however alike the readings are.
 
 ## Other rules
 - A record is 22 bytes, in a row of 256 cells.
-- A write isn't promised to survive a power cut. Records are overwritten in place, so a cut can leave
-  the one that was being written unreadable.
 - A write may read every spare, which rule 1 needs, and may leave a good row that a later one outranks.
 - A refused write retires every spare that it tried, though they might hold other records.
 - A cell that just stops changing doesn't harm the record that's in its row. One that sticks at the
@@ -51,3 +60,10 @@ None.
 - Pointers are chosen afresh for each write, so one that was spent can come back. One whose nine
   cells are all stuck in use counts as spent.
 - Only one Store may use a memory at a time. Opening another replaces it, and so does using a copy.
+- So may only one Log use a run of slots.
+- A count below two is refused with `:too_few_slots`, even if the run leaves the store too.
+- Each of a log's calls fails with `:no_such_slot` if the store that it's given lacks any of its slots.
+- A reading belongs to its slot and its run. Copied to another slot, or opened as part of another run,
+  it counts as some other record.
+- A Log remembers its newest reading's number and slot. Until a restart it carries on from them, even if
+  that reading no longer reads back.
