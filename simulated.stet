@@ -1,4 +1,5 @@
-// A simulated memory chip, whose cells stick when they're told to or when they wear out.
+// A simulated memory chip, whose cells stick when they're told to or when they wear out, and whose
+// power can be cut.
 
 pub module
 
@@ -8,8 +9,12 @@ import ./cells { Cells }
 
 type Row { values: Bits = bits.zeros, stuck: Bits = bits.zeros }
 
+data Cut { after_writes: Size, cells: Bits }
+type Power = on | until(Cut) | off
+
 pub type Chip {
   rows: List<Row>,
+  power: Power = :on,
 
   // How many more times each cell can change. It's empty if the cells never wear out.
   changes_left: List<[u32; cells_per_row]> = [],
@@ -42,6 +47,19 @@ pub fn Chip.stick(edit self, row: u32, cell: Cell, value: Bool) {
   target.stuck = target.stuck.union(bits.only(cell))
 }
 
+// Lets some more row writes finish, and cuts the power during the one after. That write changes
+// only those of its cells that are among `cells`, and later ones change nothing. The code that's
+// writing runs on, as a real ring's wouldn't, so ignore what it returns, and open the store again.
+pub fn Chip.cut_power(edit self, after_writes: Size, cells: Bits) {
+  if @has_power() { @power = :until(Cut { after_writes, cells }) }
+}
+
+// Lets writes happen again, and calls off a cut that hasn't come yet.
+pub fn Chip.restore_power(edit self) { @power = :on }
+
+// This is false from the write that was cut until the power is restored.
+pub fn Chip.has_power(self) -> Bool { @power is not :off }
+
 // What a row's cells hold.
 pub fn Chip.peek(self, row: u32) -> Bits { @rows[row].values }
 
@@ -54,11 +72,28 @@ pub Chip is Cells {
   fn read(self, row: u32) -> Bits { @peek(row) }
 
   fn write(edit self, row: u32, wanted: Bits) {
+    powered = @power.spend()
     edit target = @rows[row]
-    changed = wanted.xor(target.values).without(target.stuck)
+    changed = wanted.xor(target.values).without(target.stuck).intersection(powered)
     target.values = target.values.xor(changed)
     if not @changes_left.is_empty() {
       target.stuck = target.stuck.union(wear(edit @changes_left[row], changed))
+    }
+  }
+}
+
+// Counts a write, and returns the cells that it has the power to change.
+fn Power.spend(edit self) -> Bits {
+  match self {
+    :on => bits.ones
+    :off => bits.zeros
+    :until(cut) if cut.after_writes == 0 => {
+      self = :off
+      cut.cells
+    }
+    :until(cut) => {
+      self = :until(Cut { ..cut, after_writes: cut.after_writes - 1 })
+      bits.ones
     }
   }
 }
