@@ -3,6 +3,7 @@
 import random { Rng }
 import ./bits { Bits, Stuck }
 import ./codec { Entry, Record }
+import ./coding/readings { Reading }
 import ./simulated { Chip }
 
 pub fn random_bits(edit rng: Rng) -> Bits {
@@ -13,6 +14,12 @@ pub fn random_record(edit rng: Rng) -> Record {
   var record = [u8(0); codec.record_size]
   record.copy_from(rng.bytes(codec.record_size))
   record
+}
+
+pub fn random_reading(edit rng: Rng) -> Reading {
+  var reading = [u8(0); readings.reading_size]
+  reading.copy_from(rng.bytes(readings.reading_size))
+  reading
 }
 
 pub fn random_entry(edit rng: Rng) -> Entry {

@@ -1,0 +1,212 @@
+import random
+import ./bits
+import ./helpers { random_reading }
+import ./simulated { Chip }
+
+// A chip with six slots, whose log is in slots 1 to 4.
+type Ring { chip: Chip, store: Store, log: ReadingLog }
+
+fn Ring.new(row_count: u32 = 8) -> Ring {
+  var chip = Chip.new(row_count)
+  store = with Cells = edit chip { Store.format(6) }
+  log = with Cells = edit chip { ReadingLog.open(store, 1, 4) }
+  Ring { chip, store, log }
+}
+
+fn Ring.filled(row_count: u32 = 8) -> Ring {
+  var ring = Ring.new(row_count)
+  for byte in u8(1)..=4 { _ = ring.append(byte) }
+  ring
+}
+
+fn Ring.restart(edit self) {
+  with Cells = edit @chip {
+    @store = Store.open(6)
+    @log = ReadingLog.open(@store, 1, 4)
+  }
+}
+
+// Appends 16 of this byte, and returns the reading's number and slot.
+fn Ring.append(edit self, byte: u8) -> (Int, Int) {
+  appended = with Cells = edit @chip { @log.append(edit @store, [byte; 16]) }
+  (appended.number, appended.slot)
+}
+
+fn Ring.latest(self) -> Numbered? {
+  with Cells = copy @chip { @log.latest(@store) }
+}
+
+// The listed numbers, each of which has to be on a reading of 16 such bytes.
+fn Ring.list(self, after: Int = 0) -> List<Int> {
+  list = with Cells = copy @chip { @log.list_after(@store, after) }
+  expect list.all(found => found == numbered(found.number))
+  list.map(found => found.number)
+}
+
+fn Ring.freeze(edit self, row: u32) {
+  for cell in 0..256 { @chip.freeze(row, cell) }
+}
+
+fn Ring.damage(edit self, row: u32) { @chip.stick(row, 0, not @chip.peek(row).has(0)) }
+
+fn Ring.has_zeros_around_the_log(self) -> Bool {
+  with Cells = copy @chip {
+    @store.read(0) == [u8(0); 22] and @store.read(5) == [u8(0); 22]
+  }
+}
+
+fn numbered(number: Number) -> Numbered { Numbered { number, reading: [u8(number); 16] } }
+
+test "a log starts empty, even over another record, and takes a reading of zeros" {
+  var ring = Ring.new()
+  expect ring.latest() is none and ring.list() == []
+
+  _ = with Cells = edit ring.chip { ring.store.write(2, [72; 22]) }
+  ring.restart()
+  expect ring.latest() is none and ring.list() == []
+
+  expect ring.append(0) == (1, 1)
+  ring.restart()
+  expect ring.latest() == Numbered { number: 1, reading: [0; 16] }
+}
+
+test "appends go round the slots, and carry on after a restart" {
+  var ring = Ring.new()
+  for at, slot in [1, 2, 3, 4, 1, 2] { expect ring.append(u8(at + 1)) == (at + 1, slot) }
+  expect ring.list() == [3, 4, 5, 6] and ring.list(4) == [5, 6] and ring.list(6) == []
+  expect ring.list(Int.min_value()) == [3, 4, 5, 6] and ring.list(Int.max_value()) == []
+
+  ring.restart()
+  expect ring.append(7) == (7, 3)
+  expect ring.has_zeros_around_the_log()
+}
+
+test "a slot that refuses keeps its reading, and the newest one's is never tried" {
+  var ring = Ring.filled(6)
+  ring.freeze(1)
+  expect ring.append(5) == (5, 2) and ring.list() == [1, 3, 4, 5]
+  expect ring.append(6) == (6, 3) and ring.append(7) == (7, 4) and ring.append(8) == (8, 2)
+  expect ring.list() == [1, 6, 7, 8]
+  ring.restart()
+  expect ring.list() == [1, 6, 7, 8]
+
+  for row in [u32(3), 4] { ring.freeze(row) }
+  with Cells = edit ring.chip {
+    writes = Cells.write.calls.size
+    expect ring.log.append(edit ring.store, [9; 16]) fails :no_room
+    expect Cells.write.calls[writes..].all(call => call.args.row != 2)
+  }
+
+  expect ring.list() == [1, 6, 7, 8]
+}
+
+test "an append goes on past a slot that loses its old reading" {
+  var ring = Ring.filled(6)
+  ring.damage(1)
+  ring.freeze(1)
+  expect ring.append(5) == (5, 2) and ring.list() == [3, 4, 5]
+}
+
+test "an empty log tries every slot" {
+  var ring = Ring.new(6)
+  for row in u32(1)..4 { ring.freeze(row) }
+  expect ring.append(1) == (1, 4)
+}
+
+test "a refused append uses no number, and its slots are tried again" {
+  var ring = Ring.filled()
+
+  // Without power, every row acts as if it were frozen.
+  ring.chip.cut_power(after_writes: 0, bits.zeros)
+  expect ring.append(5) fails :no_room
+  ring.chip.restore_power()
+  expect ring.append(5) == (5, 1)
+}
+
+test "damaged readings leave gaps, and their numbers aren't used again before a restart" {
+  var ring = Ring.new()
+  for byte in u8(1)..=3 { _ = ring.append(byte) }
+  ring.damage(2)
+  expect ring.list() == [1, 3]
+  ring.damage(3)
+  expect ring.list() == [1] and ring.latest() == numbered(1)
+  expect ring.append(4) == (4, 4)
+}
+
+test "a run needs two slots, and has to be in the store" {
+  var ring = Ring.filled()
+  with Cells = edit ring.chip {
+    writes = Cells.write.calls.size
+    expect ReadingLog.open(ring.store, 1, each(1, 0, Int.min_value())) fails :too_few_slots
+
+    (first, count) =
+      each((4, 3), (-1, 3), (1, Int.max_value()), (Int.max_value(), 2), (Int.min_value(), 2))
+    expect ReadingLog.open(ring.store, first, count) fails :no_such_slot
+
+    var fewer = Store.open(4)
+    expect ReadingLog.open(fewer, 1, 4) fails :no_such_slot
+    expect ring.log.append(edit fewer, [5; 16]) fails :no_such_slot
+    expect ring.log.latest(fewer) fails :no_such_slot
+    expect ring.log.list_after(fewer, 0) fails :no_such_slot
+    expect Cells.write.calls.size == writes
+  }
+
+  ring.restart()
+  expect ring.list() == [1, 2, 3, 4]
+}
+
+test "after the last number, appending fails and writes nothing" {
+  var ring = Ring.new()
+  record = readings.pack(Numbered { number: 4_294_967_294, reading: [1; 16] }, ring.log.place(2))
+  _ = with Cells = edit ring.chip { ring.store.write(2, record) }
+  ring.restart()
+  expect ring.append(2) == (4_294_967_295, 3)
+
+  if each(false, true) { ring.restart() }
+  with Cells = edit ring.chip {
+    writes = Cells.write.calls.size
+    expect ring.log.append(edit ring.store, [3; 16]) fails :out_of_numbers
+    expect Cells.write.calls.size == writes
+  }
+
+  expect ring.latest() == Numbered { number: 4_294_967_295, reading: [2; 16] }
+}
+
+test "two logs and a plain record share a store" with Cells = Chip.new(5) {
+  var store = Store.format(5)
+  var steps = ReadingLog.open(store, 0, 2), pulse = ReadingLog.open(store, 3, 2)
+  _ = store.write(2, [72; 22])
+  for byte in u8(1)..=3 { _ = steps.append(edit store, [byte; 16]) }
+  _ = pulse.append(edit store, [1; 16])
+
+  store = Store.open(5)
+  expect ReadingLog.open(store, 0, 2).list_after(store, 0) == [numbered(2), numbered(3)]
+  expect ReadingLog.open(store, 3, 2).list_after(store, 0) == [numbered(1)]
+  expect store.read(2) == [u8(72); 22]
+}
+
+test "an append takes one write and two reads, however long the log" with Cells = Chip.new(500) {
+  var store = Store.format(500)
+  var log = ReadingLog.open(store, 0, each(2, 500))
+  (reads, writes) = (Cells.read.calls.size, Cells.write.calls.size)
+  _ = log.append(edit store, [1; 16])
+  expect Cells.read.calls.size == reads + 2 and Cells.write.calls.size == writes + 1
+}
+
+test "14 slots in 16 wearing rows take 20,000 readings" {
+  seed = each(0, 1, 2)
+  var rng = random.new(seed)
+  with Cells = Chip.wearing(16, 500, 5000, seed) {
+    var store = Store.format(14)
+    var log = ReadingLog.open(store, 0, 14), acknowledged: Numbered? = none
+    loop {
+      reading = random_reading(edit rng)
+      appended = log.append(edit store, reading) catch :no_room { break }
+      acknowledged = Numbered { number: appended.number, reading }
+    }
+
+    expect acknowledged is some(last) and last.number >= 20_000
+    store = Store.open(14)
+    expect ReadingLog.open(store, 0, 14).latest(store) == acknowledged
+  }
+}
