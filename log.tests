@@ -1,6 +1,6 @@
 import random
-import ./bits
-import ./helpers { random_reading }
+import ./bits { Bits }
+import ./helpers { random_bits, random_reading }
 import ./simulated { Chip }
 
 // A chip with six slots, whose log is in slots 1 to 4.
@@ -20,6 +20,7 @@ fn Ring.filled(row_count: u32 = 8) -> Ring {
 }
 
 fn Ring.restart(edit self) {
+  @chip.restore_power()
   with Cells = edit @chip {
     @store = Store.open(6)
     @log = ReadingLog.open(@store, 1, 4)
@@ -209,4 +210,68 @@ test "14 slots in 16 wearing rows take 20,000 readings" {
     store = Store.open(14)
     expect ReadingLog.open(store, 0, 14).latest(store) == acknowledged
   }
+}
+
+// Each of these returns whether the call made enough writes to be cut.
+fn Ring.cut_append(edit self, byte: u8, after_writes: Size, cells: Bits) -> Bool {
+  @chip.cut_power(after_writes, cells)
+  _ = @append(byte) catch :no_room {}
+  not @chip.has_power()
+}
+
+fn Ring.cut_restart(edit self, after_writes: Size, cells: Bits) -> Bool {
+  @chip.restore_power()
+  @chip.cut_power(after_writes, cells)
+  _ = with Cells = edit @chip { Store.open(6) }
+  not @chip.has_power()
+}
+
+// The cells of a row that an append would change.
+fn Ring.changes(self, byte: u8, row: u32) -> Bits {
+  var whole = copy self
+  _ = whole.append(byte)
+  whole.chip.peek(row).xor(@chip.peek(row))
+}
+
+test "a cut write leaves the old reading, the new one or neither" {
+  var ring = Ring.filled()
+  cell = each(0..256)
+  if not ring.changes(5, 1).has(cell) { return }
+
+  (cells, listed) = each<(Bits, List<Int>)>(
+    (bits.zeros, [1, 2, 3, 4]),
+    (bits.ones, [2, 3, 4, 5]),
+    (bits.only(cell), [2, 3, 4]),
+    (bits.only(cell).inverted(), [2, 3, 4]),
+  )
+
+  expect ring.cut_append(5, after_writes: 0, cells)
+  ring.restart()
+  expect ring.list() == listed
+  expect ring.append(6) == if listed.has(5) { (6, 2) } else { (5, 1) }
+}
+
+test "an append's receipt tells of a move to a spare" {
+  var ring = Ring.filled()
+  ring.freeze(1)
+  appended = with Cells = edit ring.chip { ring.log.append(edit ring.store, [5; 16]) }
+  expect appended.number == 5 and appended.slot == 1
+  expect appended.receipt == Receipt { row: 6, pointers_spent: 0, rows_retired: 1 }
+}
+
+test "that move can be cut at any write, and so can the restart" {
+  var start = Ring.filled(), rng = random.new(each(0..20))
+  start.freeze(1)
+  var cuts = 0, cut_restarts = 0, outcomes = Set<List<Int>>()
+  loop {
+    var ring = copy start
+    if not ring.cut_append(5, after_writes: cuts, random_bits(edit rng)) { break }
+    cuts += 1
+    cut_restarts += Int(ring.cut_restart(after_writes: rng.below(2), random_bits(edit rng)))
+    ring.restart()
+    outcomes.add(ring.list())
+    expect ring.has_zeros_around_the_log()
+  }
+
+  expect cut_restarts > 0 and outcomes == Set<List<Int>>.of([[1, 2, 3, 4], [2, 3, 4, 5]])
 }

@@ -1,0 +1,179 @@
+// Cuts the power again and again as a log's rows wear out, and checks what each restart finds. The
+// seeds are fixed, since a half-written row is allowed to pass by rare chance.
+
+import random { Rng }
+import stuckbits { Record, Store }
+import stuckbits/log { Numbered, Reading, ReadingLog }
+import ../bits { Bits }
+import ../cells { Cells }
+import ../helpers { random_bits, random_reading, random_record }
+import ../plain
+import ../simulated { Chip }
+
+// The log has slots 1 to 3, and the other two have plain records.
+const slot_count = 5
+const row_count = 9
+
+type Ring {
+  chip: Chip,
+  store: Store,
+  log: ReadingLog,
+  rng: Rng,
+
+  // Every reading that was acknowledged, in order, and the slot of the last.
+  history: List<Numbered> = [],
+  newest_slot: Int? = none,
+}
+
+fn Ring.new(take chip: Chip, seed: Int) -> Ring {
+  store = with Cells = edit chip { Store.format(slot_count) }
+  log = with Cells = edit chip { ReadingLog.open(store, 1, 3) }
+  Ring { chip, store, log, rng: random.new(seed) }
+}
+
+fn Ring.records(self) -> List<Record?> {
+  with Cells = copy @chip {
+    List.filled_by(slot_count, slot => some(@store.read(slot)) catch :damaged { none })
+  }
+}
+
+// The slots that an append may try, in order.
+fn Ring.turns(self) -> List<Int> {
+  match @newest_slot {
+    none => [1, 2, 3]
+    some(1) => [2, 3]
+    some(2) => [3, 1]
+    else => [1, 2]
+  }
+}
+
+fn Ring.expect_kept(self, before: [Record?], tried: [Int]) {
+  for slot, record in @records() {
+    expect record == before[slot] or before[slot] is none or tried.has(slot)
+  }
+}
+
+fn Ring.expect_history(self) {
+  with Cells = copy @chip {
+    expect @log.latest(@store) == @history.last()
+    list = @log.list_after(@store, 0)
+    expect list.last() == @history.last()
+    for at, found in list {
+      expect found == @history[found.number - 1] and (at == 0 or list[at - 1].number < found.number)
+    }
+  }
+}
+
+fn Ring.draw_reading(edit self) -> Reading {
+  if @rng.chance(0.5) { [0; 16] } else { random_reading(edit @rng) }
+}
+
+fn Ring.draw_cut(edit self) {
+  cell = bits.only(@rng.below(256))
+  cells = match @rng.below(6) {
+    0 => bits.zeros
+    1 => bits.ones
+    2 => cell
+    3 => cell.inverted()
+    else => random_bits(edit @rng)
+  }
+
+  @chip.cut_power(after_writes: @rng.below(1 << @rng.below(5)), cells)
+}
+
+// Returns the slots that it tried.
+fn Ring.append(edit self, reading: Reading) -> List<Int> {
+  (before, turns) = (@records(), @turns())
+  var tried = copy turns
+  {
+    appended = with Cells = edit @chip { @log.append(edit @store, reading) }
+    expect appended.number == @history.size + 1
+    tried.truncate((turns.find(appended.slot) else panic("that slot has the newest reading")) + 1)
+    @history.push(Numbered { number: appended.number, reading })
+    @newest_slot = appended.slot
+  } catch :no_room {}
+
+  @expect_kept(before, tried)
+  tried
+}
+
+// Opens the store until that isn't cut, and then the log.
+fn Ring.restart(edit self) {
+  loop {
+    @chip.restore_power()
+    if @rng.chance(0.5) { @draw_cut() }
+    @store = with Cells = edit @chip { Store.open(slot_count) }
+    if @chip.has_power() { break }
+  }
+
+  @chip.restore_power()
+  @log = with Cells = edit @chip { ReadingLog.open(@store, 1, 3) }
+}
+
+fn Ring.cut_append(edit self, reading: Reading) {
+  // With power, the append would try the same slots, and perhaps more.
+  var whole = copy self
+  (before, tried) = (@records(), whole.append(reading))
+
+  @draw_cut()
+  _ = with Cells = edit @chip { @log.append(edit @store, reading) } catch :no_room {}
+  @restart()
+  @expect_kept(before, tried)
+
+  interrupted = Numbered { number: @history.size + 1, reading }
+  latest = with Cells = edit @chip { @log.latest(@store) }
+  if latest == interrupted {
+    @history.push(interrupted)
+    @newest_slot = whole.newest_slot
+  }
+}
+
+// The row that a slot was last moved to.
+fn Ring.row_of(self, slot: Int) -> u32 {
+  for row in reverse u32(slot_count)..row_count {
+    if plain.decode(@chip.peek(row))?.slot == slot { return row }
+  }
+
+  u32(slot)
+}
+
+fn Ring.wear(edit self) {
+  row = @row_of(@rng.below(slot_count))
+  if @rng.chance(0.5) {
+    for _ in 0..13 { @chip.freeze(row, @rng.below(256)) }
+  } else {
+    for cell in 0..256 { @chip.freeze(row, cell) }
+  }
+}
+
+fn Ring.step(edit self, freezes: Bool) {
+  match @rng.below(20) {
+    0..=4 => _ = @append(@draw_reading())
+    5..=14 => @cut_append(@draw_reading())
+    15..=16 => {
+      before = @records()
+      @restart()
+      @expect_kept(before, tried: [])
+    }
+    17 => {
+      (slot, record) = (4 * @rng.below(2), random_record(edit @rng))
+      _ = with Cells = edit @chip { @store.write(slot, record) } catch _ {}
+    }
+    else => if freezes { @wear() }
+  }
+
+  @expect_history()
+}
+
+test "as rows freeze, cut after cut loses no reading or record that it shouldn't" {
+  set_time_limit(120s)
+  var ring = Ring.new(Chip.new(row_count), seed: each(0..300))
+  for _ in 0..80 { ring.step(freezes: true) }
+}
+
+test "nor does it as cells wear out in the middle of writes" {
+  set_time_limit(120s)
+  seed = each(0..100)
+  var ring = Ring.new(Chip.wearing(row_count, 2, 100, seed), seed)
+  for _ in 0..200 { ring.step(freezes: false) }
+}
