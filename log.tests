@@ -275,3 +275,27 @@ test "that move can be cut at any write, and so can the restart" {
 
   expect cut_restarts > 0 and outcomes == Set<List<Int>>.of([[1, 2, 3, 4], [2, 3, 4, 5]])
 }
+
+// Slot 1 is in row 7, and is the next to be tried. Row 6 has come free.
+fn Ring.with_an_earlier_spare() -> Ring {
+  var ring = Ring.filled()
+  for row in u32(0)..2 { ring.freeze(row) }
+  _ = with Cells = edit ring.chip { ring.store.write(0, [72; 22]) }
+  for byte in u8(5)..=8 { _ = ring.append(byte) }
+  ring.damage(6)
+  ring.restart()
+  ring
+}
+
+test "a cut can't hide a reading behind a frozen row, to turn up once its number is taken" {
+  var ring = Ring.with_an_earlier_spare()
+  ring.freeze(7)
+  _ = ring.cut_append(99, after_writes: each(0..300), bits.ones)
+  ring.restart()
+  if ring.latest()?.number == 9 { return }
+
+  expect ring.append(9) == (9, 2)
+  ring.damage(7)
+  ring.restart()
+  expect ring.list() == [1, 7, 8, 9]
+}

@@ -483,8 +483,8 @@ fn Store.overwrite(edit self, row: u32, entry: Entry, before: Bits, earliest: u3
   fail :record_lost
 }
 
-// Puts an entry in the first spare from `earliest` on that can hold it, and then retires the row
-// that its slot has left.
+// Puts an entry in the first spare from `earliest` on that can hold it, and retires the row that
+// its slot has left. If no spare will do, that row may have been overwritten.
 fn Store.move(edit self, entry: Entry, earliest: u32) -> Receipt? {
   spec home = old @row_of[entry.slot]
 
@@ -505,7 +505,7 @@ fn Store.move(edit self, entry: Entry, earliest: u32) -> Receipt? {
   claim if result is not none { rows.is_retired(home) and @accounts_for_read(home) }
 
   left = @row_of[entry.slot]
-  var rows_retired = 0, is_left_frozen = false
+  var rows_retired = 0, retirement: Retirement? = none
   for row in max(earliest, u32(@row_of.size))..@row_count() {
     invariant @row_of == old @row_of and @freed_nothing(old self)
     invariant every untried in row..@row_count() { @is_free[untried] == (old @is_free)[untried] }
@@ -516,22 +516,28 @@ fn Store.move(edit self, entry: Entry, earliest: u32) -> Receipt? {
 
     invariant @gave_up_no_good_spare(entry, old self)
     invariant @tried_spares(earliest, row, entry.slot)
-    invariant if is_left_frozen { left > 0 and froze_after(left - 1, entry.slot) }
+    invariant if retirement is some(done) {
+      rows.is_retired(left) and was_left_with(left, done.frozen) and is_erased(left)
+    }
 
-    if not @is_free[row] or (is_left_frozen and row < left) { continue }
+    invariant if retirement?.frozen?.slot == entry.slot {
+      left > 0 and froze_after(left - 1, entry.slot)
+    }
+
+    if not @is_free[row] { continue }
+
+    // The old copy would outrank this spare, so it has to go first. Otherwise a power cut could
+    // hide the entry here, to turn up long after. If it's frozen, the spare is kept for another
+    // slot.
+    if row < left {
+      if retirement is none { retirement = retire(left) }
+      if retirement?.frozen?.slot == entry.slot { continue }
+    }
 
     if not rows.is_marked_retired(Cells.read(row)) and rows.put(row, entry) is some(held) {
-      retirement = retire(left)
-      is_left_frozen = retirement.frozen?.slot == entry.slot
-      if is_left_frozen and row < left {
-        // The old copy would outrank this one, so the spare is kept for another slot.
-        _ = @erase(row)
-        continue
-      }
-
       @is_free[row] = false
       @row_of[entry.slot] = row
-      rows_retired += Int(retirement.is_new)
+      rows_retired += Int((retirement else retire(left)).is_new)
       return Receipt { row, pointers_spent: codec.pointers_spent(held), rows_retired }
     }
 

@@ -6,8 +6,9 @@ import stuckbits { Record, Store }
 import stuckbits/log { Numbered, Reading, ReadingLog }
 import ../bits { Bits }
 import ../cells { Cells }
+import ../codec
+import ../coding/readings { Place }
 import ../helpers { random_bits, random_reading, random_record }
-import ../plain
 import ../simulated { Chip }
 
 // The log has slots 1 to 3, and the other two have plain records.
@@ -61,6 +62,14 @@ fn Ring.expect_history(self) {
     for at, found in list {
       expect found == @history[found.number - 1] and (at == 0 or list[at - 1].number < found.number)
     }
+  }
+
+  // Nor may an unacknowledged reading lie in a row that's out of sight for now.
+  for row in u32(0)..row_count {
+    entry = codec.decode(@chip.peek(row)) else continue
+    found =
+      readings.unpack(entry.record, Place { first: 1, last: 3, slot: entry.slot }) else continue
+    expect @history.get(found.number - 1) == found
   }
 }
 
@@ -131,18 +140,25 @@ fn Ring.cut_append(edit self, reading: Reading) {
 // The row that a slot was last moved to.
 fn Ring.row_of(self, slot: Int) -> u32 {
   for row in reverse u32(slot_count)..row_count {
-    if plain.decode(@chip.peek(row))?.slot == slot { return row }
+    if codec.decode(@chip.peek(row))?.slot == slot { return row }
   }
 
   u32(slot)
 }
 
 fn Ring.wear(edit self) {
-  row = @row_of(@rng.below(slot_count))
-  if @rng.chance(0.5) {
-    for _ in 0..13 { @chip.freeze(row, @rng.below(256)) }
-  } else {
-    for cell in 0..256 { @chip.freeze(row, cell) }
+  slot = @rng.below(slot_count)
+  row = @row_of(slot)
+  match @rng.below(3) {
+    0 => for _ in 0..13 { @chip.freeze(row, @rng.below(256)) }
+    1 => for cell in 0..256 { @chip.freeze(row, cell) }
+    else => {
+      // One failed cell is enough to damage a row, and to bring out whatever it outranked.
+      cell = @rng.below(256)
+      if slot != @newest_slot and codec.decode(@chip.peek(row)) is not none {
+        @chip.stick(row, cell, not @chip.peek(row).has(cell))
+      }
+    }
   }
 }
 
@@ -167,7 +183,7 @@ fn Ring.step(edit self, freezes: Bool) {
 
 test "as rows freeze, cut after cut loses no reading or record that it shouldn't" {
   set_time_limit(120s)
-  var ring = Ring.new(Chip.new(row_count), seed: each(0..300))
+  var ring = Ring.new(Chip.new(row_count), seed: each(0..1000))
   for _ in 0..80 { ring.step(freezes: true) }
 }
 
