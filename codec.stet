@@ -37,6 +37,10 @@ const piece_numbers = [3, 5, 6, 7, 9, 10, 11, 12, 13, 14, 15]
 // For each bit of the second check, the record's cells whose piece has that bit in its number.
 const piece_groups = make_piece_groups()
 
+// For each bit of the two checks, the cells that it depends on.
+const check_bits = 20
+const cells_of_check_bit = make_cells_of_check_bits()
+
 // Returns a row that decodes to the entry and agrees with the stuck cells, if there is one. No
 // other such row spends fewer pointers.
 pub fn encode(entry: Entry, stuck: Stuck) -> Bits? {
@@ -113,6 +117,13 @@ pub proof fn three_changes_give_no_other_entry(row: Bits, changed: Bits) {
   close_entries_are_equal(row, changed)
 }
 
+// For a row that holds no entry, some cells that show why. While they stay as they are, it won't
+// hold one, whatever the others do. There are usually about 55.
+pub fn flaw(row: Bits) -> Bits {
+  failing = syndrome(row.xor(pointers.flips(row))) ^ check_total
+  if failing == 0 { bits.ones } else { cells_of_check_bit[failing.trailing_zeros()] }
+}
+
 // How many of a row's three repair pointers are in use.
 pub fn pointers_spent(row: Bits) -> Int { pointers.spent(row) }
 
@@ -184,6 +195,34 @@ fn unpack(plain: Bits) -> Entry? {
   record.store_le32(16, u32.wrap(high))
   record.store_le16(20, u16.wrap(high >> 32))
   Entry { slot: Int(slot), record }
+}
+
+fn first_sum(low: u64, middle: u64, high: u64, last: u64) -> u64 {
+  folded(low ^ middle ^ high ^ spread(last & 0xffff) ^ ((last >> 16) & 0xf))
+}
+
+fn second_sum(low: u64, middle: u64, high: u64, last: u64) -> u64 {
+  second_check(low, middle, high) ^ ((last >> 16) & 0xf)
+}
+
+fn plain_syndrome(plain: Bits) -> u64 {
+  [low, middle, high, last] = plain.words
+  first_sum(low, middle, high, last) ^ (second_sum(low, middle, high, last) << 16)
+}
+
+// What a row's two checks add up to, once its pointers are applied. An entry's is `check_total`.
+fn syndrome(repaired: Bits) -> u64 { plain_syndrome(repaired.xor(masks.named_by(repaired))) }
+
+fn make_cells_of_check_bits() -> [Bits; check_bits] {
+  // A pointer can reach any cell.
+  var cells = [masks.masked_cells.inverted(); check_bits]
+  for cell in 0..masks.masked_count {
+    for bit in 0..check_bits {
+      if ((syndrome(bits.only(cell)) >> bit) & 1) == 1 { cells[bit].flip(cell) }
+    }
+  }
+
+  cells
 }
 
 // Each of the record's ones counts as its piece's number, rotated within four bits by the one's

@@ -299,3 +299,17 @@ test "a cut can't hide a reading behind a frozen row, to turn up once its number
   ring.restart()
   expect ring.list() == [1, 7, 8, 9]
 }
+
+test "a cut restart can't bring back what a nearly frozen row held before it was retired" {
+  var ring = Ring.with_an_earlier_spare()
+  working = each(0..256)
+  for cell in 0..256 {
+    if cell != working { ring.chip.freeze(7, cell) }
+  }
+
+  _ = ring.append(9)
+  listed = ring.list()
+  _ = ring.cut_restart(after_writes: each(0..3), bits.ones)
+  ring.restart()
+  expect ring.latest() == numbered(9) and ring.list() == listed
+}

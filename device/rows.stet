@@ -18,6 +18,13 @@ fn write_and_read(row: u32, wanted: Bits) -> Bits {
   Cells.read(row)
 }
 
+// Writes most of `wanted` over a row that holds no entry, and returns what it really holds. The row
+// may be only a cell or two from an entry that it once had or nearly had, and no cut can complete
+// that.
+pub fn write_around_flaw(row: u32, held: Bits, wanted: Bits) -> Bits {
+  write_and_read(row, held.xor(held.xor(wanted).without(codec.flaw(held))))
+}
+
 pub spec fn only_touches(row: u32) -> Bool {
   (every Cells.read(target) returned _ { target == row })
     and every Cells.write(target, _) returned _ { target == row }
@@ -127,7 +134,9 @@ pub fn is_marked_retired(held: Bits) -> Bool {
 
 // A marked row has stuck cells, so a quarter of its mark may be wrong. So may one more cell,
 // which `erase` flips if the worn mark happens to pass for an entry.
-fn shows(mark: Bits, held: Bits) -> Bool { held.xor(mark).count() <= bits.cells_per_row / 4 + 1 }
+const most_wrong = bits.cells_per_row / 4 + 1
+
+fn shows(mark: Bits, held: Bits) -> Bool { held.xor(mark).count() <= most_wrong }
 
 // The row was last seen with the mark, or it was given the mark and is too worn to show it.
 pub spec fn is_retired(row: u32) -> Bool {
@@ -135,6 +144,13 @@ pub spec fn is_retired(row: u32) -> Bool {
     or any write_and_read(target, wanted) returned found {
       target == row and wanted == retired_mark and not is_marked_retired(found)
     }
+}
+
+// The row was given part of the mark, and too many of those cells were wrong for it ever to show.
+pub spec fn refused_the_mark(row: u32) -> Bool {
+  any write_and_read(target, wanted) returned found {
+    target == row and found.xor(retired_mark).without(wanted.xor(retired_mark)).count() > most_wrong
+  }
 }
 
 // What's left in a spare that `survey` has tested, so that it isn't worn by a test at each restart.
@@ -148,12 +164,19 @@ pub fn survey(row: u32, may_be_dead: Bool) -> Finding {
   claim only_touches(row)
   claim last Cells.read(row) returned left
     and codec.decode(left) == if result is :holds(entry) { some(entry) } else { none }
-  claim if result == :retired { is_retired(row) }
+  claim if result == :retired { is_retired(row) or refused_the_mark(row) }
 
   held = Cells.read(row)
   if codec.decode(held) is some(entry) { return :holds(entry) }
   if is_marked_retired(held) { return :retired }
   if shows(free_mark, held) or (held.is_empty() and not may_be_dead) { return :free }
+
+  // A nearly frozen row is tested at every restart, and the whole mark could bring back its old
+  // entry for long enough for a cut to keep it. Part of the mark is enough to tell that it's
+  // retired.
+  found = write_around_flaw(row, held, retired_mark)
+  wrong = found.xor(retired_mark).without(codec.flaw(held))
+  if wrong.count() > most_wrong and codec.decode(found) is none { return :retired }
 
   // A row that can show the mark, and didn't, was never retired. The test also erases a damaged
   // entry, which one more failure could otherwise bring back.

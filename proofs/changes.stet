@@ -6,21 +6,6 @@
 
 part of codec
 
-fn first_sum(low: u64, middle: u64, high: u64, last: u64) -> u64 {
-  folded(low ^ middle ^ high ^ spread(last & 0xffff) ^ ((last >> 16) & 0xf))
-}
-
-fn second_sum(low: u64, middle: u64, high: u64, last: u64) -> u64 {
-  second_check(low, middle, high) ^ ((last >> 16) & 0xf)
-}
-
-fn plain_syndrome(plain: Bits) -> u64 {
-  [low, middle, high, last] = plain.words
-  first_sum(low, middle, high, last) ^ (second_sum(low, middle, high, last) << 16)
-}
-
-fn syndrome(repaired: Bits) -> u64 { plain_syndrome(repaired.xor(masks.named_by(repaired))) }
-
 // The build tests this `where`, so proofs can rely on it.
 type CellSyndromes { of: [u64; masks.masked_count] }
   where every a in 0..masks.masked_count {

@@ -149,9 +149,16 @@ fn Ring.row_of(self, slot: Int) -> u32 {
 fn Ring.wear(edit self) {
   slot = @rng.below(slot_count)
   row = @row_of(slot)
-  match @rng.below(3) {
+  match @rng.below(4) {
     0 => for _ in 0..13 { @chip.freeze(row, @rng.below(256)) }
     1 => for cell in 0..256 { @chip.freeze(row, cell) }
+    2 => {
+      // With so few cells left, a row is never far from the entry that it had.
+      working = List.filled_by(@rng.between(1, 3), _ => @rng.below(256))
+      for cell in 0..256 {
+        if not working.has(cell) { @chip.freeze(row, cell) }
+      }
+    }
     else => {
       // One failed cell is enough to damage a row, and to bring out whatever it outranked.
       cell = @rng.below(256)
