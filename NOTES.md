@@ -33,6 +33,7 @@
 ## Other rules
 - A record is 22 bytes, in a row of 256 cells.
 - A write may read every spare, which rule 1 needs, and may leave a good row that a later one outranks.
+- A write over a damaged record takes one more row write, so that a cut can't finish an earlier cut's.
 - A refused write retires every spare that it tried, though they might hold other records.
 - A cell that just stops changing doesn't harm the record that's in its row. One that sticks at the
   wrong value makes the slot read as `:damaged` until it's written again, unless the record doesn't

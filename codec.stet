@@ -166,7 +166,8 @@ fn patch(masked: Bits, idle: Bits, stuck: Stuck, budget: Int) -> Bits? {
   masked.xor(wrong).union(try pointers.aim(idle, wrong, stuck))
 }
 
-fn pack(entry: Entry) -> Bits {
+// The row for an entry if no cell is stuck.
+internal fn pack(entry: Entry) -> Bits {
   claim unpack(result) == entry
   claim is_plain(result)
 

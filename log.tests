@@ -313,3 +313,32 @@ test "a cut restart can't bring back what a nearly frozen row held before it was
   ring.restart()
   expect ring.latest() == numbered(9) and ring.list() == listed
 }
+
+// The first byte whose reading would go to this slot.
+fn Ring.byte_for(self, slot: Int) -> u8 {
+  for byte in u8(100)..200 {
+    var trial = copy self
+    if trial.append(byte).1 == slot { return byte }
+  }
+
+  panic("no reading goes there")
+}
+
+test "a second cut can't finish a reading whose number has gone to another" {
+  // Row 1 holds some readings and refuses others.
+  var ring = Ring.filled(6)
+  for cell in 0..28 { ring.chip.freeze(1, cell * 7) }
+  (taken, refused) = (ring.byte_for(1), ring.byte_for(2))
+  cell = bits.only(ring.changes(refused, 2).first() else panic("some cell changes"))
+
+  // One of these cuts leaves the refused reading in row 2, but for that cell.
+  _ = ring.cut_append(refused, after_writes: each(0..8), cell.inverted())
+  ring.restart()
+  if ring.latest()?.number == 5 { return }
+
+  _ = ring.append(taken)
+  _ = ring.cut_append(u8(each(0..8)), after_writes: 0, cell)
+  ring.restart()
+  list = with Cells = edit ring.chip { ring.log.list_after(ring.store, 4) }
+  expect list == [Numbered { number: 5, reading: [taken; 16] }]
+}

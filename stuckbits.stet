@@ -312,6 +312,12 @@ pub fn Store.write(edit self, slot: Int, record: Record) -> Receipt fails Proble
 
   row = @row_of.get(slot) else fail :no_such_slot
   before = Cells.read(row)
+
+  // If an earlier write was cut, a cut in this one mustn't finish it.
+  if codec.decode(before) is none and not rows.is_marked_retired(before) {
+    _ = rows.write_around_flaw(row, before, codec.pack(Entry { slot, record }))
+  }
+
   earliest = @clear_rivals(slot)
   prove row >= earliest or (old self).was_outranked(slot, row)
   @overwrite(row, Entry { slot, record }, before, earliest)
