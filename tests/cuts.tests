@@ -67,6 +67,8 @@ fn Ring.expect_history(self) {
   // Nor may an unacknowledged reading lie in a row that's out of sight for now.
   for row in u32(0)..row_count {
     entry = codec.decode(@chip.peek(row)) else continue
+    if entry.slot is not 1..=3 { continue }
+
     found =
       readings.unpack(entry.record, Place { first: 1, last: 3, slot: entry.slot }) else continue
     expect @history.get(found.number - 1) == found
