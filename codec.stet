@@ -10,7 +10,7 @@
 
 pub module
 
-part proofs/changes, proofs/codec, proofs/fewest
+part proofs/changes, proofs/codec, proofs/fewest, proofs/flaws
 
 import ./bits { Bits, Cell, Stuck }
 import ./coding/masks { Solution }
@@ -37,9 +37,14 @@ const piece_numbers = [3, 5, 6, 7, 9, 10, 11, 12, 13, 14, 15]
 // For each bit of the second check, the record's cells whose piece has that bit in its number.
 const piece_groups = make_piece_groups()
 
-// For each bit of the two checks, the cells that it depends on.
+// For each bit of the two checks, the cells that it depends on. The build tests this `where`.
+type CheckCells { of: [Bits; check_bits] }
+  where every bit in 0..check_bits {
+    every cell in 0..bits.cells_per_row { of[bit].has(cell) == can_flip(cell, bit) }
+  }
+
 const check_bits = 20
-const cells_of_check_bit = make_cells_of_check_bits()
+const check_cells = CheckCells { of: make_check_cells() }
 
 // Returns a row that decodes to the entry and agrees with the stuck cells, if there is one. No
 // other such row spends fewer pointers.
@@ -117,11 +122,31 @@ pub proof fn three_changes_give_no_other_entry(row: Bits, changed: Bits) {
   close_entries_are_equal(row, changed)
 }
 
-// For a row that holds no entry, some cells that show why. While they stay as they are, it won't
-// hold one, whatever the others do. There are usually about 55.
-pub fn flaw(row: Bits) -> Bits {
-  failing = syndrome(row.xor(pointers.flips(row))) ^ check_total
-  if failing == 0 { bits.ones } else { cells_of_check_bit[failing.trailing_zeros()] }
+// What to write over a row that holds no entry, to bring most of its cells to `wanted`. However
+// that write is cut, and whichever cells are stuck, the row still holds none.
+pub fn step_toward(held: Bits, wanted: Bits) -> Bits {
+  claim every changed: Bits {
+    if decode(held) is none {
+      decode(held.xor(held.xor(result).intersection(changed))) is none
+    }
+  }
+
+  proof cuts_keep_the_flaw(held, held.xor(wanted), flaw(held))
+  held.xor(held.xor(wanted).without(flaw(held)))
+}
+
+// The cells that one failing bit of a row's checks depends on. There are usually about 55.
+fn flaw(row: Bits) -> Bits {
+  claim every changes: Bits {
+    if decode(row) is none { decode(row.xor(changes.without(result))) is none }
+  }
+
+  failing = syndrome(row.xor(pointers.flips(row)).intersection(masks.masked_cells)) ^ check_total
+  if failing == 0 { return bits.ones }
+
+  bit = failing.trailing_zeros()
+  proof a_failing_bit_stays_so(check_cells, row, bit)
+  check_cells.of[bit]
 }
 
 // How many of a row's three repair pointers are in use.
@@ -212,14 +237,22 @@ fn plain_syndrome(plain: Bits) -> u64 {
 }
 
 // What a row's two checks add up to, once its pointers are applied. An entry's is `check_total`.
-fn syndrome(repaired: Bits) -> u64 { plain_syndrome(repaired.xor(masks.named_by(repaired))) }
+fn syndrome(repaired: Bits) -> u64 {
+  claim result < 1 << check_bits
 
-fn make_cells_of_check_bits() -> [Bits; check_bits] {
-  // A pointer can reach any cell.
-  var cells = [masks.masked_cells.inverted(); check_bits]
-  for cell in 0..masks.masked_count {
-    for bit in 0..check_bits {
-      if ((syndrome(bits.only(cell)) >> bit) & 1) == 1 { cells[bit].flip(cell) }
+  plain_syndrome(repaired.xor(masks.named_by(repaired)))
+}
+
+// Whether changing a cell can flip a bit of the syndrome. A pointer's can flip any.
+fn can_flip(cell: Cell, bit: Int) -> Bool {
+  cell >= masks.masked_count or ((syndrome(bits.only(cell)) >> bit) & 1) == 1
+}
+
+fn make_check_cells() -> [Bits; check_bits] {
+  var cells = [bits.zeros; check_bits]
+  for bit in 0..check_bits {
+    for cell in 0..bits.cells_per_row {
+      if can_flip(cell, bit) { cells[bit].flip(cell) }
     }
   }
 

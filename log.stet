@@ -5,6 +5,8 @@
 
 pub module
 
+part terms/logging
+
 import ./cells { Cells }
 import ./codec { Slot }
 import ./coding/readings { Place }
@@ -42,6 +44,23 @@ data Newest { number: Number, slot: Slot }
 // with no reading counts as empty, so a new log needs no preparing. It writes nothing.
 pub fn ReadingLog.open(store: Store, first: Int, count: Int) -> ReadingLog fails Problem
     uses Cells {
+  claim Cells.write never called
+  claim (fails :too_few_slots) == (count < 2)
+  claim (fails :no_such_slot) == (count >= 2 and (first < 0 or first + count > store.slot_count()))
+  claim if fails { fails :too_few_slots or fails :no_such_slot }
+  claim if succeeds { result.first == first and result.count() == count }
+
+  // It carries on from the highest number that reads back.
+  claim if succeeds {
+    result.read_every_slot() and result.saw_none_above(result.last_number())
+  }
+
+  claim if succeeds and result.newest is some(newest) {
+    any found: Numbered {
+      found.number == newest.number and result.saw(found, newest.slot)
+    }
+  }
+
   if count < 2 { fail :too_few_slots }
   if first < 0 or first > store.slot_count() - count { fail :no_such_slot }
 
@@ -57,10 +76,59 @@ pub fn ReadingLog.open(store: Store, first: Int, count: Int) -> ReadingLog fails
 // will take it. A slot that refuses may lose its old reading.
 pub fn ReadingLog.append(edit self, edit store: Store, reading: Reading) -> Appended fails Problem
     uses Cells {
+  spec next = (old self).last_number() + 1
+  spec fits = old @last < (old store).slot_count()
+
+  // Whatever the cells do, it never writes the row of the newest reading, or of a slot outside the
+  // log.
+  claim before Cells.write(row, _) {
+    every slot: Int {
+      if (old self).is_off_limits(slot) { (old store).row(slot) != row }
+    }
+  }
+
+  // It only makes ordinary writes, of this reading with the next number, to each slot in turn.
+  claim never uses Cells except [Store.write]
+  claim before Store.write(_, slot, record) {
+    slot == (old self).after_newest(Store.write.calls.size + 1)
+      and not (old self).is_off_limits(slot)
+      and readings.unpack(record, (old self).place(slot)) is some(sent)
+      and sent.number == next
+      and sent.reading == reading
+  }
+
+  // It stops at the first that succeeds, and only then is the number used.
+  claim before Store.write(_, _, _) { not Store.write returned _ }
+  claim @first == old @first and @last == old @last
+  claim if succeeds {
+    result.number == next
+      and @newest == Newest { number: result.number, slot: result.slot }
+      and last Store.write(_, slot, _) returned receipt
+      and slot == result.slot
+      and receipt == result.receipt
+  } else {
+    @newest == old @newest and not Store.write returned _
+  }
+
+  // It only fails for want of room once it has tried every slot that it may.
+  claim (fails :no_such_slot) == not fits
+  claim (fails :out_of_numbers) == (fits and next > 4_294_967_295)
+  claim if fails :no_room {
+    Store.write.calls.size == if @newest is none { @count() } else { @count() - 1 }
+  }
+
+  claim if fails and not fails :no_room {
+    (fails :no_such_slot or fails :out_of_numbers) and Cells.write never called
+  }
+
   if not @fits(store) { fail :no_such_slot }
-  number = Number.of((@newest?.number else 0) + 1) else fail :out_of_numbers
+  number = Number.of(@last_number() + 1) else fail :out_of_numbers
 
   for turn in 0..@count() - Int(@newest is not none) {
+    invariant every slot: Int {
+      if @is_off_limits(slot) { store.row(slot) == (old store).row(slot) }
+    }
+
     slot = @slot_at(turn)
     record = readings.pack(Numbered { number, reading }, @place(slot))
 
@@ -75,6 +143,16 @@ pub fn ReadingLog.append(edit self, edit store: Store, reading: Reading) -> Appe
 
 // The highest-numbered reading that still reads back. It reads each of the log's slots.
 pub fn ReadingLog.latest(self, store: Store) -> Numbered? fails Problem uses Cells {
+  claim Cells.write never called
+  claim fails == (@last >= store.slot_count())
+  claim if succeeds {
+    @read_every_slot() and @saw_none_above(result?.number else 0)
+  }
+
+  claim if succeeds and result is some(found) {
+    any slot: Int { @saw(found, slot) }
+  }
+
   if not @fits(store) { fail :no_such_slot }
   (_, found) = try @highest(store)
   found
@@ -83,6 +161,13 @@ pub fn ReadingLog.latest(self, store: Store) -> Numbered? fails Problem uses Cel
 // Every reading with a higher number than this that still reads back, in rising order.
 pub fn ReadingLog.list_after(self, store: Store, number: Int) -> List<Numbered> fails Problem
     uses Cells {
+  claim Cells.write never called
+  claim fails == (@last >= store.slot_count())
+  claim if succeeds { @read_every_slot() and @lists(result, number) }
+  claim if succeeds {
+    every at in 1..result.size { result[at - 1].number <= result[at].number }
+  }
+
   if not @fits(store) { fail :no_such_slot }
 
   var list = List<Numbered>()
@@ -96,6 +181,8 @@ pub fn ReadingLog.list_after(self, store: Store, number: Int) -> List<Numbered> 
 }
 
 fn ReadingLog.count(self) -> Int { @last - @first + 1 }
+
+fn ReadingLog.last_number(self) -> Int { @newest?.number else 0 }
 
 fn ReadingLog.fits(self, store: Store) -> Bool { @last < store.slot_count() }
 
@@ -111,8 +198,23 @@ fn ReadingLog.slot_at(self, turn: Int) -> Slot {
 
 // The highest-numbered reading, and its slot.
 fn ReadingLog.highest(self, store: Store) -> (Slot, Numbered)? {
+  proved require @fits(store)
+  claim @read_every_slot()
+  claim if result is some((slot, found)) {
+    @saw(found, slot) and @saw_none_above(found.number)
+  } else {
+    @saw_none_above(0)
+  }
+
   var best: (Slot, Numbered)? = none
   for slot in @first..@last + 1 {
+    invariant every done in @first..slot { Store.read(_, done) called }
+    invariant if best is some((at, found)) {
+      @saw(found, at) and @saw_none_above(found.number)
+    } else {
+      @saw_none_above(0)
+    }
+
     found = @read(store, slot) else continue
     if best is some((_, other)) and other.number >= found.number { continue }
     best = (slot, found)

@@ -312,12 +312,6 @@ pub fn Store.write(edit self, slot: Int, record: Record) -> Receipt fails Proble
 
   row = @row_of.get(slot) else fail :no_such_slot
   before = Cells.read(row)
-
-  // If an earlier write was cut, a cut in this one mustn't finish it.
-  if codec.decode(before) is none and not rows.is_marked_retired(before) {
-    _ = rows.write_around_flaw(row, before, codec.pack(Entry { slot, record }))
-  }
-
   earliest = @clear_rivals(slot)
   prove row >= earliest or (old self).was_outranked(slot, row)
   @overwrite(row, Entry { slot, record }, before, earliest)
@@ -473,8 +467,14 @@ fn Store.overwrite(edit self, row: u32, entry: Entry, before: Bits, earliest: u3
     rows.cannot_hold(row, kept)
   }
 
-  is_usable = not rows.is_marked_retired(before) and row >= earliest
-  if is_usable and rows.put(row, entry) is some(held) {
+  is_retired = rows.is_marked_retired(before)
+
+  // If an earlier write was cut, a cut in this one mustn't finish it.
+  if not is_retired and not before.is_empty() and codec.decode(before) is none {
+    rows.begin_put(row, before, entry)
+  }
+
+  if not is_retired and row >= earliest and rows.put(row, entry) is some(held) {
     return Receipt { row, pointers_spent: codec.pointers_spent(held), rows_retired: 0 }
   }
 

@@ -26,38 +26,52 @@ pub data Place { first: Slot, last: Slot, slot: Slot }
 data Body { low: u64, high: u64, number: u32 }
 
 pub fn pack(numbered: Numbered, place: Place) -> Record {
-  body = Body {
-    low: numbered.reading.load_le64(0),
-    high: numbered.reading.load_le64(8),
-    number: u32(numbered.number),
-  }
+  claim unpack(result, place) == numbered
 
+  body = Body.of(numbered)
   check = check_of(body, place)
-  padded = body.xor(pad_for(check, place))
-  var record = [u8(0); codec.record_size]
-  record.store_le64(0, padded.low)
-  record.store_le64(8, padded.high)
-  record.store_le32(16, padded.number)
-  record.store_le16(20, check)
-  record
+  proof padding_twice(body, pad_for(check, place))
+  joined(body.xor(pad_for(check, place)), check)
 }
 
 // Returns none for a record of zeros, and for all but about one in 65,536 other records.
 pub fn unpack(record: Record, place: Place) -> Numbered? {
-  padded = Body {
-    low: record.load_le64(0),
-    high: record.load_le64(8),
-    number: record.load_le32(16),
-  }
+  claim if record == [u8(0); codec.record_size] { result is none }
 
-  check = record.load_le16(20)
+  (padded, check) = split(record)
   body = padded.xor(pad_for(check, place))
   if check_of(body, place) != check { return none }
+  body.numbered()
+}
 
+fn Body.of(numbered: Numbered) -> Body {
+  claim result.numbered() == numbered
+
+  reading = numbered.reading
+  Body { low: reading.load_le64(0), high: reading.load_le64(8), number: u32(numbered.number) }
+}
+
+fn Body.numbered(self) -> Numbered? {
   var reading = [u8(0); reading_size]
-  reading.store_le64(0, body.low)
-  reading.store_le64(8, body.high)
-  Numbered { number: try Number.of(body.number), reading }
+  reading.store_le64(0, @low)
+  reading.store_le64(8, @high)
+  Numbered { number: try Number.of(@number), reading }
+}
+
+fn joined(body: Body, check: u16) -> Record {
+  claim split(result) == (body, check)
+
+  var record = [u8(0); codec.record_size]
+  record.store_le64(0, body.low)
+  record.store_le64(8, body.high)
+  record.store_le32(16, body.number)
+  record.store_le16(20, check)
+  record
+}
+
+fn split(record: Record) -> (Body, u16) {
+  body = Body { low: record.load_le64(0), high: record.load_le64(8), number: record.load_le32(16) }
+  (body, record.load_le16(20))
 }
 
 fn check_of(body: Body, place: Place) -> u16 {
@@ -78,3 +92,5 @@ fn Place.key(self) -> u64 { u64(@first) | (u64(@last) << 16) | (u64(@slot) << 32
 fn Body.xor(self, other: Body) -> Body {
   Body { low: @low ^ other.low, high: @high ^ other.high, number: @number ^ other.number }
 }
+
+proof fn padding_twice(body: Body, pad: Body) { claim body.xor(pad).xor(pad) == body }

@@ -18,13 +18,6 @@ fn write_and_read(row: u32, wanted: Bits) -> Bits {
   Cells.read(row)
 }
 
-// Writes most of `wanted` over a row that holds no entry, and returns what it really holds. The row
-// may be only a cell or two from an entry that it once had or nearly had, and no cut can complete
-// that.
-pub fn write_around_flaw(row: u32, held: Bits, wanted: Bits) -> Bits {
-  write_and_read(row, held.xor(held.xor(wanted).without(codec.flaw(held))))
-}
-
 pub spec fn only_touches(row: u32) -> Bool {
   (every Cells.read(target) returned _ { target == row })
     and every Cells.write(target, _) returned _ { target == row }
@@ -91,6 +84,15 @@ pub fn put(row: u32, entry: Entry) -> Bits? {
   }
 }
 
+// Writes most of an entry over a row that holds none. The row may be only a cell or two from
+// another entry, and `put` could complete that if it were cut.
+pub fn begin_put(row: u32, held: Bits, entry: Entry) {
+  claim before Cells.write(target, _) { target == row }
+  claim only_touches(row)
+
+  _ = write_and_read(row, codec.step_toward(held, codec.pack(entry)))
+}
+
 // Overwrites a row so that it holds no entry. If its working cells can't do that, this returns the
 // entry that's frozen there.
 pub fn erase(row: u32, pattern: Bits) -> Entry? {
@@ -146,10 +148,14 @@ pub spec fn is_retired(row: u32) -> Bool {
     }
 }
 
-// The row was given part of the mark, and too many of those cells were wrong for it ever to show.
+// Of the cells that were given the mark's values, too many came out wrong for it ever to show.
+fn rules_out_the_mark(wanted: Bits, found: Bits) -> Bool {
+  found.xor(retired_mark).without(wanted.xor(retired_mark)).count() > most_wrong
+}
+
 pub spec fn refused_the_mark(row: u32) -> Bool {
   any write_and_read(target, wanted) returned found {
-    target == row and found.xor(retired_mark).without(wanted.xor(retired_mark)).count() > most_wrong
+    target == row and rules_out_the_mark(wanted, found)
   }
 }
 
@@ -174,9 +180,9 @@ pub fn survey(row: u32, may_be_dead: Bool) -> Finding {
   // A nearly frozen row is tested at every restart, and the whole mark could bring back its old
   // entry for long enough for a cut to keep it. Part of the mark is enough to tell that it's
   // retired.
-  found = write_around_flaw(row, held, retired_mark)
-  wrong = found.xor(retired_mark).without(codec.flaw(held))
-  if wrong.count() > most_wrong and codec.decode(found) is none { return :retired }
+  part = codec.step_toward(held, retired_mark)
+  found = write_and_read(row, part)
+  if rules_out_the_mark(part, found) and codec.decode(found) is none { return :retired }
 
   // A row that can show the mark, and didn't, was never retired. The test also erases a damaged
   // entry, which one more failure could otherwise bring back.

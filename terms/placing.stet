@@ -2,6 +2,9 @@
 
 part of stuckbits
 
+// The row that a slot is in.
+pub spec fn Store.row(self, slot: Int) -> u32? { @row_of.get(slot) }
+
 // The receipt's row was last seen with the entry, which took no more pointers than the row's stuck
 // cells call for.
 spec fn Store.has_put(self, entry: Entry, receipt: Receipt) -> Bool {

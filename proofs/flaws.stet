@@ -1,0 +1,97 @@
+// Why a row can't become an entry while its flaw is left alone. No other cell affects the bit of
+// the syndrome that's wrong, so by induction no set of them does.
+
+part of codec
+
+spec fn check_bit(row: Bits, bit: Int) -> u64 {
+  require 0 <= bit < check_bits
+
+  (syndrome(pointers.repaired(row)) >> bit) & 1
+}
+
+proof fn other_cells_leave_a_bit(known: CheckCells, row: Bits, changes: Bits, bit: Int) {
+  require 0 <= bit < check_bits
+  require every cell in 0..bits.cells_per_row {
+    not (changes.holds(cell) and known.of[bit].holds(cell))
+  }
+
+  claim check_bit(row.xor(changes), bit) == check_bit(row, bit)
+  decreases changes.count()
+
+  bits.taking_the_first(changes)
+  if changes.first() is some(cell) {
+    rest = row.xor(changes.rest())
+    other_cells_leave_a_bit(known, row, changes.rest(), bit)
+    undoing_one_change(row, changes)
+    prove not known.of[bit].has(cell) and not can_flip(cell, bit)
+    prove first_effect(rest, changes) == cell
+    a_masked_cell_is_itself(cell)
+    syndromes_add(pointers.repaired(rest), masked_cell(cell))
+    a_clear_bit_adds_nothing(syndrome(pointers.repaired(rest)), syndrome(masked_cell(cell)), bit)
+  } else {
+    prove changes == bits.zeros
+    xors_undo(row, changes, changes)
+  }
+}
+
+proof fn a_masked_cell_is_itself(cell: Cell) {
+  require cell < masks.masked_count
+  claim masked_cell(cell) == bits.only(cell)
+
+  unfold masked_cell(cell)
+  prove masked_cell(cell) == bits.single(cell)
+  prove bits.only(cell) == bits.single(cell)
+}
+
+proof fn a_clear_bit_adds_nothing(sum: u64, added: u64, bit: Int) {
+  require 0 <= bit < check_bits, ((added >> bit) & 1) != 1
+  claim ((sum ^ added) >> bit) & 1 == (sum >> bit) & 1 by bits
+}
+
+proof fn the_lowest_difference(a: u64, b: u64, bit: Int) {
+  require a != b, bit == (a ^ b).trailing_zeros()
+  claim (a >> bit) & 1 != (b >> bit) & 1 by bits
+}
+
+proof fn repairing(row: Bits, addressed: Bits) {
+  claim masks.covered(row.xor(masks.covered(addressed))) == masks.covered(row.xor(addressed))
+}
+
+proof fn without_by_cell(changes: Bits, kept: Bits) {
+  claim every cell in 0..bits.cells_per_row {
+    not (changes.without(kept).holds(cell) and kept.holds(cell))
+  } by {
+    bits.intersection_at(changes.without(kept), kept, cell)
+    prove changes.without(kept).intersection(kept) == bits.zeros
+    unfold bits.zeros.holds(cell)
+  }
+}
+
+proof fn a_failing_bit_stays_so(known: CheckCells, row: Bits, bit: Int) {
+  spec sum = syndrome(masks.covered(row.xor(pointers.flips(row))))
+
+  require sum != check_total, bit == (sum ^ check_total).trailing_zeros(), bit < check_bits
+
+  claim every changes: Bits { decode(row.xor(changes.without(known.of[bit]))) is none } by {
+    repairing(row, pointers.addressed(row))
+    unfold pointers.repaired(row)
+    the_lowest_difference(sum, check_total, bit)
+    without_by_cell(changes, known.of[bit])
+    other_cells_leave_a_bit(known, row, changes.without(known.of[bit]), bit)
+    decoding_checks_the_syndrome(row.xor(changes.without(known.of[bit])))
+  }
+}
+
+proof fn cuts_keep_the_flaw(held: Bits, changes: Bits, kept: Bits) {
+  claim every changed: Bits {
+    held.xor(held.xor(changes.without(kept))).intersection(changed)
+      == changes.intersection(changed).without(kept)
+  } by {
+    xors_undo(held, changes.without(kept), kept)
+    narrowing_commutes(changes, kept, changed)
+  }
+}
+
+proof fn narrowing_commutes(set: Bits, kept: Bits, changed: Bits) {
+  claim set.without(kept).intersection(changed) == set.intersection(changed).without(kept)
+}

@@ -1,0 +1,45 @@
+// The terms in which a log claims which slots it writes, and what it found in those that it read.
+
+part of log
+
+// The slot has the newest reading, or isn't the log's.
+spec fn ReadingLog.is_off_limits(self, slot: Int) -> Bool {
+  slot < @first or slot > @last or @newest?.slot == slot
+}
+
+// The slot that's this many steps round from the newest reading's. In an empty log, one step is to
+// its first.
+spec fn ReadingLog.after_newest(self, steps: Int) -> Int {
+  start = if @newest is some(newest) { newest.slot - @first } else { -1 }
+  @first + (start + steps) % (@last - @first + 1)
+}
+
+spec fn ReadingLog.read_every_slot(self) -> Bool {
+  every slot in @first..@last + 1 { Store.read(_, slot) called }
+}
+
+// The call read this reading from one of the log's slots.
+spec fn ReadingLog.saw(self, found: Numbered, slot: Int) -> Bool {
+  @first <= slot <= @last
+    and any Store.read(_, source) returned record {
+      source == slot and readings.unpack(record, @place(slot)) == found
+    }
+}
+
+spec fn ReadingLog.saw_none_above(self, number: Int) -> Bool {
+  every slot: Int {
+    every found: Numbered { not @saw(found, slot) or found.number <= number }
+  }
+}
+
+// The list has just the readings that the call read, of those with a higher number.
+spec fn ReadingLog.lists(self, list: [Numbered], number: Int) -> Bool {
+  (every found in list {
+    found.number > number and any slot: Int { @saw(found, slot) }
+  })
+    and every slot: Int {
+      every found: Numbered {
+        not @saw(found, slot) or found.number <= number or list.has(found)
+      }
+    }
+}
