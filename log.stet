@@ -208,13 +208,6 @@ fn ReadingLog.highest(self, store: Store) -> (Slot, Numbered)? {
 
   var best: (Slot, Numbered)? = none
   for slot in @first..@last + 1 {
-    invariant every done in @first..slot { Store.read(_, done) called }
-    invariant if best is some((at, found)) {
-      @saw(found, at) and @saw_none_above(found.number)
-    } else {
-      @saw_none_above(0)
-    }
-
     found = @read(store, slot) else continue
     if best is some((_, other)) and other.number >= found.number { continue }
     best = (slot, found)

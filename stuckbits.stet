@@ -469,7 +469,8 @@ fn Store.overwrite(edit self, row: u32, entry: Entry, before: Bits, earliest: u3
 
   is_retired = rows.is_marked_retired(before)
 
-  // If an earlier write was cut, a cut in this one mustn't finish it.
+  // If an earlier write was cut, a cut in this one mustn't finish it. A blank row has nothing to
+  // finish.
   if not is_retired and not before.is_empty() and codec.decode(before) is none {
     rows.begin_put(row, before, entry)
   }
@@ -516,6 +517,7 @@ fn Store.move(edit self, entry: Entry, earliest: u32) -> Receipt? {
     invariant @row_of == old @row_of and @freed_nothing(old self)
     invariant every untried in row..@row_count() { @is_free[untried] == (old @is_free)[untried] }
     invariant (old self).only_touched_spares_and(left)
+    invariant every Cells.read(target) returned _ { target < row or target == left }
     invariant every other: u32 {
       not was_touched(other) or ((other < row or other == left) and is_erased(other))
     }

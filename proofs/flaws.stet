@@ -37,10 +37,6 @@ proof fn other_cells_leave_a_bit(known: CheckCells, row: Bits, changes: Bits, bi
 proof fn a_masked_cell_is_itself(cell: Cell) {
   require cell < masks.masked_count
   claim masked_cell(cell) == bits.only(cell)
-
-  unfold masked_cell(cell)
-  prove masked_cell(cell) == bits.single(cell)
-  prove bits.only(cell) == bits.single(cell)
 }
 
 proof fn a_clear_bit_adds_nothing(sum: u64, added: u64, bit: Int) {
@@ -57,16 +53,6 @@ proof fn repairing(row: Bits, addressed: Bits) {
   claim masks.covered(row.xor(masks.covered(addressed))) == masks.covered(row.xor(addressed))
 }
 
-proof fn without_by_cell(changes: Bits, kept: Bits) {
-  claim every cell in 0..bits.cells_per_row {
-    not (changes.without(kept).holds(cell) and kept.holds(cell))
-  } by {
-    bits.intersection_at(changes.without(kept), kept, cell)
-    prove changes.without(kept).intersection(kept) == bits.zeros
-    unfold bits.zeros.holds(cell)
-  }
-}
-
 proof fn a_failing_bit_stays_so(known: CheckCells, row: Bits, bit: Int) {
   spec sum = syndrome(masks.covered(row.xor(pointers.flips(row))))
 
@@ -76,7 +62,6 @@ proof fn a_failing_bit_stays_so(known: CheckCells, row: Bits, bit: Int) {
     repairing(row, pointers.addressed(row))
     unfold pointers.repaired(row)
     the_lowest_difference(sum, check_total, bit)
-    without_by_cell(changes, known.of[bit])
     other_cells_leave_a_bit(known, row, changes.without(known.of[bit]), bit)
     decoding_checks_the_syndrome(row.xor(changes.without(known.of[bit])))
   }
