@@ -92,5 +92,5 @@ fn main() {
   for count in [2, codec.max_slots] { measure(count) }
 
   // slow/odds.stet makes more cuts.
-  check_odds(cuts_of_each_kind: 250_000)
+  check_odds(cuts_of_each_kind: 50_000)
 }
