@@ -3,8 +3,14 @@
 ## Open questions
 1. Is chance an acceptable exception to rules 8 and 9? The ticket allows it for a half-written row
    that passes for a reading. A half-written spare can also pass for another slot's record, and then
-   outranks it. That's taken to be allowed at the same odds, under one cut in a million. Ruling it out
-   would take a new row format, or several row writes in place of each write to a spare.
+   outranks it. That's taken to be allowed at the same odds, under one random cut in a million, though
+   a cut whose cells are chosen for it can do it. Ruling it out would take a new row format, or
+   several row writes in place of each write to a spare.
+2. May a cut in `open` cost a spare? It tests a damaged spare by giving it the retirement mark for a
+   moment, so a cut can leave a sound one retired. No record is lost, so that's taken to be allowed.
+3. Do rules 10 and 11 reach across a format? A reading in a row that's too frozen to erase outlasts
+   one. If its slot later falls back to that row, a new log in the same run takes it for its own. The
+   memory has no header to tell the two logs apart, so the rules are taken to hold between formats.
 
 ## Rules that must always hold
 1. Every acknowledged record reads back exactly until another cell fails, even after a restart, with
@@ -69,3 +75,4 @@
   it counts as some other record.
 - A Log remembers its newest reading's number and slot. Until a restart it carries on from them, even if
   that reading no longer reads back.
+- A slot that an append was cut in may go back to an older reading, from a row too frozen to erase.

@@ -4,6 +4,7 @@ A Stet package that keeps worn memory useful. It reads back each write to find t
 stuck, and solves a few parity equations for a mask that makes the record agree with them. Three
 repair pointers cover what no mask can, and a row that still can't hold its record is retired for a
 spare. Reading needs no list of bad cells: it takes one row, three table lookups and some XORs.
+A log of numbered readings spreads its wear over many slots, and survives power cuts.
 
 A row of 256 cells holds a record of 22 bytes. Any 5 stuck cells can be masked, a row with any 8 still
 holds every record, and most rows last to about 25. Masks' selectors and pointers may be among them.
@@ -56,6 +57,76 @@ operations of the `Cells` port in cells.stet. To place rows yourself, use `encod
 
 `stet run demo/main.stet` wears out a smart ring's memory, and shows its rows as they go.
 
+## Keeping a log
+A log keeps readings of 16 bytes in a run of two slots or more, and goes round them. The store's other
+slots work as before, and may hold other logs. With 14 slots in 16 rows whose cells last 500 to 5,000
+changes, it takes over 20,000 readings.
+
+```stet
+import ring/stuckbits { Store }
+import ring/stuckbits/bits
+import ring/stuckbits/cells { Cells }
+import ring/stuckbits/log { ReadingLog }
+import ring/stuckbits/simulated { Chip }
+
+fn main() {
+  var chip = Chip.new(8)
+  _ = with Cells = edit chip { Store.format(6) }
+
+  // Two row writes finish, and the third only changes cell 0, if that.
+  chip.cut_power(after_writes: 2, bits.only(0))
+  with Cells = edit chip {
+    var store = Store.open(6)
+    var readings = ReadingLog.open(store, first: 1, count: 4)
+    for steps in [u8(10), 20, 30] {
+      _ = readings.append(edit store, [steps; log.reading_size]) catch :no_room { break }
+    }
+  }
+
+  chip.restore_power()
+  with Cells = edit chip {
+    var store = Store.open(6)
+    var readings = ReadingLog.open(store, first: 1, count: 4)  // Give the same run each time.
+    Console.print("{readings.append(edit store, [40; log.reading_size]).number}")  // 3
+
+    // A phone that has reading 1 catches up with "2: 20" and "3: 40".
+    for found in readings.list_after(store, 1) {
+      Console.print("{found.number}: {found.reading[0]}")
+    }
+  }
+}
+```
+
+| Call | What it does |
+|-|-|
+| `ReadingLog.open(store, first, count)` | Finds the log from the cells, and writes nothing. A slot with no reading counts as empty. It fails with `:too_few_slots` or `:no_such_slot`. |
+| `append(edit store, reading)` | Tries each slot after the newest reading's in turn, and never that one. Returns the number, the slot and the write's receipt. If they all refuse, it fails with `:no_room` and uses no number. After number 4,294,967,295, it fails with `:out_of_numbers`. |
+| `latest(store)` | Returns the highest-numbered reading that still reads back, or none. |
+| `list_after(store, number)` | Returns every reading above that number that still reads back, in rising order. Losses show as gaps. |
+
+### Power cuts
+After a cut in an append, or in opening the store, a restart finds every record and reading, except
+perhaps in the slots that the append tried. The interrupted reading is whole or absent, and once it's
+been found, it counts as acknowledged.
+
+**Under one cut in a million leaves a half-written row that passes for a reading,** however alike the
+readings are. Each is scrambled, so at worst one such row in 16 passes the store's checks, and one in
+65,535 of those passes the log's own. That's 0.95 in a million, for a cut that can only change four cells
+that cancel out. For cells drawn at random, slow/odds.stet finds none in six million cuts.
+
+Chance has two other ways in:
+- A half-written spare can pass for another slot's record, and take its place. If the cut's cells are
+  random, that's also under one cut in a million, but a cut that's chosen to do it can.
+- About one plain record in 65,536 passes for a reading, if it's left in one of the log's slots. A
+  freshly formatted one never does.
+
+The limits are:
+- **The same run of slots must be given each time.** In another run, the old readings count as empty.
+- **A cut in a plain write or an inspection can still lose that row's record,** and a cut format must be
+  repeated.
+- **If the newest reading is lost to that or to a failing cell, a restart may reuse its number.**
+- A format can't remove a reading from a frozen row, and a later log in the same run may find it again.
+
 ## Opening with a different number of slots
 The memory doesn't record how many slots it has. If `open` is given too few, as when firmware is rolled
 back, each row in which it finds a sound record of a missing slot is reserved. That Store never writes
@@ -84,6 +155,10 @@ every spare, at 7 to 25 ns each, in case failing cells have made one pass for it
 | 256 | 65,536 | 30 | 30 ns | 1.3 ms | 2.5 | 144 |
 | 65,536 | 65,536 | 30 | 25 ns | 1.5 ms | 2.5 | 40,974 |
 
+test/logs.stet times a log. On healthy rows with two spares, an append takes about 0.15 µs, whether the
+log has 2 slots or 65,536. Its other calls read every slot, which for 65,536 takes 3 ms, or 7 ms for the
+whole list.
+
 ## What's proved
 **Of the codec,** for every record and every set of stuck cells:
 - An encoded row decodes to its record and slot, and agrees with the stuck cells.
@@ -92,6 +167,7 @@ every spare, at 7 to 25 ns each, in case failing cells have made one pass for it
 - If a row decodes, then with any one, two or three of its cells changed it decodes to the same record
   and slot, or to nothing. The proof uses a table of what each cell adds to the checks, which the build
   tests in full.
+- If a row holds no entry, it still holds none after a write of `step_toward`, however that's cut.
 
 **Of records,** as long as the cells keep what was last read from them:
 - After a write succeeds, `read` returns exactly that record.
@@ -113,14 +189,24 @@ Each of those is a claim about one call, and terms/recovery.stet says how they f
 - `open` only writes to a spare that it has read without a record. It reserves just the spares that it
   finds with a record of a slot beyond its count. That Store never writes one or moves a slot to it, and
   `inspect` reports those rows, and no others, as `:reserved`.
-- After `open`, every spare is free unless it holds an entry, shows the mark, or was given the mark
-  and didn't show it.
+- After `open`, every spare is free unless it holds an entry, shows the mark, was given the mark and
+  didn't show it, or got too much of a part of the mark wrong for it ever to show.
 - By the time a write succeeds, each row that it retired shows the mark, or was given the mark
   and didn't show it when it was read back. That Store never uses or writes such a row again.
 - A write never moves another slot or touches its row, and no two slots ever share a row.
 - A read writes nothing, reads at most one row, and only returns a record that the row decodes to for
   that slot.
 - The retries on one row come to an end, whatever its cells do.
+
+**Of a log,** whatever the cells do, and so wherever the power is cut:
+- An append never writes the row of the newest acknowledged reading, or of a slot outside the log. It
+  only reaches the memory by ordinary writes to the slots that it tries.
+- Those go round in order, each with the reading and the next number, and stop at the first that
+  succeeds. Only then is the number used. It fails with `:no_room` only once it has tried them all.
+- Opening, `latest` and `list_after` write nothing, and read every slot. Of the readings that they find,
+  opening carries on from the highest, `latest` returns it, and `list_after` returns just those above
+  its number, in order.
+- A reading's record unpacks to that reading and number, and a record of zeros is no reading.
 
 The proofs are about calls that return, so they don't rule out a panic.
 
@@ -134,7 +220,11 @@ These are **only tested**:
   also run on chips that wear out in the middle of writes and inspections.
 - That the mark is recognized through 64 stuck cells, that a retired row stays out of use after a
   restart, and that a row is erased whenever its working cells allow it.
-- That a restart or a format doesn't retire a sound row.
+- That a restart or a format doesn't retire a sound row, if it isn't cut.
 - That after calls with too few slots, `open` with the full count finds every record again.
+- What a restart finds after a cut, that no number is used twice across restarts, and that each reading
+  is listed once. The power is cut again and again, on rows that freeze, fail and wear out.
+- The odds that a half-written row or another record passes for a reading. They're worked out as if the
+  log's hash were random, and compared with counts.
 
 NOTES.md has the rules, and says what can happen once a cell fails under a stored record.
