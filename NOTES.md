@@ -1,16 +1,11 @@
 # Notes
 
 ## Open questions
-1. Is chance an acceptable exception to rules 8 and 9? The ticket allows it for a half-written row
-   that passes for a reading. A half-written spare can also pass for another slot's record, and then
-   outranks it. That's taken to be allowed at the same odds, under one random cut in a million, though
-   a cut whose cells are chosen for it can do it. Ruling it out would take a new row format, or
-   several row writes in place of each write to a spare.
-2. May a cut in `open` cost a spare? It tests a damaged spare by giving it the retirement mark for a
-   moment, so a cut can leave a sound one retired. No record is lost, so that's taken to be allowed.
-3. Do rules 10 and 11 reach across a format? A reading in a row that's too frozen to erase outlasts
-   one. If its slot later falls back to that row, a new log in the same run takes it for its own. The
-   memory has no header to tell the two logs apart, so the rules are taken to hold between formats.
+1. May a discard keep the newest reading, though its slot hasn't refused? If no other slot will take
+   its number, a cut while overwriting it would let numbers be used again. Rule 10 is taken to outrank
+   the ticket there, so the reading stays, and the discard fails with `:no_room`.
+2. Is a row with only a few working cells "too frozen to erase" in rule 12? Erasing it changes just
+   those, so if its slot falls back to it, a cut write can change them back. It's taken to be.
 
 ## Rules that must always hold
 1. Every acknowledged record reads back exactly until another cell fails, even after a restart, with
@@ -32,9 +27,19 @@
 9. After a cut in an append, or in opening the store, a restart finds every record and reading,
    except perhaps in the slots that the append tried. The interrupted reading is whole or absent. That
    holds on worn rows, while a slot moves to a spare, and through cut after cut.
-10. Within the limits in README.md, numbers only rise: no two acknowledged readings share one.
+10. Within the limits in README.md, numbers only rise: no two acknowledged readings share one. That
+    holds when every reading is discarded, even if the discard is refused or cut short.
 11. A log only returns readings that were appended, each once and under its own number. A half-written
     row passes for one only by chance, under one cut in a million, however alike the readings are.
+12. Once a discard succeeds, no reading that it removed is returned again, unless a failing cell or a
+    row that's too frozen to erase brings it back.
+13. No discard, refused or cut short, harms a reading above its number or a slot outside the log. After
+    a cut, each reading up to its number is whole or gone, and discarding again finishes the job.
+
+They hold within three limits:
+- A half-written spare may pass for another slot's record, in under one random cut in a million.
+- A cut in opening the store may cost a spare, but no record.
+- A log's rules hold from one format to the next.
 
 ## Other rules
 - A record is 22 bytes, in a row of 256 cells.
@@ -75,4 +80,8 @@
   it counts as some other record.
 - A Log remembers its newest reading's number and slot. Until a restart it carries on from them, even if
   that reading no longer reads back.
-- A slot that an append was cut in may go back to an older reading, from a row too frozen to erase.
+- A slot that an append or a discard was cut in may go back to an older reading, from a row too frozen
+  to erase.
+- A discard doesn't change which slot the next append tries first, unless it's cut or refused in the
+  newest reading's slot and leaves nothing there.
+- Discarding the newest reading may also write to an empty slot of the log, over any other record there.
