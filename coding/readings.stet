@@ -1,4 +1,4 @@
-// Turns a numbered reading into a record, and back.
+// Turns a numbered reading, or the tombstone of a discarded one, into a record and back.
 //
 //     bytes 0..16   the reading
 //           16..20  its number
@@ -7,6 +7,12 @@
 // The codec's checks are sums, so they often pass a row that's part one record and part a similar
 // one. This check isn't a sum, so it's only fooled by chance. It also seeds a pad that the other 20
 // bytes are XORed with, so that any two records differ in random cells, however alike the readings.
+//
+// A tombstone has the same check and pad, and 0 where a reading has its number:
+//
+//     bytes 0..4    its number
+//           4..8    1 if it replaced the newest reading, or else 0
+//           8..16   a hash of those, so that a half-written row adds nothing to a log's odds
 
 import splitmix
 import ../codec { Record, Slot }
@@ -19,6 +25,11 @@ pub type Number = Int where 1 <= it <= max_number
 
 pub data Numbered { number: Number, reading: Reading }
 
+// What a discard leaves in a slot. The log has used every number up to this one.
+pub data Tombstone { number: Number, replaced_newest: Bool }
+
+pub type Contents = reading(Numbered) | tombstone(Tombstone)
+
 // A slot, and the first and last slots of its log. A record is only a reading in its own place.
 pub data Place { first: Slot, last: Slot, slot: Slot }
 
@@ -28,20 +39,45 @@ data Body { low: u64, high: u64, number: u32 }
 pub fn pack(numbered: Numbered, place: Place) -> Record {
   claim unpack(result, place) == numbered
 
-  body = Body.of(numbered)
-  check = check_of(body, place)
-  proof padding_twice(body, pad_for(check, place))
-  joined(body.xor(pad_for(check, place)), check)
+  seal(Body.of(numbered), place)
+}
+
+pub fn pack_tombstone(tombstone: Tombstone, place: Place) -> Record {
+  claim contents_of(result, place) == Contents.tombstone(tombstone)
+  claim unpack(result, place) is none
+
+  seal(Body.of_tombstone(tombstone), place)
 }
 
 // Returns none for a record of zeros, and for all but about one in 65,536 other records.
 pub fn unpack(record: Record, place: Place) -> Numbered? {
   claim if record == [u8(0); codec.record_size] { result is none }
 
+  (try unseal(record, place)).numbered()
+}
+
+// Like `unpack`, but finds tombstones too.
+pub fn contents_of(record: Record, place: Place) -> Contents? {
+  claim unpack(record, place) == if result is some(:reading(found)) { some(found) } else { none }
+  claim if record == [u8(0); codec.record_size] { result is none }
+
+  body = try unseal(record, place)
+  if body.numbered() is some(found) { :reading(found) } else { :tombstone(try body.tombstone()) }
+}
+
+fn seal(body: Body, place: Place) -> Record {
+  claim unseal(result, place) == body
+
+  check = check_of(body, place)
+  proof padding_twice(body, pad_for(check, place))
+  joined(body.xor(pad_for(check, place)), check)
+}
+
+fn unseal(record: Record, place: Place) -> Body? {
   (padded, check) = split(record)
   body = padded.xor(pad_for(check, place))
   if check_of(body, place) != check { return none }
-  body.numbered()
+  body
 }
 
 fn Body.of(numbered: Numbered) -> Body {
@@ -56,6 +92,18 @@ fn Body.numbered(self) -> Numbered? {
   reading.store_le64(0, @low)
   reading.store_le64(8, @high)
   Numbered { number: try Number.of(@number), reading }
+}
+
+fn Body.of_tombstone(tombstone: Tombstone) -> Body {
+  claim result.tombstone() == tombstone and result.number == 0
+
+  low = u64(tombstone.number) | (u64(tombstone.replaced_newest) << 32)
+  Body { low, high: splitmix.mix(low), number: 0 }
+}
+
+fn Body.tombstone(self) -> Tombstone? {
+  if @number != 0 or @high != splitmix.mix(@low) { return none }
+  Tombstone { number: try Number.of(u32.wrap(@low)), replaced_newest: @low >> 32 == 1 }
 }
 
 fn joined(body: Body, check: u16) -> Record {

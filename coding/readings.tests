@@ -46,3 +46,32 @@ test "the records of equal readings differ in about half of their bits" {
     expect 430 <= changes <= 570
   }
 }
+
+test "tombstones and readings come back as what they are" (
+  tombstone: Tombstone,
+  numbered: Numbered,
+  place: Place,
+) {
+  expect contents_of(pack(numbered, place), place) == Contents.reading(numbered)
+  expect contents_of(pack_tombstone(tombstone, place), place) == Contents.tombstone(tombstone)
+  expect unpack(pack_tombstone(tombstone, place), place) is none
+  expect contents_of([0; 22], place) is none
+}
+
+test "a reading with a tombstone's bytes is still a reading" (tombstone: Tombstone) {
+  body = Body { ..Body.of_tombstone(tombstone), number: u32(tombstone.number) }
+  expect contents_of(seal(body, here), here) is some(:reading(_))
+}
+
+test "a tombstone whose number has changed isn't one, even if its check passes" {
+  body = Body.of_tombstone(Tombstone { number: 7, replaced_newest: false })
+  changed = Body { ..body, low: body.low ^ (u64(1) << each(0..64)) }
+  expect contents_of(seal(changed, here), here) is none
+}
+
+test "a tombstone's format doesn't change" {
+  expect pack_tombstone(Tombstone { number: 0x0102_0304, replaced_newest: true }, here) == [
+    70, 188, 210, 172, 153, 102, 157, 67, 23, 150, 38, 122, 133, 40, 247, 138, 242, 186, 230, 77,
+    155, 233,
+  ]
+}
