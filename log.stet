@@ -1,15 +1,15 @@
 // A log of numbered readings, which goes round a run of a store's slots to spread their wear.
 //
-// Each slot has one reading and its number, and nothing else is stored. An append never writes the
-// slot that has the newest reading, so a power cut can't take that.
+// Each slot has one reading and its number, or a tombstone with just a number, and nothing else is
+// stored. An append never writes the slot that has the newest, so a power cut can't take that.
 
 pub module
 
 part terms/logging
 
 import ./cells { Cells }
-import ./codec { Slot }
-import ./coding/readings { Place }
+import ./codec { Record, Slot }
+import ./coding/readings { Contents, Place, Tombstone }
 import ./stuckbits { Receipt, Store }
 
 pub const reading_size = readings.reading_size
@@ -37,8 +37,19 @@ pub data Appended { number: Number, slot: Slot, receipt: Receipt }
 pub type ReadingLog { first: Slot, last: Slot, newest: Newest? } where first < last
   claim if @newest is some(newest) { @first <= newest.slot <= @last }
 
-// The last reading that was acknowledged. It's remembered even if it no longer reads back.
+// The last reading that was acknowledged, or its tombstone. It's remembered even if it no longer
+// reads back.
 data Newest { number: Number, slot: Slot }
+
+// A number that was found in a slot.
+data Stamp { number: Number, kind: Kind, slot: Slot }
+
+// A discard leaves one number in several slots. The log carries on from the highest rank.
+table Kind         | rank: Int {
+  tombstone        | 0
+  newest_tombstone | 1
+  reading          | 2
+}
 
 // Finds the log in the `count` slots from `first` on, which have to be the same each time. A slot
 // with no reading counts as empty, so a new log needs no preparing. It writes nothing.
@@ -55,19 +66,20 @@ pub fn ReadingLog.open(store: Store, first: Int, count: Int) -> ReadingLog fails
     result.read_every_slot() and result.saw_none_above(result.last_number())
   }
 
+  // That may be on a tombstone, if it's on no reading.
   claim if succeeds and result.newest is some(newest) {
-    any found: Numbered {
-      found.number == newest.number and result.saw(found, newest.slot)
+    any head: Stamp {
+      head.number == newest.number and head.slot == newest.slot and result.saw_head(head)
     }
   }
+
+  claim if succeeds and result.newest is none { result.saw_head(none) }
 
   if count < 2 { fail :too_few_slots }
   if first < 0 or first > store.slot_count() - count { fail :no_such_slot }
 
   var log = ReadingLog { first, last: first + count - 1, newest: none }
-  if log.highest(store) is some((slot, found)) {
-    log.newest = Newest { number: found.number, slot }
-  }
+  if log.head(store) is some(head) { log.newest = Newest { number: head.number, slot: head.slot } }
 
   log
 }
@@ -214,6 +226,37 @@ fn ReadingLog.highest(self, store: Store) -> (Slot, Numbered)? {
   }
 
   best
+}
+
+// What a restart would carry on from.
+fn ReadingLog.head(self, store: Store) -> Stamp? {
+  proved require @fits(store)
+  claim @read_every_slot() and @saw_head(result)
+
+  var best: Stamp? = none
+  for slot in @first..@last + 1 {
+    // The slot exists, so this can only be damage.
+    record = store.read(slot) catch _ { continue }
+    stamp = @stamp_of(record, slot) else continue
+    if best is some(other) and not stamp.outranks(other) { continue }
+    best = stamp
+  }
+
+  best
+}
+
+fn ReadingLog.stamp_of(self, record: Record, slot: Slot) -> Stamp? {
+  match try readings.contents_of(record, @place(slot)) {
+    :reading(found) => Stamp { number: found.number, kind: :reading, slot }
+    :tombstone(found) => {
+      kind: Kind = if found.replaced_newest { :newest_tombstone } else { :tombstone }
+      Stamp { number: found.number, kind, slot }
+    }
+  }
+}
+
+fn Stamp.outranks(self, other: Stamp) -> Bool {
+  (@number, @kind.rank) > (other.number, other.kind.rank)
 }
 
 fn ReadingLog.read(self, store: Store, slot: Slot) -> Numbered? {

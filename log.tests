@@ -342,3 +342,25 @@ test "a second cut can't finish a reading whose number has gone to another" {
   list = with Cells = edit ring.chip { ring.log.list_after(ring.store, 4) }
   expect list == [Numbered { number: 5, reading: [taken; 16] }]
 }
+
+fn Ring.plant(edit self, slot: Slot, tombstone: Tombstone) {
+  record = readings.pack_tombstone(tombstone, @log.place(slot))
+  _ = with Cells = edit @chip { @store.write(slot, record) }
+}
+
+test "a log carries on from a tombstone, and prefers the one that replaced the newest reading" {
+  var ring = Ring.new()
+  ring.plant(2, Tombstone { number: 6, replaced_newest: true })
+  ring.plant(each(1, 3), Tombstone { number: 6, replaced_newest: false })
+  ring.restart()
+  expect ring.latest() is none and ring.list() == []
+  expect ring.append(7) == (7, 3)
+}
+
+test "a reading outranks a tombstone with its number" {
+  var ring = Ring.new()
+  for byte in u8(1)..=2 { _ = ring.append(byte) }
+  ring.plant(each(1, 3), Tombstone { number: 2, replaced_newest: each(false, true) })
+  ring.restart()
+  expect ring.latest() == numbered(2) and ring.append(3) == (3, 3)
+}

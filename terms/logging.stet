@@ -43,3 +43,21 @@ spec fn ReadingLog.lists(self, list: [Numbered], number: Int) -> Bool {
       }
     }
 }
+
+spec fn ReadingLog.saw_stamp(self, stamp: Stamp) -> Bool {
+  @first <= stamp.slot <= @last
+    and any Store.read(_, source) returned record {
+      source == stamp.slot and @stamp_of(record, stamp.slot) == stamp
+    }
+}
+
+// Of the readings and tombstones that the call read, this has the highest number. It's a reading if
+// any of those with that number is.
+spec fn ReadingLog.saw_head(self, head: Stamp?) -> Bool {
+  (if head is some(found) { @saw_stamp(found) } else { true }) and every other: Stamp {
+    not @saw_stamp(other)
+      or (head is some(found)
+        and other.number <= found.number
+        and (other.number < found.number or other.kind != :reading or found.kind == :reading))
+  }
+}
