@@ -22,7 +22,7 @@ pub type Numbered = readings.Numbered
 pub table Problem | message: Str {
   too_few_slots   | "a log needs two slots or more"
   no_such_slot    | "the log's slots aren't all in the store"
-  no_room         | "every slot that the log could try refused the reading"
+  no_room         | "every slot that the log could try refused the reading, or one couldn't be discarded"
   out_of_numbers  | "the log has used its last number"
 }
 
@@ -50,6 +50,9 @@ table Kind         | rank: Int {
   newest_tombstone | 1
   reading          | 2
 }
+
+// What became of a slot that was given a tombstone. If it refused, its old record is lost or kept.
+type Burial = written | lost | kept
 
 // Finds the log in the `count` slots from `first` on, which have to be the same each time. A slot
 // with no reading counts as empty, so a new log needs no preparing. It writes nothing.
@@ -190,6 +193,69 @@ pub fn ReadingLog.list_after(self, store: Store, number: Int) -> List<Numbered> 
   // A slot that refused keeps an older reading than its neighbors, so their order isn't enough.
   list.sort_by_int(found => found.number)
   list
+}
+
+// Replaces each reading numbered this or lower with a tombstone, and returns how many there were.
+// If one has to stay, it removes the others, and then fails with `:no_room`.
+pub fn ReadingLog.discard_up_to(edit self, edit store: Store, number: Int) -> Int fails Problem
+    uses Cells {
+  if not @fits(store) { fail :no_such_slot }
+  if number < 1 { return 0 }
+
+  head = @head(store) else return 0
+  last_used = max(head.number, @last_number())
+  tombstone = Tombstone { number: min(number, last_used), replaced_newest: false }
+
+  var removed = 0, is_any_kept = false, backup: Slot? = none
+  for slot in @first..@last + 1 {
+    if slot == head.slot { continue }
+    found = @read(store, slot) else continue
+    if found.number > number { continue }
+
+    burial = @bury(edit store, slot, tombstone)
+    if burial == :kept { is_any_kept = true } else { removed += 1 }
+    if burial == :written { backup = slot }
+  }
+
+  // The newest reading goes last, and only once another slot has its number. Otherwise a cut could
+  // leave nothing to carry on from, and numbers would be used again.
+  if head.kind == :reading and head.number <= number {
+    other = backup else @back_up(edit store, head.slot, tombstone) else fail :no_room
+    match @bury(edit store, head.slot, Tombstone { ..tombstone, replaced_newest: true }) {
+      :written => {}
+      :lost => @newest = Newest { number: last_used, slot: other }
+      :kept => fail :no_room
+    }
+
+    removed += 1
+  }
+
+  if is_any_kept { fail :no_room }
+  removed
+}
+
+// Puts a tombstone in a slot that has no reading, and returns that slot. It goes backward from the
+// newest reading's, so that appends will come to it last.
+fn ReadingLog.back_up(self, edit store: Store, newest: Slot, tombstone: Tombstone) -> Slot? {
+  proved require @fits(store) and @first <= newest <= @last
+
+  for steps in 1..@count() {
+    slot = if newest - steps < @first { newest - steps + @count() } else { newest - steps }
+    if @read(store, slot) is none and @bury(edit store, slot, tombstone) == :written { return slot }
+  }
+
+  none
+}
+
+fn ReadingLog.bury(self, edit store: Store, slot: Slot, tombstone: Tombstone) -> Burial {
+  proved require slot < store.slot_count()
+
+  // The slot exists, so this can only be a refusal.
+  _ = store.write(slot, readings.pack_tombstone(tombstone, @place(slot))) catch refusal {
+    return if refusal == :record_lost { :lost } else { :kept }
+  }
+
+  :written
 }
 
 fn ReadingLog.count(self) -> Int { @last - @first + 1 }

@@ -364,3 +364,214 @@ test "a reading outranks a tombstone with its number" {
   ring.restart()
   expect ring.latest() == numbered(2) and ring.append(3) == (3, 3)
 }
+
+fn Ring.discard(edit self, number: Int) -> Int {
+  with Cells = edit @chip { @log.discard_up_to(edit @store, number) }
+}
+
+// The rows that a discard would write, in order.
+fn Ring.rows_written(self, number: Int) -> List<u32> {
+  var trial = copy self
+  with Cells = edit trial.chip {
+    writes = Cells.write.calls.size
+    _ = trial.log.discard_up_to(edit trial.store, number) catch :no_room {}
+    Cells.write.calls[writes..].map(call => call.args.row)
+  }
+}
+
+test "discarded readings are gone, even after a restart" {
+  var ring = Ring.filled()
+  expect ring.rows_written(2) == [u32(1), 2] and ring.discard(2) == 2
+  if each(false, true) { ring.restart() }
+  expect ring.list() == [3, 4] and ring.latest() == numbered(4)
+  expect ring.append(5) == (5, 1) and ring.list() == [3, 4, 5]
+  expect ring.has_zeros_around_the_log()
+}
+
+test "a discard with nothing to remove writes nothing" {
+  var ring = Ring.new()
+  expect ring.rows_written(9) == [] and ring.discard(9) == 0
+  for byte in u8(1)..=4 { _ = ring.append(byte) }
+  expect ring.list() == [1, 2, 3, 4]
+  for number in [0, -1, Int.min_value()] {
+    expect ring.rows_written(number) == [] and ring.discard(number) == 0
+  }
+
+  expect ring.discard(2) == 2
+  expect ring.rows_written(2) == [] and ring.discard(2) == 0
+  expect ring.discard(3) == 1 and ring.list() == [4]
+  expect ring.discard(4) == 1
+  expect ring.rows_written(9) == [] and ring.discard(9) == 0
+}
+
+test "a discard goes by number, and not by slot" {
+  var ring = Ring.new()
+  for byte in u8(1)..=6 { _ = ring.append(byte) }
+  expect not ring.rows_written(5).has(2) and ring.discard(5) == 3 and ring.list() == [6]
+  ring.restart()
+  expect ring.append(7) == (7, 3)
+}
+
+test "a discard moves a frozen slot to a spare" {
+  var ring = Ring.filled()
+  ring.freeze(1)
+  expect ring.discard(2) == 2
+  if each(false, true) { ring.restart() }
+  expect ring.list() == [3, 4]
+  with Cells = edit ring.chip {
+    expect ring.store.spares_left() == 1
+    appended = ring.log.append(edit ring.store, [5; 16])
+    expect appended.number == 5 and appended.slot == 1 and appended.receipt.row == 6
+  }
+}
+
+test "a discard goes on past a slot that keeps its reading, and then fails" {
+  var ring = Ring.filled(6)
+  ring.freeze(1)
+  expect ring.discard(3) fails :no_room
+  if each(false, true) { ring.restart() }
+  expect ring.list() == [1, 4] and ring.append(5) == (5, 2)
+}
+
+test "a discard doesn't count a damaged reading" {
+  var ring = Ring.filled()
+  ring.damage(2)
+  expect ring.discard(3) == 2 and ring.list() == [4]
+}
+
+test "a discard keeps to its own log, and needs all of its slots" with Cells = Chip.new(8) {
+  var store = Store.format(6)
+  var steps = ReadingLog.open(store, 0, 3), pulse = ReadingLog.open(store, 3, 3)
+  for byte in u8(1)..=3 {
+    _ = steps.append(edit store, [byte; 16])
+    _ = pulse.append(edit store, [byte; 16])
+  }
+
+  expect steps.discard_up_to(edit store, 2) == 2
+
+  store = Store.open(4)
+  writes = Cells.write.calls.size
+  expect pulse.discard_up_to(edit store, each(2, 0)) fails :no_such_slot
+  expect Cells.write.calls.size == writes
+
+  store = Store.open(6)
+  expect steps.list_after(store, 0) == [numbered(3)]
+  expect pulse.list_after(store, 0) == [numbered(1), numbered(2), numbered(3)]
+}
+
+test "once every reading is discarded, appends carry on with the next number and slot" {
+  var ring = Ring.new()
+  count = each(1..10)
+  for number in 1..=count { _ = ring.append(u8(number)) }
+  expect ring.discard(each(count, count + 1, Int.max_value())) == min(count, 4)
+  if each(false, true) { ring.restart() }
+  expect ring.latest() is none and ring.list(Int.min_value()) == []
+  expect ring.append(u8(count + 1)) == (count + 1, count % 4 + 1)
+  expect ring.list() == [count + 1] and ring.has_zeros_around_the_log()
+}
+
+test "discarding each reading as it comes still spreads the wear" {
+  var ring = Ring.new(), writes = [0; 8]
+  for number in 1..=20 {
+    expect ring.append(u8(number)) == (number, (number - 1) % 4 + 1)
+    for row in ring.rows_written(number) { writes[row] += 1 }
+    expect ring.discard(number) == 1
+    ring.restart()
+  }
+
+  expect writes == [0, 10, 10, 10, 10, 0, 0, 0]
+}
+
+test "the newest reading stays if no other slot will take its number" {
+  var ring = Ring.new(6)
+  count = each(1, 4)
+  for number in 1..=count { _ = ring.append(u8(number)) }
+  for row in u32(1)..=4 {
+    if row != count { ring.freeze(row) }
+  }
+
+  listed = ring.list()
+  expect not ring.rows_written(9).has(u32(count))
+  expect ring.discard(9) fails :no_room
+  ring.restart()
+  expect ring.list() == listed
+}
+
+test "one empty slot that will take the number is enough" {
+  var ring = Ring.new(6)
+  _ = ring.append(1)
+  working = each(2, 3, 4)
+  for row in u32(2)..=4 {
+    if row != working { ring.freeze(row) }
+  }
+
+  expect ring.discard(1) == 1
+  ring.restart()
+  expect ring.list() == [] and ring.append(2) == (2, working)
+}
+
+test "a newest reading whose slot refuses a discard is still the newest" {
+  var ring = Ring.filled(6)
+  ring.freeze(4)
+  expect ring.discard(4) fails :no_room
+  if each(false, true) { ring.restart() }
+  expect ring.list() == [4] and ring.append(5) == (5, 1)
+}
+
+test "a discard keeps the number of a newest reading that's damaged" {
+  var ring = Ring.filled()
+  ring.damage(4)
+  expect ring.discard(4) == 3
+  if each(false, true) { ring.restart() }
+  expect ring.list() == [] and ring.append(5).0 == 5
+}
+
+// A chip with one row whose cells all stick at 0 when it's next written.
+type DyingChip { chip: Chip, dying: u32 }
+
+DyingChip is Cells {
+  fn row_count(self) -> u32 {
+    with Cells = copy @chip { Cells.row_count() }
+  }
+
+  fn read(self, row: u32) -> Bits { @chip.peek(row) }
+
+  fn write(edit self, row: u32, wanted: Bits) {
+    if row == @dying {
+      for cell in 0..256 { @chip.stick(row, cell, false) }
+    }
+
+    with Cells = edit @chip { Cells.write(row, wanted) }
+  }
+}
+
+fn Ring.discard_as_row_dies(edit self, number: Int, row: u32) -> Int {
+  var memory = DyingChip { chip: @chip, dying: row }
+  removed = with Cells = edit memory { @log.discard_up_to(edit @store, number) }
+  @chip = memory.chip
+  removed
+}
+
+test "a reading that's lost in a refused write counts as removed" {
+  var ring = Ring.filled(6)
+  expect ring.discard_as_row_dies(3, row: 2) == 3
+  ring.restart()
+  expect ring.list() == [4]
+}
+
+test "if the newest is lost like that, appends leave alone another slot that has its number" {
+  var ring = Ring.new(6)
+  _ = ring.append(1)
+  expect ring.rows_written(1) == [u32(4), 1] and ring.discard_as_row_dies(1, row: 1) == 1
+
+  // Without power, an append tries every slot that it may.
+  ring.chip.cut_power(after_writes: 0, bits.zeros)
+  with Cells = edit ring.chip {
+    writes = Cells.write.calls.size
+    expect ring.log.append(edit ring.store, [2; 16]) fails :no_room
+    expect Cells.write.calls[writes..].all(call => call.args.row != 4)
+  }
+
+  ring.restart()
+  expect ring.list() == [] and ring.append(2) == (2, 2)
+}
