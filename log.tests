@@ -575,3 +575,49 @@ test "if the newest is lost like that, appends leave alone another slot that has
   ring.restart()
   expect ring.list() == [] and ring.append(2) == (2, 2)
 }
+
+fn Ring.cut_discard(edit self, number: Int, after_writes: Size, cells: Bits) {
+  @chip.cut_power(after_writes, cells)
+  _ = @discard(number) catch :no_room {}
+  expect not @chip.has_power()
+}
+
+test "a discard can be cut at any write, and another finishes the job" {
+  var start = Ring.filled(), rng = random.new(each(0..100))
+  for cut in 0..start.rows_written(3).size {
+    var ring = copy start
+    ring.cut_discard(3, after_writes: cut, random_bits(edit rng))
+    ring.restart()
+    listed = ring.list()
+    expect listed == [1, 2, 3].filter(number => listed.has(number)) + [4]
+    expect ring.discard(3) == listed.size - 1 and ring.list() == [4]
+    expect ring.has_zeros_around_the_log()
+  }
+}
+
+test "a cut in discarding the newest reading never frees its number, nor does a cut append next" {
+  var start = Ring.new(), rng = random.new(0)
+  count = each(1, 4, 6)
+  for number in 1..=count { _ = start.append(u8(number)) }
+  if each(false, true) { _ = start.discard(count - 1) }
+  start.freeze(u32(each(0..5)))
+
+  for cut in 0..start.rows_written(count).size {
+    for cells in [bits.zeros, bits.ones, random_bits(edit rng)] {
+      var ring = copy start
+      ring.cut_discard(count, after_writes: cut, cells)
+      ring.restart()
+
+      var appending = copy ring
+      expect appending.cut_append(99, after_writes: 0, random_bits(edit rng))
+      appending.restart()
+      expect appending.append(99).0 == count + 1
+
+      listed = ring.list()
+      expect ring.discard(count) == listed.size
+      ring.restart()
+      expect ring.list() == [] and ring.append(99).0 == count + 1
+      expect ring.has_zeros_around_the_log()
+    }
+  }
+}

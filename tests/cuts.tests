@@ -7,7 +7,7 @@ import stuckbits/log { Numbered, Reading, ReadingLog }
 import ../bits { Bits }
 import ../cells { Cells }
 import ../codec
-import ../coding/readings { Place }
+import ../coding/readings { Place, Tombstone }
 import ../helpers { random_bits, random_reading, random_record }
 import ../simulated { Chip }
 
@@ -24,6 +24,10 @@ type Ring {
   // Every reading that was acknowledged, in order, and the slot of the last.
   history: List<Numbered> = [],
   newest_slot: Int? = none,
+
+  // Whether a discard has taken the last, and the numbers that successful discards have removed.
+  is_newest_gone: Bool = false,
+  removed: Set<Int> = Set(),
 }
 
 fn Ring.new(take chip: Chip, seed: Int) -> Ring {
@@ -48,17 +52,24 @@ fn Ring.turns(self) -> List<Int> {
   }
 }
 
+// If a discard left nothing in the newest reading's slot, the log may carry on from any tombstone.
+fn Ring.knows_the_order(self) -> Bool { @history.is_empty() or @newest_slot is not none }
+
 fn Ring.expect_kept(self, before: [Record?], tried: [Int]) {
   for slot, record in @records() {
     expect record == before[slot] or before[slot] is none or tried.has(slot)
   }
 }
 
+fn Ring.list(self, after: Int = 0) -> List<Numbered> {
+  with Cells = copy @chip { @log.list_after(@store, after) }
+}
+
 fn Ring.expect_history(self) {
   with Cells = copy @chip {
-    expect @log.latest(@store) == @history.last()
-    list = @log.list_after(@store, 0)
-    expect list.last() == @history.last()
+    list = @list()
+    expect @log.latest(@store) == list.last()
+    expect list.last() == @history.last() or @is_newest_gone
     for at, found in list {
       expect found == @history[found.number - 1] and (at == 0 or list[at - 1].number < found.number)
     }
@@ -72,6 +83,9 @@ fn Ring.expect_history(self) {
     found =
       readings.unpack(entry.record, Place { first: 1, last: 3, slot: entry.slot }) else continue
     expect @history.get(found.number - 1) == found
+
+    // A discarded reading only outlasts its discard in a row that has hardly a cell working.
+    expect not @removed.has(found.number) or @chip.stuck_cells(row).count() >= 253
   }
 }
 
@@ -99,9 +113,11 @@ fn Ring.append(edit self, reading: Reading) -> List<Int> {
   {
     appended = with Cells = edit @chip { @log.append(edit @store, reading) }
     expect appended.number == @history.size + 1
-    tried.truncate((turns.find(appended.slot) else panic("that slot has the newest reading")) + 1)
+    turn = turns.find(appended.slot) else panic("that slot has the newest reading")
+    if @knows_the_order() { tried.truncate(turn + 1) }
     @history.push(Numbered { number: appended.number, reading })
     @newest_slot = appended.slot
+    @is_newest_gone = false
   } catch :no_room {}
 
   @expect_kept(before, tried)
@@ -136,6 +152,35 @@ fn Ring.cut_append(edit self, reading: Reading) {
   if latest == interrupted {
     @history.push(interrupted)
     @newest_slot = whole.newest_slot
+    @is_newest_gone = false
+  }
+}
+
+fn Ring.discard(edit self, number: Int, is_cut: Bool) {
+  (before, above) = (@records(), @list(number))
+  doomed = @list().filter(found => found.number <= number)
+
+  if is_cut { @draw_cut() }
+  count = with Cells = edit @chip {
+    some(@log.discard_up_to(edit @store, number)) catch :no_room { none }
+  }
+
+  if is_cut {
+    @restart()
+  } else {
+    expect count == if @list() == above { some(doomed.size) } else { none }
+    if count is not none { @removed.extend(doomed.map(found => Int(found.number))) }
+  }
+
+  @expect_kept(before, tried: [1, 2, 3])
+  expect above.all(found => @list().has(found))
+
+  if @newest_slot is some(slot) and @records()[slot] != before[slot] {
+    expect number >= @history.size and not @is_newest_gone
+    @is_newest_gone = true
+    tombstone = Tombstone { number: @history.size, replaced_newest: true }
+    place = Place { first: 1, last: 3, slot }
+    if @records()[slot] != readings.pack_tombstone(tombstone, place) { @newest_slot = none }
   }
 }
 
@@ -190,6 +235,13 @@ fn Ring.step(edit self, freezes: Bool) {
   @expect_history()
 }
 
+fn Ring.step_or_discard(edit self, freezes: Bool) {
+  if @rng.chance(0.7) { return @step(freezes) }
+
+  @discard(@history.size + @rng.between(-2, 1), is_cut: @rng.chance(0.5))
+  @expect_history()
+}
+
 test "as rows freeze, cut after cut loses no reading or record that it shouldn't" {
   set_time_limit(120s)
   var ring = Ring.new(Chip.new(row_count), seed: each(0..1000))
@@ -201,4 +253,17 @@ test "nor does it as cells wear out in the middle of writes" {
   seed = each(0..100)
   var ring = Ring.new(Chip.wearing(row_count, 2, 100, seed), seed)
   for _ in 0..200 { ring.step(freezes: false) }
+}
+
+test "as rows freeze, discards remove just their readings, and never free a number" {
+  set_time_limit(120s)
+  var ring = Ring.new(Chip.new(row_count), seed: each(0..500))
+  for _ in 0..150 { ring.step_or_discard(freezes: true) }
+}
+
+test "so they do as cells wear out in the middle of writes" {
+  set_time_limit(120s)
+  seed = each(0..100)
+  var ring = Ring.new(Chip.wearing(row_count, 2, 100, seed), seed)
+  for _ in 0..200 { ring.step_or_discard(freezes: false) }
 }
