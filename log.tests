@@ -621,3 +621,30 @@ test "a cut in discarding the newest reading never frees its number, nor does a 
     }
   }
 }
+
+test "once every reading is discarded, no one failing cell frees a number" {
+  var ring = Ring.new()
+  _ = ring.append(1)
+  _ = ring.discard(1)
+  ring.damage(u32(each(1..5)))
+  ring.restart()
+  expect ring.append(2).0 == 2
+}
+
+test "after a cut has left one tombstone, a cell that fails under it does, as under a reading" {
+  var ring = Ring.filled()
+  _ = ring.discard(3)
+  ring.cut_discard(4, after_writes: 1, Bits { words: [u64.max_value(), 0, 0, 0] })
+  ring.damage(3)
+  ring.restart()
+  expect ring.list() == [] and ring.append(4).0 == 4
+}
+
+test "discarding the last number doesn't give a log more" {
+  var ring = Ring.new()
+  ring.plant(1, Tombstone { number: 4_294_967_294, replaced_newest: true })
+  ring.restart()
+  expect ring.append(1) == (4_294_967_295, 2) and ring.discard(Int.max_value()) == 1
+  if each(false, true) { ring.restart() }
+  expect ring.append(2) fails :out_of_numbers
+}

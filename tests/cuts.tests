@@ -178,9 +178,7 @@ fn Ring.discard(edit self, number: Int, is_cut: Bool) {
   if @newest_slot is some(slot) and @records()[slot] != before[slot] {
     expect number >= @history.size and not @is_newest_gone
     @is_newest_gone = true
-    tombstone = Tombstone { number: @history.size, replaced_newest: true }
-    place = Place { first: 1, last: 3, slot }
-    if @records()[slot] != readings.pack_tombstone(tombstone, place) { @newest_slot = none }
+    if not @has_last_tombstone(slot, replaced_newest: true) { @newest_slot = none }
   }
 }
 
@@ -191,6 +189,16 @@ fn Ring.row_of(self, slot: Int) -> u32 {
   }
 
   u32(slot)
+}
+
+// README.md allows a number to be used again if a cell fails under the newest reading or tombstone.
+fn Ring.may_be_newest(self, slot: Int) -> Bool {
+  if @knows_the_order() { slot == @newest_slot } else { @has_last_tombstone(slot, false) }
+}
+
+fn Ring.has_last_tombstone(self, slot: Int, replaced_newest: Bool) -> Bool {
+  tombstone = Tombstone { number: @history.size, replaced_newest }
+  @records()[slot] == readings.pack_tombstone(tombstone, Place { first: 1, last: 3, slot })
 }
 
 fn Ring.wear(edit self) {
@@ -209,7 +217,7 @@ fn Ring.wear(edit self) {
     else => {
       // One failed cell is enough to damage a row, and to bring out whatever it outranked.
       cell = @rng.below(256)
-      if slot != @newest_slot and codec.decode(@chip.peek(row)) is not none {
+      if not @may_be_newest(slot) and codec.decode(@chip.peek(row)) is not none {
         @chip.stick(row, cell, not @chip.peek(row).has(cell))
       }
     }
@@ -257,7 +265,7 @@ test "nor does it as cells wear out in the middle of writes" {
 
 test "as rows freeze, discards remove just their readings, and never free a number" {
   set_time_limit(120s)
-  var ring = Ring.new(Chip.new(row_count), seed: each(0..500))
+  var ring = Ring.new(Chip.new(row_count), seed: each(0..1000))
   for _ in 0..150 { ring.step_or_discard(freezes: true) }
 }
 
