@@ -199,6 +199,35 @@ pub fn ReadingLog.list_after(self, store: Store, number: Int) -> List<Numbered> 
 // If one has to stay, it removes the others, and then fails with `:no_room`.
 pub fn ReadingLog.discard_up_to(edit self, edit store: Store, number: Int) -> Int fails Problem
     uses Cells {
+  spec fits = old @last < (old store).slot_count()
+
+  // It only makes ordinary writes, which leave other slots' rows alone. Each is of a tombstone, to
+  // one of its own slots that has no reading above the number.
+  claim never uses Cells except [Store.read, Store.write]
+  claim before Store.write(_, slot, record) {
+    (old self).has_none_above(slot, number)
+      and 1 <= (old self).tombstone_number(record, slot) <= number
+  }
+
+  // It writes the slot with the highest number last, and only once another has taken that number.
+  claim before Store.write(_, slot, _) {
+    last ReadingLog.head returned some(head)
+      and (slot != head.slot or (old self).has_backed_up(head))
+      and not Store.write(_, head.slot) called
+  }
+
+  // It only succeeds once each reading that it found up to the number is overwritten or lost.
+  claim if succeeds and number >= 1 { (old self).removed_all_up_to(number) }
+  claim if succeeds and result == 0 { Store.write never called }
+
+  claim @first == old @first and @last == old @last
+  claim @last_number() >= (old self).last_number()
+  claim (fails :no_such_slot) == not fits
+  claim if not fits { Store.write never called }
+  claim if fits and fails {
+    fails :no_room and (Store.write failed _ or ReadingLog.back_up returned none)
+  }
+
   if not @fits(store) { fail :no_such_slot }
   if number < 1 { return 0 }
 
@@ -208,6 +237,16 @@ pub fn ReadingLog.discard_up_to(edit self, edit store: Store, number: Int) -> In
 
   var removed = 0, is_any_kept = false, backup: Slot? = none
   for slot in @first..@last + 1 {
+    invariant @last_saw(head) and not Store.write(_, head.slot) called
+    invariant if backup is some(other) {
+      @first <= other <= @last and other != head.slot and @has_buried(other, tombstone.number)
+    }
+
+    invariant is_any_kept
+      or every done in @first..slot { done == head.slot or @is_cleared(done, number) }
+    invariant removed >= 0 and (removed > 0 or is_any_kept or Store.write never called)
+    invariant not is_any_kept or Store.write failed _
+
     if slot == head.slot { continue }
     found = @read(store, slot) else continue
     if found.number > number { continue }
@@ -238,8 +277,14 @@ pub fn ReadingLog.discard_up_to(edit self, edit store: Store, number: Int) -> In
 // newest reading's, so that appends will come to it last.
 fn ReadingLog.back_up(self, edit store: Store, newest: Slot, tombstone: Tombstone) -> Slot? {
   proved require @fits(store) and @first <= newest <= @last
+  claim not Store.read(_, newest) called and not Store.write(_, newest) called
+  claim if result is some(slot) {
+    @first <= slot <= @last and slot != newest and @has_buried(slot, tombstone.number)
+  }
 
   for steps in 1..@count() {
+    invariant not Store.read(_, newest) called and not Store.write(_, newest) called
+
     slot = if newest - steps < @first { newest - steps + @count() } else { newest - steps }
     if @read(store, slot) is none and @bury(edit store, slot, tombstone) == :written { return slot }
   }
@@ -249,6 +294,7 @@ fn ReadingLog.back_up(self, edit store: Store, newest: Slot, tombstone: Tombston
 
 fn ReadingLog.bury(self, edit store: Store, slot: Slot, tombstone: Tombstone) -> Burial {
   proved require slot < store.slot_count()
+  claim if result == :written { @has_buried(slot, tombstone.number) }
 
   // The slot exists, so this can only be a refusal.
   _ = store.write(slot, readings.pack_tombstone(tombstone, @place(slot))) catch refusal {
@@ -298,9 +344,13 @@ fn ReadingLog.highest(self, store: Store) -> (Slot, Numbered)? {
 fn ReadingLog.head(self, store: Store) -> Stamp? {
   proved require @fits(store)
   claim @read_every_slot() and @saw_head(result)
+  claim if result is some(head) { @last_saw(head) } else { @removed_all_up_to(max_number) }
 
   var best: Stamp? = none
   for slot in @first..@last + 1 {
+    invariant if best is some(found) { found.slot < slot and @last_saw(found) }
+    invariant best is not none or every done in @first..slot { @is_cleared(done, max_number) }
+
     // The slot exists, so this can only be damage.
     record = store.read(slot) catch _ { continue }
     stamp = @stamp_of(record, slot) else continue
@@ -312,6 +362,12 @@ fn ReadingLog.head(self, store: Store) -> Stamp? {
 }
 
 fn ReadingLog.stamp_of(self, record: Record, slot: Slot) -> Stamp? {
+  claim if readings.unpack(record, @place(slot)) is some(found) {
+    result == Stamp { number: found.number, kind: :reading, slot }
+  } else {
+    (result?.number else 0) == @tombstone_number(record, slot) and result?.kind != Kind.reading
+  }
+
   match try readings.contents_of(record, @place(slot)) {
     :reading(found) => Stamp { number: found.number, kind: :reading, slot }
     :tombstone(found) => {

@@ -51,6 +51,10 @@ spec fn ReadingLog.saw_stamp(self, stamp: Stamp) -> Bool {
     }
 }
 
+spec fn ReadingLog.last_saw(self, stamp: Stamp) -> Bool {
+  last Store.read(_, stamp.slot) returned record and @stamp_of(record, stamp.slot) == stamp
+}
+
 // Of the readings and tombstones that the call read, this has the highest number. It's a reading if
 // any of those with that number is.
 spec fn ReadingLog.saw_head(self, head: Stamp?) -> Bool {
@@ -60,4 +64,48 @@ spec fn ReadingLog.saw_head(self, head: Stamp?) -> Bool {
         and other.number <= found.number
         and (other.number < found.number or other.kind != :reading or found.kind == :reading))
   }
+}
+
+// The slot is the log's, and had no reading above this number when the call last read it.
+spec fn ReadingLog.has_none_above(self, slot: Int, number: Int) -> Bool {
+  @first <= slot <= @last
+    and Store.read(_, slot) called
+    and not (last Store.read(_, slot) returned record
+      and readings.unpack(record, @place(slot)) is some(found)
+      and found.number > number)
+}
+
+// The slot has taken a tombstone with at least this number.
+spec fn ReadingLog.has_buried(self, slot: Slot, number: Int) -> Bool {
+  any Store.write(_, target, record) returned _ {
+    target == slot and @tombstone_number(record, slot) >= number
+  }
+}
+
+// It's 0 if the record is no tombstone.
+spec fn ReadingLog.tombstone_number(self, record: Record, slot: Slot) -> Int {
+  if readings.contents_of(record, @place(slot)) is some(:tombstone(found)) {
+    found.number
+  } else {
+    0
+  }
+}
+
+spec fn ReadingLog.has_backed_up(self, head: Stamp) -> Bool {
+  any slot in @first..@last + 1 { slot != head.slot and @has_buried(slot, head.number) }
+}
+
+spec fn ReadingLog.removed_all_up_to(self, number: Int) -> Bool {
+  every slot in @first..@last + 1 { @is_cleared(slot, number) }
+}
+
+// The call found no reading up to this number in the slot, or has overwritten it or lost it.
+spec fn ReadingLog.is_cleared(self, slot: Slot, number: Int) -> Bool {
+  (any Store.read(_, source) returned record {
+    source == slot
+      and not (readings.unpack(record, @place(slot)) is some(found) and found.number <= number)
+  })
+    or Store.read(_, slot) failed _
+    or Store.write(_, slot) returned _
+    or any Store.write(_, target, _) failed refusal { target == slot and refusal == :record_lost }
 }
