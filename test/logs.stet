@@ -39,6 +39,18 @@ fn measure(count: SlotCount) {
     Console.print(
       "{count} slots: append {each_ns} ns, open {opened - appended}, list {listed - opened}"
     )
+
+    before = Clock.monotonic()
+    if readings.discard_up_to(edit store, appends) != count { panic("the discard miscounted") }
+    Console.print("{count} slots: discard {Clock.monotonic() - before}")
+
+    store = Store.open(count)
+    readings = ReadingLog.open(store, 0, count)
+    if readings.latest(store) is not none { panic("a discarded reading is still there") }
+    next = readings.append(edit store, step_count(0))
+    if next.number != appends + 1 or next.slot != appends % count {
+      panic("the log lost its place")
+    }
   }
 }
 
@@ -57,8 +69,10 @@ fn Cut.draw(self, edit rng: Rng) -> Bits {
   cells
 }
 
+pub type Call = append | discard
+
 // The readings are all but the same, as when a ring is lying still.
-fn count_false_readings(cut: Cut, cuts: Int) -> Int {
+fn count_false_readings(call: Call, cut: Cut, cuts: Int) -> Int {
   var rng = random.new(Int(cut)), chip = Chip.new(2), passed = 0
   var store = with Cells = edit chip { Store.format(2) }
   var readings = with Cells = edit chip { ReadingLog.open(store, 0, 2) }
@@ -66,7 +80,11 @@ fn count_false_readings(cut: Cut, cuts: Int) -> Int {
     var torn = copy chip, running = copy store, interrupted = copy readings
     torn.cut_power(after_writes: 0, cut.draw(edit rng))
     with Cells = edit torn {
-      _ = interrupted.append(edit running, step_count(number / 7)) catch :no_room {}
+      match call {
+        :append => _ = interrupted.append(edit running, step_count(number / 7)) catch :no_room {}
+        :discard => _ = interrupted.discard_up_to(edit running, number) catch :no_room {}
+      }
+
       restarted = Store.open(2)
       for found in ReadingLog.open(restarted, 0, 2).list_after(restarted, 0) {
         is_real =
@@ -78,13 +96,13 @@ fn count_false_readings(cut: Cut, cuts: Int) -> Int {
     _ = with Cells = edit chip { readings.append(edit store, step_count(number / 7)) }
   }
 
-  Console.print("{cut}: {passed} false readings in {cuts.with_commas()} cuts")
+  Console.print("{call}, {cut}: {passed} false readings in {cuts.with_commas()} cuts")
   passed
 }
 
-pub fn check_odds(cuts_of_each_kind: Int) {
+pub fn check_odds(call: Call, cuts_of_each_kind: Int) {
   var passed = 0
-  for cut in Cut.all { passed += count_false_readings(cut, cuts_of_each_kind) }
+  for cut in Cut.all { passed += count_false_readings(call, cut, cuts_of_each_kind) }
   if passed * 1_000_000 >= cuts_of_each_kind * Cut.all.size { panic("too many cuts passed") }
 }
 
@@ -92,5 +110,6 @@ fn main() {
   for count in [2, codec.max_slots] { measure(count) }
 
   // slow/odds.stet makes more cuts.
-  check_odds(cuts_of_each_kind: 50_000)
+  check_odds(:append, cuts_of_each_kind: 50_000)
+  check_odds(:discard, cuts_of_each_kind: 5_000)
 }
