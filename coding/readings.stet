@@ -65,7 +65,7 @@ pub fn contents_of(record: Record, place: Place) -> Contents? {
   if body.numbered() is some(found) { :reading(found) } else { :tombstone(try body.tombstone()) }
 }
 
-fn seal(body: Body, place: Place) -> Record {
+inline fn seal(body: Body, place: Place) -> Record {
   claim unseal(result, place) == body
 
   check = check_of(body, place)
@@ -73,7 +73,7 @@ fn seal(body: Body, place: Place) -> Record {
   joined(body.xor(pad_for(check, place)), check)
 }
 
-fn unseal(record: Record, place: Place) -> Body? {
+inline fn unseal(record: Record, place: Place) -> Body? {
   (padded, check) = split(record)
   body = padded.xor(pad_for(check, place))
   if check_of(body, place) != check { return none }
