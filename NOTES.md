@@ -83,5 +83,6 @@ They hold within three limits:
 - A slot that an append or a discard was cut in may go back to an older reading, from a row too frozen
   to erase.
 - A discard doesn't change which slot the next append tries first, unless it's cut or refused in the
-  newest reading's slot and leaves nothing there.
+  newest reading's slot and leaves nothing there. The log then carries on from another tombstone.
+- If the newest reading is damaged, a discard up to its number that leaves a tombstone saves that number.
 - Discarding the newest reading may also write to an empty slot of the log, over any other record there.

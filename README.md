@@ -93,6 +93,9 @@ fn main() {
     for found in readings.list_after(store, 1) {
       Console.print("{found.number}: {found.reading[0]}")
     }
+
+    // It has them all now, so no other phone should fetch them.
+    Console.print("{readings.discard_up_to(edit store, 3)} removed")  // 3 removed
   }
 }
 ```
@@ -103,29 +106,47 @@ fn main() {
 | `append(edit store, reading)` | Tries each slot after the newest reading's in turn, and never that one. Returns the number, the slot and the write's receipt. If they all refuse, it fails with `:no_room` and uses no number. After number 4,294,967,295, it fails with `:out_of_numbers`. |
 | `latest(store)` | Returns the highest-numbered reading that still reads back, or none. |
 | `list_after(store, number)` | Returns every reading above that number that still reads back, in rising order. Losses show as gaps. |
+| `discard_up_to(edit store, number)` | Removes every reading numbered that or lower that still reads back, and returns how many. With none, it writes nothing. If a slot refuses and keeps its reading, it removes the others, and then fails with `:no_room`. |
+
+### Discarding
+A discard overwrites each reading with a tombstone, which keeps only a number. Those are ordinary
+writes, so a slot may move to a spare. Even with every reading gone, and after a restart, appends carry
+on with the next number and slot. Versions from before discards take a tombstone for an empty slot.
+
+The newest reading goes last, once another of the log's slots has taken its number, so that a cut can't
+lose that. This may take one more write. If no other slot will take it, the newest reading stays, and
+the discard fails with `:no_room`.
+
+**It's no secure wipe.** A row that's too frozen to erase, or a failing cell, may bring a discarded
+reading back. That includes a row with only a few working cells, since a cut write can change them back.
 
 ### Power cuts
 After a cut in an append, or in opening the store, a restart finds every record and reading, except
 perhaps in the slots that the append tried. The interrupted reading is whole or absent, and once it's
-been found, it counts as acknowledged.
+been found, it counts as acknowledged. After a cut in a discard, each reading up to its number is whole
+or gone, and the others are unharmed. Discarding again finishes the job.
 
 **Under one cut in a million leaves a half-written row that passes for a reading,** however alike the
 readings are. Each is scrambled, so at worst one such row in 16 passes the store's checks, and one in
 65,535 of those passes the log's own. That's 0.95 in a million, for a cut that can only change four cells
-that cancel out. For cells drawn at random, slow/odds.stet finds none in six million cuts.
+that cancel out. For cells drawn at random, slow/odds.stet finds none in six million cut appends, or
+in as many cut discards.
 
-Chance has two other ways in:
-- A half-written spare can pass for another slot's record, and take its place. If the cut's cells are
-  random, that's also under one cut in a million, but a cut that's chosen to do it can.
-- About one plain record in 65,536 passes for a reading, if it's left in one of the log's slots. A
-  freshly formatted one never does.
+About one plain record in 65,536 passes for a reading, if it's left in one of the log's slots. A
+freshly formatted one never does.
 
 The limits are:
 - **The same run of slots must be given each time.** In another run, the old readings count as empty.
 - **A cut in a plain write or an inspection can still lose that row's record,** and a cut format must be
   repeated.
-- **If the newest reading is lost to that or to a failing cell, a restart may reuse its number.**
-- A format can't remove a reading from a frozen row, and a later log in the same run may find it again.
+- **If the newest reading is lost to that or to a failing cell, a restart may reuse its number.** Once
+  it's discarded, the same goes for its tombstones, and the numbers that they stand for. A discard leaves
+  two or more, unless it's cut or a row fails in it.
+- **A half-written spare may pass for another slot's record,** and take its place, in under one random
+  cut in a million. A cut whose cells are chosen for it can do that at will.
+- **A cut in opening the store may cost a spare,** but no record.
+- **A log's rules hold from one format to the next.** A format can't remove a reading or a tombstone from
+  a frozen row, and a later log in the same run may find it again.
 
 ## Opening with a different number of slots
 The memory doesn't record how many slots it has. If `open` is given too few, as when firmware is rolled
@@ -157,7 +178,8 @@ every spare, at 7 to 25 ns each, in case failing cells have made one pass for it
 
 test/logs.stet times a log. On healthy rows with two spares, an append takes about 0.15 µs, whether the
 log has 2 slots or 65,536. Its other calls read every slot, which for 65,536 takes 3 ms, or 7 ms for the
-whole list.
+whole list. A discard also makes a write for each reading that it removes. All 65,536 take about twice as
+long as listing them, or half a minute with as many spares.
 
 ## What's proved
 **Of the codec,** for every record and every set of stuck cells:
@@ -204,9 +226,16 @@ Each of those is a claim about one call, and terms/recovery.stet says how they f
 - Those go round in order, each with the reading and the next number, and stop at the first that
   succeeds. Only then is the number used. It fails with `:no_room` only once it has tried them all.
 - Opening, `latest` and `list_after` write nothing, and read every slot. Of the readings that they find,
-  opening carries on from the highest, `latest` returns it, and `list_after` returns just those above
-  its number, in order.
-- A reading's record unpacks to that reading and number, and a record of zeros is no reading.
+  `latest` returns the highest, and `list_after` returns just those above its number, in order. Opening
+  carries on from the highest too, unless it finds a tombstone that's higher still.
+- A discard only changes the memory by ordinary writes of tombstones to the log's own slots, and never
+  to one in which it last read a reading above its number.
+- It writes the slot in which it found the highest number last, if at all, and only once another slot
+  has taken a tombstone that's as high.
+- It only succeeds once each slot was found with no reading up to its number, or was overwritten, or
+  reported its record lost. If it returns 0, or fails with `:no_such_slot`, it has written nothing.
+- A reading's record unpacks to that reading and number, and a tombstone's to that tombstone. Neither
+  a tombstone nor a record of zeros is a reading.
 
 The proofs are about calls that return, so they don't rule out a panic.
 
@@ -224,6 +253,8 @@ These are **only tested**:
 - That after calls with too few slots, `open` with the full count finds every record again.
 - What a restart finds after a cut, that no number is used twice across restarts, and that each reading
   is listed once. The power is cut again and again, on rows that freeze, fail and wear out.
+- A discard's count, that it goes on past a refusal and only fails with `:no_room` if a reading stays,
+  that removed readings stay gone, and which slot the next append takes.
 - The odds that a half-written row or another record passes for a reading. They're worked out as if the
   log's hash were random, and compared with counts.
 
