@@ -182,6 +182,10 @@ whole list. A discard also makes a write for each reading that it removes. All 6
 long as listing them, or half a minute with as many spares.
 
 ## What's proved
+The proofs are about calls that return, so they don't rule out a panic. **None of them says what a
+restart finds after a power cut.** A call that never writes a slot's row can still cost that slot its
+record, if a cut leaves a spare that passes for it.
+
 **Of the codec,** for every record and every set of stuck cells:
 - An encoded row decodes to its record and slot, and agrees with the stuck cells.
 - No other such row spends fewer pointers, and `encode` only gives up if there's none.
@@ -189,55 +193,57 @@ long as listing them, or half a minute with as many spares.
 - If a row decodes, then with any one, two or three of its cells changed it decodes to the same record
   and slot, or to nothing. The proof uses a table of what each cell adds to the checks, which the build
   tests in full.
-- If a row holds no entry, it still holds none after a write of `step_toward`, however that's cut.
+- If a row doesn't decode, it still doesn't after a write of what `step_toward` returns, however that
+  write is cut. That the store makes this write first over a damaged row is only tested.
 
-**Of records,** as long as the cells keep what was last read from them:
+**Of records,** as long as the power stays on, and the cells keep what was last read from them:
 - After a write succeeds, `read` returns exactly that record.
 - A write leaves every other record readable, and its slot's old one too if it fails with `:no_room`.
   An inspection leaves them all readable, except its own row's if it fails with `:record_lost`.
-- A record is only reported lost if its row can no longer hold it, or had lost it already.
+- A write or an inspection only reports a record lost if its row can no longer hold it, or had lost it
+  already.
 - After any such calls, `open` with the same number of slots finds each of those records again,
-  whichever cells had failed before it was written. The exception is a spare that a later call tries
-  to erase, and that's left with an entry for that slot. That this takes another failure is only tested.
+  whichever cells had failed before it was written. There's one exception: a later call, even `open`,
+  may try to erase a spare and leave it passing for that slot's row. That this takes another failing
+  cell is only tested.
 
 Each of those is a claim about one call, and terms/recovery.stet says how they fit together.
 
-**Of rows:**
+**Of rows,** where "the mark" is the pattern that a retired row is overwritten with:
 - A write takes the first row that can hold its record, and its receipt has the fewest pointers that
-  the row's stuck cells allow. It's only refused if there's no such slot, or if neither the slot's row
-  nor any free spare will do. It passes over a row that shows the retirement mark, and one that's
-  outranked: a later row passes for the slot's, and is frozen, retired or another slot's. Otherwise it
-  only gives up a row that can't hold the record, or a spare that can't be erased.
-- `open` only writes to a spare that it has read without a record. It reserves just the spares that it
-  finds with a record of a slot beyond its count. That Store never writes one or moves a slot to it, and
-  `inspect` reports those rows, and no others, as `:reserved`.
-- After `open`, every spare is free unless it holds an entry, shows the mark, was given the mark and
-  didn't show it, or got too much of a part of the mark wrong for it ever to show.
-- By the time a write succeeds, each row that it retired shows the mark, or was given the mark
-  and didn't show it when it was read back. That Store never uses or writes such a row again.
-- A write never moves another slot or touches its row, and no two slots ever share a row.
+  the row's stuck cells allow. It skips a row that shows the mark. It also skips one that a restart would
+  overlook, because a later row passes for the slot's and is frozen, retired or another slot's.
+- A write is only refused if there's no such slot, or if neither the slot's row nor any free spare will
+  do. Apart from those that it skips, it only gives up a row that can't hold the record, or a spare that
+  can't be erased.
+- By the time a write succeeds, each row that it retired shows the mark, or was given the mark and
+  didn't show it when it was read back. That Store never uses or writes such a row again.
+- A write never moves another slot or writes its row, and no two slots ever share a row.
+- A write's retries on one row come to an end, whatever its cells do.
 - A read writes nothing, reads at most one row, and only returns a record that the row decodes to for
   that slot.
-- The retries on one row come to an end, whatever its cells do.
+- `open` only writes to spares in which it found no record. Afterward every spare is free, unless it
+  holds a record, shows the mark, or was tested and couldn't show it.
+- `open` reserves just the spares in which it finds a record of a slot beyond its count. That Store
+  never writes one or moves a slot to it, and `inspect` reports those rows, and no others, as `:reserved`.
 
-**Of a log,** whatever the cells do, and so wherever the power is cut:
-- An append never writes the row of the newest acknowledged reading, or of a slot outside the log. It
-  only reaches the memory by ordinary writes to the slots that it tries.
-- Those go round in order, each with the reading and the next number, and stop at the first that
-  succeeds. Only then is the number used. It fails with `:no_room` only once it has tried them all.
+**Of a log,** whatever the cells do:
+- An append only makes ordinary writes. It never writes the row of a slot outside the log, or of the
+  newest reading that this log has appended or found on opening.
+- It tries the slots in order, each with the reading and the next number, and stops at the first that
+  succeeds. Only then is the number used. It fails with `:no_room` only once it has tried every slot
+  but the newest reading's.
 - Opening, `latest` and `list_after` write nothing, and read every slot. Of the readings that they find,
   `latest` returns the highest, and `list_after` returns just those above its number, in order. Opening
   carries on from the highest too, unless it finds a tombstone that's higher still.
-- A discard only changes the memory by ordinary writes of tombstones to the log's own slots, and never
-  to one in which it last read a reading above its number.
+- A discard up to N only makes ordinary writes, of tombstones, to the log's own slots. It never writes
+  one in which it last read a reading above N.
 - It writes the slot in which it found the highest number last, if at all, and only once another slot
-  has taken a tombstone that's as high.
-- It only succeeds once each slot was found with no reading up to its number, or was overwritten, or
-  reported its record lost. If it returns 0, or fails with `:no_such_slot`, it has written nothing.
+  has taken a tombstone with at least that number.
+- It only succeeds once each reading up to N that reads back has been overwritten or reported lost. If it
+  returns 0, or fails with `:no_such_slot`, it has written nothing.
 - A reading's record unpacks to that reading and number, and a tombstone's to that tombstone. Neither
   a tombstone nor a record of zeros is a reading.
-
-The proofs are about calls that return, so they don't rule out a panic.
 
 These are **only tested**:
 - That a row has the layout that codec.stet describes, and how its spent pointers are counted. The
@@ -251,11 +257,17 @@ These are **only tested**:
   restart, and that a row is erased whenever its working cells allow it.
 - That a restart or a format doesn't retire a sound row, if it isn't cut.
 - That after calls with too few slots, `open` with the full count finds every record again.
-- What a restart finds after a cut, that no number is used twice across restarts, and that each reading
-  is listed once. The power is cut again and again, on rows that freeze, fail and wear out.
+- What a restart finds after a cut in an append, a discard or `Store.open`, that no number is used twice
+  across restarts, and that each reading is listed once. The power is cut again and again, on rows that
+  freeze, fail and wear out.
 - A discard's count, that it goes on past a refusal and only fails with `:no_room` if a reading stays,
-  that removed readings stay gone, and which slot the next append takes.
-- The odds that a half-written row or another record passes for a reading. They're worked out as if the
-  log's hash were random, and compared with counts.
+  that removed readings stay gone, and which number and slot the next append takes.
+- The odds that a cut append or discard, or another record, passes for a reading. They're worked out as
+  if the log's hash were random, and compared with counts.
+
+These are **neither proved nor tested**, and REVIEWS.md has cases in which they go wrong:
+- What a cut in a plain write or an inspection leaves. It can be a wrong record that reads back with no
+  failure, or a false reading.
+- The odds that a half-written spare passes for another slot's record.
 
 NOTES.md has the rules, and says what can happen once a cell fails under a stored record.
