@@ -75,3 +75,70 @@ README.md or NOTES.md names each of these, and I saw each happen.
    - Freeze row 0, write twos to slot 0, and open the store with seven slots. Slot 0 reads as zeros.
    - Damage row 5, freeze row 0, open with five slots, and write twos to slot 0. With six again, it
      reads as zeros.
+
+## 2027-01-08, second review, at 57e0c11
+I looked where the first review didn't: cuts in `format`, inspections of spares, records that resemble
+the store's own marks, a failing cell that meets a cut, and README.md's figures. The callers aren't
+committed. I also ran 360,000 random lives of 200 steps, on 2 to 5 plain slots, with writes, inspections,
+formats to other counts, too few slots, cuts, and cells that freeze, fail or wear out. They checked that
+acknowledged records read back. The 54 that failed all opened with too few slots after the format's count
+had changed, as in bug 3 above. In the three that I traced, a write had succeeded in a frozen row where
+the full count doesn't look.
+
+These figures held: 25 stuck cells in a row, about one set of four changed cells in 2,600, and 20,000
+readings (on each of 200 chips). The slowest call that I found took 30 s. It was a refused append on
+65,536 frozen slots with as many frozen spares.
+
+The cases start as the first review's do. To "fail" a cell is to stick it at the opposite of its value.
+
+### Bugs
+**4. One failing cell and one cut append can start a log's numbers again from 1.**
+- Input: keep a log in slots 1 and 2, and append 1,000 readings. Fail cell 0 of row 2, which has the
+  newest. `latest` is now 999. Cut the next append with `after_writes: 0` and cells 0 to 63. Restart,
+  and append.
+- Right answer: number 1,000 or higher. Rule 10's limit in README.md is that a restart may reuse the
+  newest reading's number, and not those before it. A restart between the failure and the cut does give
+  1,000.
+- It did: listed nothing, and gave number 1, with no failure. A phone that has 1,000 misses the next
+  1,000 readings. It's the same if the cut comes first and the cell fails before the restart.
+- A longer log does it too, once it's down to two working slots. With six rows and a log in slots 1 to 4,
+  append four, freeze rows 1 and 2, and append up to 1,000. Fail cell 0 of row 4, and cut the next append
+  with `after_writes: 6` and the same cells. After a restart, the next number is 3.
+
+**5. A cut format, or a cut inspection of a spare, can retire a good row for ever.** If a slot needed that
+row, formatting fails from then on.
+- Input: format `Chip.new(7)` with six slots, and stick cell 0 of row 6 at 1. Write ones to slot 0, freeze
+  row 0, and write twos, which go to row 6. Cut `format(6)` with `after_writes: 2` (or 3) and no cells.
+  Restore the power, and format again.
+- Right answer: it succeeds, as it does with no cut, or a cut at any other of its first 20 writes. Row 6
+  has one stuck cell, so it holds any record (rule 3). README.md says only that a cut format must be
+  repeated. The owner accepted that a cut in opening may cost a spare, but this row was a slot's.
+- It did: failed with `:record_lost`, and so did the next format. Slot 0 then refused a write.
+- Input: stick cell 0 of row 6 of `Chip.new(7)` at 1, and format with six slots. `inspect(6)` reports a
+  spare with a tolerance of 7. Cut another `inspect(6)` with `after_writes: 1` and no cells, and restart.
+- Right answer: it's still a spare. README.md lets a cut inspection lose the row's record, and not the row.
+- It did: reported `:retired`, with no spares left, even after a format. With row 0 frozen, a write to
+  slot 0 then failed with `:no_room`.
+
+**6. One failing cell retires a healthy row for ever, if its record is the first digits of pi.** Few
+records are, though hashes often use these words as a seed, so it's the least likely.
+- Input: format `Chip.new(6)` with six slots. Write to slot 0 the little-endian words
+  `0x243f6a8885a308d3` and `0x13198a2e03707344`, padded with zeros. `inspect(0)` reports a tolerance of 8.
+  Fail cell 0 of row 0, and write ones to slot 0.
+- Right answer: the write succeeds in row 0, by rules 3 and 5, as it does if the record has only the
+  first word.
+- It did: reported row 0 as `:retired`, and failed the write with `:record_lost`. Formatting then failed
+  with `:record_lost` too. With spares, it uses one up, and the receipt counts no retired row.
+
+### More known gaps that could hurt a user, for the owner to decide
+8. **A dead 32-bit word can give a wrong record, with no failure.** Write 22 bytes of 72 to slot 0, and
+   stick cells 0 to 31 of row 0 at 0. It reads as four zeros and 18 bytes of 72. README.md allows this of
+   four cells or more, but its one in 2,600 is for cells that are drawn at random.
+9. **A plain record that's left in a log's slot can become its newest reading.** Write the count 31,014,
+   in four little-endian bytes and padded with 72s, to slot 1. The log then has a reading numbered
+   206,358,522. README.md gives the odds, but doesn't say to clear used slots before starting a log.
+10. **A format that fails leaves the old record readable.** With six rows, write ones to slot 0, and freeze
+    row 0. `format(6)` fails with `:record_lost`, and after opening, the slot still reads as ones.
+11. **Discarding cuts a log's life to a half or a third,** which README.md doesn't say. Its chip of 16 rows
+    took a median of 21,934 readings with no discards, 11,820 with one every 10 readings, and 7,329 with
+    one after each. Discards were first refused at about 9,100 and 6,100.
