@@ -50,3 +50,24 @@ pub fn truly_stuck(chip: Chip, row: u32) -> Stuck {
   stuck.add(chip.stuck_cells(row), chip.peek(row))
   stuck
 }
+
+// The first `count` cells of a row.
+pub fn first_cells(count: Int) -> Bits {
+  var cells = bits.zeros
+  for cell in 0..count { cells.flip(cell) }
+  cells
+}
+
+// Sets of cells for a cut to change: none, all, each run of 32-bit words from the first, and some
+// that are drawn.
+pub fn cut_sets(seed: Int = 0) -> List<Bits> {
+  var rng = random.new(seed)
+  List.filled_by(9, words => first_cells(32 * words)) + List.filled_by(8, _ => random_bits(edit rng))
+}
+
+// A record of this number, little-endian.
+pub fn count_record(count: u32) -> Record {
+  var record = [u8(0); codec.record_size]
+  record.store_le32(0, count)
+  record
+}

@@ -1,0 +1,49 @@
+// Cuts a store's calls at each of their row writes, in cases that have gone wrong.
+
+import random
+import stuckbits { Record }
+import ../bits { Bits }
+import ../helpers { count_record, cut_sets }
+import ../simulated { Chip }
+import ./rig { Rig }
+
+fn filled(byte: u8) -> Record { [byte; 22] }
+
+// Every other slot has to read as it did at the start.
+fn expect_one_of(start: Rig, rig: Rig, slot: Int, allowed: [Record?]) {
+  before = start.records()
+  for other, record in rig.records() {
+    expect if other == slot { allowed.has(record) } else { record == before[other] }
+  }
+}
+
+test "a cut write leaves the old record, the new one or damage, and can be made again" {
+  var start = Rig.new(Chip.new(8))
+  _ = start.write(0, filled(1))
+  var rigs = start.after_each_cut(:write(0, filled(2)), cut_sets())
+  for edit rig in rigs {
+    expect_one_of(start, rig, 0, [filled(1), filled(2), none])
+    expect rig.write(0, filled(2)).row == 0
+  }
+}
+
+test "so does one on a worn row" {
+  seed = each(0..10)
+  var start = Rig.new(Chip.new(8)), rng = random.new(seed)
+  while start.chip.stuck_cells(0).count() < 20 { start.chip.freeze(0, rng.below(256)) }
+  _ = start.write(0, filled(1))
+  for rig in start.after_each_cut(:write(0, filled(2)), cut_sets(seed)) {
+    expect_one_of(start, rig, 0, [filled(1), filled(2), none])
+  }
+}
+
+test "a cut move to a spare doesn't take over another slot" {
+  var start = Rig.new(Chip.new(8)), chosen = bits.zeros
+  for slot in 0..6 { _ = start.write(slot, filled(72)) }
+  start.freeze(3)
+  for cell in [0, 4, 177, 182, 184, 185, 188, 189, 191, 193] { chosen.flip(cell) }
+
+  for rig in start.after_each_cut(:write(3, count_record(595)), cut_sets() + [chosen]) {
+    expect_one_of(start, rig, 3, [filled(72), count_record(595)])
+  }
+}
