@@ -81,15 +81,69 @@ pub fn pointer_to(address: Int) -> u64 {
 
 pub fn pointers_spent(row: Bits) -> Int { pointer_values(row).count(value => is_odd(value)) }
 
-pub fn decode(row: Bits) -> Entry? {
+fn without_disguise(row: Bits) -> Bits {
   repaired = with_pointers_applied(row)
-  unmasked = repaired.xor(mask_of(number_at(repaired, selector_start, 17)))
+  repaired.xor(mask_of(number_at(repaired, selector_start, 17)))
+}
+
+pub fn decode(row: Bits) -> Entry? {
+  unmasked = without_disguise(row)
   if number_at(unmasked, 176, 16) != check_of(unmasked) { return none }
   if number_at(unmasked, 208, 4) != second_check_of(unmasked) { return none }
 
   var record = [u8(0); 22]
   for index in 0..22 { record[index] = u8(number_at(unmasked, 8 * index, 8)) }
   Entry { slot: number_at(unmasked, 192, 16), record }
+}
+
+// The bits of a row's two checks that are wrong.
+fn wrong_checks(row: Bits) -> Int {
+  unmasked = without_disguise(row)
+  first = number_at(unmasked, 176, 16) ^ check_of(unmasked)
+  first | ((number_at(unmasked, 208, 4) ^ second_check_of(unmasked)) << 16)
+}
+
+// Some cells, and the bits of the checks that changing them all would turn over.
+data Change { cells: Bits, checks: Int }
+
+const cell_changes: List<Change> = List.filled_by(pointers_start, cell => Change {
+  cells: bits.only(cell),
+  checks: wrong_checks(bits.only(cell)) ^ wrong_checks(bits.zeros),
+})
+
+// Cancels all that it can of a change's checks.
+fn Change.reduced(self, basis: [Change]) -> Change {
+  var rest = self
+  for other in basis {
+    if (rest.checks ^ other.checks) < rest.checks {
+      rest = Change { cells: rest.cells.xor(other.cells), checks: rest.checks ^ other.checks }
+    }
+  }
+
+  rest
+}
+
+// Sets of these cells whose change would leave a row passing for an entry. It solves for them, so
+// if any set gives an entry other than the two at the ends, one that it returns does.
+pub fn cuts_that_pass(row: Bits, changing: Bits) -> List<Bits> {
+  var basis = List<Change>(), unnoticed: List<Bits> = [bits.zeros]
+  for change in cell_changes {
+    if change.cells.intersection(changing).is_empty() { continue }
+    rest = change.reduced(basis)
+    if rest.checks == 0 { unnoticed.push(rest.cells) } else { basis.push(rest) }
+  }
+
+  // Pointers aren't linear, so it tries every set of their cells.
+  var pointer_sets: List<Bits> = [bits.zeros]
+  for cell in pointers_start..256 {
+    if pointer_sets.size > 1 << 16 { panic("too many of the pointers' cells change at once") }
+    if changing.has(cell) { pointer_sets.append(pointer_sets.map(set => set.xor(bits.only(cell)))) }
+  }
+
+  pointer_sets.flat_map(cells => {
+    mended = Change { cells, checks: wrong_checks(row.xor(cells)) }.reduced(basis)
+    if mended.checks == 0 { unnoticed.map(more => mended.cells.xor(more)) } else { [] }
+  })
 }
 
 // The entry's row under the mask and the pointers that `choice` has.

@@ -44,15 +44,20 @@ pub fn Rig.freeze(edit self, row: u32, cells: Bits = bits.ones) {
   }
 }
 
-// Makes a call, which may be refused.
-pub fn Rig.attempt(edit self, call: Call) {
-  match call {
-    :write(slot, record) => _ = @write(slot, record)
-    :inspect(row) => _ = @inspect(row)
-    :format => @format()
-    :open => @store = with Cells = edit @chip { Store.open(@store.slot_count()) }
-  } catch problem {
-    expect problem is :no_room | :record_lost
+// Makes a call, which may be refused, and returns its row writes.
+pub fn Rig.attempt(edit self, call: Call) -> List<(u32, Bits)> {
+  with Cells = edit @chip {
+    earlier = Cells.write.calls.size
+    match call {
+      :write(slot, record) => _ = @store.write(slot, record)
+      :inspect(row) => _ = @store.inspect(row)
+      :format => @store = Store.format(@store.slot_count())
+      :open => @store = Store.open(@store.slot_count())
+    } catch problem {
+      expect problem is :no_room | :record_lost
+    }
+
+    Cells.write.calls[earlier..].map(made => (made.args.row, made.args.bits))
   }
 }
 
@@ -60,7 +65,7 @@ pub fn Rig.attempt(edit self, call: Call) {
 pub fn Rig.after_cut(self, call: Call, after_writes: Size, cells: Bits) -> Rig? {
   var rig = copy self
   rig.chip.cut_power(after_writes, cells)
-  rig.attempt(call)
+  _ = rig.attempt(call)
   if rig.chip.has_power() { return none }
 
   rig.restart()

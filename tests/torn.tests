@@ -1,0 +1,121 @@
+// Cuts every row write of a store's calls as its rows wear out. Drawn cells seldom leave a row that
+// passes its checks, so this works out the cells that would, and cuts with those too.
+
+import random { Rng }
+import stuckbits { Record }
+import ../bits { Bits }
+import ../cells { Cells }
+import ../helpers { count_record, first_cells, random_bits, random_record }
+import ../plain
+import ../simulated { Chip }
+import ./rig { Call, Rig }
+
+const slot_count = 3
+const row_count = 6
+
+// What a restart finds after each cut that's worth trying.
+fn after_worst_cuts(start: Rig, call: Call, edit rng: Rng) -> List<Rig> {
+  var whole = copy start, chip = copy start.chip, rigs = List<Rig>()
+  for (row, sent) in whole.attempt(call) {
+    held = chip.peek(row)
+    changing = held.xor(sent).without(chip.stuck_cells(row))
+    if changing.is_empty() { continue }
+
+    for cells in plain.cuts_that_pass(held, changing) + [bits.ones, random_bits(edit rng)] {
+      var rig = Rig { chip, store: start.store }
+      rig.chip.cut_power(after_writes: 0, cells)
+      with Cells = edit rig.chip { Cells.write(row, sent) }
+      rig.restart()
+      rigs.push(rig)
+    }
+
+    with Cells = edit chip { Cells.write(row, sent) }
+  }
+
+  rigs
+}
+
+type Life {
+  rig: Rig,
+  rng: Rng,
+
+  // Every record that each slot has been given.
+  given: List<List<Record>> = List.filled(slot_count, [[0; 22]]),
+}
+
+// The call may damage one slot, and has to leave the others as they were. The life goes on from one
+// of its cuts, or from none.
+fn Life.cut(edit self, call: Call, slot: Int) {
+  before = @rig.records()
+  rigs = after_worst_cuts(@rig, call, edit @rng)
+  for rig in rigs {
+    for other, record in rig.records() {
+      if other != slot {
+        expect record == before[other]
+      } else if record is some(found) {
+        expect @given[slot].has(found)
+      }
+    }
+  }
+
+  if @rng.chance(0.5) and @rng.choice(rigs) is some(rig) {
+    @rig = rig
+  } else {
+    _ = @rig.attempt(call)
+    @rig.restart()
+  }
+}
+
+fn Life.write(edit self) {
+  record: Record = match @rng.below(3) {
+    0 => [u8(@rng.below(256)); 22]
+    1 => count_record(u32(@rng.below(1000)))
+    else => random_record(edit @rng)
+  }
+
+  slot = @rng.below(slot_count)
+  @given[slot].push(record)
+  @cut(:write(slot, record), slot)
+}
+
+fn Life.wear(edit self) {
+  (row, cell) = (u32(@rng.below(row_count)), @rng.below(256))
+  match @rng.below(8) {
+    0..=3 => for _ in 0..12 { @rig.chip.freeze(row, @rng.below(256)) }
+    4..=5 => @rig.freeze(row, first_cells(cell))
+    6 => @rig.freeze(row, bits.only(cell).inverted())
+    else => @rig.chip.stick(row, cell, not @rig.chip.peek(row).has(cell))
+  }
+
+  @rig.restart()
+}
+
+fn live(take chip: Chip, seed: Int) {
+  var life = Life { rig: Rig.new(chip, slot_count), rng: random.new(seed) }
+  for _ in 0..30 {
+    if life.rng.chance(0.4) { life.wear() } else { life.write() }
+  }
+}
+
+test "no cut makes a slot read as a record that it wasn't given, or changes another slot" {
+  set_time_limit(120s)
+  live(Chip.new(row_count), seed: each(0..30))
+}
+
+test "nor does one as cells wear out in the middle of a call" {
+  set_time_limit(120s)
+  seed = each(0..15)
+  live(Chip.wearing(row_count, 2, 60, seed), seed)
+}
+
+test "the search finds a cut that mixes two records" {
+  var rig = Rig.new(Chip.new(1), 1)
+  (ones, twos) = ([u8(1); 22], [u8(2); 22])
+  _ = rig.write(0, ones)
+  held = rig.chip.peek(0)
+  _ = rig.write(0, twos)
+  changing = rig.chip.peek(0).xor(held)
+
+  found = plain.cuts_that_pass(held, changing).map(cells => plain.decode(held.xor(cells))?.record)
+  expect not found.has(none) and found.any(record => record != ones and record != twos)
+}
