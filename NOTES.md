@@ -1,11 +1,9 @@
 # Notes
 
 ## Open questions
-1. May a discard keep the newest reading, though its slot hasn't refused? If no other slot will take
-   its number, a cut while overwriting it would let numbers be used again. Rule 10 is taken to outrank
-   the ticket there, so the reading stays, and the discard fails with `:no_room`.
-2. Is a row with only a few working cells "too frozen to erase" in rule 12? Erasing it changes just
-   those, so if its slot falls back to it, a cut write can change them back. It's taken to be.
+1. May a write take an unsafe step, where there's no safe one? If all three of a damaged row's pointers
+   aim at one cell, every cell that's left to change can complete some other entry. Rule 3 is taken to
+   outrank rule 14 there, so the write changes them all at once. No random test has reached such a row.
 
 ## Rules that must always hold
 1. Every acknowledged record reads back exactly until another cell fails, even after a restart, with
@@ -28,23 +26,25 @@
    except perhaps in the slots that the append tried. The interrupted reading is whole or absent. That
    holds on worn rows, while a slot moves to a spare, and through cut after cut.
 10. Within the limits in README.md, numbers only rise: no two acknowledged readings share one. That
-    holds when every reading is discarded, even if the discard is refused or cut short.
-11. A log only returns readings that were appended, each once and under its own number. A half-written
-    row passes for one only by chance, under one cut in a million, however alike the readings are.
+    holds when every reading is discarded, even if the discard is refused or cut short. So if no other
+    slot will take its number, the newest reading stays, and the discard fails with `:no_room`.
+11. A log only returns readings that were appended, each once and under its own number.
 12. Once a discard succeeds, no reading that it removed is returned again, unless a failing cell or a
-    row that's too frozen to erase brings it back.
+    row that's too frozen to erase brings it back. A row with only a few working cells counts as too
+    frozen to erase.
 13. No discard, refused or cut short, harms a reading above its number or a slot outside the log. After
     a cut, each reading up to its number is whole or gone, and discarding again finishes the job.
+14. No cut in a write makes any slot read as a record that it was never given, whichever cells it
+    changes. The slot reads as its old record, the new one or `:damaged`, and the others keep theirs. A
+    failing cell, or a row that's too frozen to erase, may still bring back an old copy.
 
-They hold within three limits:
-- A half-written spare may pass for another slot's record, in under one random cut in a million.
+They hold within two limits:
 - A cut in opening the store may cost a spare, but no record.
 - A log's rules hold from one format to the next.
 
 ## Other rules
 - A record is 22 bytes, in a row of 256 cells.
 - A write may read every spare, which rule 1 needs, and may leave a good row that a later one outranks.
-- A write over a damaged record takes one more row write, so that a cut can't finish an earlier cut's.
 - A refused write retires every spare that it tried, though they might hold other records.
 - A cell that just stops changing doesn't harm the record that's in its row. One that sticks at the
   wrong value makes the slot read as `:damaged` until it's written again, unless the record doesn't

@@ -122,20 +122,50 @@ pub proof fn three_changes_give_no_other_entry(row: Bits, changed: Bits) {
   close_entries_are_equal(row, changed)
 }
 
-// What to write over a row that holds no entry, to bring most of its cells to `wanted`. However
-// that write is cut, and whichever cells are stuck, the row still holds none.
-pub fn step_toward(held: Bits, wanted: Bits) -> Bits {
-  claim every changed: Bits {
-    if decode(held) is none {
-      decode(held.xor(held.xor(result).intersection(changed))) is none
-    }
+// Whichever of its cells a cut lets this write change, the row holds the entry that it had, the
+// goal or none.
+pub spec fn is_safe_step(held: Bits, sent: Bits, goal: Entry?) -> Bool {
+  opaque
+  every changed: Bits {
+    is_harmless(held, held.xor(held.xor(sent).intersection(changed)), goal)
   }
-
-  proof cuts_keep_the_flaw(held, held.xor(wanted), flaw(held))
-  held.xor(held.xor(wanted).without(flaw(held)))
 }
 
-// The cells that one failing bit of a row's checks depends on. There are usually about 55.
+fn is_harmless(held: Bits, left: Bits, goal: Entry?) -> Bool {
+  entry = decode(left)
+  entry is none or entry == goal or entry == decode(held)
+}
+
+// What to write next, to bring a row nearer to `wanted` in a way that's safe to cut. It's `held` if
+// every cell that's left to change would complete an entry other than the goal.
+pub fn next_step(held: Bits, wanted: Bits, goal: Entry?) -> Bits {
+  claim is_safe_step(held, result, goal)
+
+  // A pointer goes in and out of use as its cells change. So those go first, while the other cells
+  // still keep the row away from any entry.
+  changes = held.xor(wanted)
+  if change_one(held, changes.without(masks.masked_cells), goal) is some(next) { return next }
+
+  // Any number of cells can change at once, so long as one bit of the checks stays wrong.
+  many = changes.without(flaw(held))
+  if not many.is_empty() { return held.xor(many) }
+
+  change_one(held, changes, goal) else held
+}
+
+// The row with the first of these cells changed that does no harm.
+fn change_one(held: Bits, cells: Bits, goal: Entry?) -> Bits? {
+  var untried = cells
+  loop {
+    cell = try untried.first()
+    next = held.xor(bits.only(cell))
+    if is_harmless(held, next, goal) { return next }
+    untried.flip(cell)
+  }
+}
+
+// The cells that one failing bit of a row's checks depends on. There are usually about 55. If
+// none fails, it's all of them.
 fn flaw(row: Bits) -> Bits {
   claim every changes: Bits {
     if decode(row) is none { decode(row.xor(changes.without(result))) is none }

@@ -2,6 +2,7 @@
 
 import random { Rng }
 import ./bits { Bits, Stuck }
+import ./cells { Cells }
 import ./codec { Entry, Record }
 import ./coding/readings { Reading }
 import ./simulated { Chip }
@@ -62,7 +63,8 @@ pub fn first_cells(count: Int) -> Bits {
 // that are drawn.
 pub fn cut_sets(seed: Int = 0) -> List<Bits> {
   var rng = random.new(seed)
-  List.filled_by(9, words => first_cells(32 * words)) + List.filled_by(8, _ => random_bits(edit rng))
+  List.filled_by(9, words => first_cells(32 * words))
+    + List.filled_by(8, _ => random_bits(edit rng))
 }
 
 // A record of this number, little-endian.
@@ -70,4 +72,30 @@ pub fn count_record(count: u32) -> Record {
   var record = [u8(0); codec.record_size]
   record.store_le32(0, count)
   record
+}
+
+// A row write, how many came before it, and the cells that it changed.
+pub data RowWrite { after_writes: Size, row: u32, changed: Bits }
+
+// A chip that lists the writes which change it. Cutting any other is no different from cutting one
+// of those with no cells, or with all.
+pub data Recorder { chip: Chip, count: Size = 0, writes: List<RowWrite> = [] }
+
+pub Recorder is Cells {
+  fn row_count(self) -> u32 {
+    with Cells = copy @chip { Cells.row_count() }
+  }
+
+  fn read(self, row: u32) -> Bits { @chip.peek(row) }
+
+  fn write(edit self, row: u32, wanted: Bits) {
+    held = @chip.peek(row)
+    with Cells = edit @chip { Cells.write(row, wanted) }
+    changed = @chip.peek(row).xor(held)
+    if not changed.is_empty() {
+      @writes.push(RowWrite { after_writes: @count, row, changed })
+    }
+
+    @count += 1
+  }
 }

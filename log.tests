@@ -1,6 +1,6 @@
 import random
 import ./bits { Bits }
-import ./helpers { random_bits, random_reading }
+import ./helpers { Recorder, RowWrite, random_bits, random_reading }
 import ./simulated { Chip }
 
 // A chip with six slots, whose log is in slots 1 to 4.
@@ -186,12 +186,14 @@ test "two logs and a plain record share a store" with Cells = Chip.new(5) {
   expect store.read(2) == [u8(72); 22]
 }
 
-test "an append takes one write and two reads, however long the log" with Cells = Chip.new(500) {
+test "an append takes under ten writes and their reads, however long the log"
+    with Cells = Chip.new(500) {
   var store = Store.format(500)
   var log = ReadingLog.open(store, 0, each(2, 500))
   (reads, writes) = (Cells.read.calls.size, Cells.write.calls.size)
   _ = log.append(edit store, [1; 16])
-  expect Cells.read.calls.size == reads + 2 and Cells.write.calls.size == writes + 1
+  steps = Cells.write.calls.size - writes
+  expect steps < 10 and Cells.read.calls.size == reads + steps + 2
 }
 
 test "14 slots in 16 wearing rows take 20,000 readings" {
@@ -226,26 +228,48 @@ fn Ring.cut_restart(edit self, after_writes: Size, cells: Bits) -> Bool {
   not @chip.has_power()
 }
 
-// The cells of a row that an append would change.
-fn Ring.changes(self, byte: u8, row: u32) -> Bits {
-  var whole = copy self
-  _ = whole.append(byte)
-  whole.chip.peek(row).xor(@chip.peek(row))
+// Each of these returns the row writes that a call would change something with.
+fn Ring.append_writes(self, byte: u8) -> List<RowWrite> {
+  var trial = copy self, recorder = Recorder { chip: @chip }
+  with Cells = edit recorder {
+    _ = trial.log.append(edit trial.store, [byte; 16]) catch :no_room {}
+  }
+
+  recorder.writes
+}
+
+fn Ring.restart_writes(self) -> List<RowWrite> {
+  var recorder = Recorder { chip: @chip }
+  _ = with Cells = edit recorder { Store.open(6) }
+  recorder.writes
+}
+
+fn Ring.discard_writes(self, number: Int) -> List<RowWrite> {
+  var trial = copy self, recorder = Recorder { chip: @chip }
+  with Cells = edit recorder {
+    _ = trial.log.discard_up_to(edit trial.store, number) catch :no_room {}
+  }
+
+  recorder.writes
 }
 
 test "a cut write leaves the old reading, the new one or neither" {
   var ring = Ring.filled()
+  writes = ring.append_writes(5)
   cell = each(0..256)
-  if not ring.changes(5, 1).has(cell) { return }
+  at = writes.find_where(write => write.changed.has(cell)) else return
 
-  (cells, listed) = each<(Bits, List<Int>)>(
-    (bits.zeros, [1, 2, 3, 4]),
-    (bits.ones, [2, 3, 4, 5]),
-    (bits.only(cell), [2, 3, 4]),
-    (bits.only(cell).inverted(), [2, 3, 4]),
-  )
+  cells = each(bits.zeros, bits.ones, bits.only(cell), bits.only(cell).inverted())
+  made = writes[at].changed.intersection(cells)
+  listed: List<Int> = if at == 0 and made.is_empty() {
+    [1, 2, 3, 4]
+  } else if at == writes.size - 1 and made == writes[at].changed {
+    [2, 3, 4, 5]
+  } else {
+    [2, 3, 4]
+  }
 
-  expect ring.cut_append(5, after_writes: 0, cells)
+  expect ring.cut_append(5, writes[at].after_writes, cells)
   ring.restart()
   expect ring.list() == listed
   expect ring.append(6) == if listed.has(5) { (6, 2) } else { (5, 1) }
@@ -262,15 +286,20 @@ test "an append's receipt tells of a move to a spare" {
 test "that move can be cut at any write, and so can the restart" {
   var start = Ring.filled(), rng = random.new(each(0..20))
   start.freeze(1)
-  var cuts = 0, cut_restarts = 0, outcomes = Set<List<Int>>()
-  loop {
-    var ring = copy start
-    if not ring.cut_append(5, after_writes: cuts, random_bits(edit rng)) { break }
-    cuts += 1
-    cut_restarts += Int(ring.cut_restart(after_writes: rng.below(2), random_bits(edit rng)))
-    ring.restart()
-    outcomes.add(ring.list())
-    expect ring.has_zeros_around_the_log()
+  var cut_restarts = 0, outcomes = Set<List<Int>>()
+  for write in start.append_writes(5) {
+    for cells in [bits.ones, random_bits(edit rng)] {
+      var ring = copy start
+      expect ring.cut_append(5, write.after_writes, cells)
+      ring.chip.restore_power()
+      if rng.choice(ring.restart_writes()) is some(next) {
+        cut_restarts += Int(ring.cut_restart(next.after_writes, random_bits(edit rng)))
+      }
+
+      ring.restart()
+      outcomes.add(ring.list())
+      expect ring.has_zeros_around_the_log()
+    }
   }
 
   expect cut_restarts > 0 and outcomes == Set<List<Int>>.of([[1, 2, 3, 4], [2, 3, 4, 5]])
@@ -290,7 +319,7 @@ fn Ring.with_an_earlier_spare() -> Ring {
 test "a cut can't hide a reading behind a frozen row, to turn up once its number is taken" {
   var ring = Ring.with_an_earlier_spare()
   ring.freeze(7)
-  _ = ring.cut_append(99, after_writes: each(0..300), bits.ones)
+  expect ring.cut_append(99, each(ring.append_writes(99)).after_writes, bits.ones)
   ring.restart()
   if ring.latest()?.number == 9 { return }
 
@@ -309,9 +338,12 @@ test "a cut restart can't bring back what a nearly frozen row held before it was
 
   _ = ring.append(9)
   listed = ring.list()
-  _ = ring.cut_restart(after_writes: each(0..3), bits.ones)
-  ring.restart()
-  expect ring.latest() == numbered(9) and ring.list() == listed
+  for after_writes in ring.restart_writes().map(write => write.after_writes) + [0] {
+    var cut = copy ring
+    _ = cut.cut_restart(after_writes, bits.ones)
+    cut.restart()
+    expect cut.latest() == numbered(9) and cut.list() == listed
+  }
 }
 
 // The first byte whose reading would go to this slot.
@@ -329,18 +361,26 @@ test "a second cut can't finish a reading whose number has gone to another" {
   var ring = Ring.filled(6)
   for cell in 0..28 { ring.chip.freeze(1, cell * 7) }
   (taken, refused) = (ring.byte_for(1), ring.byte_for(2))
-  cell = bits.only(ring.changes(refused, 2).first() else panic("some cell changes"))
 
-  // One of these cuts leaves the refused reading in row 2, but for that cell.
-  _ = ring.cut_append(refused, after_writes: each(0..8), cell.inverted())
+  // This leaves the refused reading in row 2, but for one cell.
+  last = ring.append_writes(refused).last() else panic("it goes to row 2")
+  cell = bits.only(last.changed.first() else panic("some cell changes"))
+  expect ring.cut_append(refused, last.after_writes, cell.inverted())
   ring.restart()
-  if ring.latest()?.number == 5 { return }
 
-  _ = ring.append(taken)
-  _ = ring.cut_append(u8(each(0..8)), after_writes: 0, cell)
+  expect ring.append(taken) == (5, 1)
+  byte = u8(each(0..8))
+  writes = ring.append_writes(byte)
+  write = each(writes)
+  expect ring.cut_append(byte, write.after_writes, cell)
   ring.restart()
-  list = with Cells = edit ring.chip { ring.log.list_after(ring.store, 4) }
-  expect list == [Numbered { number: 5, reading: [taken; 16] }]
+
+  var expected: List<Numbered> = [Numbered { number: 5, reading: [taken; 16] }]
+  if write == writes.last() and write.changed == cell {
+    expected.push(Numbered { number: 6, reading: [byte; 16] })
+  }
+
+  with Cells = edit ring.chip { expect ring.log.list_after(ring.store, 4) == expected }
 }
 
 fn Ring.plant(edit self, slot: Slot, tombstone: Tombstone) {
@@ -369,13 +409,15 @@ fn Ring.discard(edit self, number: Int) -> Int {
   with Cells = edit @chip { @log.discard_up_to(edit @store, number) }
 }
 
-// The rows that a discard would write, in order.
+// The rows that a discard would write, in order. A record's steps count as one.
 fn Ring.rows_written(self, number: Int) -> List<u32> {
   var trial = copy self
   with Cells = edit trial.chip {
     writes = Cells.write.calls.size
     _ = trial.log.discard_up_to(edit trial.store, number) catch :no_room {}
-    Cells.write.calls[writes..].map(call => call.args.row)
+    var written = Cells.write.calls[writes..].map(call => call.args.row)
+    written.dedup()
+    written
   }
 }
 
@@ -584,9 +626,9 @@ fn Ring.cut_discard(edit self, number: Int, after_writes: Size, cells: Bits) {
 
 test "a discard can be cut at any write, and another finishes the job" {
   var start = Ring.filled(), rng = random.new(each(0..100))
-  for cut in 0..start.rows_written(3).size {
+  for write in start.discard_writes(3) {
     var ring = copy start
-    ring.cut_discard(3, after_writes: cut, random_bits(edit rng))
+    ring.cut_discard(3, write.after_writes, random_bits(edit rng))
     ring.restart()
     listed = ring.list()
     expect listed == [1, 2, 3].filter(number => listed.has(number)) + [4]
@@ -602,10 +644,10 @@ test "a cut in discarding the newest reading never frees its number, nor does a 
   if each(false, true) { _ = start.discard(count - 1) }
   start.freeze(u32(each(0..5)))
 
-  for cut in 0..start.rows_written(count).size {
+  for write in start.discard_writes(count) {
     for cells in [bits.zeros, bits.ones, random_bits(edit rng)] {
       var ring = copy start
-      ring.cut_discard(count, after_writes: cut, cells)
+      ring.cut_discard(count, write.after_writes, cells)
       ring.restart()
 
       var appending = copy ring
@@ -634,7 +676,8 @@ test "once every reading is discarded, no one failing cell frees a number" {
 test "after a cut has left one tombstone, a cell that fails under it does, as under a reading" {
   var ring = Ring.filled()
   _ = ring.discard(3)
-  ring.cut_discard(4, after_writes: 1, Bits { words: [u64.max_value(), 0, 0, 0] })
+  write = ring.discard_writes(4).first_where(made => made.row == 4) else panic("it goes last")
+  ring.cut_discard(4, write.after_writes, bits.ones)
   ring.damage(3)
   ring.restart()
   expect ring.list() == [] and ring.append(4).0 == 4

@@ -137,7 +137,9 @@ pub fn cuts_that_pass(row: Bits, changing: Bits) -> List<Bits> {
   var pointer_sets: List<Bits> = [bits.zeros]
   for cell in pointers_start..256 {
     if pointer_sets.size > 1 << 16 { panic("too many of the pointers' cells change at once") }
-    if changing.has(cell) { pointer_sets.append(pointer_sets.map(set => set.xor(bits.only(cell)))) }
+    if changing.has(cell) {
+      pointer_sets.append(pointer_sets.map(set => set.xor(bits.only(cell))))
+    }
   }
 
   pointer_sets.flat_map(cells => {

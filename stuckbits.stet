@@ -468,13 +468,6 @@ fn Store.overwrite(edit self, row: u32, entry: Entry, before: Bits, earliest: u3
   }
 
   is_retired = rows.is_marked_retired(before)
-
-  // If an earlier write was cut, a cut in this one mustn't finish it. A blank row has nothing to
-  // finish.
-  if not is_retired and not before.is_empty() and codec.decode(before) is none {
-    rows.begin_put(row, before, entry)
-  }
-
   if not is_retired and row >= earliest and rows.put(row, entry) is some(held) {
     return Receipt { row, pointers_spent: codec.pointers_spent(held), rows_retired: 0 }
   }

@@ -18,6 +18,25 @@ fn write_and_read(row: u32, wanted: Bits) -> Bits {
   Cells.read(row)
 }
 
+// What a row was left with, and what it would have been if no cell had been held back.
+data Steered { held: Bits, aim: Bits }
+
+// Brings a row to `wanted` in steps, so that no cut leaves it with an entry other than its own or
+// the goal. It asks each cell once, and holds back any that would complete some other entry.
+fn steer(row: u32, wanted: Bits, goal: Entry?) -> Steered {
+  var held = Cells.read(row), aim = wanted
+  while held != aim {
+    sent = codec.next_step(held, aim, goal)
+    if sent == held { break }
+
+    held = write_and_read(row, sent)
+    wrong = held.xor(sent)
+    aim = aim.without(wrong).union(held.intersection(wrong))
+  }
+
+  Steered { held, aim }
+}
+
 pub spec fn only_touches(row: u32) -> Bool {
   (every Cells.read(target) returned _ { target == row })
     and every Cells.write(target, _) returned _ { target == row }
@@ -71,7 +90,7 @@ pub fn put(row: u32, entry: Entry) -> Bits? {
 
     proof knowing_less_costs_nothing(entry, stuck)
     wanted = try codec.encode(entry, stuck)
-    found = write_and_read(row, wanted)
+    found = write_entry(row, wanted, entry)
     if found == wanted { return found }
 
     // If only cells that we'd allowed for are wrong, they're changing by themselves.
@@ -84,13 +103,13 @@ pub fn put(row: u32, entry: Entry) -> Bits? {
   }
 }
 
-// Writes most of an entry over a row that holds none. The row may be only a cell or two from
-// another entry, and `put` could complete that if it were cut.
-pub fn begin_put(row: u32, held: Bits, entry: Entry) {
-  claim before Cells.write(target, _) { target == row }
-  claim only_touches(row)
+// Writes an entry's row, and returns it with any cells that came out wrong.
+fn write_entry(row: u32, wanted: Bits, entry: Entry) -> Bits {
+  Steered { held, aim } = steer(row, wanted, entry)
 
-  _ = write_and_read(row, codec.step_toward(held, codec.pack(entry)))
+  // Only three pointers at one cell can bar every step to an entry. The row may well hold it, so it
+  // mustn't be retired for that.
+  if aim == wanted and held != wanted { write_and_read(row, wanted) } else { aim }
 }
 
 // Overwrites a row so that it holds no entry. If its working cells can't do that, this returns the
@@ -102,10 +121,10 @@ pub fn erase(row: u32, pattern: Bits) -> Entry? {
   claim if pattern == retired_mark { is_retired(row) }
 
   // One working masked cell is enough.
-  var found = write_and_read(row, pattern), working = bits.zeros
+  var found = steer(row, pattern, none).held, working = bits.zeros
   for cell in 0..bits.cells_per_row {
     if codec.decode(found) is none { return none }
-    flipped = write_and_read(row, found.xor(bits.only(cell)))
+    flipped = steer(row, found.xor(bits.only(cell)), none).held
     working = working.union(flipped.xor(found))
     found = flipped
   }
@@ -117,7 +136,7 @@ pub fn erase(row: u32, pattern: Bits) -> Entry? {
     invariant last Cells.read(row) returned held and held == found
 
     if codec.decode(found) is none { return none }
-    found = write_and_read(row, start.xor(change))
+    found = steer(row, start.xor(change), none).held
   }
 
   codec.decode(found)
@@ -135,7 +154,7 @@ pub fn is_marked_retired(held: Bits) -> Bool {
 }
 
 // A marked row has stuck cells, so a quarter of its mark may be wrong. So may one more cell,
-// which `erase` flips if the worn mark happens to pass for an entry.
+// which is held back if the worn mark would pass for an entry.
 const most_wrong = bits.cells_per_row / 4 + 1
 
 fn shows(mark: Bits, held: Bits) -> Bool { held.xor(mark).count() <= most_wrong }
@@ -143,20 +162,9 @@ fn shows(mark: Bits, held: Bits) -> Bool { held.xor(mark).count() <= most_wrong 
 // The row was last seen with the mark, or it was given the mark and is too worn to show it.
 pub spec fn is_retired(row: u32) -> Bool {
   (last Cells.read(row) returned held and is_marked_retired(held))
-    or any write_and_read(target, wanted) returned found {
-      target == row and wanted == retired_mark and not is_marked_retired(found)
+    or any steer(target, wanted, _) returned left {
+      target == row and wanted == retired_mark and not is_marked_retired(left.held)
     }
-}
-
-// Of the cells that were given the mark's values, too many came out wrong for it ever to show.
-fn rules_out_the_mark(wanted: Bits, found: Bits) -> Bool {
-  found.xor(retired_mark).without(wanted.xor(retired_mark)).count() > most_wrong
-}
-
-pub spec fn refused_the_mark(row: u32) -> Bool {
-  any write_and_read(target, wanted) returned found {
-    target == row and rules_out_the_mark(wanted, found)
-  }
 }
 
 // What's left in a spare that `survey` has tested, so that it isn't worn by a test at each restart.
@@ -170,23 +178,16 @@ pub fn survey(row: u32, may_be_dead: Bool) -> Finding {
   claim only_touches(row)
   claim last Cells.read(row) returned left
     and codec.decode(left) == if result is :holds(entry) { some(entry) } else { none }
-  claim if result == :retired { is_retired(row) or refused_the_mark(row) }
+  claim if result == :retired { is_retired(row) }
 
   held = Cells.read(row)
   if codec.decode(held) is some(entry) { return :holds(entry) }
   if is_marked_retired(held) { return :retired }
   if shows(free_mark, held) or (held.is_empty() and not may_be_dead) { return :free }
 
-  // A nearly frozen row is tested at every restart, and the whole mark could bring back its old
-  // entry for long enough for a cut to keep it. Part of the mark is enough to tell that it's
-  // retired.
-  part = codec.step_toward(held, retired_mark)
-  found = write_and_read(row, part)
-  if rules_out_the_mark(part, found) and codec.decode(found) is none { return :retired }
-
   // A row that can show the mark, and didn't, was never retired. The test also erases a damaged
   // entry, which one more failure could otherwise bring back.
-  is_usable = shows(retired_mark, write_and_read(row, retired_mark))
+  is_usable = shows(retired_mark, steer(row, retired_mark, none).held)
   if erase(row, if is_usable { free_mark } else { retired_mark }) is some(frozen) {
     return :holds(frozen)
   }
@@ -204,7 +205,7 @@ pub fn restore(row: u32, before: Bits, entry: Entry) -> Bool {
 
   claim result or cannot_hold(row, entry)
 
-  write_and_read(row, before) == before or put(row, entry) is not none
+  steer(row, before, entry).held == before or put(row, entry) is not none
 }
 
 // Finds every stuck cell, by turning the whole row over and back. A cell that wears out on the way

@@ -1,6 +1,8 @@
 import random
-import ../helpers { chip_with, random_bits, random_entry, stick_more }
+import ../codec { Record }
+import ../helpers { Recorder, chip_with, count_record, random_bits, random_entry, stick_more }
 import ../plain
+import ../simulated { Chip }
 
 test "reading back does as well as knowing every stuck cell" (seed: Int) {
   var rng = random.new(seed)
@@ -18,30 +20,64 @@ test "reading back does as well as knowing every stuck cell" (seed: Int) {
   }
 }
 
-test "a healthy row takes one write and one read" (entry: Entry)
-    with Cells = chip_with(Stuck.new()) {
-  expect put(0, entry) is not none
-  expect Cells.write.calls.size == 1 and Cells.read.calls.size == 1
+test "a healthy row takes under ten writes, which change no cell twice" (
+  entry: Entry,
+  next: Record,
+) {
+  var recorder = Recorder { chip: Chip.new(1) }
+  before = with Cells = edit recorder { put(0, entry) }
+  recorder = Recorder { chip: recorder.chip }
+  after = with Cells = edit recorder { put(0, Entry { ..entry, record: next }) }
+
+  changes = (before else panic("it's healthy")).xor(after else panic("it's healthy"))
+  expect recorder.count < 10
+  expect recorder.writes.sum(write => write.changed.count()) == changes.count()
 }
 
-// A row whose first cell always takes the wrong value.
-type Contrary { held: Bits = bits.zeros }
+// A row whose first cell takes the wrong value whenever that spoils an entry.
+type Contrary { held: Bits = bits.zeros, spoiled: Int = 0 }
 
 Contrary is Cells {
   fn row_count(self) -> u32 { 1 }
   fn read(self, _row: u32) -> Bits { @held }
-  fn write(edit self, _row: u32, wanted: Bits) { @held = wanted.xor(bits.only(0)) }
+
+  fn write(edit self, _row: u32, wanted: Bits) {
+    @held = wanted
+    if plain.decode(wanted) is not none {
+      @held.flip(0)
+      @spoiled += 1
+    }
+  }
 }
 
 test "a cell that won't stay stuck ends the attempt" (entry: Entry) with Cells = Contrary {} {
   expect put(0, entry) is none
-  expect Cells.write.calls.size == 2
+  expect Cells.spoiled == 2
 }
 
 fn stuck_at(cells: Bits, values: Bits) -> Stuck {
   var stuck = Stuck.new()
   stuck.add(cells, values)
   stuck
+}
+
+// Cells 0, 4, 16 and 20 cancel out in both checks. Every working cell of this row would complete an
+// entry of zeros, so there's no safe way to the other entry that it can hold.
+test "a row that has three pointers at one cell isn't given up for that" {
+  (zeros, entry) =
+    (Entry { slot: 0, record: [0; 22] }, Entry { slot: 0, record: count_record(0x11_0011) })
+  var held = plain.row_for(zeros, bits.zeros), wanted = held.xor(bits.only(0))
+  for pointer, cell in [4, 16, 20] {
+    held.words[3] |= plain.pointer_to(0) << (37 + 9 * pointer)
+    wanted.words[3] |= plain.pointer_to(cell) << (37 + 9 * pointer)
+  }
+
+  expect codec.next_step(held, wanted, entry) == held
+  var chip = chip_with(stuck_at(held.xor(wanted).inverted(), held))
+  with Cells = edit chip {
+    Cells.write(0, held)
+    expect put(0, entry) == wanted
+  }
 }
 
 test "one working cell is enough to erase an entry" {

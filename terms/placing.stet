@@ -53,9 +53,7 @@ spec fn froze(row: u32) -> Bool {
 
 // The row was last seen with an entry, or it's retired.
 spec fn is_spoken_for(row: u32) -> Bool {
-  (last Cells.read(row) returned held and codec.decode(held) is not none)
-    or rows.is_retired(row)
-    or rows.refused_the_mark(row)
+  (last Cells.read(row) returned held and codec.decode(held) is not none) or rows.is_retired(row)
 }
 
 // The row is neither a slot's nor free.

@@ -1,5 +1,4 @@
-// Cuts the power again and again as a log's rows wear out, and checks what each restart finds. The
-// seeds are fixed, since a half-written row is allowed to pass by rare chance.
+// Cuts the power again and again as a log's rows wear out, and checks what each restart finds.
 
 import random { Rng }
 import stuckbits { Record, Store }
@@ -8,7 +7,7 @@ import ../bits { Bits }
 import ../cells { Cells }
 import ../codec
 import ../coding/readings { Place, Tombstone }
-import ../helpers { random_bits, random_reading, random_record }
+import ../helpers { Recorder, random_bits, random_reading, random_record }
 import ../simulated { Chip }
 
 // The log has slots 1 to 3, and the other two have plain records.
@@ -93,7 +92,20 @@ fn Ring.draw_reading(edit self) -> Reading {
   if @rng.chance(0.5) { [0; 16] } else { random_reading(edit @rng) }
 }
 
-fn Ring.draw_cut(edit self) {
+type Call = append(Reading) | discard(Int) | open
+
+// Arranges to cut one of the row writes with which a call would change something.
+fn Ring.draw_cut(edit self, call: Call) {
+  var recorder = Recorder { chip: @chip }, store = copy @store, log = copy @log
+  with Cells = edit recorder {
+    match call {
+      :append(reading) => _ = log.append(edit store, reading) catch :no_room {}
+      :discard(number) => _ = log.discard_up_to(edit store, number) catch :no_room {}
+      :open => _ = Store.open(slot_count)
+    }
+  }
+
+  write = @rng.choice(recorder.writes) else return
   cell = bits.only(@rng.below(256))
   cells = match @rng.below(6) {
     0 => bits.zeros
@@ -103,7 +115,7 @@ fn Ring.draw_cut(edit self) {
     else => random_bits(edit @rng)
   }
 
-  @chip.cut_power(after_writes: @rng.below(1 << @rng.below(5)), cells)
+  @chip.cut_power(write.after_writes, cells)
 }
 
 // Returns the slots that it tried.
@@ -128,7 +140,7 @@ fn Ring.append(edit self, reading: Reading) -> List<Int> {
 fn Ring.restart(edit self) {
   loop {
     @chip.restore_power()
-    if @rng.chance(0.5) { @draw_cut() }
+    if @rng.chance(0.5) { @draw_cut(:open) }
     @store = with Cells = edit @chip { Store.open(slot_count) }
     if @chip.has_power() { break }
   }
@@ -142,7 +154,7 @@ fn Ring.cut_append(edit self, reading: Reading) {
   var whole = copy self
   (before, tried) = (@records(), whole.append(reading))
 
-  @draw_cut()
+  @draw_cut(:append(reading))
   _ = with Cells = edit @chip { @log.append(edit @store, reading) } catch :no_room {}
   @restart()
   @expect_kept(before, tried)
@@ -160,7 +172,7 @@ fn Ring.discard(edit self, number: Int, is_cut: Bool) {
   (before, above) = (@records(), @list(number))
   doomed = @list().filter(found => found.number <= number)
 
-  if is_cut { @draw_cut() }
+  if is_cut { @draw_cut(:discard(number)) }
   count = with Cells = edit @chip {
     some(@log.discard_up_to(edit @store, number)) catch :no_room { none }
   }

@@ -3,6 +3,7 @@
 import stuckbits { Health, Receipt, Record, SlotCount, Store }
 import ../bits { Bits }
 import ../cells { Cells }
+import ../helpers { Recorder, RowWrite }
 import ../simulated { Chip }
 
 pub data Rig { chip: Chip, store: Store }
@@ -44,10 +45,10 @@ pub fn Rig.freeze(edit self, row: u32, cells: Bits = bits.ones) {
   }
 }
 
-// Makes a call, which may be refused, and returns its row writes.
-pub fn Rig.attempt(edit self, call: Call) -> List<(u32, Bits)> {
-  with Cells = edit @chip {
-    earlier = Cells.write.calls.size
+// Makes a call, which may be refused, and returns the row writes that changed something.
+pub fn Rig.attempt(edit self, call: Call) -> List<RowWrite> {
+  var recorder = Recorder { chip: @chip }
+  with Cells = edit recorder {
     match call {
       :write(slot, record) => _ = @store.write(slot, record)
       :inspect(row) => _ = @store.inspect(row)
@@ -56,27 +57,26 @@ pub fn Rig.attempt(edit self, call: Call) -> List<(u32, Bits)> {
     } catch problem {
       expect problem is :no_room | :record_lost
     }
-
-    Cells.write.calls[earlier..].map(made => (made.args.row, made.args.bits))
   }
+
+  @chip = recorder.chip
+  recorder.writes
 }
 
-// What a restart finds once a call is cut. It's none if the call doesn't make that many writes.
-pub fn Rig.after_cut(self, call: Call, after_writes: Size, cells: Bits) -> Rig? {
-  var rig = copy self
-  rig.chip.cut_power(after_writes, cells)
-  _ = rig.attempt(call)
-  if rig.chip.has_power() { return none }
-
-  rig.restart()
-  rig
-}
-
-// The same, for each of the call's row writes and each of these sets of cells.
+// What a restart finds after a call is cut, for each of its row writes and each of these sets.
 pub fn Rig.after_each_cut(self, call: Call, sets: [Bits]) -> List<Rig> {
-  var rigs = List<Rig>(), after_writes = 0
-  loop {
-    for cells in sets { rigs.push(@after_cut(call, after_writes, cells) else return rigs) }
-    after_writes += 1
+  var whole = copy self, rigs = List<Rig>()
+  for write in whole.attempt(call) {
+    for cells in sets {
+      var rig = copy self
+      rig.chip.cut_power(write.after_writes, cells)
+      _ = rig.attempt(call)
+      expect not rig.chip.has_power()
+      rig.restart()
+      rigs.push(rig)
+    }
   }
+
+  expect not rigs.is_empty()
+  rigs
 }

@@ -16,12 +16,10 @@ const row_count = 6
 // What a restart finds after each cut that's worth trying.
 fn after_worst_cuts(start: Rig, call: Call, edit rng: Rng) -> List<Rig> {
   var whole = copy start, chip = copy start.chip, rigs = List<Rig>()
-  for (row, sent) in whole.attempt(call) {
-    held = chip.peek(row)
-    changing = held.xor(sent).without(chip.stuck_cells(row))
-    if changing.is_empty() { continue }
-
-    for cells in plain.cuts_that_pass(held, changing) + [bits.ones, random_bits(edit rng)] {
+  for write in whole.attempt(call) {
+    (row, held) = (write.row, chip.peek(write.row))
+    sent = held.xor(write.changed)
+    for cells in plain.cuts_that_pass(held, write.changed) + [bits.ones, random_bits(edit rng)] {
       var rig = Rig { chip, store: start.store }
       rig.chip.cut_power(after_writes: 0, cells)
       with Cells = edit rig.chip { Cells.write(row, sent) }
