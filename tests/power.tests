@@ -3,7 +3,7 @@
 import random
 import stuckbits { Record }
 import ../bits { Bits }
-import ../helpers { count_record, cut_sets }
+import ../helpers { count_record, cut_sets, first_cells }
 import ../simulated { Chip }
 import ./rig { Rig }
 
@@ -45,5 +45,18 @@ test "a cut move to a spare doesn't take over another slot" {
 
   for rig in start.after_each_cut(:write(3, count_record(595)), cut_sets() + [chosen]) {
     expect_one_of(start, rig, 3, [filled(72), count_record(595)])
+  }
+}
+
+test "a cut move leaves no old copy for a later cut to bring back" {
+  // No other record fits in row 0, but its pointers still work, and can erase this one.
+  var start = Rig.new(Chip.new(8))
+  _ = start.write(0, filled(1))
+  start.freeze(0, first_cells(229))
+
+  for moved in start.after_each_cut(:write(0, filled(2)), [bits.ones]) {
+    for rig in moved.after_each_cut(:write(0, filled(3)), [bits.ones]) {
+      expect_one_of(moved, rig, 0, [moved.records()[0], filled(3), none])
+    }
   }
 }
