@@ -41,6 +41,18 @@ type Life {
   given: List<List<Record>> = List.filled(slot_count, [[0; 22]]),
 }
 
+// A slot's records in the rows that are too frozen to erase, or else in the others.
+fn copies(chip: Chip, slot: Int, are_frozen: Bool) -> List<Record> {
+  var found = List<Record>()
+  for row in u32(0)..row_count {
+    entry = plain.decode(chip.peek(row)) else continue
+    is_frozen = chip.stuck_cells(row).count() >= 253
+    if entry.slot == slot and is_frozen == are_frozen { found.push(entry.record) }
+  }
+
+  found
+}
+
 // The call may damage one slot, and has to leave the others as they were. The life goes on from one
 // of its cuts, or from none.
 fn Life.cut(edit self, call: Call, slot: Int) {
@@ -51,8 +63,13 @@ fn Life.cut(edit self, call: Call, slot: Int) {
       if other != slot {
         expect record == before[other]
       } else if record is some(found) {
-        expect @given[slot].has(found)
+        is_old_copy =
+          @given[slot].has(found) and copies(rig.chip, slot, are_frozen: true).has(found)
+        expect found == before[slot] or call == :write(slot, found) or is_old_copy
       }
+
+      // Any other copy would come back when a later cut damaged this one.
+      expect copies(rig.chip, other, are_frozen: false).all(kept => kept == record)
     }
   }
 
@@ -80,7 +97,8 @@ fn Life.wear(edit self) {
   (row, cell) = (u32(@rng.below(row_count)), @rng.below(256))
   match @rng.below(8) {
     0..=3 => for _ in 0..12 { @rig.chip.freeze(row, @rng.below(256)) }
-    4..=5 => @rig.freeze(row, first_cells(cell))
+    4 => @rig.freeze(row, first_cells(cell))
+    5 => @rig.freeze(row, first_cells(229))  // Only the pointers work.
     6 => @rig.freeze(row, bits.only(cell).inverted())
     else => @rig.chip.stick(row, cell, not @rig.chip.peek(row).has(cell))
   }
@@ -95,12 +113,12 @@ fn live(take chip: Chip, seed: Int) {
   }
 }
 
-test "no cut makes a slot read as a record that it wasn't given, or changes another slot" {
+test "any cut leaves a slot its old record, its new one or damage, and the others theirs" {
   set_time_limit(120s)
-  live(Chip.new(row_count), seed: each(0..30))
+  live(Chip.new(row_count), seed: each(0..100))
 }
 
-test "nor does one as cells wear out in the middle of a call" {
+test "so does one as cells wear out in the middle of a call" {
   set_time_limit(120s)
   seed = each(0..15)
   live(Chip.wearing(row_count, 2, 60, seed), seed)
