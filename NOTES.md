@@ -54,7 +54,8 @@ They hold within two limits:
   may come back.
 - A slot can't move to a spare that comes before one of its frozen copies. So a write can be refused
   while `spares_left` counts a spare that only other slots can use.
-- A slot that moves to an earlier spare gives up its row first, and gets it back if no spare will do.
+- A slot that moves erases its old record first, so a cut in the move can leave it `:damaged`. If the
+  spare is an earlier row, it gives up its own first too. It gets both back if no spare will do.
 - Cells that change by themselves can make a spare pass for a slot's entry. If a restart comes before
   that slot's next write, the slot reads as that entry, and its own row goes out of use. Otherwise the
   write erases it, or if it's frozen, retired or another slot's row, moves past it or is refused.

@@ -505,8 +505,14 @@ fn Store.move(edit self, entry: Entry, earliest: u32) -> Receipt? {
   claim if result is not none { rows.is_retired(home) and @accounts_for_read(home) }
 
   left = @row_of[entry.slot]
+  first = max(earliest, u32(@row_of.size))
+
+  // A cut may come before that row is retired. If it still had the old record, a later cut in the
+  // spare would bring that back. So it's erased first, with as little change as will do.
+  if @is_free[first..].has(true) { _ = rows.erase(left, Cells.read(left)) }
+
   var rows_retired = 0, retirement: Retirement? = none
-  for row in max(earliest, u32(@row_of.size))..@row_count() {
+  for row in first..@row_count() {
     invariant @row_of == old @row_of and @freed_nothing(old self)
     invariant every untried in row..@row_count() { @is_free[untried] == (old @is_free)[untried] }
     invariant (old self).only_touched_spares_and(left)
