@@ -1,8 +1,10 @@
 // Cuts a store's calls at each of their row writes, in cases that have gone wrong.
 
 import random
-import stuckbits { Record }
+import stuckbits { Record, Wear }
+import stuckbits/log { Numbered, ReadingLog }
 import ../bits { Bits }
+import ../cells { Cells }
 import ../helpers { count_record, cut_sets, first_cells }
 import ../simulated { Chip }
 import ./rig { Rig }
@@ -57,6 +59,36 @@ test "a cut move leaves no old copy for a later cut to bring back" {
   for moved in start.after_each_cut(:write(0, filled(2)), [bits.ones]) {
     for rig in moved.after_each_cut(:write(0, filled(3)), [bits.ones]) {
       expect_one_of(moved, rig, 0, [moved.records()[0], filled(3), none])
+    }
+  }
+}
+
+test "a cut inspection leaves the record or damage" {
+  var start = Rig.new(Chip.new(8))
+  _ = start.write(0, filled(72))
+  for rig in start.after_each_cut(:inspect(0), cut_sets()) {
+    expect_one_of(start, rig, 0, [filled(72), none])
+  }
+
+  expect start.inspect(0) == :in_use(0, Wear { stuck_cells: 0, pointers_spent: 0, tolerance: 8 })
+  expect start.records()[0] == filled(72)
+}
+
+test "so it leaves a log's reading or nothing" {
+  var start = Rig.new(Chip.new(8)), reading = [u8(0); 16]
+  reading.store_le32(0, 18_281)
+  with Cells = edit start.chip {
+    var readings = ReadingLog.open(start.store, 1, 4)
+    _ = readings.append(edit start.store, reading)
+  }
+
+  var rigs = start.after_each_cut(:inspect(1), cut_sets())
+  for edit rig in rigs {
+    with Cells = edit rig.chip {
+      var readings = ReadingLog.open(rig.store, 1, 4)
+      list = readings.list_after(rig.store, 0)
+      expect list == [] or list == [Numbered { number: 1, reading }]
+      expect readings.append(edit rig.store, reading).number == list.size + 1
     }
   }
 }
