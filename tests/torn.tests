@@ -53,23 +53,27 @@ fn copies(chip: Chip, slot: Int, are_frozen: Bool) -> List<Record> {
   found
 }
 
-// The call may damage one slot, and has to leave the others as they were. The life goes on from one
-// of its cuts, or from none.
-fn Life.cut(edit self, call: Call, slot: Int) {
-  before = @rig.records()
+// The call may damage these slots, and has to leave the others as they were. The life goes on from
+// one of its cuts, or from none.
+fn Life.cut(edit self, call: Call, slots: [Int]) {
+  var uncut = copy @rig
+  uncut.restart()
+  before = uncut.records()
+
   rigs = after_worst_cuts(@rig, call, edit @rng)
   for rig in rigs {
-    for other, record in rig.records() {
-      if other != slot {
-        expect record == before[other]
+    for slot, record in rig.records() {
+      if not slots.has(slot) {
+        expect record == before[slot]
       } else if record is some(found) {
+        is_new = call == :write(slot, found) or (call == :format and found == [u8(0); 22])
         is_old_copy =
           @given[slot].has(found) and copies(rig.chip, slot, are_frozen: true).has(found)
-        expect found == before[slot] or call == :write(slot, found) or is_old_copy
+        expect found == before[slot] or is_new or is_old_copy
       }
 
       // Any other copy would come back when a later cut damaged this one.
-      expect copies(rig.chip, other, are_frozen: false).all(kept => kept == record)
+      expect copies(rig.chip, slot, are_frozen: false).all(kept => kept == record)
     }
   }
 
@@ -81,6 +85,14 @@ fn Life.cut(edit self, call: Call, slot: Int) {
   }
 }
 
+fn Life.inspect(edit self) {
+  row = u32(@rng.below(row_count))
+  @cut(
+    :inspect(row),
+    if plain.decode(@rig.chip.peek(row)) is some(held) { [held.slot] } else { [] },
+  )
+}
+
 fn Life.write(edit self) {
   record: Record = match @rng.below(3) {
     0 => [u8(@rng.below(256)); 22]
@@ -90,7 +102,7 @@ fn Life.write(edit self) {
 
   slot = @rng.below(slot_count)
   @given[slot].push(record)
-  @cut(:write(slot, record), slot)
+  @cut(:write(slot, record), [slot])
 }
 
 fn Life.wear(edit self) {
@@ -103,13 +115,18 @@ fn Life.wear(edit self) {
     else => @rig.chip.stick(row, cell, not @rig.chip.peek(row).has(cell))
   }
 
-  @rig.restart()
+  @cut(:open, [])
 }
 
 fn live(take chip: Chip, seed: Int) {
   var life = Life { rig: Rig.new(chip, slot_count), rng: random.new(seed) }
   for _ in 0..30 {
-    if life.rng.chance(0.4) { life.wear() } else { life.write() }
+    match life.rng.below(20) {
+      0..=6 => life.wear()
+      7..=9 => life.inspect()
+      10 => life.cut(:format, [0, 1, 2])
+      else => life.write()
+    }
   }
 }
 
