@@ -34,9 +34,10 @@
     frozen to erase.
 13. No discard, refused or cut short, harms a reading above its number or a slot outside the log. After
     a cut, each reading up to its number is whole or gone, and discarding again finishes the job.
-14. No cut in a write makes any slot read as a record that it was never given, whichever cells it
-    changes. The slot reads as its old record, the new one or `:damaged`, and the others keep theirs. A
-    failing cell, or a row that's too frozen to erase, may still bring back an old copy.
+14. No cut in a write or an inspection makes any slot read as a record that it was never given,
+    whichever cells it changes. The slot reads as its old record, the new one or `:damaged`, and the
+    others keep theirs. That holds on worn rows, and while a slot moves to a spare. A failing cell, or a
+    row that's too frozen to erase, may still bring back an old copy.
 
 They hold within two limits:
 - A cut in opening the store may cost a spare, but no record.

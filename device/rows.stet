@@ -213,10 +213,15 @@ pub fn restore(row: u32, before: Bits, entry: Entry) -> Bool {
 pub fn probe(row: u32, held: Bits) -> Stuck {
   claim only_touches(row)
 
-  turned = write_and_read(row, held.inverted())
-  restored = write_and_read(row, held)
+  // A cell that's held back the first time is asked again, once the others have gone back.
+  entry = codec.decode(held)
+  var turned = bits.zeros, restored = held
+  for _ in 0..2 {
+    turned = turned.union(steer(row, held.xor(turned.inverted()), entry).held.xor(held))
+    restored = steer(row, held, entry).held
+  }
 
   var stuck = Stuck.new()
-  stuck.add(turned.xor(restored).inverted(), restored)
+  stuck.add(turned.inverted().union(restored.xor(held)), restored)
   stuck
 }
