@@ -1,15 +1,15 @@
 import random
 import ./bits { Bits }
-import ./helpers { Recorder, RowWrite, random_bits, random_reading }
+import ./helpers { Recorder, RowWrite, cut_sets, random_bits, random_reading }
 import ./simulated { Chip }
 
-// A chip with six slots, whose log is in slots 1 to 4.
+// A chip with six slots, whose log is in slots 1 to 4 unless it's given another count.
 type Ring { chip: Chip, store: Store, log: ReadingLog }
 
-fn Ring.new(row_count: u32 = 8) -> Ring {
+fn Ring.new(row_count: u32 = 8, count: Int = 4) -> Ring {
   var chip = Chip.new(row_count)
   store = with Cells = edit chip { Store.format(6) }
-  log = with Cells = edit chip { ReadingLog.open(store, 1, 4) }
+  log = with Cells = edit chip { ReadingLog.open(store, 1, count) }
   Ring { chip, store, log }
 }
 
@@ -23,7 +23,7 @@ fn Ring.restart(edit self) {
   @chip.restore_power()
   with Cells = edit @chip {
     @store = Store.open(6)
-    @log = ReadingLog.open(@store, 1, 4)
+    @log = ReadingLog.open(@store, 1, @log.count())
   }
 }
 
@@ -56,7 +56,7 @@ fn Ring.has_zeros_around_the_log(self) -> Bool {
   }
 }
 
-fn numbered(number: Number) -> Numbered { Numbered { number, reading: [u8(number); 16] } }
+fn numbered(number: Number) -> Numbered { Numbered { number, reading: [u8.wrap(number); 16] } }
 
 test "a log starts empty, even over another record, and takes a reading of zeros" {
   var ring = Ring.new()
@@ -381,6 +381,38 @@ test "a second cut can't finish a reading whose number has gone to another" {
   }
 
   with Cells = edit ring.chip { expect ring.log.list_after(ring.store, 4) == expected }
+}
+
+fn Ring.append_up_to(edit self, last: Int) {
+  for number in @log.last_number() + 1..=last { _ = @append(u8.wrap(number)) }
+}
+
+fn Ring.expect_no_cut_to_lose_999(self) {
+  for write in @append_writes(7) {
+    for cells in cut_sets() {
+      var ring = copy self
+      expect ring.cut_append(7, write.after_writes, cells)
+      ring.restart()
+      expect ring.append(8).0 >= 1000
+    }
+  }
+}
+
+test "a failing cell and a cut append don't start a short log's numbers again" {
+  var ring = Ring.new(count: 2)
+  ring.append_up_to(1000)
+  ring.damage(2)
+  ring.expect_no_cut_to_lose_999()
+  expect ring.append(u8.wrap(1001)) == (1001, 2) and ring.list() == [999, 1001]
+}
+
+test "nor those of a log that's down to two working slots" {
+  var ring = Ring.filled(6)
+  for row in [u32(1), 2] { ring.freeze(row) }
+  ring.append_up_to(1000)
+  ring.damage(4)
+  ring.expect_no_cut_to_lose_999()
+  expect ring.append(u8.wrap(1001)) == (1001, 4) and ring.list() == [1, 2, 999, 1001]
 }
 
 fn Ring.plant(edit self, slot: Slot, tombstone: Tombstone) {
