@@ -38,8 +38,11 @@
     whichever cells it changes. The slot reads as its old record, the new one or `:damaged`, and the
     others keep theirs. That holds on worn rows, and while a slot moves to a spare. A failing cell, or a
     row that's too frozen to erase, may still bring back an old copy.
+15. No append, even one that's cut, loses the highest number that read back when it began.
 
-They hold within two limits:
+They hold within three limits:
+- If a cell fails under the newest reading after a cut append, and before another succeeds, there may be
+  nothing left to carry on from.
 - A cut in opening the store may cost a spare, but no record.
 - A log's rules hold from one format to the next.
 
@@ -80,8 +83,8 @@ They hold within two limits:
 - Each of a log's calls fails with `:no_such_slot` if the store that it's given lacks any of its slots.
 - A reading belongs to its slot and its run. Copied to another slot, or opened as part of another run,
   it counts as some other record.
-- A Log remembers its newest reading's number and slot. Until a restart it carries on from them, even if
-  that reading no longer reads back.
+- A Log remembers its newest reading's number, and until a restart an append takes the next. If that
+  reading or its tombstone no longer reads back, the append tries the slots that it would after a restart.
 - A slot that an append or a discard was cut in may go back to an older reading, from a row too frozen
   to erase.
 - A discard doesn't change which slot the next append tries first, unless it's cut or refused in the

@@ -1,7 +1,7 @@
 // A log of numbered readings, which goes round a run of a store's slots to spread their wear.
 //
 // Each slot has one reading and its number, or a tombstone with just a number, and nothing else is
-// stored. An append never writes the slot that has the newest, so a power cut can't take that.
+// stored. An append never writes the slot with the highest number, so a power cut can't take that.
 
 pub module
 
@@ -81,32 +81,36 @@ pub fn ReadingLog.open(store: Store, first: Int, count: Int) -> ReadingLog fails
   if count < 2 { fail :too_few_slots }
   if first < 0 or first > store.slot_count() - count { fail :no_such_slot }
 
-  var log = ReadingLog { first, last: first + count - 1, newest: none }
-  if log.head(store) is some(head) { log.newest = Newest { number: head.number, slot: head.slot } }
-
-  log
+  ReadingLog { first, last: first + count - 1, newest: none }.reopened(store)
 }
 
 // Gives a reading the next number, and writes it to the first slot after the newest reading's that
-// will take it. A slot that refuses may lose its old reading.
+// will take it. If that reading no longer reads back, it tries the slots that it would after a
+// restart. A slot that refuses may lose its old reading.
 pub fn ReadingLog.append(edit self, edit store: Store, reading: Reading) -> Appended fails Problem
     uses Cells {
   spec next = (old self).last_number() + 1
   spec fits = old @last < (old store).slot_count()
 
-  // Whatever the cells do, it never writes the row of the newest reading, or of a slot outside the
-  // log.
+  // It goes by its newest reading or tombstone if that reads back, and else by the highest that
+  // does.
+  claim before Store.write(_, _, _) {
+    last ReadingLog.as_found returned start and (old self).may_go_by(start)
+  }
+
+  // Whatever the cells do, it never writes the row that has that, or a slot's outside the log.
   claim before Cells.write(row, _) {
-    every slot: Int {
-      if (old self).is_off_limits(slot) { (old store).row(slot) != row }
+    last ReadingLog.as_found returned start and every slot: Int {
+      if start.is_off_limits(slot) { (old store).row(slot) != row }
     }
   }
 
   // It only makes ordinary writes, of this reading with the next number, to each slot in turn.
-  claim never uses Cells except [Store.write]
+  claim never uses Cells except [Store.read, Store.write]
   claim before Store.write(_, slot, record) {
-    slot == (old self).after_newest(Store.write.calls.size + 1)
-      and not (old self).is_off_limits(slot)
+    last ReadingLog.as_found returned start
+      and slot == start.after_newest(Store.write.calls.size + 1)
+      and not start.is_off_limits(slot)
       and readings.unpack(record, (old self).place(slot)) is some(sent)
       and sent.number == next
       and sent.reading == reading
@@ -129,7 +133,8 @@ pub fn ReadingLog.append(edit self, edit store: Store, reading: Reading) -> Appe
   claim (fails :no_such_slot) == not fits
   claim (fails :out_of_numbers) == (fits and next > 4_294_967_295)
   claim if fails :no_room {
-    Store.write.calls.size == if @newest is none { @count() } else { @count() - 1 }
+    last ReadingLog.as_found returned start
+      and Store.write.calls.size == if start.newest is none { @count() } else { @count() - 1 }
   }
 
   claim if fails and not fails :no_room {
@@ -139,12 +144,13 @@ pub fn ReadingLog.append(edit self, edit store: Store, reading: Reading) -> Appe
   if not @fits(store) { fail :no_such_slot }
   number = Number.of(@last_number() + 1) else fail :out_of_numbers
 
-  for turn in 0..@count() - Int(@newest is not none) {
+  start = @as_found(store)
+  for turn in 0..@count() - Int(start.newest is not none) {
     invariant every slot: Int {
-      if @is_off_limits(slot) { store.row(slot) == (old store).row(slot) }
+      if start.is_off_limits(slot) { store.row(slot) == (old store).row(slot) }
     }
 
-    slot = @slot_at(turn)
+    slot = start.slot_at(turn)
     record = readings.pack(Numbered { number, reading }, @place(slot))
 
     // The slot exists, so this can only be a refusal.
@@ -340,6 +346,22 @@ fn ReadingLog.highest(self, store: Store) -> (Slot, Numbered)? {
   best
 }
 
+// This log, or the one that a restart would give if its newest reading or tombstone is gone.
+fn ReadingLog.as_found(self, store: Store) -> ReadingLog {
+  proved require @fits(store)
+  claim @may_go_by(result)
+
+  newest = @newest else return self
+  if @stamp_in(store, newest.slot)?.number == newest.number { self } else { @reopened(store) }
+}
+
+fn ReadingLog.reopened(self, store: Store) -> ReadingLog {
+  proved require @fits(store)
+
+  head = @head(store) else return ReadingLog { ..self, newest: none }
+  ReadingLog { ..self, newest: Newest { number: head.number, slot: head.slot } }
+}
+
 // What a restart would carry on from.
 fn ReadingLog.head(self, store: Store) -> Stamp? {
   proved require @fits(store)
@@ -351,14 +373,20 @@ fn ReadingLog.head(self, store: Store) -> Stamp? {
     invariant if best is some(found) { found.slot < slot and @last_saw(found) }
     invariant best is not none or every done in @first..slot { @is_cleared(done, max_number) }
 
-    // The slot exists, so this can only be damage.
-    record = store.read(slot) catch _ { continue }
-    stamp = @stamp_of(record, slot) else continue
+    stamp = @stamp_in(store, slot) else continue
     if best is some(other) and not stamp.outranks(other) { continue }
     best = stamp
   }
 
   best
+}
+
+fn ReadingLog.stamp_in(self, store: Store, slot: Slot) -> Stamp? {
+  proved require slot < store.slot_count()
+
+  // The slot exists, so this can only be damage.
+  record = store.read(slot) catch _ { return none }
+  @stamp_of(record, slot)
 }
 
 fn ReadingLog.stamp_of(self, record: Record, slot: Slot) -> Stamp? {

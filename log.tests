@@ -131,7 +131,7 @@ test "damaged readings leave gaps, and their numbers aren't used again before a 
   expect ring.list() == [1, 3]
   ring.damage(3)
   expect ring.list() == [1] and ring.latest() == numbered(1)
-  expect ring.append(4) == (4, 4)
+  expect ring.append(4) == (4, 2) and ring.append(5) == (5, 3)
 }
 
 test "a run needs two slots, and has to be in the store" {
@@ -190,10 +190,13 @@ test "an append takes under ten writes and their reads, however long the log"
     with Cells = Chip.new(500) {
   var store = Store.format(500)
   var log = ReadingLog.open(store, 0, each(2, 500))
+  earlier = each(0, 1)
+  for _ in 0..earlier { _ = log.append(edit store, [0; 16]) }
+
   (reads, writes) = (Cells.read.calls.size, Cells.write.calls.size)
   _ = log.append(edit store, [1; 16])
   steps = Cells.write.calls.size - writes
-  expect steps < 10 and Cells.read.calls.size == reads + steps + 2
+  expect steps < 10 and Cells.read.calls.size == reads + steps + 2 + earlier
 }
 
 test "14 slots in 16 wearing rows take 20,000 readings" {

@@ -66,6 +66,34 @@ spec fn ReadingLog.saw_head(self, head: Stamp?) -> Bool {
   }
 }
 
+spec fn ReadingLog.saw_newest(self, newest: Newest) -> Bool {
+  any stamp: Stamp {
+    stamp.number == newest.number and stamp.slot == newest.slot and @saw_stamp(stamp)
+  }
+}
+
+spec fn ReadingLog.saw_highest(self, highest: Newest?) -> Bool {
+  if highest is some(newest) {
+    any head: Stamp {
+      head.number == newest.number and head.slot == newest.slot and @saw_head(head)
+    }
+  } else {
+    @saw_head(none)
+  }
+}
+
+// The other log has the same slots. It's this one, unless the call didn't find the newest number in
+// its slot. Then it carries on from the highest that the call found in any.
+spec fn ReadingLog.may_go_by(self, other: ReadingLog) -> Bool {
+  other.first == @first
+    and other.last == @last
+    and if @newest is some(newest) and not @saw_newest(newest) {
+      @read_every_slot() and @saw_highest(other.newest)
+    } else {
+      other.newest == @newest
+    }
+}
+
 // The slot is the log's, and had no reading above this number when the call last read it.
 spec fn ReadingLog.has_none_above(self, slot: Int, number: Int) -> Bool {
   @first <= slot <= @last
