@@ -92,3 +92,28 @@ test "so it leaves a log's reading or nothing" {
     }
   }
 }
+
+test "a cut format doesn't retire the spare that a slot needs" {
+  var start = Rig.new(Chip.new(7))
+  start.chip.stick(6, 0, true)
+  _ = start.write(0, filled(1))
+  start.freeze(0)
+  expect start.write(0, filled(2)).row == 6
+
+  var rigs = start.after_each_cut(:format, cut_sets())
+  for edit rig in rigs {
+    rig.format()
+    expect rig.records()[0] == filled(0) and rig.write(0, filled(3)).row == 6
+  }
+}
+
+test "nor does a cut inspection of a spare" {
+  var chip = Chip.new(7)
+  chip.stick(6, 0, true)
+
+  var rigs = Rig.new(chip).after_each_cut(:inspect(6), cut_sets())
+  for edit rig in rigs {
+    with Cells = edit rig.chip { expect rig.store.spares_left() == 1 }
+    expect rig.inspect(6) == :spare(Wear { stuck_cells: 1, pointers_spent: 0, tolerance: 7 })
+  }
+}
