@@ -39,6 +39,8 @@
     others keep theirs. That holds on worn rows, and while a slot moves to a spare. A failing cell, or a
     row that's too frozen to erase, may still bring back an old copy.
 15. No append, even one that's cut, loses the highest number that read back when it began.
+16. A good row isn't retired because a format or an inspection was cut. That's any row with eight stuck
+    cells or fewer, unless the cut's cells, or the row's record, are chosen to imitate a retired row.
 
 They hold within three limits:
 - If a cell fails under the newest reading after a cut append, and before another succeeds, there may be

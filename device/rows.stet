@@ -185,9 +185,10 @@ pub fn survey(row: u32, may_be_dead: Bool) -> Finding {
   if is_marked_retired(held) { return :retired }
   if shows(free_mark, held) or (held.is_empty() and not may_be_dead) { return :free }
 
-  // A row that can show the mark, and didn't, was never retired. The test also erases a damaged
+  // A row that could show the mark, and didn't, was never retired. The test also erases a damaged
   // entry, which one more failure could otherwise bring back.
-  is_usable = shows(retired_mark, steer(row, retired_mark, none).held)
+  unlike = held.xor(retired_mark)
+  is_usable = unlike.without(turn_over(row, unlike, none)).count() <= most_wrong
   if erase(row, if is_usable { free_mark } else { retired_mark }) is some(frozen) {
     return :holds(frozen)
   }
@@ -208,20 +209,43 @@ pub fn restore(row: u32, before: Bits, entry: Entry) -> Bool {
   steer(row, before, entry).held == before or put(row, entry) is not none
 }
 
-// Finds every stuck cell, by turning the whole row over and back. A cell that wears out on the way
+// Finds every stuck cell, by turning each one over and back. A cell that wears out on the way
 // over leaves the row changed. One that wears out on the way back can't be seen yet.
 pub fn probe(row: u32, held: Bits) -> Stuck {
   claim only_touches(row)
 
-  // A cell that's held back the first time is asked again, once the others have gone back.
+  // The cells that are like the retired mark go over first and come back last, so that the row is
+  // never more like it than it was. One that's held back the first time is asked again.
   entry = codec.decode(held)
-  var turned = bits.zeros, restored = held
+  var turned = steer(row, free_mark, entry).held.xor(held)
   for _ in 0..2 {
-    turned = turned.union(steer(row, held.xor(turned.inverted()), entry).held.xor(held))
-    restored = steer(row, held, entry).held
+    turned = turned.union(turn_over(row, turned.inverted(), entry))
   }
+
+  restored = steer(row, held, entry).held
 
   var stuck = Stuck.new()
   stuck.add(turned.inverted().union(restored.xor(held)), restored)
   stuck
+}
+
+// Turns these cells over and back, and returns those that turned. A cut mustn't leave a good row
+// showing the retired mark, so each batch only goes halfway to that.
+fn turn_over(row: u32, cells: Bits, goal: Entry?) -> Bits {
+  claim only_touches(row)
+
+  var untried = cells, turned = bits.zeros, held = Cells.read(row)
+  while not untried.is_empty() {
+    var batch = bits.zeros
+    for _ in 0..max((held.xor(retired_mark).count() - most_wrong) / 2, 1) {
+      cell = untried.first() else break
+      untried.flip(cell)
+      batch.flip(cell)
+    }
+
+    turned = turned.union(steer(row, held.xor(batch), goal).held.xor(held))
+    held = steer(row, held, goal).held
+  }
+
+  turned
 }

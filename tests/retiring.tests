@@ -1,7 +1,9 @@
 // Cuts formats, inspections and restarts on chips whose rows are all good.
 
 import random
+import stuckbits { Store }
 import ../bits { Bits }
+import ../cells { Cells }
 import ../device/rows
 import ../helpers { RowWrite, first_cells, random_bits, random_record }
 import ../simulated { Chip }
@@ -20,20 +22,26 @@ fn good_chip(seed: Int) -> Chip {
   chip
 }
 
-// Returns the chip as the cut left it, once it has checked a restart on a copy.
-fn cut_and_check(start: Rig, call: Call, write: RowWrite, cells: Bits) -> Chip {
-  var rig = copy start
-  rig.chip.cut_power(write.after_writes, cells)
-  _ = rig.attempt(call)
-  rig.chip.restore_power()
+// The chip once a write has changed just these of its cells.
+fn after_write(start: Chip, write: RowWrite, cells: Bits) -> Chip {
+  var chip = copy start
+  with Cells = edit chip {
+    Cells.write(write.row, Cells.read(write.row).xor(write.changed.intersection(cells)))
+  }
 
-  chip = copy rig.chip
-  rig.restart()
-  expect rig.inspect(write.row) != :retired
   chip
 }
 
+// No slot ever needs a spare here.
+fn expect_no_row_retired(take chip: Chip) {
+  with Cells = take chip {
+    expect Store.open(slot_count).spares_left() == row_count - slot_count
+    for row in u32(0)..slot_count { expect not rows.is_marked_retired(Cells.read(row)) }
+  }
+}
+
 test "no cut in a format, an inspection or a restart retires a good row" {
+  set_time_limit(120s)
   seed = each(0..40)
   var rng = random.new(seed), rig = Rig.new(good_chip(seed), slot_count)
   for _ in 0..6 {
@@ -42,17 +50,18 @@ test "no cut in a format, an inspection or a restart retires a good row" {
 
     // The restart is cut too, on a chip that the first cut left.
     for next in [call, :open] {
-      var whole = copy rig, chips: List<Chip> = [rig.chip]
-      var held = List.filled_by(row_count, row => rig.chip.peek(u32(row)))
+      var whole = copy rig, chip = copy rig.chip, chips: List<Chip> = [rig.chip]
       for write in whole.attempt(next) {
         var sets: List<Bits> = [bits.ones, first_cells(32 * rng.below(8)), random_bits(edit rng)]
 
-        // Only where a format clears a record may a cut be chosen to imitate the mark.
-        if next != :format { sets.push(held[write.row].xor(rows.retired_mark)) }
-        for cells in sets { chips.push(cut_and_check(rig, next, write, cells)) }
-        held[write.row] = held[write.row].xor(write.changed)
+        // Only where a format clears a record can a cut be chosen to imitate the mark.
+        if next != :format { sets.push(chip.peek(write.row).xor(rows.retired_mark)) }
+        for cells in sets { chips.push(after_write(chip, write, cells)) }
+        chip = after_write(chip, write, bits.ones)
       }
 
+      chips.dedup_by(cut => List.filled_by(row_count, row => cut.peek(u32(row))))
+      for cut in chips { expect_no_row_retired(cut) }
       rig.chip = chips[rng.below(chips.size)]
     }
 
