@@ -127,27 +127,41 @@ pub proof fn three_changes_give_no_other_entry(row: Bits, changed: Bits) {
 pub spec fn is_safe_step(held: Bits, sent: Bits, goal: Entry?) -> Bool {
   opaque
   every changed: Bits {
-    is_harmless(held, held.xor(held.xor(sent).intersection(changed)), goal)
+    left = decode(held.xor(held.xor(sent).intersection(changed)))
+    left is none or left == goal or left == decode(held)
   }
 }
 
-fn is_harmless(held: Bits, left: Bits, goal: Entry?) -> Bool {
-  entry = decode(left)
-  entry is none or entry == goal or entry == decode(held)
+// Each cell that's left to change would, by itself, complete an entry other than the goal.
+pub spec fn is_barred(held: Bits, wanted: Bits, goal: Entry?) -> Bool {
+  opaque
+  every cell in 0..bits.cells_per_row {
+    if held.xor(wanted).holds(cell) { completes_another(held, cell, goal) }
+  }
+}
+
+spec fn completes_another(held: Bits, cell: Cell, goal: Entry?) -> Bool {
+  opaque
+  left = decode(held.xor(bits.single(cell)))
+  left is not none and left != goal and left != decode(held)
 }
 
 // What to write next, to bring a row nearer to `wanted` in a way that's safe to cut. It's `held` if
-// every cell that's left to change would complete an entry other than the goal.
+// the way is barred.
 pub fn next_step(held: Bits, wanted: Bits, goal: Entry?) -> Bits {
   claim is_safe_step(held, result, goal)
+  claim held.xor(result).is_within(held.xor(wanted))
+  claim if result == held { is_barred(held, wanted, goal) }
 
   // A pointer goes in and out of use as its cells change. So those go first, while the other cells
   // still keep the row away from any entry.
   changes = held.xor(wanted)
+  proof staying_is_safe(held, changes, goal)
   if change_one(held, changes.without(masks.masked_cells), goal) is some(next) { return next }
 
   // Any number of cells can change at once, so long as one bit of the checks stays wrong.
   many = changes.without(flaw(held))
+  proof changing_many_cells(held, changes, goal)
   if not many.is_empty() { return held.xor(many) }
 
   change_one(held, changes, goal) else held
@@ -155,11 +169,30 @@ pub fn next_step(held: Bits, wanted: Bits, goal: Entry?) -> Bits {
 
 // The row with the first of these cells changed that does no harm.
 fn change_one(held: Bits, cells: Bits, goal: Entry?) -> Bits? {
+  claim if result is some(next) {
+    is_safe_step(held, next, goal) and next != held and held.xor(next).is_within(cells)
+  } else {
+    every cell in 0..bits.cells_per_row {
+      if cells.holds(cell) { completes_another(held, cell, goal) }
+    }
+  }
+
   var untried = cells
   loop {
+    invariant untried.is_within(cells)
+    invariant every cell in 0..bits.cells_per_row {
+      if cells.holds(cell) { untried.holds(cell) or completes_another(held, cell, goal) }
+    }
+
+    decreases untried.count()
+
+    proof bits.taking_the_first(untried)
+    proof bits.the_first_is_within(untried, cells)
     cell = try untried.first()
     next = held.xor(bits.only(cell))
-    if is_harmless(held, next, goal) { return next }
+    entry = decode(next)
+    proof changing_one_cell(held, cell, goal)
+    if entry is none or entry == goal or entry == decode(held) { return next }
     untried.flip(cell)
   }
 }
@@ -171,7 +204,10 @@ fn flaw(row: Bits) -> Bits {
     if decode(row) is none { decode(row.xor(changes.without(result))) is none }
   }
 
+  claim if decode(row) is not none { result == bits.ones }
+
   failing = syndrome(row.xor(pointers.flips(row)).intersection(masks.masked_cells)) ^ check_total
+  proof an_entry_has_no_flaw(row)
   if failing == 0 { return bits.ones }
 
   bit = failing.trailing_zeros()

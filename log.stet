@@ -81,7 +81,8 @@ pub fn ReadingLog.open(store: Store, first: Int, count: Int) -> ReadingLog fails
   if count < 2 { fail :too_few_slots }
   if first < 0 or first > store.slot_count() - count { fail :no_such_slot }
 
-  ReadingLog { first, last: first + count - 1, newest: none }.reopened(store)
+  log = ReadingLog { first, last: first + count - 1, newest: none }
+  log.carrying_on_from(log.head(store))
 }
 
 // Gives a reading the next number, and writes it to the first slot after the newest reading's that
@@ -352,14 +353,15 @@ fn ReadingLog.as_found(self, store: Store) -> ReadingLog {
   claim @may_go_by(result)
 
   newest = @newest else return self
-  if @stamp_in(store, newest.slot)?.number == newest.number { self } else { @reopened(store) }
+  if @stamp_in(store, newest.slot)?.number == newest.number { return self }
+  @carrying_on_from(@head(store))
 }
 
-fn ReadingLog.reopened(self, store: Store) -> ReadingLog {
-  proved require @fits(store)
+fn ReadingLog.carrying_on_from(self, head: Stamp?) -> ReadingLog {
+  proved require head is none or (head is some(found) and @first <= found.slot <= @last)
 
-  head = @head(store) else return ReadingLog { ..self, newest: none }
-  ReadingLog { ..self, newest: Newest { number: head.number, slot: head.slot } }
+  stamp = head else return ReadingLog { ..self, newest: none }
+  ReadingLog { ..self, newest: Newest { number: stamp.number, slot: stamp.slot } }
 }
 
 // What a restart would carry on from.

@@ -10,6 +10,7 @@ import ../coding/pointers { pointer_count }
 // Writes a row, and returns what it really holds.
 fn write_and_read(row: u32, wanted: Bits) -> Bits {
   claim Cells.write(row, wanted) called and Cells.write.calls.size == 1
+  claim only_touches(row)
   claim after Cells.write(_, _) returned _ {
     last Cells.read(row) returned found and found == result
   }
@@ -18,23 +19,54 @@ fn write_and_read(row: u32, wanted: Bits) -> Bits {
   Cells.read(row)
 }
 
+// No cut can make this write leave an entry other than the goal, or the one last read from the row.
+pub spec fn is_safe(row: u32, sent: Bits, goal: Entry?) -> Bool {
+  last Cells.read(row) returned held and codec.is_safe_step(held, sent, goal)
+}
+
+// It's that, or it writes the goal itself to a row in which no cell is safe to change.
+pub spec fn is_safe_or_forced(row: u32, sent: Bits, goal: Entry?) -> Bool {
+  last Cells.read(row) returned held
+    and (codec.is_safe_step(held, sent, goal)
+      or (goal is not none and codec.decode(sent) == goal and codec.is_barred(held, sent, goal)))
+}
+
 // What a row was left with, and what it would have been if no cell had been held back.
 data Steered { held: Bits, aim: Bits }
 
 // Brings a row to `wanted` in steps, so that no cut leaves it with an entry other than its own or
 // the goal. It asks each cell once, and holds back any that would complete some other entry.
 fn steer(row: u32, wanted: Bits, goal: Entry?) -> Steered {
+  claim before Cells.write(target, sent) { target == row and is_safe(row, sent, goal) }
+  claim only_touches(row)
+  claim last Cells.read(row) returned found and found == result.held
+  claim result.held == result.aim or codec.is_barred(result.held, result.aim, goal)
+  claim differs_where_stuck(result.aim, wanted, row)
+  claim terminates
+
   var held = Cells.read(row), aim = wanted
   while held != aim {
+    invariant only_touches(row)
+    invariant last Cells.read(row) returned found and found == held
+    invariant differs_where_stuck(aim, wanted, row)
+    decreases held.xor(aim).weight()
+
     sent = codec.next_step(held, aim, goal)
     if sent == held { break }
 
-    held = write_and_read(row, sent)
-    wrong = held.xor(sent)
-    aim = aim.without(wrong).union(held.intersection(wrong))
+    found = write_and_read(row, sent)
+    proof giving_in(wanted, aim, held, sent, found)
+    aim = given_in(aim, sent, found)
+    held = found
   }
 
   Steered { held, aim }
+}
+
+// The aim, but with each cell that came out wrong left as it was found.
+fn given_in(aim: Bits, sent: Bits, found: Bits) -> Bits {
+  wrong = found.xor(sent)
+  aim.without(wrong).union(found.intersection(wrong))
 }
 
 pub spec fn only_touches(row: u32) -> Bool {
@@ -46,6 +78,12 @@ pub spec fn only_touches(row: u32) -> Bool {
 pub spec fn explains(truth: Stuck, row: u32) -> Bool {
   every write_and_read(target, wanted) returned found {
     target != row or is_explained(truth, wanted, found)
+  }
+}
+
+spec fn differs_where_stuck(found: Bits, wanted: Bits, row: u32) -> Bool {
+  every truth: Stuck {
+    if explains(truth, row) { is_explained(truth, wanted, found) }
   }
 }
 
@@ -66,7 +104,7 @@ pub spec fn cannot_hold(row: u32, entry: Entry) -> Bool { needs(pointer_count + 
 // that never does needs no attention. What no mask fits for some cells, none fits for all of them,
 // so knowing only some never wastes a pointer or a row.
 pub fn put(row: u32, entry: Entry) -> Bits? {
-  claim before Cells.write(target, _) { target == row }
+  claim before Cells.write(target, sent) { target == row and is_safe_or_forced(row, sent, entry) }
   claim only_touches(row)
   claim if result is some(held) { last Cells.read(row) returned found and found == held }
   claim if result is some(held) { codec.decode(held) == entry }
@@ -105,6 +143,12 @@ pub fn put(row: u32, entry: Entry) -> Bits? {
 
 // Writes an entry's row, and returns it with any cells that came out wrong.
 fn write_entry(row: u32, wanted: Bits, entry: Entry) -> Bits {
+  proved require codec.decode(wanted) == entry
+  claim before Cells.write(target, sent) { target == row and is_safe_or_forced(row, sent, entry) }
+  claim only_touches(row)
+  claim if result == wanted { last Cells.read(row) returned held and held == wanted }
+  claim differs_where_stuck(result, wanted, row)
+
   Steered { held, aim } = steer(row, wanted, entry)
 
   // Only three pointers at one cell can bar every step to an entry. The row may well hold it, so it
@@ -115,7 +159,7 @@ fn write_entry(row: u32, wanted: Bits, entry: Entry) -> Bits {
 // Overwrites a row so that it holds no entry. If its working cells can't do that, this returns the
 // entry that's frozen there.
 pub fn erase(row: u32, pattern: Bits) -> Entry? {
-  claim before Cells.write(target, _) { target == row }
+  claim before Cells.write(target, sent) { target == row and is_safe(row, sent, none) }
   claim only_touches(row)
   claim last Cells.read(row) returned held and codec.decode(held) == result
   claim if pattern == retired_mark { is_retired(row) }
@@ -175,6 +219,7 @@ pub type Finding = holds(Entry) | free | retired
 // Works out what has become of a spare. If it `may_be_dead`, even a blank one is tested, since a
 // retired row whose cells are all stuck at 0 looks the same.
 pub fn survey(row: u32, may_be_dead: Bool) -> Finding {
+  claim before Cells.write(target, sent) { target == row and is_safe(row, sent, none) }
   claim only_touches(row)
   claim last Cells.read(row) returned left
     and codec.decode(left) == if result is :holds(entry) { some(entry) } else { none }
@@ -199,6 +244,7 @@ pub fn survey(row: u32, may_be_dead: Bool) -> Finding {
 // Undoes a failed `put`, and returns whether the row holds its old entry again. That can only go
 // wrong if a cell has failed since the row held `before`.
 pub fn restore(row: u32, before: Bits, entry: Entry) -> Bool {
+  claim before Cells.write(target, sent) { target == row and is_safe_or_forced(row, sent, entry) }
   claim only_touches(row)
   claim if result and codec.decode(before) == entry {
     last Cells.read(row) returned held and codec.decode(held) == entry
@@ -212,6 +258,10 @@ pub fn restore(row: u32, before: Bits, entry: Entry) -> Bool {
 // Finds every stuck cell, by turning each one over and back. A cell that wears out on the way
 // over leaves the row changed. One that wears out on the way back can't be seen yet.
 pub fn probe(row: u32, held: Bits) -> Stuck {
+  claim before Cells.write(target, sent) {
+    target == row and is_safe(row, sent, codec.decode(held))
+  }
+
   claim only_touches(row)
 
   // The cells that are like the retired mark go over first and come back last, so that the row is
@@ -232,6 +282,7 @@ pub fn probe(row: u32, held: Bits) -> Stuck {
 // Turns these cells over and back, and returns those that turned. A cut mustn't leave a good row
 // showing the retired mark, so each batch only goes halfway to that.
 fn turn_over(row: u32, cells: Bits, goal: Entry?) -> Bits {
+  claim before Cells.write(target, sent) { target == row and is_safe(row, sent, goal) }
   claim only_touches(row)
 
   var untried = cells, turned = bits.zeros, held = Cells.read(row)

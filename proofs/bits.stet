@@ -56,3 +56,38 @@ pub proof fn taking_the_first(set: Bits) {
 
   if set.first() is some(first) { flipping_counts(set, first) } else { prove set == zeros }
 }
+
+// Every cell of one set is in the other.
+pub spec fn Bits.is_within(self, other: Bits) -> Bool {
+  opaque
+  @without(other) == zeros
+}
+
+// A number that gets smaller whenever a set loses a cell.
+pub spec fn Bits.weight(self) -> Int { @words[0] + @words[1] + @words[2] + @words[3] }
+
+pub proof fn the_first_is_within(set: Bits, other: Bits) {
+  require set.is_within(other)
+  claim if set.first() is some(cell) {
+    single(cell).is_within(other) and set.rest().is_within(other)
+  }
+
+  if set.first() is some(cell) {
+    a_cell_is_within(set, cell)
+    within_in_turn(single(cell), set, other)
+    within_in_turn(set.rest(), set, other)
+  }
+}
+
+proof fn a_cell_is_within(set: Bits, cell: Cell) {
+  require set.holds(cell)
+  claim single(cell).is_within(set) and set.xor(single(cell)).is_within(set)
+}
+
+proof fn within_in_turn(inner: Bits, middle: Bits, outer: Bits) {
+  require inner.is_within(middle), middle.is_within(outer)
+  claim inner.is_within(outer)
+
+  unfold inner.is_within(middle)
+  unfold middle.is_within(outer)
+}

@@ -80,3 +80,60 @@ proof fn cuts_keep_the_flaw(held: Bits, changes: Bits, kept: Bits) {
 proof fn narrowing_commutes(set: Bits, kept: Bits, changed: Bits) {
   claim set.without(kept).intersection(changed) == set.intersection(changed).without(kept)
 }
+
+proof fn one_cell_changes_or_not(held: Bits, cell: Cell) {
+  spec next = held.xor(bits.single(cell))
+
+  claim every changed: Bits {
+    left = held.xor(held.xor(next).intersection(changed))
+    left == held or left == next
+  }
+}
+
+proof fn an_entry_has_no_flaw(row: Bits) {
+  claim if decode(row) is not none {
+    syndrome(masks.covered(row.xor(pointers.flips(row)))) == check_total
+  }
+
+  repairing(row, pointers.addressed(row))
+  unfold pointers.repaired(row)
+  decoding_checks_the_syndrome(row)
+}
+
+proof fn changing_one_cell(held: Bits, cell: Cell, goal: Entry?) {
+  spec next = held.xor(bits.single(cell))
+
+  claim bits.only(cell) == bits.single(cell)
+    and held.xor(next) == bits.single(cell)
+    and next != held
+  claim if decode(next) is none or decode(next) == goal or decode(next) == decode(held) {
+    is_safe_step(held, next, goal)
+  } else {
+    completes_another(held, cell, goal)
+  }
+
+  one_cell_changes_or_not(held, cell)
+}
+
+proof fn changing_many_cells(held: Bits, changes: Bits, goal: Entry?) {
+  spec many = changes.without(flaw(held))
+
+  claim if not many.is_empty() {
+    is_safe_step(held, held.xor(many), goal)
+      and held.xor(held.xor(many)).is_within(changes)
+      and held.xor(many) != held
+  }
+
+  cuts_keep_the_flaw(held, changes, flaw(held))
+  xors_undo(held, many, many)
+  prove many.is_within(changes)
+}
+
+proof fn staying_is_safe(held: Bits, changes: Bits, goal: Entry?) {
+  claim is_safe_step(held, held, goal) and held.xor(held).is_within(changes)
+  claim every some_cells: Bits {
+    if some_cells.is_within(changes.without(masks.masked_cells)) { some_cells.is_within(changes) }
+  }
+
+  prove every changed: Bits { held.xor(held.xor(held).intersection(changed)) == held }
+}

@@ -66,31 +66,32 @@ spec fn ReadingLog.saw_head(self, head: Stamp?) -> Bool {
   }
 }
 
-spec fn ReadingLog.saw_newest(self, newest: Newest) -> Bool {
-  any stamp: Stamp {
-    stamp.number == newest.number and stamp.slot == newest.slot and @saw_stamp(stamp)
-  }
-}
-
-spec fn ReadingLog.saw_highest(self, highest: Newest?) -> Bool {
-  if highest is some(newest) {
-    any head: Stamp {
-      head.number == newest.number and head.slot == newest.slot and @saw_head(head)
-    }
-  } else {
-    @saw_head(none)
-  }
-}
-
-// The other log has the same slots. It's this one, unless the call didn't find the newest number in
-// its slot. Then it carries on from the highest that the call found in any.
+// The other log has the same slots. It's this one, if that's empty or the call found its newest
+// number in its slot. Otherwise it carries on from `head`, as a restart would.
 spec fn ReadingLog.may_go_by(self, other: ReadingLog) -> Bool {
   other.first == @first
     and other.last == @last
-    and if @newest is some(newest) and not @saw_newest(newest) {
-      @read_every_slot() and @saw_highest(other.newest)
+    and if @newest is some(newest) {
+      (@saw_newest(newest) and other.newest == @newest)
+        or (@missed_newest(newest)
+          and @read_every_slot()
+          and last ReadingLog.head returned head
+          and other.newest?.slot == head?.slot)
     } else {
-      other.newest == @newest
+      other.newest is none
+    }
+}
+
+spec fn ReadingLog.saw_newest(self, newest: Newest) -> Bool {
+  any Store.read(_, source) returned record {
+    source == newest.slot and @stamp_of(record, newest.slot)?.number == newest.number
+  }
+}
+
+spec fn ReadingLog.missed_newest(self, newest: Newest) -> Bool {
+  Store.read(_, newest.slot) failed _
+    or any Store.read(_, source) returned record {
+      source == newest.slot and @stamp_of(record, newest.slot)?.number != newest.number
     }
 }
 
