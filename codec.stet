@@ -179,7 +179,6 @@ fn change_one(held: Bits, cells: Bits, goal: Entry?) -> Bits? {
 
   var untried = cells
   loop {
-    invariant untried.is_within(cells)
     invariant every cell in 0..bits.cells_per_row {
       if cells.holds(cell) { untried.holds(cell) or completes_another(held, cell, goal) }
     }

@@ -118,7 +118,6 @@ pub fn put(row: u32, entry: Entry) -> Bits? {
 
   var stuck = Stuck.new()
   loop {
-    invariant only_touches(row)
     invariant every truth: Stuck {
       if explains(truth, row) { is_part_of(stuck, truth) }
     }

@@ -66,6 +66,13 @@ pub spec fn Bits.is_within(self, other: Bits) -> Bool {
 // A number that gets smaller whenever a set loses a cell.
 pub spec fn Bits.weight(self) -> Int { @words[0] + @words[1] + @words[2] + @words[3] }
 
+pub proof fn a_difference_has_weight(a: Bits, b: Bits) {
+  require a != b
+  claim a.xor(b).weight() > 0
+
+  prove every at in 0..4 { a.words[at] == b.words[at] or a.xor(b).words[at] > 0 }
+}
+
 pub proof fn the_first_is_within(set: Bits, other: Bits) {
   require set.is_within(other)
   claim if set.first() is some(cell) {
@@ -75,7 +82,6 @@ pub proof fn the_first_is_within(set: Bits, other: Bits) {
   if set.first() is some(cell) {
     a_cell_is_within(set, cell)
     within_in_turn(single(cell), set, other)
-    within_in_turn(set.rest(), set, other)
   }
 }
 
@@ -87,7 +93,4 @@ proof fn a_cell_is_within(set: Bits, cell: Cell) {
 proof fn within_in_turn(inner: Bits, middle: Bits, outer: Bits) {
   require inner.is_within(middle), middle.is_within(outer)
   claim inner.is_within(outer)
-
-  unfold inner.is_within(middle)
-  unfold middle.is_within(outer)
 }

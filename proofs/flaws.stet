@@ -96,7 +96,6 @@ proof fn an_entry_has_no_flaw(row: Bits) {
   }
 
   repairing(row, pointers.addressed(row))
-  unfold pointers.repaired(row)
   decoding_checks_the_syndrome(row)
 }
 

@@ -112,45 +112,14 @@ proof fn giving_in(wanted: Bits, aim: Bits, held: Bits, sent: Bits, found: Bits)
       is_explained(truth, wanted, next)
     }
   } by {
-    unfold is_explained(truth, wanted, aim)
-    unfold is_explained(truth, sent, found)
     prove every at in 0..4 {
       next.xor(wanted).without(truth.conflicts(wanted)).words[at] == 0
-    } by {
-      a_word_gives_in(
-        wanted.words[at],
-        aim.words[at],
-        sent.words[at],
-        found.words[at],
-        truth.cells.words[at],
-        truth.values.words[at],
-      )
     }
   }
 
-  unfold held.xor(sent).is_within(held.xor(aim))
   prove every at in 0..4 {
     found.xor(next).words[at] + held.xor(sent).words[at] <= held.xor(aim).words[at]
-  } by {
-    a_word_comes_nearer(aim.words[at], held.words[at], sent.words[at], found.words[at])
   }
 
-  prove held.xor(sent).weight() > 0
-}
-
-proof fn a_word_comes_nearer(aim: u64, held: u64, sent: u64, found: u64) {
-  spec next = (aim & ~(found ^ sent)) | (found & (found ^ sent))
-
-  require (held ^ sent) & ~(held ^ aim) == 0
-
-  claim (found ^ next) + (held ^ sent) <= held ^ aim by bits
-}
-
-proof fn a_word_gives_in(wanted: u64, aim: u64, sent: u64, found: u64, cells: u64, values: u64) {
-  spec next = (aim & ~(found ^ sent)) | (found & (found ^ sent))
-
-  require (aim ^ wanted) & ~((wanted ^ values) & cells) == 0
-  require (found ^ sent) & ~((sent ^ values) & cells) == 0
-
-  claim (next ^ wanted) & ~((wanted ^ values) & cells) == 0 by bits
+  bits.a_difference_has_weight(held, sent)
 }
