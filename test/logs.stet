@@ -1,5 +1,5 @@
 // Times the shortest and the longest log, and counts the cut writes that pass for readings. It
-// panics if a list is wrong, or if one cut in a million passes.
+// panics if a list is wrong, or if any cut passes.
 
 import random { Rng }
 import stuckbits { SlotCount, Store }
@@ -78,7 +78,12 @@ fn count_false_readings(call: Call, cut: Cut, cuts: Int) -> Int {
   var readings = with Cells = edit chip { ReadingLog.open(store, 0, 2) }
   for number in 1..=cuts {
     var torn = copy chip, running = copy store, interrupted = copy readings
-    torn.cut_power(after_writes: 0, cut.draw(edit rng))
+
+    // A record takes up to nine row writes, and a discard writes two.
+    torn.cut_power(
+      after_writes: rng.below(if call == :append { 9 } else { 18 }),
+      cut.draw(edit rng),
+    )
     with Cells = edit torn {
       match call {
         :append => _ = interrupted.append(edit running, step_count(number / 7)) catch :no_room {}
@@ -103,7 +108,7 @@ fn count_false_readings(call: Call, cut: Cut, cuts: Int) -> Int {
 pub fn check_odds(call: Call, cuts_of_each_kind: Int) {
   var passed = 0
   for cut in Cut.all { passed += count_false_readings(call, cut, cuts_of_each_kind) }
-  if passed * 1_000_000 >= cuts_of_each_kind * Cut.all.size { panic("too many cuts passed") }
+  if passed > 0 { panic("a cut passed for a reading") }
 }
 
 fn main() {
