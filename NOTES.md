@@ -68,6 +68,8 @@ They hold within three limits:
 - The memory has no header. So any spare that passes for a record of a slot beyond the count is
   reserved, even if it's a frozen old copy or failing cells made it so. It stays reserved for as long
   as that Store is used, whatever happens to its cells.
+- In a damaged row with only a few working cells, an inspection counts one as stuck if changing it would
+  complete a record.
 - An inspection can wear a row until it can't hold its own record. With no spare that will do, it
   retires the row and fails with `:record_lost`.
 - A slot whose record was reported lost reads as `:damaged` until it's written again, unless one of
@@ -89,7 +91,8 @@ They hold within three limits:
   reading or its tombstone no longer reads back, the append tries the slots that it would after a restart.
 - A slot that an append or a discard was cut in may go back to an older reading, from a row too frozen
   to erase.
-- A discard doesn't change which slot the next append tries first, unless it's cut or refused in the
-  newest reading's slot and leaves nothing there. The log then carries on from another tombstone.
+- A discard doesn't change which slot the next append tries first, unless the newest reading is damaged,
+  or it's cut or refused in that one's slot and leaves nothing there. The log then carries on from a
+  tombstone.
 - If the newest reading is damaged, a discard up to its number that leaves a tombstone saves that number.
 - Discarding the newest reading may also write to an empty slot of the log, over any other record there.

@@ -4,7 +4,7 @@ A Stet package that keeps worn memory useful. It reads back each write to find t
 stuck, and solves a few parity equations for a mask that makes the record agree with them. Three
 repair pointers cover what no mask can, and a row that still can't hold its record is retired for a
 spare. Reading needs no list of bad cells: it takes one row, three table lookups and some XORs.
-A log of numbered readings spreads its wear over many slots, and survives power cuts.
+A power cut can't make it invent a record, and a log of numbered readings spreads wear over many slots.
 
 A row of 256 cells holds a record of 22 bytes. Any 5 stuck cells can be masked, a row with any 8 still
 holds every record, and most rows last to about 25. Masks' selectors and pointers may be among them.
@@ -57,6 +57,29 @@ operations of the `Cells` port in cells.stet. To place rows yourself, use `encod
 
 `stet run demo/main.stet` wears out a smart ring's memory, and shows its rows as they go.
 
+### Power cuts
+**After a cut in a write, the slot reads as its old record, the new one or `:damaged`.** After one in an
+inspection, it reads as its record or `:damaged`. Every other slot keeps its record. That holds whichever
+cells the cut changes, on worn rows, and while a slot moves to a spare.
+
+To get that, a row is changed in steps. Each changes one cell, or any number while one bit of the checks
+stays wrong, so that no part of a step completes some other record. A healthy row takes up to nine row
+writes for a record, or about 25 for a tested spare's first, and about 80 for an inspection. The steps
+wear it no more than a single write would.
+
+A cut in a format or an inspection doesn't retire a row that has eight stuck cells or fewer.
+
+The limits are:
+- **A cut in a write or an inspection can lose that row's record,** and a cut format must be repeated.
+- **A failing cell, or a row that's too frozen to erase, may bring back an old copy.** That includes a
+  row with only a few working cells.
+- **A good row can be retired if it's made to imitate a retired one,** by a cut whose cells are chosen for
+  that, or by a cut under a record that resembles the retired mark, which is digits of pi.
+- **A cut in opening the store may cost a spare,** but no record.
+- **A damaged row whose three pointers all aim at one cell may have no safe step left.** The write then
+  changes the remaining cells at once, and a cut there could leave a wrong record. Only a test that builds
+  such a row has reached one.
+
 ## Keeping a log
 A log keeps readings of 16 bytes in a run of two slots or more, and goes round them. The store's other
 slots work as before, and may hold other logs. With 14 slots in 16 rows whose cells last 500 to 5,000
@@ -73,8 +96,8 @@ fn main() {
   var chip = Chip.new(8)
   _ = with Cells = edit chip { Store.format(6) }
 
-  // Two row writes finish, and the third only changes cell 0, if that.
-  chip.cut_power(after_writes: 2, bits.only(0))
+  // Two appends' row writes finish. One of the third's only changes cell 0, if that.
+  chip.cut_power(after_writes: 16, bits.only(0))
   with Cells = edit chip {
     var store = Store.open(6)
     var readings = ReadingLog.open(store, first: 1, count: 4)
@@ -103,7 +126,7 @@ fn main() {
 | Call | What it does |
 |-|-|
 | `ReadingLog.open(store, first, count)` | Finds the log from the cells, and writes nothing. A slot with no reading counts as empty. It fails with `:too_few_slots` or `:no_such_slot`. |
-| `append(edit store, reading)` | Tries each slot after the newest reading's in turn, and never that one. Returns the number, the slot and the write's receipt. If they all refuse, it fails with `:no_room` and uses no number. After number 4,294,967,295, it fails with `:out_of_numbers`. |
+| `append(edit store, reading)` | Tries each slot after the newest reading's in turn, and never that one. If that reading or its tombstone no longer reads back, it tries the slots that it would after a restart, and still takes the next number. Returns the number, the slot and the write's receipt. If they all refuse, it fails with `:no_room` and uses no number. After number 4,294,967,295, it fails with `:out_of_numbers`. |
 | `latest(store)` | Returns the highest-numbered reading that still reads back, or none. |
 | `list_after(store, number)` | Returns every reading above that number that still reads back, in rising order. Losses show as gaps. |
 | `discard_up_to(edit store, number)` | Removes every reading numbered that or lower that still reads back, and returns how many. With none, it writes nothing. If a slot refuses and keeps its reading, it removes the others, and then fails with `:no_room`. |
@@ -118,33 +141,28 @@ lose that. This may take one more write. If no other slot will take it, the newe
 the discard fails with `:no_room`.
 
 **It's no secure wipe.** A row that's too frozen to erase, or a failing cell, may bring a discarded
-reading back. That includes a row with only a few working cells, since a cut write can change them back.
+reading back. That includes a row with only a few working cells.
 
-### Power cuts
+### Power cuts in a log
 After a cut in an append, or in opening the store, a restart finds every record and reading, except
 perhaps in the slots that the append tried. The interrupted reading is whole or absent, and once it's
 been found, it counts as acknowledged. After a cut in a discard, each reading up to its number is whole
 or gone, and the others are unharmed. Discarding again finishes the job.
 
-**Under one cut in a million leaves a half-written row that passes for a reading,** however alike the
-readings are. Each is scrambled, so at worst one such row in 16 passes the store's checks, and one in
-65,535 of those passes the log's own. That's 0.95 in a million, for a cut that can only change four cells
-that cancel out. For cells drawn at random, slow/odds.stet finds none in six million cut appends, or
-in as many cut discards.
+A half-written row never passes for a reading, within the store's limits above. No append, even one
+that's cut, loses the highest number that read back when it began.
 
 About one plain record in 65,536 passes for a reading, if it's left in one of the log's slots. A
 freshly formatted one never does.
 
 The limits are:
 - **The same run of slots must be given each time.** In another run, the old readings count as empty.
-- **A cut in a plain write or an inspection can still lose that row's record,** and a cut format must be
-  repeated.
-- **If the newest reading is lost to that or to a failing cell, a restart may reuse its number.** Once
-  it's discarded, the same goes for its tombstones, and the numbers that they stand for. A discard leaves
-  two or more, unless it's cut or a row fails in it.
-- **A half-written spare may pass for another slot's record,** and take its place, in under one random
-  cut in a million. A cut whose cells are chosen for it can do that at will.
-- **A cut in opening the store may cost a spare,** but no record.
+- **If the newest reading is lost to a cut inspection, a plain write or a failing cell, a restart may reuse
+  its number.** Once it's discarded, the same goes for its tombstones, and the numbers that they stand for.
+  A discard leaves two or more, unless it's cut or a row fails in it.
+- **If an append is cut, and a cell fails under the newest reading before another append succeeds, there
+  may be nothing left to carry on from.** The log then goes back to the highest number that reads back. With
+  only two working slots, that can be a very old one, or none, and then it starts again from 1.
 - **A log's rules hold from one format to the next.** A format can't remove a reading or a tombstone from
   a frozen row, and a later log in the same run may find it again.
 
@@ -168,23 +186,25 @@ every spare, at 7 to 25 ns each, in case failing cells have made one pass for it
 
 | Slots | Spares | Stuck cells in each row | Read | Write | Pointers per record | Rows retired |
 |-:|-:|-:|-:|-:|-:|-:|
-| 65,536 | 64 | 0 | 20 ns | 0.45 µs | 0 | 0 |
-| 65,536 | 64 | 5 | 20 ns | 0.9 µs | 0 | 0 |
-| 65,536 | 64 | 15 | 25 ns | 2 µs | 0.05 | 0 |
-| 65,536 | 64 | 25 | 30 ns | 4 µs | 1.5 | 16 |
-| 4,096 | 4,096 | 30 | 30 ns | 60 µs | 2.5 | 2,536 |
-| 256 | 65,536 | 30 | 30 ns | 1.3 ms | 2.5 | 144 |
-| 65,536 | 65,536 | 30 | 25 ns | 1.5 ms | 2.5 | 40,974 |
+| 65,536 | 64 | 0 | 20 ns | 1 µs | 0 | 0 |
+| 65,536 | 64 | 5 | 20 ns | 2.5 µs | 0 | 0 |
+| 65,536 | 64 | 15 | 25 ns | 5 µs | 0.05 | 0 |
+| 65,536 | 64 | 25 | 30 ns | 9 µs | 1.5 | 16 |
+| 4,096 | 4,096 | 30 | 30 ns | 110 µs | 2.5 | 2,536 |
+| 256 | 65,536 | 30 | 45 ns | 1.8 ms | 2.5 | 144 |
+| 65,536 | 65,536 | 30 | 45 ns | 2.2 ms | 2.5 | 40,974 |
 
-test/logs.stet times a log. On healthy rows with two spares, an append takes about 0.15 µs, whether the
+An inspection takes 5 to 10 µs. So does testing a spare on opening, which happens once for a damaged
+spare, and every time for one that's too worn to show that it's retired.
+
+test/logs.stet times a log. On healthy rows with two spares, an append takes about 0.6 µs, whether the
 log has 2 slots or 65,536. Its other calls read every slot, which for 65,536 takes 3 ms, or 7 ms for the
-whole list. A discard also makes a write for each reading that it removes. All 65,536 take about twice as
-long as listing them, or half a minute with as many spares.
+whole list, and so does an append whose newest reading is damaged. A discard also makes a write for each
+reading that it removes. All 65,536 take about 40 ms, or half a minute with as many spares.
 
 ## What's proved
-The proofs are about calls that return, so they don't rule out a panic. **None of them says what a
-restart finds after a power cut.** A call that never writes a slot's row can still cost that slot its
-record, if a cut leaves a spare that passes for it.
+The proofs are about calls that return, so they don't rule out a panic. They say what a cut can
+leave in a row, but **none of them says what a restart then finds.**
 
 **Of the codec,** for every record and every set of stuck cells:
 - An encoded row decodes to its record and slot, and agrees with the stuck cells.
@@ -193,8 +213,15 @@ record, if a cut leaves a spare that passes for it.
 - If a row decodes, then with any one, two or three of its cells changed it decodes to the same record
   and slot, or to nothing. The proof uses a table of what each cell adds to the checks, which the build
   tests in full.
-- If a row doesn't decode, it still doesn't after a write of what `step_toward` returns, however that
-  write is cut. That the store makes this write first over a damaged row is only tested.
+
+**Of cuts,** for each row write that a store's `write`, `inspect` or `open` makes, and whichever of its
+cells change, so long as the row still holds what was last read from it:
+- The row is left with no record, the one that it had just before, or one that the call may put there,
+  each with its slot. For `write`, that's the new record, or in the slot's own row the one that it began
+  with. For `inspect`, it's the one that the inspected row began with. For `open`, there's none.
+- There's one exception. If each cell that's left to change would by itself complete some other record, a
+  write or an inspection may write its own record whole. That this takes three pointers at one cell is
+  worked out by hand.
 
 **Of records,** as long as the power stays on, and the cells keep what was last read from them:
 - After a write succeeds, `read` returns exactly that record.
@@ -229,10 +256,11 @@ Each of those is a claim about one call, and terms/recovery.stet says how they f
 
 **Of a log,** whatever the cells do:
 - An append only makes ordinary writes. It never writes the row of a slot outside the log, or of the
-  newest reading that this log has appended or found on opening.
+  slot that it goes by. That's the newest reading's, if it finds that number there, and otherwise the one
+  with the highest number that it finds, as on opening.
 - It tries the slots in order, each with the reading and the next number, and stops at the first that
   succeeds. Only then is the number used. It fails with `:no_room` only once it has tried every slot
-  but the newest reading's.
+  but the one that it goes by.
 - Opening, `latest` and `list_after` write nothing, and read every slot. Of the readings that they find,
   `latest` returns the highest, and `list_after` returns just those above its number, in order. Opening
   carries on from the highest too, unless it finds a tombstone that's higher still.
@@ -255,19 +283,19 @@ These are **only tested**:
   also run on chips that wear out in the middle of writes and inspections.
 - That the mark is recognized through 64 stuck cells, that a retired row stays out of use after a
   restart, and that a row is erased whenever its working cells allow it.
-- That a restart or a format doesn't retire a sound row, if it isn't cut.
+- That a restart or a format doesn't retire a sound row, and that a cut in a format or an inspection
+  doesn't either.
+- What each slot reads as after a cut in a write, an inspection or a format, and that no old copy is left
+  to come back. Each row write is cut, with sets of cells that are solved for so as to pass the checks.
+- How many row writes a record takes, and that they change no cell twice.
+- That a cut append keeps the highest number through a restart, whichever readings are damaged.
 - That after calls with too few slots, `open` with the full count finds every record again.
 - What a restart finds after a cut in an append, a discard or `Store.open`, that no number is used twice
   across restarts, and that each reading is listed once. The power is cut again and again, on rows that
   freeze, fail and wear out.
 - A discard's count, that it goes on past a refusal and only fails with `:no_room` if a reading stays,
   that removed readings stay gone, and which number and slot the next append takes.
-- The odds that a cut append or discard, or another record, passes for a reading. They're worked out as
-  if the log's hash were random, and compared with counts.
-
-These are **neither proved nor tested**, and REVIEWS.md has cases in which they go wrong:
-- What a cut in a plain write or an inspection leaves. It can be a wrong record that reads back with no
-  failure, or a false reading.
-- The odds that a half-written spare passes for another slot's record.
+- The odds that another record passes for a reading. They're worked out as if the log's hash were random,
+  and compared with counts.
 
 NOTES.md has the rules, and says what can happen once a cell fails under a stored record.

@@ -4,9 +4,10 @@
 //           16..20  its number
 //           20..22  a check, which is a hash of both and of their place, and is never 0
 //
-// The codec's checks are sums, so they often pass a row that's part one record and part a similar
-// one. This check isn't a sum, so it's only fooled by chance. It also seeds a pad that the other 20
-// bytes are XORed with, so that any two records differ in random cells, however alike the readings.
+// The codec's checks are sums, so they pass some changes of four cells, and any other record that's
+// in the slot. This check isn't a sum, so it's only fooled by chance. It also seeds a pad that the
+// other 20 bytes are XORed with, so that any two records differ in random cells, however alike the
+// readings.
 //
 // A tombstone has the same check and pad, and 0 where a reading has its number:
 //
