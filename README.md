@@ -64,7 +64,7 @@ cells the cut changes, on worn rows, and while a slot moves to a spare.
 
 To get that, a row is changed in steps. Each changes one cell, or any number while one bit of the checks
 stays wrong, so that no part of a step completes some other record. A healthy row takes up to nine row
-writes for a record, or about 25 for a tested spare's first, and about 80 for an inspection. The steps
+writes for a record, or about 20 for a tested spare's first, and about 80 for an inspection. The steps
 wear it no more than a single write would.
 
 A cut in a format or an inspection doesn't retire a row that has eight stuck cells or fewer.
