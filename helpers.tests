@@ -1,7 +1,7 @@
-// Random inputs that the other tests share.
+// The inputs that the other tests share, and the ways in which they harm a chip.
 
 import random { Rng }
-import ./bits { Bits, Stuck }
+import ./bits { Bits, Cell, Stuck }
 import ./cells { Cells }
 import ./codec { Entry, Record }
 import ./coding/readings { Reading }
@@ -36,13 +36,32 @@ pub fn stick_more(edit stuck: Stuck, edit rng: Rng, count: Int, first: Int = 0) 
   }
 }
 
+// Sticks these cells of a row at the values that they have in `values`.
+pub fn stick(edit chip: Chip, row: u32, cells: Bits, values: Bits) {
+  for cell in 0..256 {
+    if cells.has(cell) { chip.stick(row, cell, values.has(cell)) }
+  }
+}
+
+// Sticks a row's cells as they are, which doesn't harm its record.
+pub fn freeze(edit chip: Chip, row: u32, cells: Bits = bits.ones) {
+  stick(edit chip, row, cells, chip.peek(row))
+}
+
+// Does that to cells that are drawn at random. The same one may be drawn twice.
+pub fn freeze_some(edit chip: Chip, row: u32, count: Int, edit rng: Rng) {
+  for _ in 0..count { chip.freeze(row, rng.below(256)) }
+}
+
+// Sticks a cell at the opposite of its value, which usually damages the row's record.
+pub fn fail_cell(edit chip: Chip, row: u32, cell: Cell = 0) {
+  chip.stick(row, cell, not chip.peek(row).has(cell))
+}
+
 // A chip of one row, which has these stuck cells.
 pub fn chip_with(stuck: Stuck) -> Chip {
   var chip = Chip.new(1)
-  for cell in 0..256 {
-    if stuck.cells.has(cell) { chip.stick(0, cell, stuck.values.has(cell)) }
-  }
-
+  stick(edit chip, 0, stuck.cells, stuck.values)
   chip
 }
 
@@ -66,6 +85,8 @@ pub fn cut_sets(seed: Int = 0) -> List<Bits> {
   List.filled_by(9, words => first_cells(32 * words))
     + List.filled_by(8, _ => random_bits(edit rng))
 }
+
+pub fn filled(byte: u8) -> Record { [byte; codec.record_size] }
 
 // A record of this number, little-endian.
 pub fn count_record(count: u32) -> Record {

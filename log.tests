@@ -1,6 +1,8 @@
 import random
 import ./bits { Bits }
-import ./helpers { Recorder, RowWrite, cut_sets, random_bits, random_reading }
+import ./helpers {
+  Recorder, RowWrite, cut_sets, fail_cell, freeze, random_bits, random_reading, stick,
+}
 import ./simulated { Chip }
 
 // A chip with six slots, whose log is in slots 1 to 4 unless it's given another count.
@@ -44,12 +46,6 @@ fn Ring.list(self, after: Int = 0) -> List<Int> {
   list.map(found => found.number)
 }
 
-fn Ring.freeze(edit self, row: u32) {
-  for cell in 0..256 { @chip.freeze(row, cell) }
-}
-
-fn Ring.damage(edit self, row: u32) { @chip.stick(row, 0, not @chip.peek(row).has(0)) }
-
 fn Ring.has_zeros_around_the_log(self) -> Bool {
   with Cells = copy @chip {
     @store.read(0) == [u8(0); 22] and @store.read(5) == [u8(0); 22]
@@ -84,14 +80,14 @@ test "appends go round the slots, and carry on after a restart" {
 
 test "a slot that refuses keeps its reading, and the newest one's is never tried" {
   var ring = Ring.filled(6)
-  ring.freeze(1)
+  freeze(edit ring.chip, 1)
   expect ring.append(5) == (5, 2) and ring.list() == [1, 3, 4, 5]
   expect ring.append(6) == (6, 3) and ring.append(7) == (7, 4) and ring.append(8) == (8, 2)
   expect ring.list() == [1, 6, 7, 8]
   ring.restart()
   expect ring.list() == [1, 6, 7, 8]
 
-  for row in [u32(3), 4] { ring.freeze(row) }
+  for row in [u32(3), 4] { freeze(edit ring.chip, row) }
   with Cells = edit ring.chip {
     writes = Cells.write.calls.size
     expect ring.log.append(edit ring.store, [9; 16]) fails :no_room
@@ -103,14 +99,14 @@ test "a slot that refuses keeps its reading, and the newest one's is never tried
 
 test "an append goes on past a slot that loses its old reading" {
   var ring = Ring.filled(6)
-  ring.damage(1)
-  ring.freeze(1)
+  fail_cell(edit ring.chip, 1)
+  freeze(edit ring.chip, 1)
   expect ring.append(5) == (5, 2) and ring.list() == [3, 4, 5]
 }
 
 test "an empty log tries every slot" {
   var ring = Ring.new(6)
-  for row in u32(1)..4 { ring.freeze(row) }
+  for row in u32(1)..4 { freeze(edit ring.chip, row) }
   expect ring.append(1) == (1, 4)
 }
 
@@ -127,9 +123,9 @@ test "a refused append uses no number, and its slots are tried again" {
 test "damaged readings leave gaps, and their numbers aren't used again before a restart" {
   var ring = Ring.new()
   for byte in u8(1)..=3 { _ = ring.append(byte) }
-  ring.damage(2)
+  fail_cell(edit ring.chip, 2)
   expect ring.list() == [1, 3]
-  ring.damage(3)
+  fail_cell(edit ring.chip, 3)
   expect ring.list() == [1] and ring.latest() == numbered(1)
   expect ring.append(4) == (4, 2) and ring.append(5) == (5, 3)
 }
@@ -280,7 +276,7 @@ test "a cut write leaves the old reading, the new one or neither" {
 
 test "an append's receipt tells of a move to a spare" {
   var ring = Ring.filled()
-  ring.freeze(1)
+  freeze(edit ring.chip, 1)
   appended = with Cells = edit ring.chip { ring.log.append(edit ring.store, [5; 16]) }
   expect appended.number == 5 and appended.slot == 1
   expect appended.receipt == Receipt { row: 6, pointers_spent: 0, rows_retired: 1 }
@@ -288,7 +284,7 @@ test "an append's receipt tells of a move to a spare" {
 
 test "that move can be cut at any write, and so can the restart" {
   var start = Ring.filled(), rng = random.new(each(0..20))
-  start.freeze(1)
+  freeze(edit start.chip, 1)
   var cut_restarts = 0, outcomes = Set<List<Int>>()
   for write in start.append_writes(5) {
     for cells in [bits.ones, random_bits(edit rng)] {
@@ -311,23 +307,23 @@ test "that move can be cut at any write, and so can the restart" {
 // Slot 1 is in row 7, and is the next to be tried. Row 6 has come free.
 fn Ring.with_an_earlier_spare() -> Ring {
   var ring = Ring.filled()
-  for row in u32(0)..2 { ring.freeze(row) }
+  for row in u32(0)..2 { freeze(edit ring.chip, row) }
   _ = with Cells = edit ring.chip { ring.store.write(0, [72; 22]) }
   for byte in u8(5)..=8 { _ = ring.append(byte) }
-  ring.damage(6)
+  fail_cell(edit ring.chip, 6)
   ring.restart()
   ring
 }
 
 test "a cut can't hide a reading behind a frozen row, to turn up once its number is taken" {
   var ring = Ring.with_an_earlier_spare()
-  ring.freeze(7)
+  freeze(edit ring.chip, 7)
   expect ring.cut_append(99, each(ring.append_writes(99)).after_writes, bits.ones)
   ring.restart()
   if ring.latest()?.number == 9 { return }
 
   expect ring.append(9) == (9, 2)
-  ring.damage(7)
+  fail_cell(edit ring.chip, 7)
   ring.restart()
   expect ring.list() == [1, 7, 8, 9]
 }
@@ -335,9 +331,7 @@ test "a cut can't hide a reading behind a frozen row, to turn up once its number
 test "a cut restart can't bring back what a nearly frozen row held before it was retired" {
   var ring = Ring.with_an_earlier_spare()
   working = each(0..256)
-  for cell in 0..256 {
-    if cell != working { ring.chip.freeze(7, cell) }
-  }
+  freeze(edit ring.chip, 7, bits.only(working).inverted())
 
   _ = ring.append(9)
   listed = ring.list()
@@ -404,16 +398,16 @@ fn Ring.expect_no_cut_to_lose_999(self) {
 test "a failing cell and a cut append don't start a short log's numbers again" {
   var ring = Ring.new(count: 2)
   ring.append_up_to(1000)
-  ring.damage(2)
+  fail_cell(edit ring.chip, 2)
   ring.expect_no_cut_to_lose_999()
   expect ring.append(u8.wrap(1001)) == (1001, 2) and ring.list() == [999, 1001]
 }
 
 test "nor those of a log that's down to two working slots" {
   var ring = Ring.filled(6)
-  for row in [u32(1), 2] { ring.freeze(row) }
+  for row in [u32(1), 2] { freeze(edit ring.chip, row) }
   ring.append_up_to(1000)
-  ring.damage(4)
+  fail_cell(edit ring.chip, 4)
   ring.expect_no_cut_to_lose_999()
   expect ring.append(u8.wrap(1001)) == (1001, 4) and ring.list() == [1, 2, 999, 1001]
 }
@@ -491,7 +485,7 @@ test "a discard goes by number, and not by slot" {
 
 test "a discard moves a frozen slot to a spare" {
   var ring = Ring.filled()
-  ring.freeze(1)
+  freeze(edit ring.chip, 1)
   expect ring.discard(2) == 2
   if each(false, true) { ring.restart() }
   expect ring.list() == [3, 4]
@@ -504,7 +498,7 @@ test "a discard moves a frozen slot to a spare" {
 
 test "a discard goes on past a slot that keeps its reading, and then fails" {
   var ring = Ring.filled(6)
-  ring.freeze(1)
+  freeze(edit ring.chip, 1)
   expect ring.discard(3) fails :no_room
   if each(false, true) { ring.restart() }
   expect ring.list() == [1, 4] and ring.append(5) == (5, 2)
@@ -512,7 +506,7 @@ test "a discard goes on past a slot that keeps its reading, and then fails" {
 
 test "a discard doesn't count a damaged reading" {
   var ring = Ring.filled()
-  ring.damage(2)
+  fail_cell(edit ring.chip, 2)
   expect ring.discard(3) == 2 and ring.list() == [4]
 }
 
@@ -564,7 +558,7 @@ test "the newest reading stays if no other slot will take its number" {
   count = each(1, 4)
   for number in 1..=count { _ = ring.append(u8(number)) }
   for row in u32(1)..=4 {
-    if row != count { ring.freeze(row) }
+    if row != count { freeze(edit ring.chip, row) }
   }
 
   listed = ring.list()
@@ -579,7 +573,7 @@ test "one empty slot that will take the number is enough" {
   _ = ring.append(1)
   working = each(2, 3, 4)
   for row in u32(2)..=4 {
-    if row != working { ring.freeze(row) }
+    if row != working { freeze(edit ring.chip, row) }
   }
 
   expect ring.discard(1) == 1
@@ -589,7 +583,7 @@ test "one empty slot that will take the number is enough" {
 
 test "a newest reading whose slot refuses a discard is still the newest" {
   var ring = Ring.filled(6)
-  ring.freeze(4)
+  freeze(edit ring.chip, 4)
   expect ring.discard(4) fails :no_room
   if each(false, true) { ring.restart() }
   expect ring.list() == [4] and ring.append(5) == (5, 1)
@@ -597,7 +591,7 @@ test "a newest reading whose slot refuses a discard is still the newest" {
 
 test "a discard keeps the number of a newest reading that's damaged" {
   var ring = Ring.filled()
-  ring.damage(4)
+  fail_cell(edit ring.chip, 4)
   expect ring.discard(4) == 3
   if each(false, true) { ring.restart() }
   expect ring.list() == [] and ring.append(5).0 == 5
@@ -614,10 +608,7 @@ DyingChip is Cells {
   fn read(self, row: u32) -> Bits { @chip.peek(row) }
 
   fn write(edit self, row: u32, wanted: Bits) {
-    if row == @dying {
-      for cell in 0..256 { @chip.stick(row, cell, false) }
-    }
-
+    if row == @dying { stick(edit @chip, row, bits.ones, bits.zeros) }
     with Cells = edit @chip { Cells.write(row, wanted) }
   }
 }
@@ -677,7 +668,7 @@ test "a cut in discarding the newest reading never frees its number, nor does a 
   count = each(1, 4, 6)
   for number in 1..=count { _ = start.append(u8(number)) }
   if each(false, true) { _ = start.discard(count - 1) }
-  start.freeze(u32(each(0..5)))
+  freeze(edit start.chip, u32(each(0..5)))
 
   for write in start.discard_writes(count) {
     for cells in [bits.zeros, bits.ones, random_bits(edit rng)] {
@@ -703,7 +694,7 @@ test "once every reading is discarded, no one failing cell frees a number" {
   var ring = Ring.new()
   _ = ring.append(1)
   _ = ring.discard(1)
-  ring.damage(u32(each(1..5)))
+  fail_cell(edit ring.chip, u32(each(1..5)))
   ring.restart()
   expect ring.append(2).0 == 2
 }
@@ -713,7 +704,7 @@ test "after a cut has left one tombstone, a cell that fails under it does, as un
   _ = ring.discard(3)
   write = ring.discard_writes(4).first_where(made => made.row == 4) else panic("it goes last")
   ring.cut_discard(4, write.after_writes, bits.ones)
-  ring.damage(3)
+  fail_cell(edit ring.chip, 3)
   ring.restart()
   expect ring.list() == [] and ring.append(4).0 == 4
 }

@@ -1,22 +1,10 @@
 import random
-import ./helpers { random_record }
+import ./helpers { fail_cell, filled, first_cells, freeze, random_record, stick }
 import ./plain
 import ./simulated { Chip }
 
-fn filled(byte: u8) -> Record { [byte; record_size] }
-
-fn freeze_row(edit chip: Chip, row: u32) {
-  for cell in 0..256 { chip.freeze(row, cell) }
-}
-
-fn stick_row(edit chip: Chip, row: u32, values: Bits) {
-  for cell in 0..256 { chip.stick(row, cell, values.has(cell)) }
-}
-
 // Sticks the first 64 cells at 0, which leaves room for a record of zeros and few others.
-fn wear_out(edit chip: Chip, row: u32) {
-  for cell in 0..64 { chip.stick(row, cell, false) }
-}
+fn wear_out(edit chip: Chip, row: u32) { stick(edit chip, row, first_cells(64), bits.zeros) }
 
 // Each of these opens the store afresh, as after a restart.
 fn format(edit chip: Chip, slots: SlotCount) -> Store {
@@ -80,7 +68,7 @@ test "an old record that's frozen in a retired row never comes back" {
   var chip = Chip.new(4)
   _ = format(edit chip, 1)
   for row in u32(0)..3 {
-    freeze_row(edit chip, row)
+    freeze(edit chip, row)
     expect write(edit chip, 1, 0, u8(row + 1)).row == row + 1
     expect read(edit chip, 1, 0) == filled(u8(row + 1))
   }
@@ -89,7 +77,7 @@ test "an old record that's frozen in a retired row never comes back" {
 test "rows that are dead from the start are skipped" {
   var chip = Chip.new(4)
   for row in [u32(0), 2] {
-    stick_row(edit chip, row, each(bits.zeros, bits.ones, rows.retired_mark))
+    stick(edit chip, row, bits.ones, each(bits.zeros, bits.ones, rows.retired_mark))
   }
 
   _ = format(edit chip, 2)
@@ -130,15 +118,15 @@ test "a record that a failing cell has damaged is reported, and can be written a
 test "a row that holds another slot's entry isn't read as this one" {
   var chip = Chip.new(2)
   _ = format(edit chip, 2)
-  stick_row(edit chip, 0, chip.peek(1))
+  stick(edit chip, 0, bits.ones, chip.peek(1))
   expect read(edit chip, 2, 0) fails :damaged
 }
 
 test "a spare that freezes with another slot's entry can't outrank that slot's next write" {
   var chip = Chip.new(5)
   var store = format(edit chip, 2)
-  freeze_row(edit chip, 0)
-  stick_row(edit chip, 2, plain.row_for(Entry { slot: 1, record: filled(66) }, bits.zeros))
+  freeze(edit chip, 0)
+  stick(edit chip, 2, bits.ones, plain.row_for(Entry { slot: 1, record: filled(66) }, bits.zeros))
   with Cells = edit chip {
     expect store.write(0, filled(1)).row == 3
     expect store.write(1, filled(2)).row == 4
@@ -158,7 +146,7 @@ test "a second failure can't bring back a damaged spare's old record" {
   }
 
   for row in u32(2)..4 {
-    for cell in [0, 4, 20] { chip.stick(row, cell, not chip.peek(row).has(cell)) }
+    for cell in [0, 4, 20] { fail_cell(edit chip, row, cell) }
   }
 
   var store = with Cells = edit chip { Store.open(2) }
@@ -173,7 +161,7 @@ test "two failures can't turn one slot's spare into another's" {
   wear_out(edit chip, 1)
   with Cells = edit chip { expect store.write(1, filled(0x5a)).row == 2 }
 
-  for cell in [192, each(0..192)] { chip.stick(2, cell, not chip.peek(2).has(cell)) }
+  for cell in [192, each(0..192)] { fail_cell(edit chip, 2, cell) }
   _ = with Cells = edit chip { store.write(0, filled(7)) }
   expect read(edit chip, 2, 0) == filled(7)
 }
@@ -183,7 +171,7 @@ test "formatting again clears even a frozen record, and keeps rows retired" {
   _ = format(edit chip, 1)
   for row in u32(0)..2 { wear_out(edit chip, row) }
   expect write(edit chip, 1, 0, 0x5a).row == 2
-  freeze_row(edit chip, 2)
+  freeze(edit chip, 2)
 
   _ = format(edit chip, 1)
   expect read(edit chip, 1, 0) == filled(0) and write(edit chip, 1, 0, 0).row == 3
@@ -193,12 +181,12 @@ test "formatting again clears even a frozen record, and keeps rows retired" {
 test "inspecting reports each row's use and wear, and changes nothing" {
   var chip = Chip.new(4)
   var store = format(edit chip, 2)
-  freeze_row(edit chip, 0)
+  freeze(edit chip, 0)
   _ = with Cells = edit chip { store.write(0, filled(1)) }
 
   // No write has noticed these, since they hold what they should.
   for cell in [3, 100, 250] { chip.freeze(1, cell) }
-  for cell in 0..40 { chip.freeze(3, cell) }
+  freeze(edit chip, 3, first_cells(40))
   held = List.filled_by(4, row => chip.peek(u32(row)))
 
   with Cells = edit chip {
@@ -345,7 +333,7 @@ test "one stuck cell and a restart don't cost a slot its spare" {
 
 test "formatting again keeps the good spares before a frozen one" {
   var chip = chip_with_moved_slots(5)
-  freeze_row(edit chip, 3)
+  freeze(edit chip, 3)
   expect write(edit chip, 2, 1, 7).row == 4
 
   _ = format(edit chip, 2)
@@ -355,7 +343,7 @@ test "formatting again keeps the good spares before a frozen one" {
 test "a slot can move back to a spare that has come free" {
   var chip = chip_with_moved_slots(4)
   chip.stick(2, 0, true)
-  for cell in 0..64 { chip.freeze(3, cell) }
+  freeze(edit chip, 3, first_cells(64))
   expect write(edit chip, 2, 1, 7) == Receipt { row: 2, pointers_spent: 0, rows_retired: 1 }
   expect read(edit chip, 2, 1) == filled(7)
 }
@@ -363,7 +351,7 @@ test "a slot can move back to a spare that has come free" {
 test "it doesn't if its frozen copy would outrank that spare, which stays free" {
   var chip = chip_with_moved_slots(4)
   chip.stick(2, 0, true)
-  freeze_row(edit chip, 3)
+  freeze(edit chip, 3)
   expect write(edit chip, 2, 1, 7) fails :no_room
   expect read(edit chip, 2, 1) == filled(0x5a)
   expect write(edit chip, 2, 0, 7).row == 2
@@ -371,7 +359,7 @@ test "it doesn't if its frozen copy would outrank that spare, which stays free" 
 
 test "a retired spare that's too worn to show its mark stays retired after a restart" {
   var chip = Chip.new(3)
-  stick_row(edit chip, 1, each(bits.zeros, bits.ones))
+  stick(edit chip, 1, bits.ones, each(bits.zeros, bits.ones))
   _ = format(edit chip, 1)
   wear_out(edit chip, 0)
   expect write(edit chip, 1, 0, 0x5a).row == 2
@@ -393,9 +381,9 @@ test "a format that fails doesn't say that a record was kept, and clears the oth
   var chip = Chip.new(3)
   _ = format(edit chip, 2)
   for slot in 0..2 { _ = write(edit chip, 2, slot, 9) }
-  freeze_row(edit chip, 0)
+  freeze(edit chip, 0)
   expect write(edit chip, 2, 0, 0x5a).row == 2
-  for cell in 0..64 { chip.freeze(2, cell) }
+  freeze(edit chip, 2, first_cells(64))
 
   expect format(edit chip, 2) fails :record_lost
   expect read(edit chip, 2, 1) == filled(0)
@@ -410,9 +398,7 @@ test "a spare whose only working cells are in a pointer can't undo a write as it
   var held = plain.row_for(Entry { slot: 0, record: filled(66) }, bits.zeros)
   held.words[3] |= plain.pointer_to(228) << 37
   with Cells = edit chip { Cells.write(1, held) }
-  for cell in 0..256 {
-    if cell != one and cell != other { chip.freeze(1, cell) }
-  }
+  freeze(edit chip, 1, bits.only(one).union(bits.only(other)).inverted())
 
   _ = with Cells = edit chip { store.write(0, filled(1)) }
   expect read(edit chip, 1, 0) == filled(1)
@@ -447,9 +433,7 @@ fn filled_chip(row_count: u32) -> Chip {
 }
 
 // Leaves a row with its record, and no room for one of 255s.
-fn freeze_start(edit chip: Chip, row: u32) {
-  for cell in 0..100 { chip.freeze(row, cell) }
-}
+fn freeze_start(edit chip: Chip, row: u32) { freeze(edit chip, row, first_cells(100)) }
 
 fn expect_records(edit chip: Chip, bytes: [u8]) {
   for slot, byte in bytes { expect read(edit chip, bytes.size, slot) == filled(byte) }
@@ -505,7 +489,7 @@ test "formatting with fewer slots frees the missing slots' rows" {
 
 test "a row that's too frozen to erase is still reserved after that" {
   var chip = filled_chip(8)
-  freeze_row(edit chip, 5)
+  freeze(edit chip, 5)
   var store = format(edit chip, 4)
   with Cells = edit chip {
     expect store.spares_left() == 3 and store.inspect(5) == :reserved
@@ -529,7 +513,7 @@ test "a reserved row isn't written, even once it's damaged or passes for a slot'
 
 test "a dead row that a missing slot has left isn't counted as a spare" {
   var chip = filled_chip(8)
-  stick_row(edit chip, 5, bits.zeros)
+  stick(edit chip, 5, bits.ones, bits.zeros)
   expect write(edit chip, 6, 5, 255).row == 6
   with Cells = edit chip { expect Store.open(4).spares_left() == 1 }
 }

@@ -3,11 +3,13 @@
 import random { Rng }
 import stuckbits { Record, Store }
 import stuckbits/log { Numbered, Reading, ReadingLog }
-import ../bits { Bits }
+import ../bits
 import ../cells { Cells }
 import ../codec
 import ../coding/readings { Place, Tombstone }
-import ../helpers { Recorder, random_bits, random_reading, random_record }
+import ../helpers {
+  Recorder, fail_cell, freeze, freeze_some, random_bits, random_reading, random_record,
+}
 import ../simulated { Chip }
 
 // The log has slots 1 to 3, and the other two have plain records.
@@ -217,20 +219,19 @@ fn Ring.wear(edit self) {
   slot = @rng.below(slot_count)
   row = @row_of(slot)
   match @rng.below(4) {
-    0 => for _ in 0..13 { @chip.freeze(row, @rng.below(256)) }
-    1 => for cell in 0..256 { @chip.freeze(row, cell) }
+    0 => freeze_some(edit @chip, row, 13, edit @rng)
+    1 => freeze(edit @chip, row)
     2 => {
       // With so few cells left, a row is never far from the entry that it had.
-      working = List.filled_by(@rng.between(1, 3), _ => @rng.below(256))
-      for cell in 0..256 {
-        if not working.has(cell) { @chip.freeze(row, cell) }
-      }
+      var working = bits.zeros
+      for _ in 0..@rng.between(1, 3) { working = working.union(bits.only(@rng.below(256))) }
+      freeze(edit @chip, row, working.inverted())
     }
     else => {
       // One failed cell is enough to damage a row, and to bring out whatever it outranked.
       cell = @rng.below(256)
       if not @may_be_newest(slot) and codec.decode(@chip.peek(row)) is not none {
-        @chip.stick(row, cell, not @chip.peek(row).has(cell))
+        fail_cell(edit @chip, row, cell)
       }
     }
   }

@@ -1,11 +1,10 @@
 // Makes cells fail between calls, often in ways that random ones almost never would.
 
-import random { Rng }
+import random
 import stuckbits { Record, Store }
-import ../bits
 import ../cells { Cells }
 import ../codec { Entry }
-import ../helpers { random_record }
+import ../helpers { fail_cell, first_cells, freeze, random_record, stick }
 import ../plain
 import ../simulated { Chip }
 
@@ -17,13 +16,7 @@ fn forge(edit chip: Chip, row: u32, slot: codec.Slot) {
   held = chip.peek(row)
   record = plain.decode(held)?.record else [u8(0); 22]
   forged = plain.row_for(Entry { slot, record }, held)
-  for cell in 0..256 {
-    if held.has(cell) != forged.has(cell) { chip.stick(row, cell, forged.has(cell)) }
-  }
-}
-
-fn freeze(edit chip: Chip, row: u32, count: Int) {
-  for cell in 0..count { chip.freeze(row, cell) }
+  stick(edit chip, row, held.xor(forged), forged)
 }
 
 test "whatever failed before it, a record survives restarts until another cell fails" (seed: Int) {
@@ -39,7 +32,7 @@ test "whatever failed before it, a record survives restarts until another cell f
         forge(edit chip, row, slot)
         promised.clear()
       }
-      1 => freeze(edit chip, row, if rng.chance(0.5) { 60 } else { 256 })
+      1 => freeze(edit chip, row, first_cells(if rng.chance(0.5) { 60 } else { 256 }))
       2 => store = with Cells = edit chip { Store.open(slot_count) }
       3 => _ = with Cells = edit chip { store.inspect(row) }
       else => with Cells = edit chip {
@@ -78,13 +71,11 @@ test "no failure, restart or format takes a sound row out of use" (seed: Int) {
     match rng.below(20) {
       0..=1 => {
         cell = rng.below(256)
-        if not chip.stuck_cells(row).has(cell) {
-          chip.stick(row, cell, not chip.peek(row).has(cell))
-        }
+        if not chip.stuck_cells(row).has(cell) { fail_cell(edit chip, row, cell) }
       }
-      2..=3 => freeze(edit chip, row, rng.between(60, 200))
+      2..=3 => freeze(edit chip, row, first_cells(rng.between(60, 200)))
       4 => {
-        freeze(edit chip, row, 256)
+        freeze(edit chip, row)
         last_frozen = max(last_frozen, row)
       }
       5..=8 => store = with Cells = edit chip { Store.open(slot_count) }
@@ -119,7 +110,11 @@ test "a format clears every slot that has a sound row, and only fails if one is 
       }
     }
 
-    freeze(edit chip, u32(rng.below(slot_count + 1)), if rng.chance(0.5) { 60 } else { 256 })
+    freeze(
+      edit chip,
+      u32(rng.below(slot_count + 1)),
+      first_cells(if rng.chance(0.5) { 60 } else { 256 }),
+    )
   }
 
   sound =

@@ -2,10 +2,10 @@
 // gets its answers from plain.tests, and none from the codec.
 
 import random
-import stuckbits { Problem, Record, Store, Wear }
+import stuckbits { Record, Store, Wear }
 import ../cells { Cells }
 import ../codec { Entry }
-import ../helpers { random_record, truly_stuck }
+import ../helpers { freeze, freeze_some, random_record, truly_stuck }
 import ../plain
 import ../simulated { Chip }
 
@@ -57,8 +57,8 @@ fn run(steps: [Step], seed: Int) {
           }
         }
       }
-      :freeze_some(row) => for _ in 0..12 { chip.freeze(row, rng.below(256)) }
-      :freeze_all(row) => for cell in 0..256 { chip.freeze(row, cell) }
+      :freeze_some(row) => freeze_some(edit chip, row, 12, edit rng)
+      :freeze_all(row) => freeze(edit chip, row)
       :inspect(row) => {
         expected = true_wear(chip, row)
         match with Cells = edit chip { store.inspect(row) } {

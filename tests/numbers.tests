@@ -3,11 +3,10 @@
 
 import random { Rng }
 import stuckbits/log { Appended, ReadingLog }
-import ../bits
 import ../cells { Cells }
 import ../codec
 import ../coding/readings { Place }
-import ../helpers { Recorder, random_bits }
+import ../helpers { Recorder, fail_cell, freeze, random_bits }
 import ../simulated { Chip }
 import ./rig { Rig }
 
@@ -76,9 +75,9 @@ test "no append, even a cut one, loses the highest number that read back when it
     (row, cell) = (u32(rng.below(row_count)), rng.below(256))
     match rng.below(20) {
       0..=4 => if codec.decode(life.rig.chip.peek(row)) is not none {
-        life.rig.chip.stick(row, cell, not life.rig.chip.peek(row).has(cell))
+        fail_cell(edit life.rig.chip, row, cell)
       }
-      5 => life.rig.freeze(row)
+      5 => freeze(edit life.rig.chip, row)
       6..=8 => with Cells = edit life.rig.chip {
         number = (life.last?.number else 0) + rng.between(-2, 1)
         _ = life.log.discard_up_to(edit life.rig.store, number) catch :no_room {}

@@ -3,13 +3,11 @@
 import random
 import stuckbits { Record, Wear }
 import stuckbits/log { Numbered, ReadingLog }
-import ../bits { Bits }
+import ../bits
 import ../cells { Cells }
-import ../helpers { count_record, cut_sets, first_cells }
+import ../helpers { count_record, cut_sets, filled, first_cells, freeze }
 import ../simulated { Chip }
 import ./rig { Rig }
-
-fn filled(byte: u8) -> Record { [byte; 22] }
 
 // Every other slot has to read as it did at the start.
 fn expect_one_of(start: Rig, rig: Rig, slot: Int, allowed: [Record?]) {
@@ -42,7 +40,7 @@ test "so does one on a worn row" {
 test "a cut move to a spare doesn't take over another slot" {
   var start = Rig.new(Chip.new(8)), chosen = bits.zeros
   for slot in 0..6 { _ = start.write(slot, filled(72)) }
-  start.freeze(3)
+  freeze(edit start.chip, 3)
   for cell in [0, 4, 177, 182, 184, 185, 188, 189, 191, 193] { chosen.flip(cell) }
 
   for rig in start.after_each_cut(:write(3, count_record(595)), cut_sets() + [chosen]) {
@@ -54,7 +52,7 @@ test "a cut move leaves no old copy for a later cut to bring back" {
   // No other record fits in row 0, but its pointers still work, and can erase this one.
   var start = Rig.new(Chip.new(8))
   _ = start.write(0, filled(1))
-  start.freeze(0, first_cells(229))
+  freeze(edit start.chip, 0, first_cells(229))
 
   for moved in start.after_each_cut(:write(0, filled(2)), [bits.ones]) {
     for rig in moved.after_each_cut(:write(0, filled(3)), [bits.ones]) {
@@ -97,7 +95,7 @@ test "a cut format doesn't retire the spare that a slot needs" {
   var start = Rig.new(Chip.new(7))
   start.chip.stick(6, 0, true)
   _ = start.write(0, filled(1))
-  start.freeze(0)
+  freeze(edit start.chip, 0)
   expect start.write(0, filled(2)).row == 6
 
   var rigs = start.after_each_cut(:format, cut_sets())

@@ -39,12 +39,6 @@ pub fn Rig.records(self) -> List<Record?> {
   }
 }
 
-pub fn Rig.freeze(edit self, row: u32, cells: Bits = bits.ones) {
-  for cell in 0..256 {
-    if cells.has(cell) { @chip.freeze(row, cell) }
-  }
-}
-
 // Makes a call, which may be refused, and returns the row writes that changed something.
 pub fn Rig.attempt(edit self, call: Call) -> List<RowWrite> {
   var recorder = Recorder { chip: @chip }

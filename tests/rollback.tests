@@ -3,7 +3,7 @@
 import random
 import stuckbits { Record, Store }
 import ../cells { Cells }
-import ../helpers { random_record }
+import ../helpers { first_cells, freeze, random_record }
 import ../plain
 import ../simulated { Chip }
 
@@ -21,7 +21,7 @@ test "whatever is done with too few slots, every record is there with all of the
     (slot, row) = (rng.below(slot_count), u32(rng.below(row_count)))
     before = row_of.map(used => chip.peek(used))
     match rng.below(10) {
-      0 => for cell in 0..min(rng.between(60, 300), 256) { chip.freeze(row_of[slot], cell) }
+      0 => freeze(edit chip, row_of[slot], first_cells(min(rng.between(60, 300), 256)))
       1..=2 => store = with Cells = edit chip { Store.open(rng.between(0, slot_count)) }
       3 => {
         is_missing = plain.decode(chip.peek(row)) is some(held) and held.slot >= store.slot_count()

@@ -3,9 +3,11 @@
 
 import random { Rng }
 import stuckbits { Record }
-import ../bits { Bits }
+import ../bits
 import ../cells { Cells }
-import ../helpers { count_record, first_cells, random_bits, random_record }
+import ../helpers {
+  count_record, fail_cell, first_cells, freeze, freeze_some, random_bits, random_record,
+}
 import ../plain
 import ../simulated { Chip }
 import ./rig { Call, Rig }
@@ -108,11 +110,11 @@ fn Life.write(edit self) {
 fn Life.wear(edit self) {
   (row, cell) = (u32(@rng.below(row_count)), @rng.below(256))
   match @rng.below(8) {
-    0..=3 => for _ in 0..12 { @rig.chip.freeze(row, @rng.below(256)) }
-    4 => @rig.freeze(row, first_cells(cell))
-    5 => @rig.freeze(row, first_cells(229))  // Only the pointers work.
-    6 => @rig.freeze(row, bits.only(cell).inverted())
-    else => @rig.chip.stick(row, cell, not @rig.chip.peek(row).has(cell))
+    0..=3 => freeze_some(edit @rig.chip, row, 12, edit @rng)
+    4 => freeze(edit @rig.chip, row, first_cells(cell))
+    5 => freeze(edit @rig.chip, row, first_cells(229))  // Only the pointers work.
+    6 => freeze(edit @rig.chip, row, bits.only(cell).inverted())
+    else => fail_cell(edit @rig.chip, row, cell)
   }
 
   @cut(:open, [])
