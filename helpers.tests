@@ -98,9 +98,9 @@ pub fn count_record(count: u32) -> Record {
 // A row write, how many came before it, and the cells that it changed.
 pub data RowWrite { after_writes: Size, row: u32, changed: Bits }
 
-// A chip that lists the writes which change it. Cutting any other is no different from cutting one
-// of those with no cells, or with all.
-pub data Recorder { chip: Chip, count: Size = 0, writes: List<RowWrite> = [] }
+// A chip that lists the row of every write, and the writes which change it. Cutting any other is no
+// different from cutting one of those with no cells, or with all.
+pub data Recorder { chip: Chip, rows: List<u32> = [], writes: List<RowWrite> = [] }
 
 pub Recorder is Cells {
   fn row_count(self) -> u32 {
@@ -114,9 +114,9 @@ pub Recorder is Cells {
     with Cells = edit @chip { Cells.write(row, wanted) }
     changed = @chip.peek(row).xor(held)
     if not changed.is_empty() {
-      @writes.push(RowWrite { after_writes: @count, row, changed })
+      @writes.push(RowWrite { after_writes: @rows.size, row, changed })
     }
 
-    @count += 1
+    @rows.push(row)
   }
 }

@@ -1,172 +1,120 @@
 import random
 import ./bits { Bits }
-import ./helpers {
-  Recorder, RowWrite, cut_sets, fail_cell, freeze, random_bits, random_reading, stick,
-}
+import ./helpers { cut_sets, fail_cell, filled, freeze, random_bits, random_reading, stick }
 import ./simulated { Chip }
-
-// A chip with six slots, whose log is in slots 1 to 4 unless it's given another count.
-type Ring { chip: Chip, store: Store, log: ReadingLog }
-
-fn Ring.new(row_count: u32 = 8, count: Int = 4) -> Ring {
-  var chip = Chip.new(row_count)
-  store = with Cells = edit chip { Store.format(6) }
-  log = with Cells = edit chip { ReadingLog.open(store, 1, count) }
-  Ring { chip, store, log }
-}
-
-fn Ring.filled(row_count: u32 = 8) -> Ring {
-  var ring = Ring.new(row_count)
-  for byte in u8(1)..=4 { _ = ring.append(byte) }
-  ring
-}
-
-fn Ring.restart(edit self) {
-  @chip.restore_power()
-  with Cells = edit @chip {
-    @store = Store.open(6)
-    @log = ReadingLog.open(@store, 1, @log.count())
-  }
-}
-
-// Appends 16 of this byte, and returns the reading's number and slot.
-fn Ring.append(edit self, byte: u8) -> (Int, Int) {
-  appended = with Cells = edit @chip { @log.append(edit @store, [byte; 16]) }
-  (appended.number, appended.slot)
-}
-
-fn Ring.latest(self) -> Numbered? {
-  with Cells = copy @chip { @log.latest(@store) }
-}
-
-// The listed numbers, each of which has to be on a reading of 16 such bytes.
-fn Ring.list(self, after: Int = 0) -> List<Int> {
-  list = with Cells = copy @chip { @log.list_after(@store, after) }
-  expect list.all(found => found == numbered(found.number))
-  list.map(found => found.number)
-}
-
-fn Ring.has_zeros_around_the_log(self) -> Bool {
-  with Cells = copy @chip {
-    @store.read(0) == [u8(0); 22] and @store.read(5) == [u8(0); 22]
-  }
-}
-
-fn numbered(number: Number) -> Numbered { Numbered { number, reading: [u8.wrap(number); 16] } }
+import ./tests/rig { Rig, numbered }
 
 test "a log starts empty, even over another record, and takes a reading of zeros" {
-  var ring = Ring.new()
-  expect ring.latest() is none and ring.list() == []
+  var rig = Rig.with_log()
+  expect rig.latest() is none and rig.list() == []
 
-  _ = with Cells = edit ring.chip { ring.store.write(2, [72; 22]) }
-  ring.restart()
-  expect ring.latest() is none and ring.list() == []
+  _ = rig.write(2, filled(72))
+  rig.restart()
+  expect rig.latest() is none and rig.list() == []
 
-  expect ring.append(0) == (1, 1)
-  ring.restart()
-  expect ring.latest() == Numbered { number: 1, reading: [0; 16] }
+  expect rig.append(0) == (1, 1)
+  rig.restart()
+  expect rig.latest() == Numbered { number: 1, reading: [0; 16] }
 }
 
 test "appends go round the slots, and carry on after a restart" {
-  var ring = Ring.new()
-  for at, slot in [1, 2, 3, 4, 1, 2] { expect ring.append(u8(at + 1)) == (at + 1, slot) }
-  expect ring.list() == [3, 4, 5, 6] and ring.list(4) == [5, 6] and ring.list(6) == []
-  expect ring.list(Int.min_value()) == [3, 4, 5, 6] and ring.list(Int.max_value()) == []
+  var rig = Rig.with_log()
+  for at, slot in [1, 2, 3, 4, 1, 2] { expect rig.append(u8(at + 1)) == (at + 1, slot) }
+  expect rig.list() == [3, 4, 5, 6] and rig.list(4) == [5, 6] and rig.list(6) == []
+  expect rig.list(Int.min_value()) == [3, 4, 5, 6] and rig.list(Int.max_value()) == []
 
-  ring.restart()
-  expect ring.append(7) == (7, 3)
-  expect ring.has_zeros_around_the_log()
+  rig.restart()
+  expect rig.append(7) == (7, 3)
+  expect rig.has_zeros_around_the_log()
 }
 
 test "a slot that refuses keeps its reading, and the newest one's is never tried" {
-  var ring = Ring.filled(6)
-  freeze(edit ring.chip, 1)
-  expect ring.append(5) == (5, 2) and ring.list() == [1, 3, 4, 5]
-  expect ring.append(6) == (6, 3) and ring.append(7) == (7, 4) and ring.append(8) == (8, 2)
-  expect ring.list() == [1, 6, 7, 8]
-  ring.restart()
-  expect ring.list() == [1, 6, 7, 8]
+  var rig = Rig.with_full_log(6)
+  freeze(edit rig.chip, 1)
+  expect rig.append(5) == (5, 2) and rig.list() == [1, 3, 4, 5]
+  expect rig.append(6) == (6, 3) and rig.append(7) == (7, 4) and rig.append(8) == (8, 2)
+  expect rig.list() == [1, 6, 7, 8]
+  rig.restart()
+  expect rig.list() == [1, 6, 7, 8]
 
-  for row in [u32(3), 4] { freeze(edit ring.chip, row) }
-  with Cells = edit ring.chip {
-    writes = Cells.write.calls.size
-    expect ring.log.append(edit ring.store, [9; 16]) fails :no_room
-    expect Cells.write.calls[writes..].all(call => call.args.row != 2)
-  }
+  for row in [u32(3), 4] { freeze(edit rig.chip, row) }
+  expect not rig.rows_written(:append([9; 16])).has(2)
+  expect rig.append(9) fails :no_room
 
-  expect ring.list() == [1, 6, 7, 8]
+  expect rig.list() == [1, 6, 7, 8]
 }
 
 test "an append goes on past a slot that loses its old reading" {
-  var ring = Ring.filled(6)
-  fail_cell(edit ring.chip, 1)
-  freeze(edit ring.chip, 1)
-  expect ring.append(5) == (5, 2) and ring.list() == [3, 4, 5]
+  var rig = Rig.with_full_log(6)
+  fail_cell(edit rig.chip, 1)
+  freeze(edit rig.chip, 1)
+  expect rig.append(5) == (5, 2) and rig.list() == [3, 4, 5]
 }
 
 test "an empty log tries every slot" {
-  var ring = Ring.new(6)
-  for row in u32(1)..4 { freeze(edit ring.chip, row) }
-  expect ring.append(1) == (1, 4)
+  var rig = Rig.with_log(6)
+  for row in u32(1)..4 { freeze(edit rig.chip, row) }
+  expect rig.append(1) == (1, 4)
 }
 
 test "a refused append uses no number, and its slots are tried again" {
-  var ring = Ring.filled()
+  var rig = Rig.with_full_log()
 
   // Without power, every row acts as if it were frozen.
-  ring.chip.cut_power(after_writes: 0, bits.zeros)
-  expect ring.append(5) fails :no_room
-  ring.chip.restore_power()
-  expect ring.append(5) == (5, 1)
+  rig.chip.cut_power(after_writes: 0, bits.zeros)
+  expect rig.append(5) fails :no_room
+  rig.chip.restore_power()
+  expect rig.append(5) == (5, 1)
 }
 
 test "damaged readings leave gaps, and their numbers aren't used again before a restart" {
-  var ring = Ring.new()
-  for byte in u8(1)..=3 { _ = ring.append(byte) }
-  fail_cell(edit ring.chip, 2)
-  expect ring.list() == [1, 3]
-  fail_cell(edit ring.chip, 3)
-  expect ring.list() == [1] and ring.latest() == numbered(1)
-  expect ring.append(4) == (4, 2) and ring.append(5) == (5, 3)
+  var rig = Rig.with_log()
+  rig.append_up_to(3)
+  fail_cell(edit rig.chip, 2)
+  expect rig.list() == [1, 3]
+  fail_cell(edit rig.chip, 3)
+  expect rig.list() == [1] and rig.latest() == numbered(1)
+  expect rig.append(4) == (4, 2) and rig.append(5) == (5, 3)
 }
 
 test "a run needs two slots, and has to be in the store" {
-  var ring = Ring.filled()
-  with Cells = edit ring.chip {
+  var rig = Rig.with_full_log(), log = copy rig.readings()
+  with Cells = edit rig.chip {
     writes = Cells.write.calls.size
-    expect ReadingLog.open(ring.store, 1, each(1, 0, Int.min_value())) fails :too_few_slots
+    expect ReadingLog.open(rig.store, 1, each(1, 0, Int.min_value())) fails :too_few_slots
 
     (first, count) =
       each((4, 3), (-1, 3), (1, Int.max_value()), (Int.max_value(), 2), (Int.min_value(), 2))
-    expect ReadingLog.open(ring.store, first, count) fails :no_such_slot
+    expect ReadingLog.open(rig.store, first, count) fails :no_such_slot
 
     var fewer = Store.open(4)
     expect ReadingLog.open(fewer, 1, 4) fails :no_such_slot
-    expect ring.log.append(edit fewer, [5; 16]) fails :no_such_slot
-    expect ring.log.latest(fewer) fails :no_such_slot
-    expect ring.log.list_after(fewer, 0) fails :no_such_slot
+    expect log.append(edit fewer, [5; 16]) fails :no_such_slot
+    expect log.latest(fewer) fails :no_such_slot
+    expect log.list_after(fewer, 0) fails :no_such_slot
     expect Cells.write.calls.size == writes
   }
 
-  ring.restart()
-  expect ring.list() == [1, 2, 3, 4]
+  rig.restart()
+  expect rig.list() == [1, 2, 3, 4]
 }
 
 test "after the last number, appending fails and writes nothing" {
-  var ring = Ring.new()
-  record = readings.pack(Numbered { number: 4_294_967_294, reading: [1; 16] }, ring.log.place(2))
-  _ = with Cells = edit ring.chip { ring.store.write(2, record) }
-  ring.restart()
-  expect ring.append(2) == (4_294_967_295, 3)
+  var rig = Rig.with_log()
+  record =
+    readings.pack(Numbered { number: 4_294_967_294, reading: [1; 16] }, rig.readings().place(2))
+  _ = rig.write(2, record)
+  rig.restart()
+  expect rig.append(2) == (4_294_967_295, 3)
 
-  if each(false, true) { ring.restart() }
-  with Cells = edit ring.chip {
+  if each(false, true) { rig.restart() }
+  var log = copy rig.readings()
+  with Cells = edit rig.chip {
     writes = Cells.write.calls.size
-    expect ring.log.append(edit ring.store, [3; 16]) fails :out_of_numbers
+    expect log.append(edit rig.store, [3; 16]) fails :out_of_numbers
     expect Cells.write.calls.size == writes
+    expect log.latest(rig.store) == Numbered { number: 4_294_967_295, reading: [2; 16] }
   }
-
-  expect ring.latest() == Numbered { number: 4_294_967_295, reading: [2; 16] }
 }
 
 test "two logs and a plain record share a store" with Cells = Chip.new(5) {
@@ -213,48 +161,9 @@ test "14 slots in 16 wearing rows take 20,000 readings" {
   }
 }
 
-// Each of these returns whether the call made enough writes to be cut.
-fn Ring.cut_append(edit self, byte: u8, after_writes: Size, cells: Bits) -> Bool {
-  @chip.cut_power(after_writes, cells)
-  _ = @append(byte) catch :no_room {}
-  not @chip.has_power()
-}
-
-fn Ring.cut_restart(edit self, after_writes: Size, cells: Bits) -> Bool {
-  @chip.restore_power()
-  @chip.cut_power(after_writes, cells)
-  _ = with Cells = edit @chip { Store.open(6) }
-  not @chip.has_power()
-}
-
-// Each of these returns the row writes that a call would change something with.
-fn Ring.append_writes(self, byte: u8) -> List<RowWrite> {
-  var trial = copy self, recorder = Recorder { chip: @chip }
-  with Cells = edit recorder {
-    _ = trial.log.append(edit trial.store, [byte; 16]) catch :no_room {}
-  }
-
-  recorder.writes
-}
-
-fn Ring.restart_writes(self) -> List<RowWrite> {
-  var recorder = Recorder { chip: @chip }
-  _ = with Cells = edit recorder { Store.open(6) }
-  recorder.writes
-}
-
-fn Ring.discard_writes(self, number: Int) -> List<RowWrite> {
-  var trial = copy self, recorder = Recorder { chip: @chip }
-  with Cells = edit recorder {
-    _ = trial.log.discard_up_to(edit trial.store, number) catch :no_room {}
-  }
-
-  recorder.writes
-}
-
 test "a cut write leaves the old reading, the new one or neither" {
-  var ring = Ring.filled()
-  writes = ring.append_writes(5)
+  var rig = Rig.with_full_log()
+  writes = rig.row_writes(:append([5; 16]))
   cell = each(0..256)
   at = writes.find_where(write => write.changed.has(cell)) else return
 
@@ -268,36 +177,36 @@ test "a cut write leaves the old reading, the new one or neither" {
     [2, 3, 4]
   }
 
-  expect ring.cut_append(5, writes[at].after_writes, cells)
-  ring.restart()
-  expect ring.list() == listed
-  expect ring.append(6) == if listed.has(5) { (6, 2) } else { (5, 1) }
+  expect rig.cut(:append([5; 16]), writes[at].after_writes, cells)
+  rig.restart()
+  expect rig.list() == listed
+  expect rig.append(6) == if listed.has(5) { (6, 2) } else { (5, 1) }
 }
 
 test "an append's receipt tells of a move to a spare" {
-  var ring = Ring.filled()
-  freeze(edit ring.chip, 1)
-  appended = with Cells = edit ring.chip { ring.log.append(edit ring.store, [5; 16]) }
+  var rig = Rig.with_full_log()
+  freeze(edit rig.chip, 1)
+  appended = rig.append_reading([5; 16])
   expect appended.number == 5 and appended.slot == 1
   expect appended.receipt == Receipt { row: 6, pointers_spent: 0, rows_retired: 1 }
 }
 
 test "that move can be cut at any write, and so can the restart" {
-  var start = Ring.filled(), rng = random.new(each(0..20))
+  var start = Rig.with_full_log(), rng = random.new(each(0..20))
   freeze(edit start.chip, 1)
   var cut_restarts = 0, outcomes = Set<List<Int>>()
-  for write in start.append_writes(5) {
+  for write in start.row_writes(:append([5; 16])) {
     for cells in [bits.ones, random_bits(edit rng)] {
-      var ring = copy start
-      expect ring.cut_append(5, write.after_writes, cells)
-      ring.chip.restore_power()
-      if rng.choice(ring.restart_writes()) is some(next) {
-        cut_restarts += Int(ring.cut_restart(next.after_writes, random_bits(edit rng)))
+      var rig = copy start
+      expect rig.cut(:append([5; 16]), write.after_writes, cells)
+      rig.chip.restore_power()
+      if rng.choice(rig.row_writes(:open)) is some(next) {
+        cut_restarts += Int(rig.cut(:open, next.after_writes, random_bits(edit rng)))
       }
 
-      ring.restart()
-      outcomes.add(ring.list())
-      expect ring.has_zeros_around_the_log()
+      rig.restart()
+      outcomes.add(rig.list())
+      expect rig.has_zeros_around_the_log()
     }
   }
 
@@ -305,46 +214,46 @@ test "that move can be cut at any write, and so can the restart" {
 }
 
 // Slot 1 is in row 7, and is the next to be tried. Row 6 has come free.
-fn Ring.with_an_earlier_spare() -> Ring {
-  var ring = Ring.filled()
-  for row in u32(0)..2 { freeze(edit ring.chip, row) }
-  _ = with Cells = edit ring.chip { ring.store.write(0, [72; 22]) }
-  for byte in u8(5)..=8 { _ = ring.append(byte) }
-  fail_cell(edit ring.chip, 6)
-  ring.restart()
-  ring
+fn Rig.with_an_earlier_spare() -> Rig {
+  var rig = Rig.with_full_log()
+  for row in u32(0)..2 { freeze(edit rig.chip, row) }
+  _ = rig.write(0, filled(72))
+  for byte in u8(5)..=8 { _ = rig.append(byte) }
+  fail_cell(edit rig.chip, 6)
+  rig.restart()
+  rig
 }
 
 test "a cut can't hide a reading behind a frozen row, to turn up once its number is taken" {
-  var ring = Ring.with_an_earlier_spare()
-  freeze(edit ring.chip, 7)
-  expect ring.cut_append(99, each(ring.append_writes(99)).after_writes, bits.ones)
-  ring.restart()
-  if ring.latest()?.number == 9 { return }
+  var rig = Rig.with_an_earlier_spare()
+  freeze(edit rig.chip, 7)
+  expect rig.cut(:append([99; 16]), each(rig.row_writes(:append([99; 16]))).after_writes, bits.ones)
+  rig.restart()
+  if rig.latest()?.number == 9 { return }
 
-  expect ring.append(9) == (9, 2)
-  fail_cell(edit ring.chip, 7)
-  ring.restart()
-  expect ring.list() == [1, 7, 8, 9]
+  expect rig.append(9) == (9, 2)
+  fail_cell(edit rig.chip, 7)
+  rig.restart()
+  expect rig.list() == [1, 7, 8, 9]
 }
 
 test "a cut restart can't bring back what a nearly frozen row held before it was retired" {
-  var ring = Ring.with_an_earlier_spare()
+  var rig = Rig.with_an_earlier_spare()
   working = each(0..256)
-  freeze(edit ring.chip, 7, bits.only(working).inverted())
+  freeze(edit rig.chip, 7, bits.only(working).inverted())
 
-  _ = ring.append(9)
-  listed = ring.list()
-  for after_writes in ring.restart_writes().map(write => write.after_writes) + [0] {
-    var cut = copy ring
-    _ = cut.cut_restart(after_writes, bits.ones)
+  _ = rig.append(9)
+  listed = rig.list()
+  for after_writes in rig.row_writes(:open).map(write => write.after_writes) + [0] {
+    var cut = copy rig
+    _ = cut.cut(:open, after_writes, bits.ones)
     cut.restart()
     expect cut.latest() == numbered(9) and cut.list() == listed
   }
 }
 
 // The first byte whose reading would go to this slot.
-fn Ring.byte_for(self, slot: Int) -> u8 {
+fn Rig.byte_for(self, slot: Int) -> u8 {
   for byte in u8(100)..200 {
     var trial = copy self
     if trial.append(byte).1 == slot { return byte }
@@ -355,159 +264,131 @@ fn Ring.byte_for(self, slot: Int) -> u8 {
 
 test "a second cut can't finish a reading whose number has gone to another" {
   // Row 1 holds some readings and refuses others.
-  var ring = Ring.filled(6)
-  for cell in 0..28 { ring.chip.freeze(1, cell * 7) }
-  (taken, refused) = (ring.byte_for(1), ring.byte_for(2))
+  var rig = Rig.with_full_log(6)
+  for cell in 0..28 { rig.chip.freeze(1, cell * 7) }
+  (taken, refused) = (rig.byte_for(1), rig.byte_for(2))
 
   // This leaves the refused reading in row 2, but for one cell.
-  last = ring.append_writes(refused).last() else panic("it goes to row 2")
+  last = rig.row_writes(:append([refused; 16])).last() else panic("it goes to row 2")
   cell = bits.only(last.changed.first() else panic("some cell changes"))
-  expect ring.cut_append(refused, last.after_writes, cell.inverted())
-  ring.restart()
+  expect rig.cut(:append([refused; 16]), last.after_writes, cell.inverted())
+  rig.restart()
 
-  expect ring.append(taken) == (5, 1)
+  expect rig.append(taken) == (5, 1)
   byte = u8(each(0..8))
-  writes = ring.append_writes(byte)
+  writes = rig.row_writes(:append([byte; 16]))
   write = each(writes)
-  expect ring.cut_append(byte, write.after_writes, cell)
-  ring.restart()
+  expect rig.cut(:append([byte; 16]), write.after_writes, cell)
+  rig.restart()
 
   var expected: List<Numbered> = [Numbered { number: 5, reading: [taken; 16] }]
   if write == writes.last() and write.changed == cell {
     expected.push(Numbered { number: 6, reading: [byte; 16] })
   }
 
-  with Cells = edit ring.chip { expect ring.log.list_after(ring.store, 4) == expected }
+  expect rig.list_after(4) == expected
 }
 
-fn Ring.append_up_to(edit self, last: Int) {
-  for number in @log.last_number() + 1..=last { _ = @append(u8.wrap(number)) }
-}
-
-fn Ring.expect_no_cut_to_lose_999(self) {
-  for write in @append_writes(7) {
-    for cells in cut_sets() {
-      var ring = copy self
-      expect ring.cut_append(7, write.after_writes, cells)
-      ring.restart()
-      expect ring.append(8).0 >= 1000
-    }
-  }
+fn Rig.expect_no_cut_to_lose_999(self) {
+  var rigs = @after_each_cut(:append([7; 16]), cut_sets())
+  for edit rig in rigs { expect rig.append(8).0 >= 1000 }
 }
 
 test "a failing cell and a cut append don't start a short log's numbers again" {
-  var ring = Ring.new(count: 2)
-  ring.append_up_to(1000)
-  fail_cell(edit ring.chip, 2)
-  ring.expect_no_cut_to_lose_999()
-  expect ring.append(u8.wrap(1001)) == (1001, 2) and ring.list() == [999, 1001]
+  var rig = Rig.with_log(count: 2)
+  rig.append_up_to(1000)
+  fail_cell(edit rig.chip, 2)
+  rig.expect_no_cut_to_lose_999()
+  expect rig.append(u8.wrap(1001)) == (1001, 2) and rig.list() == [999, 1001]
 }
 
 test "nor those of a log that's down to two working slots" {
-  var ring = Ring.filled(6)
-  for row in [u32(1), 2] { freeze(edit ring.chip, row) }
-  ring.append_up_to(1000)
-  fail_cell(edit ring.chip, 4)
-  ring.expect_no_cut_to_lose_999()
-  expect ring.append(u8.wrap(1001)) == (1001, 4) and ring.list() == [1, 2, 999, 1001]
+  var rig = Rig.with_full_log(6)
+  for row in [u32(1), 2] { freeze(edit rig.chip, row) }
+  for number in 5..=1000 { _ = rig.append(u8.wrap(number)) }
+  fail_cell(edit rig.chip, 4)
+  rig.expect_no_cut_to_lose_999()
+  expect rig.append(u8.wrap(1001)) == (1001, 4) and rig.list() == [1, 2, 999, 1001]
 }
 
-fn Ring.plant(edit self, slot: Slot, tombstone: Tombstone) {
-  record = readings.pack_tombstone(tombstone, @log.place(slot))
-  _ = with Cells = edit @chip { @store.write(slot, record) }
+fn Rig.plant(edit self, slot: Slot, tombstone: Tombstone) {
+  record = readings.pack_tombstone(tombstone, @readings().place(slot))
+  _ = @write(slot, record)
 }
 
 test "a log carries on from a tombstone, and prefers the one that replaced the newest reading" {
-  var ring = Ring.new()
-  ring.plant(2, Tombstone { number: 6, replaced_newest: true })
-  ring.plant(each(1, 3), Tombstone { number: 6, replaced_newest: false })
-  ring.restart()
-  expect ring.latest() is none and ring.list() == []
-  expect ring.append(7) == (7, 3)
+  var rig = Rig.with_log()
+  rig.plant(2, Tombstone { number: 6, replaced_newest: true })
+  rig.plant(each(1, 3), Tombstone { number: 6, replaced_newest: false })
+  rig.restart()
+  expect rig.latest() is none and rig.list() == []
+  expect rig.append(7) == (7, 3)
 }
 
 test "a reading outranks a tombstone with its number" {
-  var ring = Ring.new()
-  for byte in u8(1)..=2 { _ = ring.append(byte) }
-  ring.plant(each(1, 3), Tombstone { number: 2, replaced_newest: each(false, true) })
-  ring.restart()
-  expect ring.latest() == numbered(2) and ring.append(3) == (3, 3)
-}
-
-fn Ring.discard(edit self, number: Int) -> Int {
-  with Cells = edit @chip { @log.discard_up_to(edit @store, number) }
-}
-
-// The rows that a discard would write, in order. A record's steps count as one.
-fn Ring.rows_written(self, number: Int) -> List<u32> {
-  var trial = copy self
-  with Cells = edit trial.chip {
-    writes = Cells.write.calls.size
-    _ = trial.log.discard_up_to(edit trial.store, number) catch :no_room {}
-    var written = Cells.write.calls[writes..].map(call => call.args.row)
-    written.dedup()
-    written
-  }
+  var rig = Rig.with_log()
+  rig.append_up_to(2)
+  rig.plant(each(1, 3), Tombstone { number: 2, replaced_newest: each(false, true) })
+  rig.restart()
+  expect rig.latest() == numbered(2) and rig.append(3) == (3, 3)
 }
 
 test "discarded readings are gone, even after a restart" {
-  var ring = Ring.filled()
-  expect ring.rows_written(2) == [u32(1), 2] and ring.discard(2) == 2
-  if each(false, true) { ring.restart() }
-  expect ring.list() == [3, 4] and ring.latest() == numbered(4)
-  expect ring.append(5) == (5, 1) and ring.list() == [3, 4, 5]
-  expect ring.has_zeros_around_the_log()
+  var rig = Rig.with_full_log()
+  expect rig.rows_written(:discard(2)) == [u32(1), 2] and rig.discard(2) == 2
+  if each(false, true) { rig.restart() }
+  expect rig.list() == [3, 4] and rig.latest() == numbered(4)
+  expect rig.append(5) == (5, 1) and rig.list() == [3, 4, 5]
+  expect rig.has_zeros_around_the_log()
 }
 
 test "a discard with nothing to remove writes nothing" {
-  var ring = Ring.new()
-  expect ring.rows_written(9) == [] and ring.discard(9) == 0
-  for byte in u8(1)..=4 { _ = ring.append(byte) }
-  expect ring.list() == [1, 2, 3, 4]
+  var rig = Rig.with_log()
+  expect rig.rows_written(:discard(9)) == [] and rig.discard(9) == 0
+  rig.append_up_to(4)
+  expect rig.list() == [1, 2, 3, 4]
   for number in [0, -1, Int.min_value()] {
-    expect ring.rows_written(number) == [] and ring.discard(number) == 0
+    expect rig.rows_written(:discard(number)) == [] and rig.discard(number) == 0
   }
 
-  expect ring.discard(2) == 2
-  expect ring.rows_written(2) == [] and ring.discard(2) == 0
-  expect ring.discard(3) == 1 and ring.list() == [4]
-  expect ring.discard(4) == 1
-  expect ring.rows_written(9) == [] and ring.discard(9) == 0
+  expect rig.discard(2) == 2
+  expect rig.rows_written(:discard(2)) == [] and rig.discard(2) == 0
+  expect rig.discard(3) == 1 and rig.list() == [4]
+  expect rig.discard(4) == 1
+  expect rig.rows_written(:discard(9)) == [] and rig.discard(9) == 0
 }
 
 test "a discard goes by number, and not by slot" {
-  var ring = Ring.new()
-  for byte in u8(1)..=6 { _ = ring.append(byte) }
-  expect not ring.rows_written(5).has(2) and ring.discard(5) == 3 and ring.list() == [6]
-  ring.restart()
-  expect ring.append(7) == (7, 3)
+  var rig = Rig.with_log()
+  rig.append_up_to(6)
+  expect not rig.rows_written(:discard(5)).has(2) and rig.discard(5) == 3 and rig.list() == [6]
+  rig.restart()
+  expect rig.append(7) == (7, 3)
 }
 
 test "a discard moves a frozen slot to a spare" {
-  var ring = Ring.filled()
-  freeze(edit ring.chip, 1)
-  expect ring.discard(2) == 2
-  if each(false, true) { ring.restart() }
-  expect ring.list() == [3, 4]
-  with Cells = edit ring.chip {
-    expect ring.store.spares_left() == 1
-    appended = ring.log.append(edit ring.store, [5; 16])
-    expect appended.number == 5 and appended.slot == 1 and appended.receipt.row == 6
-  }
+  var rig = Rig.with_full_log()
+  freeze(edit rig.chip, 1)
+  expect rig.discard(2) == 2
+  if each(false, true) { rig.restart() }
+  expect rig.list() == [3, 4]
+  with Cells = edit rig.chip { expect rig.store.spares_left() == 1 }
+  appended = rig.append_reading([5; 16])
+  expect appended.number == 5 and appended.slot == 1 and appended.receipt.row == 6
 }
 
 test "a discard goes on past a slot that keeps its reading, and then fails" {
-  var ring = Ring.filled(6)
-  freeze(edit ring.chip, 1)
-  expect ring.discard(3) fails :no_room
-  if each(false, true) { ring.restart() }
-  expect ring.list() == [1, 4] and ring.append(5) == (5, 2)
+  var rig = Rig.with_full_log(6)
+  freeze(edit rig.chip, 1)
+  expect rig.discard(3) fails :no_room
+  if each(false, true) { rig.restart() }
+  expect rig.list() == [1, 4] and rig.append(5) == (5, 2)
 }
 
 test "a discard doesn't count a damaged reading" {
-  var ring = Ring.filled()
-  fail_cell(edit ring.chip, 2)
-  expect ring.discard(3) == 2 and ring.list() == [4]
+  var rig = Rig.with_full_log()
+  fail_cell(edit rig.chip, 2)
+  expect rig.discard(3) == 2 and rig.list() == [4]
 }
 
 test "a discard keeps to its own log, and needs all of its slots" with Cells = Chip.new(8) {
@@ -531,70 +412,70 @@ test "a discard keeps to its own log, and needs all of its slots" with Cells = C
 }
 
 test "once every reading is discarded, appends carry on with the next number and slot" {
-  var ring = Ring.new()
+  var rig = Rig.with_log()
   count = each(1..10)
-  for number in 1..=count { _ = ring.append(u8(number)) }
-  expect ring.discard(each(count, count + 1, Int.max_value())) == min(count, 4)
-  if each(false, true) { ring.restart() }
-  expect ring.latest() is none and ring.list(Int.min_value()) == []
-  expect ring.append(u8(count + 1)) == (count + 1, count % 4 + 1)
-  expect ring.list() == [count + 1] and ring.has_zeros_around_the_log()
+  rig.append_up_to(count)
+  expect rig.discard(each(count, count + 1, Int.max_value())) == min(count, 4)
+  if each(false, true) { rig.restart() }
+  expect rig.latest() is none and rig.list(Int.min_value()) == []
+  expect rig.append(u8(count + 1)) == (count + 1, count % 4 + 1)
+  expect rig.list() == [count + 1] and rig.has_zeros_around_the_log()
 }
 
 test "discarding each reading as it comes still spreads the wear" {
-  var ring = Ring.new(), writes = [0; 8]
+  var rig = Rig.with_log(), writes = [0; 8]
   for number in 1..=20 {
-    expect ring.append(u8(number)) == (number, (number - 1) % 4 + 1)
-    for row in ring.rows_written(number) { writes[row] += 1 }
-    expect ring.discard(number) == 1
-    ring.restart()
+    expect rig.append(u8(number)) == (number, (number - 1) % 4 + 1)
+    for row in rig.rows_written(:discard(number)) { writes[row] += 1 }
+    expect rig.discard(number) == 1
+    rig.restart()
   }
 
   expect writes == [0, 10, 10, 10, 10, 0, 0, 0]
 }
 
 test "the newest reading stays if no other slot will take its number" {
-  var ring = Ring.new(6)
+  var rig = Rig.with_log(6)
   count = each(1, 4)
-  for number in 1..=count { _ = ring.append(u8(number)) }
+  rig.append_up_to(count)
   for row in u32(1)..=4 {
-    if row != count { freeze(edit ring.chip, row) }
+    if row != count { freeze(edit rig.chip, row) }
   }
 
-  listed = ring.list()
-  expect not ring.rows_written(9).has(u32(count))
-  expect ring.discard(9) fails :no_room
-  ring.restart()
-  expect ring.list() == listed
+  listed = rig.list()
+  expect not rig.rows_written(:discard(9)).has(u32(count))
+  expect rig.discard(9) fails :no_room
+  rig.restart()
+  expect rig.list() == listed
 }
 
 test "one empty slot that will take the number is enough" {
-  var ring = Ring.new(6)
-  _ = ring.append(1)
+  var rig = Rig.with_log(6)
+  _ = rig.append(1)
   working = each(2, 3, 4)
   for row in u32(2)..=4 {
-    if row != working { freeze(edit ring.chip, row) }
+    if row != working { freeze(edit rig.chip, row) }
   }
 
-  expect ring.discard(1) == 1
-  ring.restart()
-  expect ring.list() == [] and ring.append(2) == (2, working)
+  expect rig.discard(1) == 1
+  rig.restart()
+  expect rig.list() == [] and rig.append(2) == (2, working)
 }
 
 test "a newest reading whose slot refuses a discard is still the newest" {
-  var ring = Ring.filled(6)
-  freeze(edit ring.chip, 4)
-  expect ring.discard(4) fails :no_room
-  if each(false, true) { ring.restart() }
-  expect ring.list() == [4] and ring.append(5) == (5, 1)
+  var rig = Rig.with_full_log(6)
+  freeze(edit rig.chip, 4)
+  expect rig.discard(4) fails :no_room
+  if each(false, true) { rig.restart() }
+  expect rig.list() == [4] and rig.append(5) == (5, 1)
 }
 
 test "a discard keeps the number of a newest reading that's damaged" {
-  var ring = Ring.filled()
-  fail_cell(edit ring.chip, 4)
-  expect ring.discard(4) == 3
-  if each(false, true) { ring.restart() }
-  expect ring.list() == [] and ring.append(5).0 == 5
+  var rig = Rig.with_full_log()
+  fail_cell(edit rig.chip, 4)
+  expect rig.discard(4) == 3
+  if each(false, true) { rig.restart() }
+  expect rig.list() == [] and rig.append(5).0 == 5
 }
 
 // A chip with one row whose cells all stick at 0 when it's next written.
@@ -613,107 +494,99 @@ DyingChip is Cells {
   }
 }
 
-fn Ring.discard_as_row_dies(edit self, number: Int, row: u32) -> Int {
+fn Rig.discard_as_row_dies(edit self, number: Int, row: u32) -> Int {
   var memory = DyingChip { chip: @chip, dying: row }
-  removed = with Cells = edit memory { @log.discard_up_to(edit @store, number) }
+  edit open = @log else panic("this rig has no log")
+  removed = with Cells = edit memory { open.readings.discard_up_to(edit @store, number) }
   @chip = memory.chip
   removed
 }
 
 test "a reading that's lost in a refused write counts as removed" {
-  var ring = Ring.filled(6)
-  expect ring.discard_as_row_dies(3, row: 2) == 3
-  ring.restart()
-  expect ring.list() == [4]
+  var rig = Rig.with_full_log(6)
+  expect rig.discard_as_row_dies(3, row: 2) == 3
+  rig.restart()
+  expect rig.list() == [4]
 }
 
 test "if the newest is lost like that, appends leave alone another slot that has its number" {
-  var ring = Ring.new(6)
-  _ = ring.append(1)
-  expect ring.rows_written(1) == [u32(4), 1] and ring.discard_as_row_dies(1, row: 1) == 1
+  var rig = Rig.with_log(6)
+  _ = rig.append(1)
+  expect rig.rows_written(:discard(1)) == [u32(4), 1] and rig.discard_as_row_dies(1, row: 1) == 1
 
   // Without power, an append tries every slot that it may.
-  ring.chip.cut_power(after_writes: 0, bits.zeros)
-  with Cells = edit ring.chip {
-    writes = Cells.write.calls.size
-    expect ring.log.append(edit ring.store, [2; 16]) fails :no_room
-    expect Cells.write.calls[writes..].all(call => call.args.row != 4)
-  }
+  rig.chip.cut_power(after_writes: 0, bits.zeros)
+  expect not rig.rows_written(:append([2; 16])).has(4)
+  expect rig.append(2) fails :no_room
 
-  ring.restart()
-  expect ring.list() == [] and ring.append(2) == (2, 2)
-}
-
-fn Ring.cut_discard(edit self, number: Int, after_writes: Size, cells: Bits) {
-  @chip.cut_power(after_writes, cells)
-  _ = @discard(number) catch :no_room {}
-  expect not @chip.has_power()
+  rig.restart()
+  expect rig.list() == [] and rig.append(2) == (2, 2)
 }
 
 test "a discard can be cut at any write, and another finishes the job" {
-  var start = Ring.filled(), rng = random.new(each(0..100))
-  for write in start.discard_writes(3) {
-    var ring = copy start
-    ring.cut_discard(3, write.after_writes, random_bits(edit rng))
-    ring.restart()
-    listed = ring.list()
+  var start = Rig.with_full_log(), rng = random.new(each(0..100))
+  for write in start.row_writes(:discard(3)) {
+    var rig = copy start
+    expect rig.cut(:discard(3), write.after_writes, random_bits(edit rng))
+    rig.restart()
+    listed = rig.list()
     expect listed == [1, 2, 3].filter(number => listed.has(number)) + [4]
-    expect ring.discard(3) == listed.size - 1 and ring.list() == [4]
-    expect ring.has_zeros_around_the_log()
+    expect rig.discard(3) == listed.size - 1 and rig.list() == [4]
+    expect rig.has_zeros_around_the_log()
   }
 }
 
 test "a cut in discarding the newest reading never frees its number, nor does a cut append next" {
-  var start = Ring.new(), rng = random.new(0)
+  var start = Rig.with_log(), rng = random.new(0)
   count = each(1, 4, 6)
-  for number in 1..=count { _ = start.append(u8(number)) }
+  start.append_up_to(count)
   if each(false, true) { _ = start.discard(count - 1) }
   freeze(edit start.chip, u32(each(0..5)))
 
-  for write in start.discard_writes(count) {
+  for write in start.row_writes(:discard(count)) {
     for cells in [bits.zeros, bits.ones, random_bits(edit rng)] {
-      var ring = copy start
-      ring.cut_discard(count, write.after_writes, cells)
-      ring.restart()
+      var rig = copy start
+      expect rig.cut(:discard(count), write.after_writes, cells)
+      rig.restart()
 
-      var appending = copy ring
-      expect appending.cut_append(99, after_writes: 0, random_bits(edit rng))
+      var appending = copy rig
+      expect appending.cut(:append([99; 16]), after_writes: 0, random_bits(edit rng))
       appending.restart()
       expect appending.append(99).0 == count + 1
 
-      listed = ring.list()
-      expect ring.discard(count) == listed.size
-      ring.restart()
-      expect ring.list() == [] and ring.append(99).0 == count + 1
-      expect ring.has_zeros_around_the_log()
+      listed = rig.list()
+      expect rig.discard(count) == listed.size
+      rig.restart()
+      expect rig.list() == [] and rig.append(99).0 == count + 1
+      expect rig.has_zeros_around_the_log()
     }
   }
 }
 
 test "once every reading is discarded, no one failing cell frees a number" {
-  var ring = Ring.new()
-  _ = ring.append(1)
-  _ = ring.discard(1)
-  fail_cell(edit ring.chip, u32(each(1..5)))
-  ring.restart()
-  expect ring.append(2).0 == 2
+  var rig = Rig.with_log()
+  _ = rig.append(1)
+  _ = rig.discard(1)
+  fail_cell(edit rig.chip, u32(each(1..5)))
+  rig.restart()
+  expect rig.append(2).0 == 2
 }
 
 test "after a cut has left one tombstone, a cell that fails under it does, as under a reading" {
-  var ring = Ring.filled()
-  _ = ring.discard(3)
-  write = ring.discard_writes(4).first_where(made => made.row == 4) else panic("it goes last")
-  ring.cut_discard(4, write.after_writes, bits.ones)
-  fail_cell(edit ring.chip, 3)
-  ring.restart()
-  expect ring.list() == [] and ring.append(4).0 == 4
+  var rig = Rig.with_full_log()
+  _ = rig.discard(3)
+  write = rig.row_writes(:discard(4)).first_where(made => made.row == 4) else panic("it goes last")
+  expect rig.cut(:discard(4), write.after_writes, bits.ones)
+  fail_cell(edit rig.chip, 3)
+  rig.restart()
+  expect rig.list() == [] and rig.append(4).0 == 4
 }
 
 test "discarding the last number doesn't give a log more" {
-  var ring = Ring.new()
-  ring.plant(1, Tombstone { number: 4_294_967_294, replaced_newest: true })
-  ring.restart()
-  expect ring.append(1) == (4_294_967_295, 2) and ring.discard(Int.max_value()) == 1
-  if each(false, true) { ring.restart() }
-  expect ring.append(2) fails :out_of_numbers
+  var rig = Rig.with_log()
+  rig.plant(1, Tombstone { number: 4_294_967_294, replaced_newest: true })
+  rig.restart()
+  expect rig.append(1) == (4_294_967_295, 2) and rig.discard(Int.max_value()) == 1
+  if each(false, true) { rig.restart() }
+  expect rig.append(2) fails :out_of_numbers
 }

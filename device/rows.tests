@@ -30,7 +30,7 @@ test "a healthy row takes under ten writes, which change no cell twice" (
   after = with Cells = edit recorder { put(0, Entry { ..entry, record: next }) }
 
   changes = (before else panic("it's healthy")).xor(after else panic("it's healthy"))
-  expect recorder.count < 10
+  expect recorder.rows.size < 10
   expect recorder.writes.sum(write => write.changed.count()) == changes.count()
 }
 

@@ -2,7 +2,7 @@
 
 import random
 import stuckbits { Record, Wear }
-import stuckbits/log { Numbered, ReadingLog }
+import stuckbits/log { Numbered }
 import ../bits
 import ../cells { Cells }
 import ../helpers { count_record, cut_sets, filled, first_cells, freeze }
@@ -73,21 +73,15 @@ test "a cut inspection leaves the record or damage" {
 }
 
 test "so it leaves a log's reading or nothing" {
-  var start = Rig.new(Chip.new(8)), reading = [u8(0); 16]
+  var start = Rig.with_log(), reading = [u8(0); 16]
   reading.store_le32(0, 18_281)
-  with Cells = edit start.chip {
-    var readings = ReadingLog.open(start.store, 1, 4)
-    _ = readings.append(edit start.store, reading)
-  }
+  _ = start.append_reading(reading)
 
   var rigs = start.after_each_cut(:inspect(1), cut_sets())
   for edit rig in rigs {
-    with Cells = edit rig.chip {
-      var readings = ReadingLog.open(rig.store, 1, 4)
-      list = readings.list_after(rig.store, 0)
-      expect list == [] or list == [Numbered { number: 1, reading }]
-      expect readings.append(edit rig.store, reading).number == list.size + 1
-    }
+    list = rig.list_after(0)
+    expect list == [] or list == [Numbered { number: 1, reading }]
+    expect rig.append_reading(reading).number == list.size + 1
   }
 }
 

@@ -50,8 +50,8 @@ test "no cut in a format, an inspection or a restart retires a good row" {
 
     // The restart is cut too, on a chip that the first cut left.
     for next in [call, :open] {
-      var whole = copy rig, chip = copy rig.chip, chips: List<Chip> = [rig.chip]
-      for write in whole.attempt(next) {
+      var chip = copy rig.chip, chips: List<Chip> = [rig.chip]
+      for write in rig.row_writes(next) {
         var sets: List<Bits> = [bits.ones, first_cells(32 * rng.below(8)), random_bits(edit rng)]
 
         // Only where a format clears a record can a cut be chosen to imitate the mark.

@@ -17,8 +17,8 @@ const row_count = 6
 
 // What a restart finds after each cut that's worth trying.
 fn after_worst_cuts(start: Rig, call: Call, edit rng: Rng) -> List<Rig> {
-  var whole = copy start, chip = copy start.chip, rigs = List<Rig>()
-  for write in whole.attempt(call) {
+  var chip = copy start.chip, rigs = List<Rig>()
+  for write in start.row_writes(call) {
     (row, held) = (write.row, chip.peek(write.row))
     sent = held.xor(write.changed)
     for cells in plain.cuts_that_pass(held, write.changed) + [bits.ones, random_bits(edit rng)] {
