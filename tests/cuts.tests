@@ -1,25 +1,21 @@
 // Cuts the power again and again as a log's rows wear out, and checks what each restart finds.
 
 import random { Rng }
-import stuckbits { Record, Store }
-import stuckbits/log { Numbered, Reading, ReadingLog }
+import stuckbits { Record }
+import stuckbits/log { Numbered, Reading }
 import ../bits
-import ../cells { Cells }
 import ../codec
 import ../coding/readings { Place, Tombstone }
-import ../helpers {
-  Recorder, fail_cell, freeze, freeze_some, random_bits, random_reading, random_record,
-}
+import ../helpers { fail_cell, freeze, freeze_some, random_bits, random_reading, random_record }
 import ../simulated { Chip }
+import ./rig { Call, Rig }
 
 // The log has slots 1 to 3, and the other two have plain records.
 const slot_count = 5
 const row_count = 9
 
-type Ring {
-  chip: Chip,
-  store: Store,
-  log: ReadingLog,
+type Life {
+  rig: Rig,
   rng: Rng,
 
   // Every reading that was acknowledged, in order, and the slot of the last.
@@ -31,20 +27,14 @@ type Ring {
   removed: Set<Int> = Set(),
 }
 
-fn Ring.new(take chip: Chip, seed: Int) -> Ring {
-  store = with Cells = edit chip { Store.format(slot_count) }
-  log = with Cells = edit chip { ReadingLog.open(store, 1, 3) }
-  Ring { chip, store, log, rng: random.new(seed) }
-}
-
-fn Ring.records(self) -> List<Record?> {
-  with Cells = copy @chip {
-    List.filled_by(slot_count, slot => some(@store.read(slot)) catch :damaged { none })
-  }
+fn Life.new(take chip: Chip, seed: Int) -> Life {
+  var rig = Rig.new(chip, slot_count)
+  rig.open_log(1, 3)
+  Life { rig, rng: random.new(seed) }
 }
 
 // The slots that an append may try, in order.
-fn Ring.turns(self) -> List<Int> {
+fn Life.turns(self) -> List<Int> {
   match @newest_slot {
     none => [1, 2, 3]
     some(1) => [2, 3]
@@ -54,31 +44,25 @@ fn Ring.turns(self) -> List<Int> {
 }
 
 // If a discard left nothing in the newest reading's slot, the log may carry on from any tombstone.
-fn Ring.knows_the_order(self) -> Bool { @history.is_empty() or @newest_slot is not none }
+fn Life.knows_the_order(self) -> Bool { @history.is_empty() or @newest_slot is not none }
 
-fn Ring.expect_kept(self, before: [Record?], tried: [Int]) {
-  for slot, record in @records() {
+fn Life.expect_kept(self, before: [Record?], tried: [Int]) {
+  for slot, record in @rig.records() {
     expect record == before[slot] or before[slot] is none or tried.has(slot)
   }
 }
 
-fn Ring.list(self, after: Int = 0) -> List<Numbered> {
-  with Cells = copy @chip { @log.list_after(@store, after) }
-}
-
-fn Ring.expect_history(self) {
-  with Cells = copy @chip {
-    list = @list()
-    expect @log.latest(@store) == list.last()
-    expect list.last() == @history.last() or @is_newest_gone
-    for at, found in list {
-      expect found == @history[found.number - 1] and (at == 0 or list[at - 1].number < found.number)
-    }
+fn Life.expect_history(self) {
+  list = @rig.list_after(0)
+  expect @rig.latest() == list.last()
+  expect list.last() == @history.last() or @is_newest_gone
+  for at, found in list {
+    expect found == @history[found.number - 1] and (at == 0 or list[at - 1].number < found.number)
   }
 
   // Nor may an unacknowledged reading lie in a row that's out of sight for now.
   for row in u32(0)..row_count {
-    entry = codec.decode(@chip.peek(row)) else continue
+    entry = codec.decode(@rig.chip.peek(row)) else continue
     if entry.slot is not 1..=3 { continue }
 
     found =
@@ -86,28 +70,17 @@ fn Ring.expect_history(self) {
     expect @history.get(found.number - 1) == found
 
     // A discarded reading only outlasts its discard in a row that has hardly a cell working.
-    expect not @removed.has(found.number) or @chip.stuck_cells(row).count() >= 253
+    expect not @removed.has(found.number) or @rig.chip.stuck_cells(row).count() >= 253
   }
 }
 
-fn Ring.draw_reading(edit self) -> Reading {
+fn Life.draw_reading(edit self) -> Reading {
   if @rng.chance(0.5) { [0; 16] } else { random_reading(edit @rng) }
 }
 
-type Call = append(Reading) | discard(Int) | open
-
 // Arranges to cut one of the row writes with which a call would change something.
-fn Ring.draw_cut(edit self, call: Call) {
-  var recorder = Recorder { chip: @chip }, store = copy @store, log = copy @log
-  with Cells = edit recorder {
-    match call {
-      :append(reading) => _ = log.append(edit store, reading) catch :no_room {}
-      :discard(number) => _ = log.discard_up_to(edit store, number) catch :no_room {}
-      :open => _ = Store.open(slot_count)
-    }
-  }
-
-  write = @rng.choice(recorder.writes) else return
+fn Life.draw_cut(edit self, call: Call) {
+  write = @rng.choice(@rig.row_writes(call)) else return
   cell = bits.only(@rng.below(256))
   cells = match @rng.below(6) {
     0 => bits.zeros
@@ -117,15 +90,15 @@ fn Ring.draw_cut(edit self, call: Call) {
     else => random_bits(edit @rng)
   }
 
-  @chip.cut_power(write.after_writes, cells)
+  @rig.chip.cut_power(write.after_writes, cells)
 }
 
 // Returns the slots that it tried.
-fn Ring.append(edit self, reading: Reading) -> List<Int> {
-  (before, turns) = (@records(), @turns())
+fn Life.append(edit self, reading: Reading) -> List<Int> {
+  (before, turns) = (@rig.records(), @turns())
   var tried = copy turns
   {
-    appended = with Cells = edit @chip { @log.append(edit @store, reading) }
+    appended = @rig.append_reading(reading)
     expect appended.number == @history.size + 1
     turn = turns.find(appended.slot) else panic("that slot has the newest reading")
     if @knows_the_order() { tried.truncate(turn + 1) }
@@ -138,58 +111,53 @@ fn Ring.append(edit self, reading: Reading) -> List<Int> {
   tried
 }
 
-// Opens the store until that isn't cut, and then the log.
-fn Ring.restart(edit self) {
+// Opens the store and the log until that isn't cut.
+fn Life.restart(edit self) {
   loop {
-    @chip.restore_power()
+    @rig.chip.restore_power()
     if @rng.chance(0.5) { @draw_cut(:open) }
-    @store = with Cells = edit @chip { Store.open(slot_count) }
-    if @chip.has_power() { break }
+    _ = @rig.attempt(:open)
+    if @rig.chip.has_power() { break }
   }
 
-  @chip.restore_power()
-  @log = with Cells = edit @chip { ReadingLog.open(@store, 1, 3) }
+  @rig.chip.restore_power()
 }
 
-fn Ring.cut_append(edit self, reading: Reading) {
+fn Life.cut_append(edit self, reading: Reading) {
   // With power, the append would try the same slots, and perhaps more.
   var whole = copy self
-  (before, tried) = (@records(), whole.append(reading))
+  (before, tried) = (@rig.records(), whole.append(reading))
 
   @draw_cut(:append(reading))
-  _ = with Cells = edit @chip { @log.append(edit @store, reading) } catch :no_room {}
+  _ = @rig.attempt(:append(reading))
   @restart()
   @expect_kept(before, tried)
 
   interrupted = Numbered { number: @history.size + 1, reading }
-  latest = with Cells = edit @chip { @log.latest(@store) }
-  if latest == interrupted {
+  if @rig.latest() == interrupted {
     @history.push(interrupted)
     @newest_slot = whole.newest_slot
     @is_newest_gone = false
   }
 }
 
-fn Ring.discard(edit self, number: Int, is_cut: Bool) {
-  (before, above) = (@records(), @list(number))
-  doomed = @list().filter(found => found.number <= number)
+fn Life.discard(edit self, number: Int, is_cut: Bool) {
+  (before, above) = (@rig.records(), @rig.list_after(number))
+  doomed = @rig.list_after(0).filter(found => found.number <= number)
 
   if is_cut { @draw_cut(:discard(number)) }
-  count = with Cells = edit @chip {
-    some(@log.discard_up_to(edit @store, number)) catch :no_room { none }
-  }
-
+  count = some(@rig.discard(number)) catch :no_room { none }
   if is_cut {
     @restart()
   } else {
-    expect count == if @list() == above { some(doomed.size) } else { none }
+    expect count == if @rig.list_after(0) == above { some(doomed.size) } else { none }
     if count is not none { @removed.extend(doomed.map(found => Int(found.number))) }
   }
 
   @expect_kept(before, tried: [1, 2, 3])
-  expect above.all(found => @list().has(found))
+  expect above.all(found => @rig.list_after(0).has(found))
 
-  if @newest_slot is some(slot) and @records()[slot] != before[slot] {
+  if @newest_slot is some(slot) and @rig.records()[slot] != before[slot] {
     expect number >= @history.size and not @is_newest_gone
     @is_newest_gone = true
     if not @has_last_tombstone(slot, replaced_newest: true) { @newest_slot = none }
@@ -197,58 +165,58 @@ fn Ring.discard(edit self, number: Int, is_cut: Bool) {
 }
 
 // The row that a slot was last moved to.
-fn Ring.row_of(self, slot: Int) -> u32 {
+fn Life.row_of(self, slot: Int) -> u32 {
   for row in reverse u32(slot_count)..row_count {
-    if codec.decode(@chip.peek(row))?.slot == slot { return row }
+    if codec.decode(@rig.chip.peek(row))?.slot == slot { return row }
   }
 
   u32(slot)
 }
 
 // README.md allows a number to be used again if a cell fails under the newest reading or tombstone.
-fn Ring.may_be_newest(self, slot: Int) -> Bool {
+fn Life.may_be_newest(self, slot: Int) -> Bool {
   if @knows_the_order() { slot == @newest_slot } else { @has_last_tombstone(slot, false) }
 }
 
-fn Ring.has_last_tombstone(self, slot: Int, replaced_newest: Bool) -> Bool {
+fn Life.has_last_tombstone(self, slot: Int, replaced_newest: Bool) -> Bool {
   tombstone = Tombstone { number: @history.size, replaced_newest }
-  @records()[slot] == readings.pack_tombstone(tombstone, Place { first: 1, last: 3, slot })
+  @rig.records()[slot] == readings.pack_tombstone(tombstone, Place { first: 1, last: 3, slot })
 }
 
-fn Ring.wear(edit self) {
+fn Life.wear(edit self) {
   slot = @rng.below(slot_count)
   row = @row_of(slot)
   match @rng.below(4) {
-    0 => freeze_some(edit @chip, row, 13, edit @rng)
-    1 => freeze(edit @chip, row)
+    0 => freeze_some(edit @rig.chip, row, 13, edit @rng)
+    1 => freeze(edit @rig.chip, row)
     2 => {
       // With so few cells left, a row is never far from the entry that it had.
       var working = bits.zeros
       for _ in 0..@rng.between(1, 3) { working = working.union(bits.only(@rng.below(256))) }
-      freeze(edit @chip, row, working.inverted())
+      freeze(edit @rig.chip, row, working.inverted())
     }
     else => {
       // One failed cell is enough to damage a row, and to bring out whatever it outranked.
       cell = @rng.below(256)
-      if not @may_be_newest(slot) and codec.decode(@chip.peek(row)) is not none {
-        fail_cell(edit @chip, row, cell)
+      if not @may_be_newest(slot) and codec.decode(@rig.chip.peek(row)) is not none {
+        fail_cell(edit @rig.chip, row, cell)
       }
     }
   }
 }
 
-fn Ring.step(edit self, freezes: Bool) {
+fn Life.step(edit self, freezes: Bool) {
   match @rng.below(20) {
     0..=4 => _ = @append(@draw_reading())
     5..=14 => @cut_append(@draw_reading())
     15..=16 => {
-      before = @records()
+      before = @rig.records()
       @restart()
       @expect_kept(before, tried: [])
     }
     17 => {
       (slot, record) = (4 * @rng.below(2), random_record(edit @rng))
-      _ = with Cells = edit @chip { @store.write(slot, record) } catch _ {}
+      _ = @rig.attempt(:write(slot, record))
     }
     else => if freezes { @wear() }
   }
@@ -256,7 +224,7 @@ fn Ring.step(edit self, freezes: Bool) {
   @expect_history()
 }
 
-fn Ring.step_or_discard(edit self, freezes: Bool) {
+fn Life.step_or_discard(edit self, freezes: Bool) {
   if @rng.chance(0.7) { return @step(freezes) }
 
   @discard(@history.size + @rng.between(-2, 1), is_cut: @rng.chance(0.5))
@@ -265,26 +233,26 @@ fn Ring.step_or_discard(edit self, freezes: Bool) {
 
 test "as rows freeze, cut after cut loses no reading or record that it shouldn't" {
   set_time_limit(120s)
-  var ring = Ring.new(Chip.new(row_count), seed: each(0..1000))
-  for _ in 0..80 { ring.step(freezes: true) }
+  var life = Life.new(Chip.new(row_count), seed: each(0..1000))
+  for _ in 0..80 { life.step(freezes: true) }
 }
 
 test "nor does it as cells wear out in the middle of writes" {
   set_time_limit(120s)
   seed = each(0..100)
-  var ring = Ring.new(Chip.wearing(row_count, 2, 100, seed), seed)
-  for _ in 0..200 { ring.step(freezes: false) }
+  var life = Life.new(Chip.wearing(row_count, 2, 100, seed), seed)
+  for _ in 0..200 { life.step(freezes: false) }
 }
 
 test "as rows freeze, discards remove just their readings, and never free a number" {
   set_time_limit(120s)
-  var ring = Ring.new(Chip.new(row_count), seed: each(0..1000))
-  for _ in 0..150 { ring.step_or_discard(freezes: true) }
+  var life = Life.new(Chip.new(row_count), seed: each(0..1000))
+  for _ in 0..150 { life.step_or_discard(freezes: true) }
 }
 
 test "so they do as cells wear out in the middle of writes" {
   set_time_limit(120s)
   seed = each(0..100)
-  var ring = Ring.new(Chip.wearing(row_count, 2, 100, seed), seed)
-  for _ in 0..200 { ring.step_or_discard(freezes: false) }
+  var life = Life.new(Chip.wearing(row_count, 2, 100, seed), seed)
+  for _ in 0..200 { life.step_or_discard(freezes: false) }
 }

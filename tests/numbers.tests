@@ -2,20 +2,19 @@
 // write of every append.
 
 import random { Rng }
-import stuckbits/log { Appended, ReadingLog }
-import ../cells { Cells }
+import stuckbits/log { Appended }
 import ../codec
 import ../coding/readings { Place }
-import ../helpers { Recorder, fail_cell, freeze, random_bits }
+import ../helpers { fail_cell, freeze, random_bits }
 import ../simulated { Chip }
 import ./rig { Rig }
 
 // The log has all of the store's slots.
-type Life { rig: Rig, log: ReadingLog, last: Appended? = none }
+type Life { rig: Rig, last: Appended? = none }
 
 fn Life.open(take rig: Rig) -> Life {
-  log = with Cells = copy rig.chip { ReadingLog.open(rig.store, 0, rig.store.slot_count()) }
-  Life { rig, log }
+  rig.open_log(0, rig.store.slot_count())
+  Life { rig }
 }
 
 // The number on the reading or tombstone in each slot, or 0 if none reads back.
@@ -32,26 +31,16 @@ fn numbers(rig: Rig) -> List<Int> {
 }
 
 fn Life.append(edit self) -> Appended? {
-  with Cells = edit @rig.chip {
-    some(@log.append(edit @rig.store, [7; 16])) catch :no_room { none }
-  }
+  some(@rig.append_reading([7; 16])) catch :no_room { none }
 }
 
-fn Life.cut_appends(self, edit rng: Rng) {
-  var whole = copy self, recorder = Recorder { chip: @rig.chip }
-  with Cells = edit recorder {
-    _ = whole.log.append(edit whole.rig.store, [7; 16]) catch :no_room {}
-  }
-
+fn Life.check_cuts(self, edit rng: Rng) {
   highest = numbers(@rig).max() else 0
-  for write in recorder.writes {
+  for write in @rig.row_writes(:append([7; 16])) {
     var life = copy self
-    life.rig.chip.cut_power(write.after_writes, random_bits(edit rng))
-    _ = life.append()
+    expect life.rig.cut(:append([7; 16]), write.after_writes, random_bits(edit rng))
     life.rig.restart()
     expect numbers(life.rig).any(number => number >= highest)
-
-    life = Life.open(life.rig)
     if life.append() is some(next) { expect next.number > highest }
   }
 }
@@ -78,16 +67,13 @@ test "no append, even a cut one, loses the highest number that read back when it
         fail_cell(edit life.rig.chip, row, cell)
       }
       5 => freeze(edit life.rig.chip, row)
-      6..=8 => with Cells = edit life.rig.chip {
-        number = (life.last?.number else 0) + rng.between(-2, 1)
-        _ = life.log.discard_up_to(edit life.rig.store, number) catch :no_room {}
-      }
+      6..=8 => _ = life.rig.attempt(:discard((life.last?.number else 0) + rng.between(-2, 1)))
       9 => {
         life.rig.restart()
-        life = Life.open(life.rig)
+        life.last = none
       }
       else => {
-        life.cut_appends(edit rng)
+        life.check_cuts(edit rng)
         life.check_append()
       }
     }
