@@ -372,7 +372,7 @@ test "a discard moves a frozen slot to a spare" {
   expect rig.discard(2) == 2
   if each(false, true) { rig.restart() }
   expect rig.list() == [3, 4]
-  with Cells = edit rig.chip { expect rig.store.spares_left() == 1 }
+  expect rig.spares_left() == 1
   appended = rig.append_reading([5; 16])
   expect appended.number == 5 and appended.slot == 1 and appended.receipt.row == 6
 }

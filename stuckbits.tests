@@ -2,25 +2,10 @@ import random
 import ./helpers { fail_cell, filled, first_cells, freeze, random_record, stick }
 import ./plain
 import ./simulated { Chip }
+import ./tests/rig { Rig }
 
 // Sticks the first 64 cells at 0, which leaves room for a record of zeros and few others.
 fn wear_out(edit chip: Chip, row: u32) { stick(edit chip, row, first_cells(64), bits.zeros) }
-
-// Each of these opens the store afresh, as after a restart.
-fn format(edit chip: Chip, slots: SlotCount) -> Store {
-  with Cells = edit chip { Store.format(slots) }
-}
-
-fn write(edit chip: Chip, slots: SlotCount, slot: Int, byte: u8) -> Receipt {
-  with Cells = edit chip {
-    var store = Store.open(slots)
-    store.write(slot, filled(byte))
-  }
-}
-
-fn read(edit chip: Chip, slots: SlotCount, slot: Int) -> Record {
-  with Cells = edit chip { Store.open(slots).read(slot) }
-}
 
 test "slots start as zeros, and keep what's written" with Cells = Chip.new(4) {
   var store = Store.format(3)
@@ -52,25 +37,24 @@ test "a read takes one row and writes nothing" with Cells = Chip.new(2) {
 }
 
 test "a slot moves past every row that can't hold its record" {
-  var chip = Chip.new(5)
-  _ = format(edit chip, 2)
-  for row in [u32(0), 2] { wear_out(edit chip, row) }
+  var rig = Rig.new(Chip.new(5), 2)
+  for row in [u32(0), 2] { wear_out(edit rig.chip, row) }
 
-  expect write(edit chip, 2, 0, 0x5a) == Receipt { row: 3, pointers_spent: 0, rows_retired: 2 }
-  expect rows.is_marked_retired(chip.peek(0)) and rows.is_marked_retired(chip.peek(2))
-  expect read(edit chip, 2, 0) == filled(0x5a) and read(edit chip, 2, 1) == filled(0)
+  expect rig.restarted().write(0, filled(0x5a))
+    == Receipt { row: 3, pointers_spent: 0, rows_retired: 2 }
+  expect rows.is_marked_retired(rig.chip.peek(0)) and rows.is_marked_retired(rig.chip.peek(2))
+  expect rig.restarted().read(0) == filled(0x5a) and rig.restarted().read(1) == filled(0)
 
   // The old row could hold zeros, but it's retired.
-  expect write(edit chip, 2, 0, 0).row == 3
+  expect rig.restarted().write(0, filled(0)).row == 3
 }
 
 test "an old record that's frozen in a retired row never comes back" {
-  var chip = Chip.new(4)
-  _ = format(edit chip, 1)
+  var rig = Rig.new(Chip.new(4), 1)
   for row in u32(0)..3 {
-    freeze(edit chip, row)
-    expect write(edit chip, 1, 0, u8(row + 1)).row == row + 1
-    expect read(edit chip, 1, 0) == filled(u8(row + 1))
+    freeze(edit rig.chip, row)
+    expect rig.restarted().write(0, filled(u8(row + 1))).row == row + 1
+    expect rig.restarted().read(0) == filled(u8(row + 1))
   }
 }
 
@@ -80,19 +64,19 @@ test "rows that are dead from the start are skipped" {
     stick(edit chip, row, bits.ones, each(bits.zeros, bits.ones, rows.retired_mark))
   }
 
-  _ = format(edit chip, 2)
-  expect write(edit chip, 2, 0, 9).row == 3 and read(edit chip, 2, 0) == filled(9)
+  var rig = Rig.new(chip, 2)
+  expect rig.restarted().write(0, filled(9)).row == 3 and rig.restarted().read(0) == filled(9)
 }
 
 test "a write that no row can hold leaves the old record" {
   var chip = Chip.new(2)
   for row in u32(0)..2 { wear_out(edit chip, row) }
-  _ = format(edit chip, 1)
+  var rig = Rig.new(chip, 1)
 
-  expect write(edit chip, 1, 0, 0x5a) fails :no_room
-  expect read(edit chip, 1, 0) == filled(0)
-  with Cells = edit chip { expect Store.open(1).spares_left() == 0 }
-  expect write(edit chip, 1, 0, 0).row == 0
+  expect rig.restarted().write(0, filled(0x5a)) fails :no_room
+  expect rig.restarted().read(0) == filled(0)
+  expect rig.restarted().spares_left() == 0
+  expect rig.restarted().write(0, filled(0)).row == 0
 }
 
 test "a record that's lost to the cells that its own write wore out is reported" {
@@ -107,132 +91,117 @@ test "a record that's lost to the cells that its own write wore out is reported"
 }
 
 test "a record that a failing cell has damaged is reported, and can be written again" {
-  var chip = Chip.new(2)
-  _ = format(edit chip, 1)
-  chip.stick(0, 40, true)
-  expect read(edit chip, 1, 0) fails :damaged
-  expect write(edit chip, 1, 0, 0) == Receipt { row: 0, pointers_spent: 0, rows_retired: 0 }
-  expect read(edit chip, 1, 0) == filled(0)
+  var rig = Rig.new(Chip.new(2), 1)
+  rig.chip.stick(0, 40, true)
+  expect rig.restarted().read(0) fails :damaged
+  expect rig.restarted().write(0, filled(0))
+    == Receipt { row: 0, pointers_spent: 0, rows_retired: 0 }
+  expect rig.restarted().read(0) == filled(0)
 }
 
 test "a row that holds another slot's entry isn't read as this one" {
-  var chip = Chip.new(2)
-  _ = format(edit chip, 2)
-  stick(edit chip, 0, bits.ones, chip.peek(1))
-  expect read(edit chip, 2, 0) fails :damaged
+  var rig = Rig.new(Chip.new(2), 2)
+  stick(edit rig.chip, 0, bits.ones, rig.chip.peek(1))
+  expect rig.restarted().read(0) fails :damaged
 }
 
 test "a spare that freezes with another slot's entry can't outrank that slot's next write" {
-  var chip = Chip.new(5)
-  var store = format(edit chip, 2)
-  freeze(edit chip, 0)
-  stick(edit chip, 2, bits.ones, plain.row_for(Entry { slot: 1, record: filled(66) }, bits.zeros))
-  with Cells = edit chip {
-    expect store.write(0, filled(1)).row == 3
-    expect store.write(1, filled(2)).row == 4
-    expect store.write(1, filled(3)).row == 4
-  }
+  var rig = Rig.new(Chip.new(5), 2)
+  freeze(edit rig.chip, 0)
+  stick(
+    edit rig.chip,
+    2,
+    bits.ones,
+    plain.row_for(Entry { slot: 1, record: filled(66) }, bits.zeros),
+  )
+  expect rig.write(0, filled(1)).row == 3
+  expect rig.write(1, filled(2)).row == 4
+  expect rig.write(1, filled(3)).row == 4
 
-  expect read(edit chip, 2, 0) == filled(1) and read(edit chip, 2, 1) == filled(3)
+  expect rig.restarted().read(0) == filled(1) and rig.restarted().read(1) == filled(3)
 }
 
 // Cells 0, 4, 16 and 20 cancel out in both checks, so changing all four goes unnoticed.
 test "a second failure can't bring back a damaged spare's old record" {
-  var chip = Chip.new(4)
-  _ = format(edit chip, 2)
+  var rig = Rig.new(Chip.new(4), 2)
   for slot in 0..2 {
-    wear_out(edit chip, u32(slot))
-    expect write(edit chip, 2, slot, 0x5a).row == 2 + slot
+    wear_out(edit rig.chip, u32(slot))
+    expect rig.restarted().write(slot, filled(0x5a)).row == 2 + slot
   }
 
   for row in u32(2)..4 {
-    for cell in [0, 4, 20] { fail_cell(edit chip, row, cell) }
+    for cell in [0, 4, 20] { fail_cell(edit rig.chip, row, cell) }
   }
 
-  var store = with Cells = edit chip { Store.open(2) }
-  chip.stick(3, 16, true)
-  with Cells = edit chip { expect store.write(1, filled(7)).row == 2 }
-  expect read(edit chip, 2, 1) == filled(7)
+  rig.restart()
+  rig.chip.stick(3, 16, true)
+  expect rig.write(1, filled(7)).row == 2
+  expect rig.restarted().read(1) == filled(7)
 }
 
 test "two failures can't turn one slot's spare into another's" {
-  var chip = Chip.new(3)
-  var store = format(edit chip, 2)
-  wear_out(edit chip, 1)
-  with Cells = edit chip { expect store.write(1, filled(0x5a)).row == 2 }
+  var rig = Rig.new(Chip.new(3), 2)
+  wear_out(edit rig.chip, 1)
+  expect rig.write(1, filled(0x5a)).row == 2
 
-  for cell in [192, each(0..192)] { fail_cell(edit chip, 2, cell) }
-  _ = with Cells = edit chip { store.write(0, filled(7)) }
-  expect read(edit chip, 2, 0) == filled(7)
+  for cell in [192, each(0..192)] { fail_cell(edit rig.chip, 2, cell) }
+  _ = rig.write(0, filled(7))
+  expect rig.restarted().read(0) == filled(7)
 }
 
 test "formatting again clears even a frozen record, and keeps rows retired" {
-  var chip = Chip.new(5)
-  _ = format(edit chip, 1)
-  for row in u32(0)..2 { wear_out(edit chip, row) }
-  expect write(edit chip, 1, 0, 0x5a).row == 2
-  freeze(edit chip, 2)
+  var rig = Rig.new(Chip.new(5), 1)
+  for row in u32(0)..2 { wear_out(edit rig.chip, row) }
+  expect rig.restarted().write(0, filled(0x5a)).row == 2
+  freeze(edit rig.chip, 2)
 
-  _ = format(edit chip, 1)
-  expect read(edit chip, 1, 0) == filled(0) and write(edit chip, 1, 0, 0).row == 3
-  expect rows.is_marked_retired(chip.peek(0)) and rows.is_marked_retired(chip.peek(1))
+  rig.format()
+  expect rig.restarted().read(0) == filled(0) and rig.restarted().write(0, filled(0)).row == 3
+  expect rows.is_marked_retired(rig.chip.peek(0)) and rows.is_marked_retired(rig.chip.peek(1))
 }
 
 test "inspecting reports each row's use and wear, and changes nothing" {
-  var chip = Chip.new(4)
-  var store = format(edit chip, 2)
-  freeze(edit chip, 0)
-  _ = with Cells = edit chip { store.write(0, filled(1)) }
+  var rig = Rig.new(Chip.new(4), 2)
+  freeze(edit rig.chip, 0)
+  _ = rig.write(0, filled(1))
 
   // No write has noticed these, since they hold what they should.
-  for cell in [3, 100, 250] { chip.freeze(1, cell) }
-  freeze(edit chip, 3, first_cells(40))
-  held = List.filled_by(4, row => chip.peek(u32(row)))
+  for cell in [3, 100, 250] { rig.chip.freeze(1, cell) }
+  freeze(edit rig.chip, 3, first_cells(40))
+  held = List.filled_by(4, row => rig.chip.peek(u32(row)))
 
-  with Cells = edit chip {
-    expect store.inspect(0) == :retired
-    expect store.inspect(1) == :in_use(1, Wear { stuck_cells: 3, pointers_spent: 0, tolerance: 5 })
-    expect store.inspect(2) == :in_use(0, Wear { stuck_cells: 0, pointers_spent: 0, tolerance: 8 })
-    expect store.inspect(3) == :spare(Wear { stuck_cells: 40, pointers_spent: 0, tolerance: none })
-    expect store.inspect(4) fails :no_such_row
-  }
+  expect rig.inspect(0) == :retired
+  expect rig.inspect(1) == :in_use(1, Wear { stuck_cells: 3, pointers_spent: 0, tolerance: 5 })
+  expect rig.inspect(2) == :in_use(0, Wear { stuck_cells: 0, pointers_spent: 0, tolerance: 8 })
+  expect rig.inspect(3) == :spare(Wear { stuck_cells: 40, pointers_spent: 0, tolerance: none })
+  expect rig.inspect(4) fails :no_such_row
 
-  expect List.filled_by(4, row => chip.peek(u32(row))) == held
+  expect List.filled_by(4, row => rig.chip.peek(u32(row))) == held
 }
 
 test "a spent pointer is reported, and comes back when a mask fits again" {
-  var chip = Chip.new(1)
-  var store = format(edit chip, 1)
+  var rig = Rig.new(Chip.new(1), 1)
 
   // There are 17 independent equations here, and one more.
-  for cell in 0..18 { chip.stick(0, cell, cell == 0) }
+  for cell in 0..18 { rig.chip.stick(0, cell, cell == 0) }
   var record = filled(0)
-  with Cells = edit chip {
-    expect store.write(0, record).pointers_spent == 1
-    expect store.inspect(0) == :in_use(0, Wear { stuck_cells: 18, pointers_spent: 1, tolerance: 2 })
-    record[0] = 1
-    expect store.write(0, record).pointers_spent == 0
-  }
+  expect rig.write(0, record).pointers_spent == 1
+  expect rig.inspect(0) == :in_use(0, Wear { stuck_cells: 18, pointers_spent: 1, tolerance: 2 })
+  record[0] = 1
+  expect rig.write(0, record).pointers_spent == 0
 }
 
 test "a damaged row is still reported as its slot's" {
-  var chip = Chip.new(1)
-  var store = format(edit chip, 1)
-  chip.stick(0, 40, true)
-  with Cells = edit chip {
-    expect store.inspect(0) == :in_use(0, Wear { stuck_cells: 1, pointers_spent: 0, tolerance: 7 })
-  }
+  var rig = Rig.new(Chip.new(1), 1)
+  rig.chip.stick(0, 40, true)
+  expect rig.inspect(0) == :in_use(0, Wear { stuck_cells: 1, pointers_spent: 0, tolerance: 7 })
 }
 
 test "a record survives an inspection that wears out its whole row" {
-  var chip = Chip.wearing(2, 3, 3, seed: 0)
-  with Cells = edit chip {
-    var store = Store.format(1)
-    expect store.inspect(0) is :in_use(0, _)
-    expect store.inspect(0) == :retired
-  }
-
-  expect read(edit chip, 1, 0) == filled(0)
+  var rig = Rig.new(Chip.wearing(2, 3, 3, seed: 0), 1)
+  expect rig.inspect(0) is :in_use(0, _)
+  expect rig.inspect(0) == :retired
+  expect rig.restarted().read(0) == filled(0)
 }
 
 test "a spare that an inspection wears out is reported, and holds no entry" {
@@ -300,76 +269,76 @@ test "a spare that freezes with an entry as it's inspected can't outrank the nex
 
 // With these twelve cells set, a blank row is slot 0's entry for a record of zeros.
 test "cells that stuck in a spare before a write can't undo it at the next restart" {
-  var chip = Chip.new(4)
-  var store = format(edit chip, 1)
+  var rig = Rig.new(Chip.new(4), 1)
   for cell in [176, 178, 179, 181, 182, 183, 184, 185, 186, 188, 189, 191] {
-    chip.stick(3, cell, true)
+    rig.chip.stick(3, cell, true)
   }
 
-  receipt = with Cells = edit chip { store.write(0, filled(9)) }
-  expect read(edit chip, 1, 0) == filled(9)
+  receipt = rig.write(0, filled(9))
+  expect rig.restarted().read(0) == filled(9)
   expect receipt == Receipt { row: 0, pointers_spent: 0, rows_retired: 0 }
 }
 
-// A chip whose slots 0 and 1 have moved to rows 2 and 3.
-fn chip_with_moved_slots(row_count: u32) -> Chip {
-  var chip = Chip.new(row_count)
-  _ = format(edit chip, 2)
+// A store whose slots 0 and 1 have moved to rows 2 and 3.
+fn rig_with_moved_slots(row_count: u32) -> Rig {
+  var rig = Rig.new(Chip.new(row_count), 2)
   for slot in 0..2 {
-    wear_out(edit chip, u32(slot))
-    expect write(edit chip, 2, slot, 0x5a).row == 2 + slot
+    wear_out(edit rig.chip, u32(slot))
+    expect rig.restarted().write(slot, filled(0x5a)).row == 2 + slot
   }
 
-  chip
+  rig
 }
 
 test "one stuck cell and a restart don't cost a slot its spare" {
-  var chip = chip_with_moved_slots(4)
-  chip.stick(2, 0, true)
-  expect read(edit chip, 2, 0) fails :damaged
-  expect write(edit chip, 2, 0, 1) == Receipt { row: 2, pointers_spent: 0, rows_retired: 0 }
-  expect read(edit chip, 2, 0) == filled(1) and read(edit chip, 2, 1) == filled(0x5a)
+  var rig = rig_with_moved_slots(4)
+  rig.chip.stick(2, 0, true)
+  expect rig.restarted().read(0) fails :damaged
+  expect rig.restarted().write(0, filled(1))
+    == Receipt { row: 2, pointers_spent: 0, rows_retired: 0 }
+  expect rig.restarted().read(0) == filled(1) and rig.restarted().read(1) == filled(0x5a)
 }
 
 test "formatting again keeps the good spares before a frozen one" {
-  var chip = chip_with_moved_slots(5)
-  freeze(edit chip, 3)
-  expect write(edit chip, 2, 1, 7).row == 4
+  var rig = rig_with_moved_slots(5)
+  freeze(edit rig.chip, 3)
+  expect rig.restarted().write(1, filled(7)).row == 4
 
-  _ = format(edit chip, 2)
-  expect read(edit chip, 2, 0) == filled(0) and read(edit chip, 2, 1) == filled(0)
+  rig.format()
+  expect rig.restarted().read(0) == filled(0) and rig.restarted().read(1) == filled(0)
 }
 
 test "a slot can move back to a spare that has come free" {
-  var chip = chip_with_moved_slots(4)
-  chip.stick(2, 0, true)
-  freeze(edit chip, 3, first_cells(64))
-  expect write(edit chip, 2, 1, 7) == Receipt { row: 2, pointers_spent: 0, rows_retired: 1 }
-  expect read(edit chip, 2, 1) == filled(7)
+  var rig = rig_with_moved_slots(4)
+  rig.chip.stick(2, 0, true)
+  freeze(edit rig.chip, 3, first_cells(64))
+  expect rig.restarted().write(1, filled(7))
+    == Receipt { row: 2, pointers_spent: 0, rows_retired: 1 }
+  expect rig.restarted().read(1) == filled(7)
 }
 
 test "it doesn't if its frozen copy would outrank that spare, which stays free" {
-  var chip = chip_with_moved_slots(4)
-  chip.stick(2, 0, true)
-  freeze(edit chip, 3)
-  expect write(edit chip, 2, 1, 7) fails :no_room
-  expect read(edit chip, 2, 1) == filled(0x5a)
-  expect write(edit chip, 2, 0, 7).row == 2
+  var rig = rig_with_moved_slots(4)
+  rig.chip.stick(2, 0, true)
+  freeze(edit rig.chip, 3)
+  expect rig.restarted().write(1, filled(7)) fails :no_room
+  expect rig.restarted().read(1) == filled(0x5a)
+  expect rig.restarted().write(0, filled(7)).row == 2
 }
 
 test "a retired spare that's too worn to show its mark stays retired after a restart" {
   var chip = Chip.new(3)
   stick(edit chip, 1, bits.ones, each(bits.zeros, bits.ones))
-  _ = format(edit chip, 1)
-  wear_out(edit chip, 0)
-  expect write(edit chip, 1, 0, 0x5a).row == 2
-  with Cells = edit chip { expect Store.open(1).spares_left() == 0 }
+  var rig = Rig.new(chip, 1)
+  wear_out(edit rig.chip, 0)
+  expect rig.restarted().write(0, filled(0x5a)).row == 2
+  expect rig.restarted().spares_left() == 0
 }
 
 test "only the first restart tests a damaged spare" {
-  var chip = chip_with_moved_slots(4)
-  chip.stick(2, 0, true)
-  with Cells = edit chip {
+  var rig = rig_with_moved_slots(4)
+  rig.chip.stick(2, 0, true)
+  with Cells = edit rig.chip {
     expect Store.open(2).spares_left() == 1
     writes = Cells.write.calls.size
     expect Store.open(2).spares_left() == 1
@@ -378,152 +347,143 @@ test "only the first restart tests a damaged spare" {
 }
 
 test "a format that fails doesn't say that a record was kept, and clears the other slots" {
-  var chip = Chip.new(3)
-  _ = format(edit chip, 2)
-  for slot in 0..2 { _ = write(edit chip, 2, slot, 9) }
-  freeze(edit chip, 0)
-  expect write(edit chip, 2, 0, 0x5a).row == 2
-  freeze(edit chip, 2, first_cells(64))
+  var rig = Rig.new(Chip.new(3), 2)
+  for slot in 0..2 { _ = rig.restarted().write(slot, filled(9)) }
+  freeze(edit rig.chip, 0)
+  expect rig.restarted().write(0, filled(0x5a)).row == 2
+  freeze(edit rig.chip, 2, first_cells(64))
 
-  expect format(edit chip, 2) fails :record_lost
-  expect read(edit chip, 2, 1) == filled(0)
+  expect rig.format() fails :record_lost
+  expect rig.restarted().read(1) == filled(0)
 }
 
 test "a spare whose only working cells are in a pointer can't undo a write as it's erased" {
   (one, other) = (each(229..238), each(229..238))
-  var chip = Chip.new(2)
-  var store = format(edit chip, 1)
+  var rig = Rig.new(Chip.new(2), 1)
 
   // This is an entry, but for a pointer at cell 228. Other addresses can be past the masked cells.
   var held = plain.row_for(Entry { slot: 0, record: filled(66) }, bits.zeros)
   held.words[3] |= plain.pointer_to(228) << 37
-  with Cells = edit chip { Cells.write(1, held) }
-  freeze(edit chip, 1, bits.only(one).union(bits.only(other)).inverted())
+  with Cells = edit rig.chip { Cells.write(1, held) }
+  freeze(edit rig.chip, 1, bits.only(one).union(bits.only(other)).inverted())
 
-  _ = with Cells = edit chip { store.write(0, filled(1)) }
-  expect read(edit chip, 1, 0) == filled(1)
+  _ = rig.write(0, filled(1))
+  expect rig.restarted().read(0) == filled(1)
 }
 
 test "two changed cells are reported as damage, and the record can be written again" {
-  var chip = Chip.new(8)
-  var store = format(edit chip, 6)
-  _ = with Cells = edit chip { store.write(0, filled(72)) }
-  for cell in [0, 16] { chip.stick(0, cell, true) }
+  var rig = Rig.new(Chip.new(8), 6)
+  _ = rig.write(0, filled(72))
+  for cell in [0, 16] { rig.chip.stick(0, cell, true) }
 
-  with Cells = edit chip { expect store.read(0) fails :damaged }
-  expect read(edit chip, 6, 0) fails :damaged
-  expect write(edit chip, 6, 0, 72) == Receipt { row: 0, pointers_spent: 0, rows_retired: 0 }
-  expect read(edit chip, 6, 0) == filled(72)
+  expect rig.read(0) fails :damaged
+  expect rig.restarted().read(0) fails :damaged
+  expect rig.restarted().write(0, filled(72))
+    == Receipt { row: 0, pointers_spent: 0, rows_retired: 0 }
+  expect rig.restarted().read(0) == filled(72)
 }
 
 test "so they are if one of them is a pointer's" {
-  var chip = Chip.new(8)
-  var store = format(edit chip, 6)
-  _ = with Cells = edit chip { store.write(0, filled(72)) }
-  for cell in [16, 237] { chip.stick(0, cell, true) }
-  with Cells = edit chip { expect store.read(0) fails :damaged }
+  var rig = Rig.new(Chip.new(8), 6)
+  _ = rig.write(0, filled(72))
+  for cell in [16, 237] { rig.chip.stick(0, cell, true) }
+  expect rig.read(0) fails :damaged
 }
 
 // Six slots, each of which has a record of its number plus one.
-fn filled_chip(row_count: u32) -> Chip {
-  var chip = Chip.new(row_count)
-  _ = format(edit chip, 6)
-  for slot in 0..6 { _ = write(edit chip, 6, slot, u8(slot + 1)) }
-  chip
+fn filled_rig(row_count: u32) -> Rig {
+  var rig = Rig.new(Chip.new(row_count), 6)
+  for slot in 0..6 { _ = rig.restarted().write(slot, filled(u8(slot + 1))) }
+  rig
 }
 
 // Leaves a row with its record, and no room for one of 255s.
 fn freeze_start(edit chip: Chip, row: u32) { freeze(edit chip, row, first_cells(100)) }
 
-fn expect_records(edit chip: Chip, bytes: [u8]) {
-  for slot, byte in bytes { expect read(edit chip, bytes.size, slot) == filled(byte) }
+fn expect_records(edit rig: Rig, bytes: [u8]) {
+  rig.open_with(bytes.size)
+  for slot, byte in bytes { expect rig.restarted().read(slot) == filled(byte) }
 }
 
 test "opening with too few slots doesn't give the missing slots' rows away" {
-  var chip = filled_chip(8)
-  freeze_start(edit chip, 0)
-  with Cells = edit chip {
-    var store = Store.open(4)
-    expect store.spares_left() == 2 and store.inspect(4) == :reserved
-    expect store.read(4) fails :no_such_slot
-    expect store.write(4, filled(255)) fails :no_such_slot
-    expect store.write(0, filled(255)) == Receipt { row: 6, pointers_spent: 0, rows_retired: 1 }
-  }
+  var rig = filled_rig(8)
+  freeze_start(edit rig.chip, 0)
+  rig.open_with(4)
+  expect rig.spares_left() == 2 and rig.inspect(4) == :reserved
+  expect rig.read(4) fails :no_such_slot
+  expect rig.write(4, filled(255)) fails :no_such_slot
+  expect rig.write(0, filled(255)) == Receipt { row: 6, pointers_spent: 0, rows_retired: 1 }
 
-  expect_records(edit chip, [255, 2, 3, 4, 5, 6])
+  expect_records(edit rig, [255, 2, 3, 4, 5, 6])
 }
 
 test "a write is refused if those are the only other rows" {
-  var chip = filled_chip(6)
-  freeze_start(edit chip, 0)
-  with Cells = edit chip {
-    var store = Store.open(4)
-    expect store.spares_left() == 0
-    expect store.write(0, filled(255)) fails :no_room
-  }
+  var rig = filled_rig(6)
+  freeze_start(edit rig.chip, 0)
+  rig.open_with(4)
+  expect rig.spares_left() == 0
+  expect rig.write(0, filled(255)) fails :no_room
 
-  expect_records(edit chip, [1, 2, 3, 4, 5, 6])
+  expect_records(edit rig, [1, 2, 3, 4, 5, 6])
 }
 
 test "a missing slot keeps the spare that it had moved to" {
-  var chip = filled_chip(8)
-  freeze_start(edit chip, 5)
-  expect write(edit chip, 6, 5, 255).row == 6
-  freeze_start(edit chip, 0)
-  with Cells = edit chip {
-    var store = Store.open(4)
-    expect store.inspect(5) == :retired and store.inspect(6) == :reserved
-    expect store.spares_left() == 1
-    expect store.write(0, filled(255)).row == 7
-  }
+  var rig = filled_rig(8)
+  freeze_start(edit rig.chip, 5)
+  expect rig.restarted().write(5, filled(255)).row == 6
+  freeze_start(edit rig.chip, 0)
+  rig.open_with(4)
+  expect rig.inspect(5) == :retired and rig.inspect(6) == :reserved
+  expect rig.spares_left() == 1
+  expect rig.write(0, filled(255)).row == 7
 
-  expect_records(edit chip, [255, 2, 3, 4, 5, 255])
+  expect_records(edit rig, [255, 2, 3, 4, 5, 255])
 }
 
 test "formatting with fewer slots frees the missing slots' rows" {
-  with Cells = filled_chip(8) {
-    expect Store.format(4).spares_left() == 4
-    expect Store.open(4).spares_left() == 4
-  }
+  var rig = Rig.new(filled_rig(8).chip, 4)
+  expect rig.spares_left() == 4
+  expect rig.restarted().spares_left() == 4
 }
 
 test "a row that's too frozen to erase is still reserved after that" {
-  var chip = filled_chip(8)
-  freeze(edit chip, 5)
-  var store = format(edit chip, 4)
-  with Cells = edit chip {
-    expect store.spares_left() == 3 and store.inspect(5) == :reserved
-  }
+  var rig = filled_rig(8)
+  freeze(edit rig.chip, 5)
+  rig = Rig.new(rig.chip, 4)
+  expect rig.spares_left() == 3 and rig.inspect(5) == :reserved
 }
 
 test "a reserved row isn't written, even once it's damaged or passes for a slot's" {
-  var chip = filled_chip(8)
-  var store = with Cells = edit chip { Store.open(4) }
+  var rig = filled_rig(8)
+  rig.open_with(4)
   forged = plain.row_for(Entry { slot: 0, record: filled(66) }, bits.zeros)
-  held = each(chip.peek(4), chip.peek(4).xor(bits.only(0)), forged)
-  with Cells = edit chip {
+  held = each(rig.chip.peek(4), rig.chip.peek(4).xor(bits.only(0)), forged)
+  with Cells = edit rig.chip {
     Cells.write(4, held)
     writes = Cells.write.calls.size
-    expect store.inspect(4) == :reserved and Cells.write.calls.size == writes
-    _ = store.write(0, filled(9))
+    expect rig.store.inspect(4) == :reserved and Cells.write.calls.size == writes
+    _ = rig.store.write(0, filled(9))
   }
 
-  expect chip.peek(4) == held and read(edit chip, 4, 0) == filled(9)
+  expect rig.chip.peek(4) == held and rig.restarted().read(0) == filled(9)
 }
 
 test "a dead row that a missing slot has left isn't counted as a spare" {
-  var chip = filled_chip(8)
-  stick(edit chip, 5, bits.ones, bits.zeros)
-  expect write(edit chip, 6, 5, 255).row == 6
-  with Cells = edit chip { expect Store.open(4).spares_left() == 1 }
+  var rig = filled_rig(8)
+  stick(edit rig.chip, 5, bits.ones, bits.zeros)
+  expect rig.restarted().write(5, filled(255)).row == 6
+  rig.open_with(4)
+  expect rig.spares_left() == 1
 }
 
 // README.md gives this limit.
 test "a missing slot's damaged row is taken for a spare, where all six slots won't look" {
-  var chip = filled_chip(8)
-  chip.stick(4, 1, true)
-  freeze_start(edit chip, 0)
-  expect write(edit chip, 4, 0, 255).row == 4 and read(edit chip, 4, 0) == filled(255)
-  expect read(edit chip, 6, 0) fails :damaged
-  expect read(edit chip, 6, 5) == filled(6)
+  var rig = filled_rig(8)
+  rig.chip.stick(4, 1, true)
+  freeze_start(edit rig.chip, 0)
+  rig.open_with(4)
+  expect rig.restarted().write(0, filled(255)).row == 4 and rig.restarted().read(0) == filled(255)
+  rig.open_with(6)
+  expect rig.restarted().read(0) fails :damaged
+  expect rig.restarted().read(5) == filled(6)
 }

@@ -4,7 +4,6 @@ import random
 import stuckbits { Record, Wear }
 import stuckbits/log { Numbered }
 import ../bits
-import ../cells { Cells }
 import ../helpers { count_record, cut_sets, filled, first_cells, freeze }
 import ../simulated { Chip }
 import ./rig { Rig }
@@ -105,7 +104,7 @@ test "nor does a cut inspection of a spare" {
 
   var rigs = Rig.new(chip).after_each_cut(:inspect(6), cut_sets())
   for edit rig in rigs {
-    with Cells = edit rig.chip { expect rig.store.spares_left() == 1 }
+    expect rig.spares_left() == 1
     expect rig.inspect(6) == :spare(Wear { stuck_cells: 1, pointers_spent: 0, tolerance: 7 })
   }
 }

@@ -1,6 +1,6 @@
 // A chip with its store, and perhaps a log, whose calls can be cut at each of their row writes.
 
-import stuckbits { Health, Receipt, Record, SlotCount, Store }
+import stuckbits { Health, Problem, Receipt, Record, SlotCount, Store }
 import stuckbits/log { Appended, Number, Numbered, Reading, ReadingLog }
 import ../bits { Bits }
 import ../cells { Cells }
@@ -36,12 +36,31 @@ pub fn Rig.restart(edit self) {
   _ = @attempt(:open)
 }
 
+// Restarts, for a call that mustn't rely on what the last store knew.
+pub fn Rig.restarted(edit self) -> edit Rig fails Problem | log.Problem {
+  @restart()
+  self
+}
+
+// Opens the store with another number of slots, which later restarts use too.
+pub fn Rig.open_with(edit self, slot_count: SlotCount) {
+  @store = with Cells = edit @chip { Store.open(slot_count) }
+}
+
 pub fn Rig.format(edit self) {
   @store = with Cells = edit @chip { Store.format(@store.slot_count()) }
 }
 
 pub fn Rig.write(edit self, slot: Int, record: Record) -> Receipt {
   with Cells = edit @chip { @store.write(slot, record) }
+}
+
+pub fn Rig.read(self, slot: Int) -> Record {
+  with Cells = copy @chip { @store.read(slot) }
+}
+
+pub fn Rig.spares_left(self) -> Int {
+  with Cells = copy @chip { @store.spares_left() }
 }
 
 pub fn Rig.inspect(edit self, row: u32) -> Health {
