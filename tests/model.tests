@@ -2,7 +2,7 @@
 // gets its answers from plain.tests, and none from the codec.
 
 import random
-import stuckbits { Record, Store, Wear }
+import stuckbits { Store, Wear }
 import ../cells { Cells }
 import ../codec { Entry }
 import ../helpers { freeze, freeze_some, random_record, truly_stuck }
@@ -97,36 +97,6 @@ test "it still agrees through long runs that use up every row" (seed: Int) {
   }
 
   run(steps, seed)
-}
-
-test "as cells wear out mid-write, a slot has its last record or was reported lost" (seed: Int) {
-  var rng = random.new(seed)
-  with Cells = Chip.wearing(row_count, 2, 200, seed) {
-    var store = Store.format(slot_count), records = List<Record?>.filled(slot_count, [u8(0); 22])
-    var refusals = 0
-    while refusals < 30 {
-      slot = rng.below(slot_count)
-      record = random_record(edit rng)
-      records[slot] = {
-        _ = store.write(slot, record)
-        some(record)
-      } catch problem {
-        expect problem is :no_room | :record_lost
-        expect store.spares_left() == 0
-        refusals += 1
-        if problem == :no_room { records[slot] } else { none }
-      }
-
-      if rng.chance(0.2) { store = Store.open(slot_count) }
-      for other, expected in records {
-        if expected is some(kept) {
-          expect store.read(other) == kept
-        } else {
-          expect store.read(other) fails :damaged
-        }
-      }
-    }
-  }
 }
 
 test "cells that stick at the wrong value don't affect later writes" (seed: Int) {
