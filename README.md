@@ -179,7 +179,7 @@ There are two limits:
 - **Opening with more slots than were formatted isn't supported,** and can lose records.
 
 ## Speed
-test/largest.stet fills stores and times them. The last line is from slow/largest.stet, which takes a
+bench/store.stet fills stores and times them. The last line is from slow/largest.stet, which takes a
 minute or two and is run by hand. These are from one core of an x86-64 server, and include the
 simulated chip. A write takes another pass each time that it finds more stuck cells. It also reads
 every spare, at 7 to 25 ns each, in case failing cells have made one pass for its slot's row.
@@ -197,7 +197,7 @@ every spare, at 7 to 25 ns each, in case failing cells have made one pass for it
 An inspection takes 5 to 10 µs. So does testing a spare on opening, which happens once for a damaged
 spare, and every time for one that's too worn to show that it's retired.
 
-test/logs.stet times a log. On healthy rows with two spares, an append takes about 0.6 µs, whether the
+bench/log.stet times a log. On healthy rows with two spares, an append takes about 0.6 µs, whether the
 log has 2 slots or 65,536. Its other calls read every slot, which for 65,536 takes 3 ms, or 7 ms for the
 whole list, and so does an append whose newest reading is damaged. A discard also makes a write for each
 reading that it removes. All 65,536 take about 40 ms, or half a minute with as many spares.

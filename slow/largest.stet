@@ -4,7 +4,7 @@
 //     stet build slow/largest.stet -o tmp/largest && tmp/largest
 
 import stuckbits/codec
-import ../test/largest { measure, print_heading }
+import ../bench/store { measure, print_heading }
 
 fn main() {
   print_heading()

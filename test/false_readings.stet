@@ -1,58 +1,13 @@
-// Times the shortest and the longest log, and counts the cut writes that pass for readings. It
-// panics if a list is wrong, or if any cut passes.
+// Cuts appends and discards at random, and panics if a restart lists a reading that was never
+// appended. slow/false_readings.stet makes more cuts.
 
 import random { Rng }
-import stuckbits { SlotCount, Store }
+import stuckbits { Store }
 import stuckbits/bits { Bits }
 import stuckbits/cells { Cells }
-import stuckbits/codec
-import stuckbits/log { Numbered, Reading, ReadingLog }
+import stuckbits/log { ReadingLog }
 import stuckbits/simulated { Chip }
-
-const appends = 200_000
-
-fn step_count(steps: Int) -> Reading {
-  var reading = [u8(0); log.reading_size]
-  reading.store_le64(0, u64(steps))
-  reading
-}
-
-fn measure(count: SlotCount) {
-  with Cells = Chip.new(u32(count + 2)) {
-    var store = Store.format(count)
-    var readings = ReadingLog.open(store, 0, count)
-    start = Clock.monotonic()
-    for number in 1..=appends { _ = readings.append(edit store, step_count(number)) }
-    appended = Clock.monotonic()
-    readings = ReadingLog.open(store, 0, count)
-    opened = Clock.monotonic()
-    list = readings.list_after(store, 0)
-    listed = Clock.monotonic()
-
-    numbers = List.filled_by(count, at => appends - count + 1 + at)
-    if list != numbers.map(number => Numbered { number, reading: step_count(number) }) {
-      panic("the list isn't the last {count} readings")
-    }
-
-    if readings.latest(store) != list.last() { panic("the latest isn't the last") }
-    each_ns = (appended - start).micros() * 1000 / appends
-    Console.print(
-      "{count} slots: append {each_ns} ns, open {opened - appended}, list {listed - opened}"
-    )
-
-    before = Clock.monotonic()
-    if readings.discard_up_to(edit store, appends) != count { panic("the discard miscounted") }
-    Console.print("{count} slots: discard {Clock.monotonic() - before}")
-
-    store = Store.open(count)
-    readings = ReadingLog.open(store, 0, count)
-    if readings.latest(store) is not none { panic("a discarded reading is still there") }
-    next = readings.append(edit store, step_count(0))
-    if next.number != appends + 1 or next.slot != appends % count {
-      panic("the log lost its place")
-    }
-  }
-}
+import ../bench/log as bench { step_count }
 
 // The four that cancel out in the codec's checks are as bad as a set of cells can be.
 type Cut = any_half | first_cells | any_four | four_that_cancel
@@ -105,16 +60,13 @@ fn count_false_readings(call: Call, cut: Cut, cuts: Int) -> Int {
   passed
 }
 
-pub fn check_odds(call: Call, cuts_of_each_kind: Int) {
+pub fn expect_no_false_readings(call: Call, cuts_of_each_kind: Int) {
   var passed = 0
   for cut in Cut.all { passed += count_false_readings(call, cut, cuts_of_each_kind) }
   if passed > 0 { panic("a cut passed for a reading") }
 }
 
 fn main() {
-  for count in [2, codec.max_slots] { measure(count) }
-
-  // slow/odds.stet makes more cuts.
-  check_odds(:append, cuts_of_each_kind: 50_000)
-  check_odds(:discard, cuts_of_each_kind: 5_000)
+  expect_no_false_readings(:append, cuts_of_each_kind: 50_000)
+  expect_no_false_readings(:discard, cuts_of_each_kind: 5_000)
 }
