@@ -2,7 +2,7 @@ import random
 import ./helpers { fail_cell, filled, first_cells, freeze, random_record, stick }
 import ./plain
 import ./simulated { Chip }
-import ./tests/rig { Rig }
+import ./test/rig { Rig }
 
 // Sticks the first 64 cells at 0, which leaves room for a record of zeros and few others.
 fn wear_out(edit chip: Chip, row: u32) { stick(edit chip, row, first_cells(64), bits.zeros) }

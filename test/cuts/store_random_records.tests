@@ -3,14 +3,14 @@
 
 import random { Rng }
 import stuckbits { Record }
-import ../bits
-import ../cells { Cells }
-import ../helpers {
+import ../../bits
+import ../../cells { Cells }
+import ../../helpers {
   count_record, fail_cell, first_cells, freeze, freeze_some, random_bits, random_record,
 }
-import ../plain
-import ../simulated { Chip }
-import ./rig { Call, Rig }
+import ../../plain
+import ../../simulated { Chip }
+import ../rig { Call, Rig }
 
 const slot_count = 3
 const row_count = 6

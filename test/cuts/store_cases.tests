@@ -1,12 +1,13 @@
-// Cuts a store's calls at each of their row writes, in cases that have gone wrong.
+// Cuts a store's calls in cases that are set up by hand. A new case of a cut write, inspection,
+// format or opening goes here.
 
 import random
 import stuckbits { Record, Wear }
 import stuckbits/log { Numbered }
-import ../bits
-import ../helpers { count_record, cut_sets, filled, first_cells, freeze }
-import ../simulated { Chip }
-import ./rig { Rig }
+import ../../bits
+import ../../helpers { count_record, cut_sets, filled, first_cells, freeze }
+import ../../simulated { Chip }
+import ../rig { Rig }
 
 // Every other slot has to read as it did at the start.
 fn expect_one_of(start: Rig, rig: Rig, slot: Int, allowed: [Record?]) {

@@ -3,11 +3,11 @@
 
 import random { Rng }
 import stuckbits/log { Appended }
-import ../codec
-import ../coding/readings { Place }
-import ../helpers { fail_cell, freeze, random_bits }
-import ../simulated { Chip }
-import ./rig { Rig }
+import ../../codec
+import ../../coding/readings { Place }
+import ../../helpers { fail_cell, freeze, random_bits }
+import ../../simulated { Chip }
+import ../rig { Rig }
 
 // The log has all of the store's slots.
 type Life { rig: Rig, last: Appended? = none }

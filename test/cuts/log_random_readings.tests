@@ -3,12 +3,12 @@
 import random { Rng }
 import stuckbits { Record }
 import stuckbits/log { Numbered, Reading }
-import ../bits
-import ../codec
-import ../coding/readings { Place, Tombstone }
-import ../helpers { fail_cell, freeze, freeze_some, random_bits, random_reading, random_record }
-import ../simulated { Chip }
-import ./rig { Call, Rig }
+import ../../bits
+import ../../codec
+import ../../coding/readings { Place, Tombstone }
+import ../../helpers { fail_cell, freeze, freeze_some, random_bits, random_reading, random_record }
+import ../../simulated { Chip }
+import ../rig { Call, Rig }
 
 // The log has slots 1 to 3, and the other two have plain records.
 const slot_count = 5

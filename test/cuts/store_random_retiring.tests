@@ -2,12 +2,12 @@
 
 import random
 import stuckbits { Store }
-import ../bits { Bits }
-import ../cells { Cells }
-import ../device/rows
-import ../helpers { RowWrite, first_cells, random_bits, random_record }
-import ../simulated { Chip }
-import ./rig { Call, Rig }
+import ../../bits { Bits }
+import ../../cells { Cells }
+import ../../device/rows
+import ../../helpers { RowWrite, first_cells, random_bits, random_record }
+import ../../simulated { Chip }
+import ../rig { Call, Rig }
 
 const slot_count = 2
 const row_count = 4
