@@ -336,6 +336,13 @@ test "a discard keeps the number of a newest reading that's damaged" {
   expect rig.list() == [] and rig.append(5).0 == 5
 }
 
+test "if the newest tombstone is damaged, an append spares another that has its number" {
+  var rig = Rig.with_full_log()
+  expect rig.discard(4) == 4
+  fail_cell(edit rig.chip, 4)
+  expect rig.append(5) == (5, 2) and rig.list() == [5]
+}
+
 // A chip with one row whose cells all stick at 0 when it's next written.
 type DyingChip { chip: Chip, dying: u32 }
 

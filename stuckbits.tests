@@ -79,6 +79,17 @@ test "a write that no row can hold leaves the old record" {
   expect rig.restarted().write(0, filled(0)).row == 0
 }
 
+test "so does one that had erased it, to move to a spare" {
+  var rig = Rig.new(Chip.new(8))
+  _ = rig.write(0, filled(1))
+  freeze(edit rig.chip, 0, first_cells(229))
+  for row in [u32(6), 7] { freeze(edit rig.chip, row) }
+
+  expect rig.write(0, filled(2)) fails :no_room
+  expect rig.spares_left() == 0
+  expect rig.read(0) == filled(1) and rig.restarted().read(0) == filled(1)
+}
+
 test "a record that's lost to the cells that its own write wore out is reported" {
   var chip = Chip.wearing(1, 1, 1, seed: 0), rng = random.new(1)
   with Cells = edit chip {

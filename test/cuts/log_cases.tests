@@ -149,6 +149,16 @@ test "nor those of a log that's down to two working slots" {
   expect rig.append(u8.wrap(1001)) == (1001, 4) and rig.list() == [1, 2, 999, 1001]
 }
 
+// README.md gives this limit.
+test "they do start again if the cell fails after the cut" {
+  var rig = Rig.with_log(count: 2)
+  rig.append_up_to(1000)
+  expect rig.cut(:append([u8.wrap(1001); 16]), after_writes: 0, bits.ones)
+  fail_cell(edit rig.chip, 2)
+  rig.restart()
+  expect rig.list() == [] and rig.append(1) == (1, 1)
+}
+
 test "a discard can be cut at any write, and another finishes the job" {
   var start = Rig.with_full_log(), rng = random.new(each(0..100))
   for write in start.row_writes(:discard(3)) {
