@@ -5,6 +5,7 @@ part proofs/rows
 import ../bits { Bits, Stuck }
 import ../cells { Cells }
 import ../codec { Entry }
+import ../coding/planning
 import ../coding/pointers { pointer_count }
 
 // Writes a row, and returns what it really holds.
@@ -21,14 +22,14 @@ fn write_and_read(row: u32, wanted: Bits) -> Bits {
 
 // No cut can make this write leave an entry other than the goal, or the one last read from the row.
 pub spec fn is_safe(row: u32, sent: Bits, goal: Entry?) -> Bool {
-  last Cells.read(row) returned held and codec.is_safe_step(held, sent, goal)
+  last Cells.read(row) returned held and planning.is_safe_step(held, sent, goal)
 }
 
 // It's that, or it writes the goal itself to a row in which no cell is safe to change.
 pub spec fn is_safe_or_forced(row: u32, sent: Bits, goal: Entry?) -> Bool {
   last Cells.read(row) returned held
-    and (codec.is_safe_step(held, sent, goal)
-      or (goal is not none and codec.decode(sent) == goal and codec.is_barred(held, sent, goal)))
+    and (planning.is_safe_step(held, sent, goal)
+      or (goal is not none and codec.decode(sent) == goal and planning.is_barred(held, sent, goal)))
 }
 
 // What a row was left with, and what it would have been if no cell had been held back.
@@ -40,7 +41,7 @@ fn steer(row: u32, wanted: Bits, goal: Entry?) -> Steered {
   claim before Cells.write(target, sent) { target == row and is_safe(row, sent, goal) }
   claim only_touches(row)
   claim last Cells.read(row) returned found and found == result.held
-  claim result.held == result.aim or codec.is_barred(result.held, result.aim, goal)
+  claim result.held == result.aim or planning.is_barred(result.held, result.aim, goal)
   claim differs_where_stuck(result.aim, wanted, row)
   claim terminates
 
@@ -51,7 +52,7 @@ fn steer(row: u32, wanted: Bits, goal: Entry?) -> Steered {
     invariant differs_where_stuck(aim, wanted, row)
     decreases held.xor(aim).weight()
 
-    sent = codec.next_step(held, aim, goal)
+    sent = planning.next_step(held, aim, goal)
     if sent == held { break }
 
     found = write_and_read(row, sent)

@@ -72,7 +72,7 @@ test "a row that has three pointers at one cell isn't given up for that" {
     wanted.words[3] |= plain.pointer_to(cell) << (37 + 9 * pointer)
   }
 
-  expect codec.next_step(held, wanted, entry) == held
+  expect planning.next_step(held, wanted, entry) == held
   var chip = chip_with(stuck_at(held.xor(wanted).inverted(), held))
   with Cells = edit chip {
     Cells.write(0, held)

@@ -22,7 +22,7 @@ fn make_syndromes() -> [u64; masks.masked_count] {
 
 const cell_syndromes = CellSyndromes { of: make_syndromes() }
 
-spec fn masked_cell(cell: Cell) -> Bits {
+internal spec fn masked_cell(cell: Cell) -> Bits {
   opaque
   masks.covered(bits.single(cell))
 }
@@ -124,7 +124,7 @@ proof fn pairs_regroup(a: Bits, b: Bits, x: Bits, y: Bits) {
   claim a.xor(b).xor(x.xor(y)) == a.xor(x).xor(b.xor(y))
 }
 
-proof fn syndromes_add(a: Bits, b: Bits) {
+internal proof fn syndromes_add(a: Bits, b: Bits) {
   claim syndrome(a.xor(b)) == syndrome(a) ^ syndrome(b)
 
   masks.naming_is_linear(a, b)
@@ -143,7 +143,7 @@ proof fn unpacking_checks_the_syndrome(plain: Bits) {
   claim if unpack(plain) is not none { plain_syndrome(plain) == check_total }
 }
 
-proof fn decoding_checks_the_syndrome(row: Bits) {
+internal proof fn decoding_checks_the_syndrome(row: Bits) {
   spec repaired = pointers.repaired(row)
   spec plain = repaired.xor(masks.named_by(repaired))
 
@@ -160,16 +160,16 @@ proof fn decoding_checks_the_syndrome(row: Bits) {
 }
 
 // The cell that a change to the first of these cells flips. With none, it's one that has no effect.
-spec fn first_effect(row: Bits, changes: Bits) -> Cell {
+internal spec fn first_effect(row: Bits, changes: Bits) -> Cell {
   if changes.first() is some(cell) { pointers.effect(row, cell) } else { 255 }
 }
 
-proof fn xors_undo(row: Bits, changes: Bits, cell: Bits) {
+internal proof fn xors_undo(row: Bits, changes: Bits, cell: Bits) {
   claim row.xor(changes.xor(cell)).xor(cell) == row.xor(changes)
   claim row.xor(row.xor(changes)) == changes and row.xor(bits.zeros) == row
 }
 
-proof fn undoing_one_change(row: Bits, changes: Bits) {
+internal proof fn undoing_one_change(row: Bits, changes: Bits) {
   spec rest = row.xor(changes.rest())
 
   claim pointers.repaired(row.xor(changes))

@@ -1,7 +1,7 @@
 // Why a row can't become an entry while its flaw is left alone. No other cell affects the bit of
 // the syndrome that's wrong, so by induction no set of them does.
 
-part of codec
+part of planning
 
 spec fn check_bit(row: Bits, bit: Int) -> u64 {
   require 0 <= bit < check_bits
@@ -22,21 +22,25 @@ proof fn other_cells_leave_a_bit(known: CheckCells, row: Bits, changes: Bits, bi
   if changes.first() is some(cell) {
     rest = row.xor(changes.rest())
     other_cells_leave_a_bit(known, row, changes.rest(), bit)
-    undoing_one_change(row, changes)
+    codec.undoing_one_change(row, changes)
     prove not known.of[bit].has(cell) and not can_flip(cell, bit)
-    prove first_effect(rest, changes) == cell
+    prove codec.first_effect(rest, changes) == cell
     a_masked_cell_is_itself(cell)
-    syndromes_add(pointers.repaired(rest), masked_cell(cell))
-    a_clear_bit_adds_nothing(syndrome(pointers.repaired(rest)), syndrome(masked_cell(cell)), bit)
+    codec.syndromes_add(pointers.repaired(rest), codec.masked_cell(cell))
+    a_clear_bit_adds_nothing(
+      syndrome(pointers.repaired(rest)),
+      syndrome(codec.masked_cell(cell)),
+      bit,
+    )
   } else {
     prove changes == bits.zeros
-    xors_undo(row, changes, changes)
+    codec.xors_undo(row, changes, changes)
   }
 }
 
 proof fn a_masked_cell_is_itself(cell: Cell) {
   require cell < masks.masked_count
-  claim masked_cell(cell) == bits.only(cell)
+  claim codec.masked_cell(cell) == bits.only(cell)
 }
 
 proof fn a_clear_bit_adds_nothing(sum: u64, added: u64, bit: Int) {
@@ -63,7 +67,7 @@ proof fn a_failing_bit_stays_so(known: CheckCells, row: Bits, bit: Int) {
     unfold pointers.repaired(row)
     the_lowest_difference(sum, check_total, bit)
     other_cells_leave_a_bit(known, row, changes.without(known.of[bit]), bit)
-    decoding_checks_the_syndrome(row.xor(changes.without(known.of[bit])))
+    codec.decoding_checks_the_syndrome(row.xor(changes.without(known.of[bit])))
   }
 }
 
@@ -72,7 +76,7 @@ proof fn cuts_keep_the_flaw(held: Bits, changes: Bits, kept: Bits) {
     held.xor(held.xor(changes.without(kept))).intersection(changed)
       == changes.intersection(changed).without(kept)
   } by {
-    xors_undo(held, changes.without(kept), kept)
+    codec.xors_undo(held, changes.without(kept), kept)
     narrowing_commutes(changes, kept, changed)
   }
 }
@@ -96,7 +100,7 @@ proof fn an_entry_has_no_flaw(row: Bits) {
   }
 
   repairing(row, pointers.addressed(row))
-  decoding_checks_the_syndrome(row)
+  codec.decoding_checks_the_syndrome(row)
 }
 
 proof fn changing_one_cell(held: Bits, cell: Cell, goal: Entry?) {
@@ -124,7 +128,7 @@ proof fn changing_many_cells(held: Bits, changes: Bits, goal: Entry?) {
   }
 
   cuts_keep_the_flaw(held, changes, flaw(held))
-  xors_undo(held, many, many)
+  codec.xors_undo(held, many, many)
   prove many.is_within(changes)
 }
 
