@@ -13,6 +13,7 @@ import ./bits { Bits }
 import ./cells { Cells }
 import ./codec { Entry, Slot }
 import ./device/rows
+import ./terms/cutting { may_write }
 
 pub const record_size = codec.record_size
 
@@ -114,7 +115,7 @@ pub fn Store.open(slot_count: SlotCount) -> Store fails Problem uses Cells {
   claim never uses Cells.write except [rows.write_and_read]
 
   // No cut can leave a row with an entry that it didn't have.
-  claim before Cells.write(row, sent) { rows.is_safe(row, sent, none) }
+  claim before Cells.write(row, sent) { may_write(row, sent, none) }
   claim before Cells.write(row, _) {
     row >= slot_count
       and any Cells.read(target) returned held { target == row and codec.decode(held) is none }
@@ -255,7 +256,7 @@ pub fn Store.write(edit self, slot: Int, record: Record) -> Receipt fails Proble
 
   // No cut can give a row any entry but this one, or the slot's own row the one that it began with.
   claim before Cells.write(row, sent) {
-    only_risks(entry, row, sent) or (row == home and only_risks(first_entry_read(), row, sent))
+    may_write(row, sent, entry) or (row == home and may_write(row, sent, first_entry_read()))
   }
 
   // The slot's row is one where the record was put and read back, and then left alone.
@@ -332,7 +333,7 @@ pub fn Store.inspect(edit self, row: u32) -> Health fails Problem uses Cells {
   claim never uses Cells.write except [rows.write_and_read]
 
   // No cut can give a row any entry but the one that this row began with.
-  claim before Cells.write(target, sent) { only_risks(first_entry_read(), target, sent) }
+  claim before Cells.write(target, sent) { may_write(target, sent, first_entry_read()) }
 
   // Every record is kept, unless it was in this row and is reported lost.
   claim every kept: Entry {
@@ -401,7 +402,7 @@ fn Store.slot_in(self, row: u32, held: Bits) -> Slot? {
 fn Store.mend(edit self, row: u32, before: Bits) -> Int? fails Problem {
   spec is_home = codec.decode(before) is some(entry) and (old @row_of).get(entry.slot) == row
 
-  claim before Cells.write(target, sent) { only_risks(codec.decode(before), target, sent) }
+  claim before Cells.write(target, sent) { may_write(target, sent, codec.decode(before)) }
   claim (old self).only_wrote_spares_and(row)
   claim @accounts_for_writes()
   claim every slot, used in @row_of { (old @row_of).get(slot) == used or @saw_no_rival(slot, used) }
@@ -437,7 +438,7 @@ fn Store.mend(edit self, row: u32, before: Bits) -> Int? fails Problem {
 // and returns the last of the others, or 0 if there are none.
 fn Store.clear_rivals(edit self, slot: Slot) -> u32 {
   proved require slot < @row_of.size
-  claim before Cells.write(row, sent) { rows.is_safe(row, sent, none) }
+  claim before Cells.write(row, sent) { may_write(row, sent, none) }
   claim @only_erased_spares(old self)
   claim @saw_no_rival(slot, result)
   claim every row in u32(0)..result { (old self).was_outranked(slot, row) }
@@ -462,8 +463,7 @@ fn Store.overwrite(edit self, row: u32, entry: Entry, before: Bits, earliest: u3
     fails Problem {
   proved require @row_of.get(entry.slot) == row
   claim before Cells.write(target, sent) {
-    only_risks(entry, target, sent)
-      or (target == row and only_risks(codec.decode(before), row, sent))
+    may_write(target, sent, entry) or (target == row and may_write(row, sent, codec.decode(before)))
   }
 
   claim @row_of == (old @row_of).with_item_at(entry.slot, if succeeds { result.row } else { row })
@@ -507,7 +507,7 @@ fn Store.move(edit self, entry: Entry, earliest: u32) -> Receipt? {
   spec home = old @row_of[entry.slot]
 
   proved require entry.slot < @row_of.size
-  claim before Cells.write(row, sent) { only_risks(entry, row, sent) }
+  claim before Cells.write(row, sent) { may_write(row, sent, entry) }
   claim (old self).only_touched_spares_and(home)
   claim @gave_up_no_good_spare(entry, old self)
   claim @tried_spares(earliest, result?.row else @row_count(), entry.slot)
@@ -578,7 +578,7 @@ fn Store.move(edit self, entry: Entry, earliest: u32) -> Receipt? {
 data Retirement { is_new: Bool, frozen: Entry? }
 
 fn retire(row: u32) -> Retirement {
-  claim before Cells.write(target, sent) { rows.is_safe(target, sent, none) }
+  claim before Cells.write(target, sent) { may_write(target, sent, none) }
   claim rows.is_retired(row) and rows.only_touches(row) and is_erased(row)
   claim was_left_with(row, result.frozen)
 
@@ -588,7 +588,7 @@ fn retire(row: u32) -> Retirement {
 
 // Blanks a row. If it's frozen with an entry, this returns that, and no slot may move there.
 fn Store.erase(edit self, row: u32) -> Entry? {
-  claim before Cells.write(target, sent) { rows.is_safe(target, sent, none) }
+  claim before Cells.write(target, sent) { may_write(target, sent, none) }
   claim is_erased(row) and rows.only_touches(row) and @row_of == old @row_of
 
   frozen = try rows.erase(row, bits.zeros)

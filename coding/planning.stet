@@ -5,6 +5,7 @@ part proofs/flaws
 
 import ../bits { Bits, Cell }
 import ../codec { Entry, check_bits, check_total, decode, syndrome }
+import ../terms/cutting { completes_another, is_barred, is_safe_step }
 import ./masks
 import ./pointers
 
@@ -15,30 +16,6 @@ type CheckCells { of: [Bits; check_bits] }
   }
 
 const check_cells = CheckCells { of: make_check_cells() }
-
-// Whichever of its cells a cut lets this write change, the row holds the entry that it had, the
-// goal or none.
-pub spec fn is_safe_step(held: Bits, sent: Bits, goal: Entry?) -> Bool {
-  opaque
-  every changed: Bits {
-    left = decode(held.xor(held.xor(sent).intersection(changed)))
-    left is none or left == goal or left == decode(held)
-  }
-}
-
-// Each cell that's left to change would, by itself, complete an entry other than the goal.
-pub spec fn is_barred(held: Bits, wanted: Bits, goal: Entry?) -> Bool {
-  opaque
-  every cell in 0..bits.cells_per_row {
-    if held.xor(wanted).holds(cell) { completes_another(held, cell, goal) }
-  }
-}
-
-spec fn completes_another(held: Bits, cell: Cell, goal: Entry?) -> Bool {
-  opaque
-  left = decode(held.xor(bits.single(cell)))
-  left is not none and left != goal and left != decode(held)
-}
 
 // What to write next, to bring a row nearer to `wanted` in a way that's safe to cut. It's `held` if
 // the way is barred.

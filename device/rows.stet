@@ -7,6 +7,7 @@ import ../cells { Cells }
 import ../codec { Entry }
 import ../coding/planning
 import ../coding/pointers { pointer_count }
+import ../terms/cutting { is_barred, is_safe_step, may_write }
 
 // Writes a row, and returns what it really holds.
 fn write_and_read(row: u32, wanted: Bits) -> Bits {
@@ -20,28 +21,19 @@ fn write_and_read(row: u32, wanted: Bits) -> Bits {
   Cells.read(row)
 }
 
-// No cut can make this write leave an entry other than the goal, or the one last read from the row.
-pub spec fn is_safe(row: u32, sent: Bits, goal: Entry?) -> Bool {
-  last Cells.read(row) returned held and planning.is_safe_step(held, sent, goal)
-}
-
-// It's that, or it writes the goal itself to a row in which no cell is safe to change.
-pub spec fn is_safe_or_forced(row: u32, sent: Bits, goal: Entry?) -> Bool {
-  last Cells.read(row) returned held
-    and (planning.is_safe_step(held, sent, goal)
-      or (goal is not none and codec.decode(sent) == goal and planning.is_barred(held, sent, goal)))
-}
-
 // What a row was left with, and what it would have been if no cell had been held back.
 data Steered { held: Bits, aim: Bits }
 
 // Brings a row to `wanted` in steps, so that no cut leaves it with an entry other than its own or
 // the goal. It asks each cell once, and holds back any that would complete some other entry.
 fn steer(row: u32, wanted: Bits, goal: Entry?) -> Steered {
-  claim before Cells.write(target, sent) { target == row and is_safe(row, sent, goal) }
+  claim before Cells.write(target, sent) {
+    target == row and last Cells.read(row) returned held and is_safe_step(held, sent, goal)
+  }
+
   claim only_touches(row)
   claim last Cells.read(row) returned found and found == result.held
-  claim result.held == result.aim or planning.is_barred(result.held, result.aim, goal)
+  claim result.held == result.aim or is_barred(result.held, result.aim, goal)
   claim differs_where_stuck(result.aim, wanted, row)
   claim terminates
 
@@ -105,7 +97,7 @@ pub spec fn cannot_hold(row: u32, entry: Entry) -> Bool { needs(pointer_count + 
 // that never does needs no attention. What no mask fits for some cells, none fits for all of them,
 // so knowing only some never wastes a pointer or a row.
 pub fn put(row: u32, entry: Entry) -> Bits? {
-  claim before Cells.write(target, sent) { target == row and is_safe_or_forced(row, sent, entry) }
+  claim before Cells.write(target, sent) { target == row and may_write(row, sent, entry) }
   claim only_touches(row)
   claim if result is some(held) { last Cells.read(row) returned found and found == held }
   claim if result is some(held) { codec.decode(held) == entry }
@@ -144,7 +136,7 @@ pub fn put(row: u32, entry: Entry) -> Bits? {
 // Writes an entry's row, and returns it with any cells that came out wrong.
 fn write_entry(row: u32, wanted: Bits, entry: Entry) -> Bits {
   proved require codec.decode(wanted) == entry
-  claim before Cells.write(target, sent) { target == row and is_safe_or_forced(row, sent, entry) }
+  claim before Cells.write(target, sent) { target == row and may_write(row, sent, entry) }
   claim only_touches(row)
   claim if result == wanted { last Cells.read(row) returned held and held == wanted }
   claim differs_where_stuck(result, wanted, row)
@@ -159,7 +151,7 @@ fn write_entry(row: u32, wanted: Bits, entry: Entry) -> Bits {
 // Overwrites a row so that it holds no entry. If its working cells can't do that, this returns the
 // entry that's frozen there.
 pub fn erase(row: u32, pattern: Bits) -> Entry? {
-  claim before Cells.write(target, sent) { target == row and is_safe(row, sent, none) }
+  claim before Cells.write(target, sent) { target == row and may_write(row, sent, none) }
   claim only_touches(row)
   claim last Cells.read(row) returned held and codec.decode(held) == result
   claim if pattern == retired_mark { is_retired(row) }
@@ -219,7 +211,7 @@ pub type Finding = holds(Entry) | free | retired
 // Works out what has become of a spare. If it `may_be_dead`, even a blank one is tested, since a
 // retired row whose cells are all stuck at 0 looks the same.
 pub fn survey(row: u32, may_be_dead: Bool) -> Finding {
-  claim before Cells.write(target, sent) { target == row and is_safe(row, sent, none) }
+  claim before Cells.write(target, sent) { target == row and may_write(row, sent, none) }
   claim only_touches(row)
   claim last Cells.read(row) returned left
     and codec.decode(left) == if result is :holds(entry) { some(entry) } else { none }
@@ -244,7 +236,7 @@ pub fn survey(row: u32, may_be_dead: Bool) -> Finding {
 // Undoes a failed `put`, and returns whether the row holds its old entry again. That can only go
 // wrong if a cell has failed since the row held `before`.
 pub fn restore(row: u32, before: Bits, entry: Entry) -> Bool {
-  claim before Cells.write(target, sent) { target == row and is_safe_or_forced(row, sent, entry) }
+  claim before Cells.write(target, sent) { target == row and may_write(row, sent, entry) }
   claim only_touches(row)
   claim if result and codec.decode(before) == entry {
     last Cells.read(row) returned held and codec.decode(held) == entry
@@ -259,7 +251,9 @@ pub fn restore(row: u32, before: Bits, entry: Entry) -> Bool {
 // over leaves the row changed. One that wears out on the way back can't be seen yet.
 pub fn probe(row: u32, held: Bits) -> Stuck {
   claim before Cells.write(target, sent) {
-    target == row and is_safe(row, sent, codec.decode(held))
+    target == row
+      and last Cells.read(row) returned now
+      and is_safe_step(now, sent, codec.decode(held))
   }
 
   claim only_touches(row)
@@ -282,7 +276,10 @@ pub fn probe(row: u32, held: Bits) -> Stuck {
 // Turns these cells over and back, and returns those that turned. A cut mustn't leave a good row
 // showing the retired mark, so each batch only goes halfway to that.
 fn turn_over(row: u32, cells: Bits, goal: Entry?) -> Bits {
-  claim before Cells.write(target, sent) { target == row and is_safe(row, sent, goal) }
+  claim before Cells.write(target, sent) {
+    target == row and last Cells.read(row) returned held and is_safe_step(held, sent, goal)
+  }
+
   claim only_touches(row)
 
   var untried = cells, turned = bits.zeros, held = Cells.read(row)

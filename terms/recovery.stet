@@ -107,12 +107,6 @@ spec fn was_left_with_slot_from(first: Int, row: u32) -> Bool {
   last Cells.read(row) returned held and codec.decode(held) is some(entry) and entry.slot >= first
 }
 
-// However this write is cut, the row is left with this entry, the one that it had, or none. The
-// exception is a write of the whole entry to a row in which no cell is safe to change.
-spec fn only_risks(entry: Entry?, row: u32, sent: Bits) -> Bool {
-  rows.is_safe(row, sent, none) or rows.is_safe_or_forced(row, sent, entry)
-}
-
 spec fn first_entry_read() -> Entry? {
   if Cells.read.calls.first() is some(call) and call.result is some(held) {
     codec.decode(held)
