@@ -27,6 +27,12 @@ pub fn random_entry(edit rng: Rng) -> Entry {
   Entry { slot: rng.below(codec.max_slots), record: random_record(edit rng) }
 }
 
+pub fn stuck_at(cells: Bits, values: Bits) -> Stuck {
+  var stuck = Stuck.new()
+  stuck.add(cells, values)
+  stuck
+}
+
 // Sticks `count` more of the cells from `first` on, at random values.
 pub fn stick_more(edit stuck: Stuck, edit rng: Rng, count: Int, first: Int = 0) {
   total = stuck.cells.count() + count
@@ -66,9 +72,7 @@ pub fn chip_with(stuck: Stuck) -> Chip {
 }
 
 pub fn truly_stuck(chip: Chip, row: u32) -> Stuck {
-  var stuck = Stuck.new()
-  stuck.add(chip.stuck_cells(row), chip.peek(row))
-  stuck
+  stuck_at(chip.stuck_cells(row), chip.peek(row))
 }
 
 // The first `count` cells of a row.

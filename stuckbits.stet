@@ -12,7 +12,10 @@ part terms/placing, terms/recovery, proofs/store
 import ./bits { Bits }
 import ./cells { Cells }
 import ./codec { Entry, Slot }
+import ./device/marks
+import ./device/probes
 import ./device/rows
+import ./device/steps
 import ./terms/cutting { may_write }
 
 pub const record_size = codec.record_size
@@ -91,7 +94,7 @@ pub type Store {
 pub fn Store.format(slot_count: SlotCount) -> Store fails Problem uses Cells {
   for row in u32(slot_count)..Cells.row_count() {
     // An entry that can't be erased is found by `open`, and then outranked like any old copy.
-    if not rows.is_marked_retired(Cells.read(row)) { _ = rows.erase(row, bits.zeros) }
+    if not marks.is_marked_retired(Cells.read(row)) { _ = rows.erase(row, bits.zeros) }
   }
 
   var store = Store.open(slot_count), is_any_lost = false
@@ -112,7 +115,7 @@ pub fn Store.format(slot_count: SlotCount) -> Store fails Problem uses Cells {
 // Finds the records in memory that was formatted with `slot_count` slots, or with more, in which
 // case it reserves the rows of the others' records. It writes only to spares that hold no entry.
 pub fn Store.open(slot_count: SlotCount) -> Store fails Problem uses Cells {
-  claim never uses Cells.write except [rows.write_and_read]
+  claim never uses Cells.write except [steps.write_and_read]
 
   // No cut can leave a row with an entry that it didn't have.
   claim before Cells.write(row, sent) { may_write(row, sent, none) }
@@ -187,7 +190,7 @@ pub fn Store.open(slot_count: SlotCount) -> Store fails Problem uses Cells {
       reserved.has(spare) == was_left_with_slot_from(slot_count, spare)
     }
 
-    match rows.survey(row, may_be_dead: is_later_row_used) {
+    match probes.survey(row, may_be_dead: is_later_row_used) {
       :holds(entry) => {
         if entry.slot < slot_count {
           row_of[entry.slot] = max(row_of[entry.slot], row)
@@ -252,7 +255,7 @@ pub fn Store.write(edit self, slot: Int, record: Record) -> Receipt fails Proble
   }
 
   // Every write is read back, so a row's last read is also what's left there.
-  claim never uses Cells.write except [rows.write_and_read]
+  claim never uses Cells.write except [steps.write_and_read]
 
   // No cut can give a row any entry but this one, or the slot's own row the one that it began with.
   claim before Cells.write(row, sent) {
@@ -263,7 +266,7 @@ pub fn Store.write(edit self, slot: Int, record: Record) -> Receipt fails Proble
   claim if succeeds { @row_of[slot] == result.row and @has_put(entry, result) }
 
   // By then, every row that couldn't hold it has been retired.
-  claim if succeeds and result.row != home { rows.is_retired(home) and @has_dropped(home) }
+  claim if succeeds and result.row != home { marks.is_retired(home) and @has_dropped(home) }
   claim if is_slot { @gave_up_no_good_spare(entry, old self) }
 
   // No row that it wrote outranks a slot's, unless it couldn't be erased.
@@ -330,7 +333,7 @@ pub fn Store.write(edit self, slot: Int, record: Record) -> Receipt fails Proble
 // writes that change every cell. If it wears one out, the record is written again, which can retire
 // the row, or fail as any write can. It leaves a retired or reserved row alone.
 pub fn Store.inspect(edit self, row: u32) -> Health fails Problem uses Cells {
-  claim never uses Cells.write except [rows.write_and_read]
+  claim never uses Cells.write except [steps.write_and_read]
 
   // No cut can give a row any entry but the one that this row began with.
   claim before Cells.write(target, sent) { may_write(target, sent, first_entry_read()) }
@@ -363,13 +366,13 @@ pub fn Store.inspect(edit self, row: u32) -> Health fails Problem uses Cells {
   if @reserved.has(row) { return :reserved }
 
   before = Cells.read(row)
-  if rows.is_marked_retired(before) { return :retired }
+  if marks.is_marked_retired(before) { return :retired }
 
   // A retired row can be too worn to show its mark.
   slot = @slot_in(row, before)
   if slot is none and not @is_free[row] { return :retired }
 
-  stuck = rows.probe(row, before)
+  stuck = probes.probe(row, before)
   pointers_spent = @mend(row, before) else return :retired
   wear = Wear {
     stuck_cells: stuck.cells.count(),
@@ -384,7 +387,7 @@ pub fn Store.inspect(edit self, row: u32) -> Health fails Problem uses Cells {
 pub fn Store.spares_left(self) -> Int uses Cells {
   var count = 0
   for row in u32(@row_of.size)..@row_count() {
-    count += Int(@is_free[row] and not rows.is_marked_retired(Cells.read(row)))
+    count += Int(@is_free[row] and not marks.is_marked_retired(Cells.read(row)))
   }
 
   count
@@ -474,9 +477,9 @@ fn Store.overwrite(edit self, row: u32, entry: Entry, before: Bits, earliest: u3
   claim @accounts_for_all() and @accounts_for_read(row)
   claim if succeeds { left_no_rival_after(result.row, row, entry.slot) }
   claim if succeeds { @has_put(entry, result) and result.row >= earliest }
-  claim if succeeds and result.row != row { (old @is_free)[result.row] and rows.is_retired(row) }
+  claim if succeeds and result.row != row { (old @is_free)[result.row] and marks.is_retired(row) }
   claim if fails or result.row != row {
-    row < earliest or rows.is_marked_retired(before) or rows.cannot_hold(row, entry)
+    row < earliest or marks.is_marked_retired(before) or rows.cannot_hold(row, entry)
   }
 
   claim if fails { fails :no_room or fails :record_lost }
@@ -485,7 +488,7 @@ fn Store.overwrite(edit self, row: u32, entry: Entry, before: Bits, earliest: u3
     rows.cannot_hold(row, kept)
   }
 
-  is_retired = rows.is_marked_retired(before)
+  is_retired = marks.is_marked_retired(before)
   if not is_retired and row >= earliest and rows.put(row, entry) is some(held) {
     return Receipt { row, pointers_spent: codec.pointers_spent(held), rows_retired: 0 }
   }
@@ -521,7 +524,7 @@ fn Store.move(edit self, entry: Entry, earliest: u32) -> Receipt? {
       and @has_put(entry, receipt)
   }
 
-  claim if result is not none { rows.is_retired(home) and @accounts_for_read(home) }
+  claim if result is not none { marks.is_retired(home) and @accounts_for_read(home) }
 
   left = @row_of[entry.slot]
   first = max(earliest, u32(@row_of.size))
@@ -543,7 +546,7 @@ fn Store.move(edit self, entry: Entry, earliest: u32) -> Receipt? {
     invariant @gave_up_no_good_spare(entry, old self)
     invariant @tried_spares(earliest, row, entry.slot)
     invariant if retirement is some(done) {
-      rows.is_retired(left) and was_left_with(left, done.frozen) and is_erased(left)
+      marks.is_retired(left) and was_left_with(left, done.frozen) and is_erased(left)
     }
 
     invariant if retirement?.frozen?.slot == entry.slot {
@@ -560,7 +563,7 @@ fn Store.move(edit self, entry: Entry, earliest: u32) -> Receipt? {
       if retirement?.frozen?.slot == entry.slot { continue }
     }
 
-    if not rows.is_marked_retired(Cells.read(row)) and rows.put(row, entry) is some(held) {
+    if not marks.is_marked_retired(Cells.read(row)) and rows.put(row, entry) is some(held) {
       @is_free[row] = false
       @row_of[entry.slot] = row
       rows_retired += Int((retirement else retire(left)).is_new)
@@ -579,17 +582,17 @@ data Retirement { is_new: Bool, frozen: Entry? }
 
 fn retire(row: u32) -> Retirement {
   claim before Cells.write(target, sent) { may_write(target, sent, none) }
-  claim rows.is_retired(row) and rows.only_touches(row) and is_erased(row)
+  claim marks.is_retired(row) and steps.only_touches(row) and is_erased(row)
   claim was_left_with(row, result.frozen)
 
-  if rows.is_marked_retired(Cells.read(row)) { return Retirement { is_new: false, frozen: none } }
-  Retirement { is_new: true, frozen: rows.erase(row, rows.retired_mark) }
+  if marks.is_marked_retired(Cells.read(row)) { return Retirement { is_new: false, frozen: none } }
+  Retirement { is_new: true, frozen: rows.erase(row, marks.retired_mark) }
 }
 
 // Blanks a row. If it's frozen with an entry, this returns that, and no slot may move there.
 fn Store.erase(edit self, row: u32) -> Entry? {
   claim before Cells.write(target, sent) { may_write(target, sent, none) }
-  claim is_erased(row) and rows.only_touches(row) and @row_of == old @row_of
+  claim is_erased(row) and steps.only_touches(row) and @row_of == old @row_of
 
   frozen = try rows.erase(row, bits.zeros)
   @is_free[row] = false

@@ -42,7 +42,7 @@ test "a slot moves past every row that can't hold its record" {
 
   expect rig.restarted().write(0, filled(0x5a))
     == Receipt { row: 3, pointers_spent: 0, rows_retired: 2 }
-  expect rows.is_marked_retired(rig.chip.peek(0)) and rows.is_marked_retired(rig.chip.peek(2))
+  expect marks.is_marked_retired(rig.chip.peek(0)) and marks.is_marked_retired(rig.chip.peek(2))
   expect rig.restarted().read(0) == filled(0x5a) and rig.restarted().read(1) == filled(0)
 
   // The old row could hold zeros, but it's retired.
@@ -61,7 +61,7 @@ test "an old record that's frozen in a retired row never comes back" {
 test "rows that are dead from the start are skipped" {
   var chip = Chip.new(4)
   for row in [u32(0), 2] {
-    stick(edit chip, row, bits.ones, each(bits.zeros, bits.ones, rows.retired_mark))
+    stick(edit chip, row, bits.ones, each(bits.zeros, bits.ones, marks.retired_mark))
   }
 
   var rig = Rig.new(chip, 2)
@@ -168,7 +168,7 @@ test "formatting again clears even a frozen record, and keeps rows retired" {
 
   rig.format()
   expect rig.restarted().read(0) == filled(0) and rig.restarted().write(0, filled(0)).row == 3
-  expect rows.is_marked_retired(rig.chip.peek(0)) and rows.is_marked_retired(rig.chip.peek(1))
+  expect marks.is_marked_retired(rig.chip.peek(0)) and marks.is_marked_retired(rig.chip.peek(1))
 }
 
 test "inspecting reports each row's use and wear, and changes nothing" {

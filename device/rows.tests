@@ -1,6 +1,9 @@
 import random
 import ../codec { Record }
-import ../helpers { Recorder, chip_with, count_record, random_bits, random_entry, stick_more }
+import ../coding/planning
+import ../helpers {
+  Recorder, chip_with, count_record, random_bits, random_entry, stick_more, stuck_at,
+}
 import ../plain
 import ../simulated { Chip }
 
@@ -55,12 +58,6 @@ test "a cell that won't stay stuck ends the attempt" (entry: Entry) with Cells =
   expect Cells.spoiled == 2
 }
 
-fn stuck_at(cells: Bits, values: Bits) -> Stuck {
-  var stuck = Stuck.new()
-  stuck.add(cells, values)
-  stuck
-}
-
 // Cells 0, 4, 16 and 20 cancel out in both checks. Every working cell of this row would complete an
 // entry of zeros, so there's no safe way to the other entry that it can hold.
 test "a row that has three pointers at one cell isn't given up for that" {
@@ -111,42 +108,6 @@ test "a row is erased if any values of its working cells hold no entry" (seed: I
 test "a frozen entry is reported" (entry: Entry) {
   var chip = chip_with(stuck_at(bits.ones, plain.row_for(entry, bits.zeros)))
   with Cells = edit chip { expect erase(0, retired_mark) == entry }
-}
-
-fn worn_mark(seed: Int) -> Bits {
-  var rng = random.new(seed), worn = Stuck.new()
-  stick_more(edit worn, edit rng, 64)
-  var chip = chip_with(stuck_at(worn.cells, retired_mark.inverted()))
-  with Cells = edit chip { expect erase(0, retired_mark) is none }
-  chip.peek(0)
-}
-
-test "the mark shows through 64 stuck cells" (seed: Int) {
-  expect is_marked_retired(worn_mark(seed))
-}
-
-test "it still shows if those cells made it pass for an entry" {
-  held = worn_mark(850457)
-  expect held.xor(retired_mark).count() == 65 and is_marked_retired(held)
-}
-
-expect not is_marked_retired(bits.zeros) and not is_marked_retired(bits.ones)
-
-test "a record that looks like the mark isn't taken for it" {
-  var record = [u8(0); 22]
-  for at in 0..22 { record[at] = retired_mark.words[at / 8].le_bytes()[at % 8] }
-  held = plain.row_for(Entry { slot: 0x6c89, record }, bits.zeros)
-  expect held.xor(retired_mark).count() <= 64 and not is_marked_retired(held)
-}
-
-// With cells 0, 4, 16 and 20 stuck, the row would pass for another entry if it were turned over.
-test "a probe doesn't take a cell that was held back for a stuck one" (entry: Entry) {
-  held = plain.row_for(entry, bits.zeros)
-  stuck = stuck_at(Bits { words: [0x11_0011, 0, 0, 0] }, held)
-  with Cells = chip_with(stuck) {
-    Cells.write(0, held)
-    expect probe(0, held) == stuck and Cells.read(0) == held
-  }
 }
 
 test "an entry is restored around a cell that has failed since" (entry: Entry, cell: bits.Cell) {

@@ -16,7 +16,7 @@ spec fn Store.has_put(self, entry: Entry, receipt: Receipt) -> Bool {
 
 // The row was seen to be retired, or its read-backs show that no encoding of the entry fits it.
 spec fn is_no_use(row: u32, entry: Entry) -> Bool {
-  (any Cells.read(target) returned held { target == row and rows.is_marked_retired(held) })
+  (any Cells.read(target) returned held { target == row and marks.is_marked_retired(held) })
     or rows.cannot_hold(row, entry)
 }
 
@@ -37,7 +37,7 @@ spec fn Store.gave_up_no_good_spare(self, entry: Entry, before: Store) -> Bool {
   every row in u32(0)..@row_count() {
     before.is_free.get(row) == @is_free[row]
       or @row_of.get(entry.slot) == row
-      or (is_no_use(row, entry) and rows.is_retired(row))
+      or (is_no_use(row, entry) and marks.is_retired(row))
       or froze(row)
   }
 }
@@ -53,7 +53,7 @@ spec fn froze(row: u32) -> Bool {
 
 // The row was last seen with an entry, or it's retired.
 spec fn is_spoken_for(row: u32) -> Bool {
-  (last Cells.read(row) returned held and codec.decode(held) is not none) or rows.is_retired(row)
+  (last Cells.read(row) returned held and codec.decode(held) is not none) or marks.is_retired(row)
 }
 
 // The row is neither a slot's nor free.

@@ -4,7 +4,7 @@ import random
 import stuckbits { Store }
 import ../../bits { Bits }
 import ../../cells { Cells }
-import ../../device/rows
+import ../../device/marks
 import ../../helpers { RowWrite, first_cells, random_bits, random_record }
 import ../../simulated { Chip }
 import ../rig { Call, Rig }
@@ -36,7 +36,7 @@ fn after_write(start: Chip, write: RowWrite, cells: Bits) -> Chip {
 fn expect_no_row_retired(take chip: Chip) {
   with Cells = take chip {
     expect Store.open(slot_count).spares_left() == row_count - slot_count
-    for row in u32(0)..slot_count { expect not rows.is_marked_retired(Cells.read(row)) }
+    for row in u32(0)..slot_count { expect not marks.is_marked_retired(Cells.read(row)) }
   }
 }
 
@@ -55,7 +55,7 @@ test "no cut in a format, an inspection or a restart retires a good row" {
         var sets: List<Bits> = [bits.ones, first_cells(32 * rng.below(8)), random_bits(edit rng)]
 
         // Only where a format clears a record can a cut be chosen to imitate the mark.
-        if next != :format { sets.push(chip.peek(write.row).xor(rows.retired_mark)) }
+        if next != :format { sets.push(chip.peek(write.row).xor(marks.retired_mark)) }
         for cells in sets { chips.push(after_write(chip, write, cells)) }
         chip = after_write(chip, write, bits.ones)
       }
