@@ -24,15 +24,20 @@ pub fn survey(row: u32, may_be_dead: Bool) -> Finding {
   if is_marked_retired(held) { return :retired }
   if shows(free_mark, held) or (held.is_empty() and not may_be_dead) { return :free }
 
-  // A row that could show the mark, and didn't, was never retired. The test also erases a damaged
-  // entry, which one more failure could otherwise bring back.
-  unlike = held.xor(retired_mark)
-  is_usable = unlike.without(turn_over(row, unlike, none)).count() <= most_wrong
-  if erase(row, if is_usable { free_mark } else { retired_mark }) is some(frozen) {
+  // A row that could show the mark, and doesn't, was never retired. Any other may have been.
+  is_free = could_show_retired_mark(row, held)
+
+  // This also erases a damaged entry, which one more failure could otherwise bring back.
+  if erase(row, if is_free { free_mark } else { retired_mark }) is some(frozen) {
     return :holds(frozen)
   }
 
-  if is_usable { :free } else { :retired }
+  if is_free { :free } else { :retired }
+}
+
+// Finds that out without writing the mark, by testing the cells that would have to change.
+fn could_show_retired_mark(row: u32, held: Bits) -> Bool {
+  try_turning(row, held.xor(retired_mark), none).count() <= most_wrong
 }
 
 // Finds every stuck cell, by turning each one over and back. A cell that wears out on the way
@@ -47,23 +52,24 @@ pub fn probe(row: u32, held: Bits) -> Stuck {
   claim only_touches(row)
 
   // The cells that are like the retired mark go over first and come back last, so that the row is
-  // never more like it than it was. One that's held back the first time is asked again.
+  // never more like it than it was.
   entry = codec.decode(held)
-  var turned = steer(row, free_mark, entry).held.xor(held)
-  for _ in 0..2 {
-    turned = turned.union(turn_over(row, turned.inverted(), entry))
-  }
+  turned_first = steer(row, free_mark, entry).held.xor(held)
 
+  // Then the others go over and back. One that doesn't may only have been held back, because it
+  // would have completed another entry. So those are asked again, now that the rest are back.
+  suspects = try_turning(row, turned_first.inverted(), entry)
+  confirmed = try_turning(row, suspects, entry)
   restored = steer(row, held, entry).held
 
   var stuck = Stuck.new()
-  stuck.add(turned.inverted().union(restored.xor(held)), restored)
+  stuck.add(confirmed.union(restored.xor(held)), restored)
   stuck
 }
 
-// Turns these cells over and back, and returns those that turned. A cut mustn't leave a good row
-// showing the retired mark, so each batch only goes halfway to that.
-fn turn_over(row: u32, cells: Bits, goal: Entry?) -> Bits {
+// Turns these cells over and back, and returns those that didn't turn. A cut mustn't leave a good
+// row showing the retired mark, so each batch only goes halfway to that.
+fn try_turning(row: u32, cells: Bits, goal: Entry?) -> Bits {
   claim before Cells.write(target, sent) {
     target == row and last Cells.read(row) returned held and is_safe_step(held, sent, goal)
   }
@@ -83,5 +89,5 @@ fn turn_over(row: u32, cells: Bits, goal: Entry?) -> Bits {
     held = steer(row, held, goal).held
   }
 
-  turned
+  cells.without(turned)
 }

@@ -52,11 +52,11 @@ pub fn put(row: u32, entry: Entry) -> Bits? {
 
     proof knowing_less_costs_nothing(entry, stuck)
     wanted = try codec.encode(entry, stuck)
-    found = write_entry(row, wanted, entry)
-    if found == wanted { return found }
+    wrong = write_entry(row, wanted, entry)
+    if wrong.is_empty() { return wanted }
 
     // If only cells that we'd allowed for are wrong, they're changing by themselves.
-    wrong = found.xor(wanted)
+    found = wanted.xor(wrong)
     proof stuck_cells_stay_stuck(entry, stuck, wanted, found)
     if wrong.without(stuck.cells).is_empty() { return none }
     spec known = stuck
@@ -65,19 +65,21 @@ pub fn put(row: u32, entry: Entry) -> Bits? {
   }
 }
 
-// Writes an entry's row, and returns it with any cells that came out wrong.
+// Writes an entry's row, and returns the cells that came out wrong. If there are any, it may have
+// left others unwritten too.
 fn write_entry(row: u32, wanted: Bits, entry: Entry) -> Bits {
   proved require codec.decode(wanted) == entry
   claim before Cells.write(target, sent) { target == row and may_write(row, sent, entry) }
   claim only_touches(row)
-  claim if result == wanted { last Cells.read(row) returned held and held == wanted }
-  claim differs_where_stuck(result, wanted, row)
+  claim if result.is_empty() { last Cells.read(row) returned held and held == wanted }
+  claim differs_where_stuck(wanted.xor(result), wanted, row)
 
   Steered { held, aim } = steer(row, wanted, entry)
+  if aim != wanted or held == wanted { return aim.xor(wanted) }
 
-  // Only three pointers at one cell can bar every step to an entry. The row may well hold it, so it
-  // mustn't be retired for that.
-  if aim == wanted and held != wanted { write_and_read(row, wanted) } else { aim }
+  // No cell came out wrong, but there's no safe step left, which takes three pointers at one cell.
+  // The row may well hold the entry, and mustn't be retired for that, so the last step is forced.
+  write_and_read(row, wanted).xor(wanted)
 }
 
 // Undoes a failed `put`, and returns whether the row holds its old entry again. That can only go
