@@ -495,7 +495,8 @@ fn Store.overwrite(edit self, row: u32, entry: Entry, before: Bits, earliest: u3
 
   if @move(entry, earliest) is some(receipt) { return receipt }
 
-  // The row isn't retired while it has the only copy of the old record.
+  // No spare will do. The row may have been overwritten, erased or even retired by now, so the old
+  // record is put back, and the slot only loses its row if that can't be done.
   if codec.decode(before) is some(kept) and kept.slot == entry.slot {
     if rows.restore(row, before, kept) { fail :no_room }
   }
@@ -505,7 +506,7 @@ fn Store.overwrite(edit self, row: u32, entry: Entry, before: Bits, earliest: u3
 }
 
 // Puts an entry in the first spare from `earliest` on that can hold it, and retires the row that
-// its slot has left. If no spare will do, that row may have been overwritten.
+// its slot has left. If no spare will do, that row may have been vacated all the same.
 fn Store.move(edit self, entry: Entry, earliest: u32) -> Receipt? {
   spec home = old @row_of[entry.slot]
 
@@ -527,50 +528,70 @@ fn Store.move(edit self, entry: Entry, earliest: u32) -> Receipt? {
   claim if result is not none { marks.is_retired(home) and @accounts_for_read(home) }
 
   left = @row_of[entry.slot]
-  first = max(earliest, u32(@row_of.size))
+  first = try @first_free(max(earliest, u32(@row_of.size)))
+  early = vacate(left, first)
 
-  // A cut may come before that row is retired. If it still had the old record, a later cut in the
-  // spare would bring that back. So it's erased first, with as little change as will do.
-  if @is_free[first..].has(true) { _ = rows.erase(left, Cells.read(left)) }
+  // An old copy that's frozen would outrank the spares before it, so they're kept for other slots.
+  start = if early?.frozen?.slot == entry.slot { left } else { first }
+  receipt = try @take_spare(entry, start)
 
-  var rows_retired = 0, retirement: Retirement? = none
-  for row in first..@row_count() {
+  retirement = early else retire(left)
+  Receipt { ..receipt, rows_retired: receipt.rows_retired + Int(retirement.is_new) }
+}
+
+fn Store.first_free(self, start: u32) -> u32? { start + u32(try @is_free[start..].find(true)) }
+
+// Makes it safe for a slot to leave its row for this spare or a later one, whenever the power is
+// cut. Retiring the row usually waits until a spare has the entry, since the slot needs it back if
+// none will do. This returns the retirement if it couldn't wait.
+fn vacate(row: u32, spare: u32) -> Retirement? {
+  // If the row kept the old record, a later cut in the spare would bring that back. So it's erased,
+  // with as little change as will do.
+  _ = rows.erase(row, Cells.read(row))
+
+  // It also outranks any earlier spare, so it has to go before one of those is tried. Otherwise a
+  // cut could hide the entry in that spare, to turn up long after.
+  if spare < row { retire(row) } else { none }
+}
+
+// Gives an entry's slot the first free spare from `start` on that can hold it, and retires those
+// that can't. It doesn't touch the row that the slot leaves.
+fn Store.take_spare(edit self, entry: Entry, start: u32) -> Receipt? {
+  proved require entry.slot < @row_of.size
+  claim before Cells.write(row, sent) { may_write(row, sent, entry) }
+  claim every row: u32 { not was_touched(row) or (old @is_free).get(row) == true }
+  claim @gave_up_no_good_spare(entry, old self)
+  claim every row in start..(result?.row else @row_count()) { @is_free.get(row) != true }
+  claim every row: u32 { not was_touched(row) or result?.row == row or is_erased(row) }
+  claim if result is none { @row_of == old @row_of }
+  claim if result is some(receipt) {
+    @row_of == (old @row_of).with_item_at(entry.slot, receipt.row)
+      and receipt.row >= start
+      and (old @is_free)[receipt.row]
+      and @has_put(entry, receipt)
+      and every Cells.read(target) returned _ { target <= receipt.row }
+  }
+
+  var rows_retired = 0
+  for row in start..@row_count() {
     invariant @row_of == old @row_of and @freed_nothing(old self)
     invariant every untried in row..@row_count() { @is_free[untried] == (old @is_free)[untried] }
-    invariant (old self).only_touched_spares_and(left)
-    invariant every Cells.read(target) returned _ { target < row or target == left }
     invariant every other: u32 {
-      not was_touched(other) or ((other < row or other == left) and is_erased(other))
+      not was_touched(other)
+        or (other < row and (old @is_free).get(other) == true and is_erased(other))
     }
 
     invariant @gave_up_no_good_spare(entry, old self)
-    invariant @tried_spares(earliest, row, entry.slot)
-    invariant if retirement is some(done) {
-      marks.is_retired(left) and was_left_with(left, done.frozen) and is_erased(left)
-    }
-
-    invariant if retirement?.frozen?.slot == entry.slot {
-      left > 0 and froze_after(left - 1, entry.slot)
-    }
+    invariant every tried in start..row { @is_free.get(tried) != true }
 
     if not @is_free[row] { continue }
 
-    // The old copy would outrank this spare, so it has to go first. Otherwise a power cut could
-    // hide the entry here, to turn up long after. If it's frozen, the spare is kept for another
-    // slot.
-    if row < left {
-      if retirement is none { retirement = retire(left) }
-      if retirement?.frozen?.slot == entry.slot { continue }
-    }
-
+    @is_free[row] = false
     if not marks.is_marked_retired(Cells.read(row)) and rows.put(row, entry) is some(held) {
-      @is_free[row] = false
       @row_of[entry.slot] = row
-      rows_retired += Int((retirement else retire(left)).is_new)
       return Receipt { row, pointers_spent: codec.pointers_spent(held), rows_retired }
     }
 
-    @is_free[row] = false
     rows_retired += Int(retire(row).is_new)
   }
 
