@@ -34,22 +34,21 @@ Problem is Shown {
 pub data Appended { number: Number, slot: Slot, receipt: Receipt }
 
 // Each call is given the store, so that its other slots can still be used.
-pub type ReadingLog { first: Slot, last: Slot, newest: Newest? } where first < last
+pub type ReadingLog {
+  first: Slot,
+  last: Slot,
+
+  // The last reading that was acknowledged, or its tombstone. It's remembered even if it no longer
+  // reads back.
+  newest: Stamp?,
+} where first < last
   claim if @newest is some(newest) { @first <= newest.slot <= @last }
 
-// The last reading that was acknowledged, or its tombstone. It's remembered even if it no longer
-// reads back.
-data Newest { number: Number, slot: Slot }
+// A number, and the slot that has it on a reading or a tombstone.
+data Stamp { number: Number, slot: Slot }
 
-// A number that was found in a slot.
-data Stamp { number: Number, kind: Kind, slot: Slot }
-
-// A discard leaves one number in several slots. The log carries on from the highest rank.
-table Kind         | rank: Int {
-  tombstone        | 0
-  newest_tombstone | 1
-  reading          | 2
-}
+// What a search of the log's slots takes into account.
+type Among = readings | readings_and_tombstones
 
 // What became of a slot that was given a tombstone. If it refused, its old record is lost or kept.
 type Burial = written | lost | kept
@@ -70,19 +69,13 @@ pub fn ReadingLog.open(store: Store, first: Int, count: Int) -> ReadingLog fails
   }
 
   // That may be on a tombstone, if it's on no reading.
-  claim if succeeds and result.newest is some(newest) {
-    any head: Stamp {
-      head.number == newest.number and head.slot == newest.slot and result.saw_head(head)
-    }
-  }
-
-  claim if succeeds and result.newest is none { result.saw_head(none) }
+  claim if succeeds { result.saw_head(result.newest) }
 
   if count < 2 { fail :too_few_slots }
   if first < 0 or first > store.slot_count() - count { fail :no_such_slot }
 
   log = ReadingLog { first, last: first + count - 1, newest: none }
-  log.carrying_on_from(log.head(store))
+  ReadingLog { ..log, newest: log.highest(store, :readings_and_tombstones)?.0 }
 }
 
 // Gives a reading the next number, and writes it to the first slot after the newest reading's that
@@ -96,22 +89,22 @@ pub fn ReadingLog.append(edit self, edit store: Store, reading: Reading) -> Appe
   // It goes by its newest reading or tombstone if that reads back, and else by the highest that
   // does.
   claim before Store.write(_, _, _) {
-    last ReadingLog.as_found returned start and (old self).may_go_by(start)
+    last ReadingLog.slot_to_spare returned spared and (old self).may_spare(spared)
   }
 
   // Whatever the cells do, it never writes the row that has that, or a slot's outside the log.
   claim before Cells.write(row, _) {
-    last ReadingLog.as_found returned start and every slot: Int {
-      if start.is_off_limits(slot) { (old store).row(slot) != row }
+    last ReadingLog.slot_to_spare returned spared and every slot: Int {
+      if (old self).is_off_limits(slot, spared) { (old store).row(slot) != row }
     }
   }
 
   // It only makes ordinary writes, of this reading with the next number, to each slot in turn.
   claim never uses Cells except [Store.read, Store.write]
   claim before Store.write(_, slot, record) {
-    last ReadingLog.as_found returned start
-      and slot == start.after_newest(Store.write.calls.size + 1)
-      and not start.is_off_limits(slot)
+    last ReadingLog.slot_to_spare returned spared
+      and slot == (old self).steps_after(spared, Store.write.calls.size + 1)
+      and not (old self).is_off_limits(slot, spared)
       and readings.unpack(record, (old self).place(slot)) is some(sent)
       and sent.number == next
       and sent.reading == reading
@@ -122,7 +115,7 @@ pub fn ReadingLog.append(edit self, edit store: Store, reading: Reading) -> Appe
   claim @first == old @first and @last == old @last
   claim if succeeds {
     result.number == next
-      and @newest == Newest { number: result.number, slot: result.slot }
+      and @newest == Stamp { number: result.number, slot: result.slot }
       and last Store.write(_, slot, _) returned receipt
       and slot == result.slot
       and receipt == result.receipt
@@ -134,8 +127,8 @@ pub fn ReadingLog.append(edit self, edit store: Store, reading: Reading) -> Appe
   claim (fails :no_such_slot) == not fits
   claim (fails :out_of_numbers) == (fits and next > 4_294_967_295)
   claim if fails :no_room {
-    last ReadingLog.as_found returned start
-      and Store.write.calls.size == if start.newest is none { @count() } else { @count() - 1 }
+    last ReadingLog.slot_to_spare returned spared
+      and Store.write.calls.size == if spared is none { @count() } else { @count() - 1 }
   }
 
   claim if fails and not fails :no_room {
@@ -145,18 +138,18 @@ pub fn ReadingLog.append(edit self, edit store: Store, reading: Reading) -> Appe
   if not @fits(store) { fail :no_such_slot }
   number = Number.of(@last_number() + 1) else fail :out_of_numbers
 
-  start = @as_found(store)
-  for turn in 0..@count() - Int(start.newest is not none) {
+  spared = @slot_to_spare(store)
+  for turn in 0..@count() - Int(spared is not none) {
     invariant every slot: Int {
-      if start.is_off_limits(slot) { store.row(slot) == (old store).row(slot) }
+      if @is_off_limits(slot, spared) { store.row(slot) == (old store).row(slot) }
     }
 
-    slot = start.slot_at(turn)
+    slot = @slot_after(spared, turn)
     record = readings.pack(Numbered { number, reading }, @place(slot))
 
     // The slot exists, so this can only be a refusal.
     receipt = store.write(slot, record) catch _ { continue }
-    @newest = Newest { number, slot }
+    @newest = Stamp { number, slot }
     return Appended { number, slot, receipt }
   }
 
@@ -176,8 +169,7 @@ pub fn ReadingLog.latest(self, store: Store) -> Numbered? fails Problem uses Cel
   }
 
   if not @fits(store) { fail :no_such_slot }
-  (_, found) = try @highest(store)
-  found
+  if @highest(store, :readings) is some((_, :reading(found))) { found } else { none }
 }
 
 // Every reading with a higher number than this that still reads back, in rising order.
@@ -194,7 +186,7 @@ pub fn ReadingLog.list_after(self, store: Store, number: Int) -> List<Numbered> 
 
   var list = List<Numbered>()
   for slot in @first..@last + 1 {
-    if @read(store, slot) is some(found) and found.number > number { list.push(found) }
+    if @read(store, slot) is some(:reading(found)) and found.number > number { list.push(found) }
   }
 
   // A slot that refused keeps an older reading than its neighbors, so their order isn't enough.
@@ -218,7 +210,7 @@ pub fn ReadingLog.discard_up_to(edit self, edit store: Store, number: Int) -> In
 
   // It writes the slot with the highest number last, and only once another has taken that number.
   claim before Store.write(_, slot, _) {
-    last ReadingLog.head returned some(head)
+    last ReadingLog.highest(_, _, :readings_and_tombstones) returned some((head, _))
       and (slot != head.slot or (old self).has_backed_up(head))
       and not Store.write(_, head.slot) called
   }
@@ -238,13 +230,13 @@ pub fn ReadingLog.discard_up_to(edit self, edit store: Store, number: Int) -> In
   if not @fits(store) { fail :no_such_slot }
   if number < 1 { return 0 }
 
-  head = @head(store) else return 0
+  (head, contents) = @highest(store, :readings_and_tombstones) else return 0
   last_used = max(head.number, @last_number())
   tombstone = Tombstone { number: min(number, last_used), replaced_newest: false }
 
   var removed = 0, is_any_kept = false, backup: Slot? = none
   for slot in @first..@last + 1 {
-    invariant @last_saw(head) and not Store.write(_, head.slot) called
+    invariant @last_saw(head.slot, contents) and not Store.write(_, head.slot) called
     invariant if backup is some(other) {
       @first <= other <= @last and other != head.slot and @has_buried(other, tombstone.number)
     }
@@ -255,7 +247,7 @@ pub fn ReadingLog.discard_up_to(edit self, edit store: Store, number: Int) -> In
     invariant not is_any_kept or Store.write failed _
 
     if slot == head.slot { continue }
-    found = @read(store, slot) else continue
+    some(:reading(found)) = @read(store, slot) else continue
     if found.number > number { continue }
 
     burial = @bury(edit store, slot, tombstone)
@@ -265,11 +257,11 @@ pub fn ReadingLog.discard_up_to(edit self, edit store: Store, number: Int) -> In
 
   // The newest reading goes last, and only once another slot has its number. Otherwise a cut could
   // leave nothing to carry on from, and numbers would be used again.
-  if head.kind == :reading and head.number <= number {
+  if contents is :reading(_) and head.number <= number {
     other = backup else @back_up(edit store, head.slot, tombstone) else fail :no_room
     match @bury(edit store, head.slot, Tombstone { ..tombstone, replaced_newest: true }) {
       :written => {}
-      :lost => @newest = Newest { number: last_used, slot: other }
+      :lost => @newest = Stamp { number: last_used, slot: other }
       :kept => fail :no_room
     }
 
@@ -293,7 +285,8 @@ fn ReadingLog.back_up(self, edit store: Store, newest: Slot, tombstone: Tombston
     invariant not Store.read(_, newest) called and not Store.write(_, newest) called
 
     slot = if newest - steps < @first { newest - steps + @count() } else { newest - steps }
-    if @read(store, slot) is none and @bury(edit store, slot, tombstone) == :written { return slot }
+    if @read(store, slot) is some(:reading(_)) { continue }
+    if @bury(edit store, slot, tombstone) == :written { return slot }
   }
 
   none
@@ -319,102 +312,82 @@ fn ReadingLog.fits(self, store: Store) -> Bool { @last < store.slot_count() }
 
 fn ReadingLog.place(self, slot: Slot) -> Place { Place { first: @first, last: @last, slot } }
 
-// The slot that an append tries after this many refusals.
-fn ReadingLog.slot_at(self, turn: Int) -> Slot {
-  proved require 0 <= turn < @count()
+// The slot that an append starts after, and mustn't write. It has the newest reading or tombstone,
+// or if that's gone, whatever a restart would carry on from.
+fn ReadingLog.slot_to_spare(self, store: Store) -> Slot? {
+  proved require @fits(store)
+  claim @may_spare(result)
+  claim if result is some(slot) { @first <= slot <= @last }
 
-  slot = (@newest?.slot else @last) + 1 + turn
+  newest = try @newest
+  if @read(store, newest.slot)?.number() == newest.number { return newest.slot }
+  (head, _) = try @highest(store, :readings_and_tombstones)
+  head.slot
+}
+
+// The slot that an append tries after this many refusals.
+fn ReadingLog.slot_after(self, spared: Slot?, refusals: Int) -> Slot {
+  proved require 0 <= refusals < @count() and @first <= (spared else @last) <= @last
+
+  slot = (spared else @last) + 1 + refusals
   if slot > @last { slot - @count() } else { slot }
 }
 
-// The highest-numbered reading, and its slot.
-fn ReadingLog.highest(self, store: Store) -> (Slot, Numbered)? {
+// Reads every slot, and returns where the highest number is, and what it's on. Unless this and
+// `read` are inline, `latest` takes a tenth longer.
+inline fn ReadingLog.highest(self, store: Store, among: Among) -> (Stamp, Contents)? {
   proved require @fits(store)
-  claim @read_every_slot()
-  claim if result is some((slot, found)) {
-    @saw(found, slot) and @saw_none_above(found.number)
+  claim @read_every_slot() and @saw_none_above(result?.0.number else 0)
+  claim among == :readings or @saw_head(result?.0)
+  claim if result is some((stamp, contents)) {
+    @first <= stamp.slot <= @last
+      and stamp.number == contents.number()
+      and @last_saw(stamp.slot, contents)
+      and if contents is :reading(found) {
+        @saw(found, stamp.slot)
+      } else {
+        among != :readings and @saw_none_above(stamp.number - 1)
+      }
   } else {
-    @saw_none_above(0)
+    @removed_all_up_to(max_number)
   }
 
-  var best: (Slot, Numbered)? = none
+  var best: (Stamp, Contents)? = none
   for slot in @first..@last + 1 {
-    found = @read(store, slot) else continue
-    if best is some((_, other)) and other.number >= found.number { continue }
-    best = (slot, found)
-  }
+    invariant if best is some((stamp, contents)) {
+      stamp.slot < slot and @last_saw(stamp.slot, contents)
+    }
 
-  best
-}
-
-// This log, or the one that a restart would give if its newest reading or tombstone is gone.
-fn ReadingLog.as_found(self, store: Store) -> ReadingLog {
-  proved require @fits(store)
-  claim @may_go_by(result)
-
-  newest = @newest else return self
-  if @stamp_in(store, newest.slot)?.number == newest.number { return self }
-  @carrying_on_from(@head(store))
-}
-
-fn ReadingLog.carrying_on_from(self, head: Stamp?) -> ReadingLog {
-  proved require head is none or (head is some(found) and @first <= found.slot <= @last)
-
-  stamp = head else return ReadingLog { ..self, newest: none }
-  ReadingLog { ..self, newest: Newest { number: stamp.number, slot: stamp.slot } }
-}
-
-// What a restart would carry on from.
-fn ReadingLog.head(self, store: Store) -> Stamp? {
-  proved require @fits(store)
-  claim @read_every_slot() and @saw_head(result)
-  claim if result is some(head) { @last_saw(head) } else { @removed_all_up_to(max_number) }
-
-  var best: Stamp? = none
-  for slot in @first..@last + 1 {
-    invariant if best is some(found) { found.slot < slot and @last_saw(found) }
     invariant best is not none or every done in @first..slot { @is_cleared(done, max_number) }
 
-    stamp = @stamp_in(store, slot) else continue
-    if best is some(other) and not stamp.outranks(other) { continue }
-    best = stamp
+    contents = @read(store, slot) else continue
+    if among == :readings and contents is :tombstone(_) { continue }
+
+    number = contents.number()
+    if best is some((stamp, other)) and number <= stamp.number {
+      if number < stamp.number or rank(contents) <= rank(other) { continue }
+    }
+
+    best = (Stamp { number, slot }, contents)
   }
 
   best
 }
 
-fn ReadingLog.stamp_in(self, store: Store, slot: Slot) -> Stamp? {
+// A discard leaves one number in several slots. Of those, the log carries on from the reading, or
+// else from the tombstone that replaced it.
+fn rank(contents: Contents) -> Int {
+  match contents {
+    :reading(_) => 2
+    :tombstone(found) => Int(found.replaced_newest)
+  }
+}
+
+// It's none if the slot is damaged, or has some other record.
+inline fn ReadingLog.read(self, store: Store, slot: Slot) -> Contents? {
   proved require slot < store.slot_count()
 
   // The slot exists, so this can only be damage.
   record = store.read(slot) catch _ { return none }
-  @stamp_of(record, slot)
-}
-
-fn ReadingLog.stamp_of(self, record: Record, slot: Slot) -> Stamp? {
-  claim if readings.unpack(record, @place(slot)) is some(found) {
-    result == Stamp { number: found.number, kind: :reading, slot }
-  } else {
-    (result?.number else 0) == @tombstone_number(record, slot) and result?.kind != Kind.reading
-  }
-
-  match try readings.contents_of(record, @place(slot)) {
-    :reading(found) => Stamp { number: found.number, kind: :reading, slot }
-    :tombstone(found) => {
-      kind: Kind = if found.replaced_newest { :newest_tombstone } else { :tombstone }
-      Stamp { number: found.number, kind, slot }
-    }
-  }
-}
-
-fn Stamp.outranks(self, other: Stamp) -> Bool {
-  (@number, @kind.rank) > (other.number, other.kind.rank)
-}
-
-fn ReadingLog.read(self, store: Store, slot: Slot) -> Numbered? {
-  proved require slot < store.slot_count()
-
-  // The slot exists, so this can only be damage.
-  record = store.read(slot) catch _ { return none }
-  readings.unpack(record, @place(slot))
+  readings.contents_of(record, @place(slot))
 }

@@ -31,6 +31,13 @@ pub data Tombstone { number: Number, replaced_newest: Bool }
 
 pub type Contents = reading(Numbered) | tombstone(Tombstone)
 
+pub fn Contents.number(self) -> Number {
+  match self {
+    :reading(found) => found.number
+    :tombstone(found) => found.number
+  }
+}
+
 // A slot, and the first and last slots of its log. A record is only a reading in its own place.
 pub data Place { first: Slot, last: Slot, slot: Slot }
 

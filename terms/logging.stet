@@ -2,15 +2,14 @@
 
 part of log
 
-// The slot has the newest reading, or isn't the log's.
-spec fn ReadingLog.is_off_limits(self, slot: Int) -> Bool {
-  slot < @first or slot > @last or @newest?.slot == slot
+// The slot is the one that an append spares, or isn't the log's.
+spec fn ReadingLog.is_off_limits(self, slot: Int, spared: Slot?) -> Bool {
+  slot < @first or slot > @last or spared == slot
 }
 
-// The slot that's this many steps round from the newest reading's. In an empty log, one step is to
-// its first.
-spec fn ReadingLog.after_newest(self, steps: Int) -> Int {
-  start = if @newest is some(newest) { newest.slot - @first } else { -1 }
+// The slot that's this many steps round from the spared one. With none, one step is to the first.
+spec fn ReadingLog.steps_after(self, spared: Slot?, steps: Int) -> Int {
+  start = if spared is some(slot) { slot - @first } else { -1 }
   @first + (start + steps) % (@last - @first + 1)
 }
 
@@ -44,54 +43,52 @@ spec fn ReadingLog.lists(self, list: [Numbered], number: Int) -> Bool {
     }
 }
 
+// The call read this number from one of the log's slots, on a reading or a tombstone.
 spec fn ReadingLog.saw_stamp(self, stamp: Stamp) -> Bool {
   @first <= stamp.slot <= @last
     and any Store.read(_, source) returned record {
-      source == stamp.slot and @stamp_of(record, stamp.slot) == stamp
+      source == stamp.slot and @number_on(record, stamp.slot) == stamp.number
     }
 }
 
-spec fn ReadingLog.last_saw(self, stamp: Stamp) -> Bool {
-  last Store.read(_, stamp.slot) returned record and @stamp_of(record, stamp.slot) == stamp
+spec fn ReadingLog.last_saw(self, slot: Slot, contents: Contents) -> Bool {
+  last Store.read(_, slot) returned record
+    and readings.contents_of(record, @place(slot)) == contents
 }
 
 // Of the readings and tombstones that the call read, this has the highest number. It's a reading if
 // any of those with that number is.
 spec fn ReadingLog.saw_head(self, head: Stamp?) -> Bool {
-  (if head is some(found) { @saw_stamp(found) } else { true }) and every other: Stamp {
-    not @saw_stamp(other)
-      or (head is some(found)
-        and other.number <= found.number
-        and (other.number < found.number or other.kind != :reading or found.kind == :reading))
-  }
-}
-
-// The other log has the same slots. It's this one, if that's empty or the call found its newest
-// number in its slot. Otherwise it carries on from `head`, as a restart would.
-spec fn ReadingLog.may_go_by(self, other: ReadingLog) -> Bool {
-  other.first == @first
-    and other.last == @last
-    and if @newest is some(newest) {
-      (@saw_newest(newest) and other.newest == @newest)
-        or (@missed_newest(newest)
-          and @read_every_slot()
-          and last ReadingLog.head returned head
-          and other.newest?.slot == head?.slot)
+  (every other: Stamp {
+    not @saw_stamp(other) or other.number <= (head?.number else 0)
+  })
+    and if head is some(stamp) {
+      @saw_stamp(stamp)
+        and (@saw_none_above(stamp.number - 1)
+          or any found: Numbered { found.number == stamp.number and @saw(found, stamp.slot) })
     } else {
-      other.newest is none
+      true
     }
 }
 
-spec fn ReadingLog.saw_newest(self, newest: Newest) -> Bool {
-  any Store.read(_, source) returned record {
-    source == newest.slot and @stamp_of(record, newest.slot)?.number == newest.number
+// An empty log spares no slot. Any other spares its newest number's, if the call found that number
+// there, and otherwise the one that a restart would carry on from.
+spec fn ReadingLog.may_spare(self, spared: Slot?) -> Bool {
+  if @newest is some(newest) {
+    (@saw_stamp(newest) and spared == newest.slot)
+      or (@missed_stamp(newest)
+        and @read_every_slot()
+        and last ReadingLog.highest(_, _, :readings_and_tombstones) returned head
+        and spared == head?.0.slot)
+  } else {
+    spared is none
   }
 }
 
-spec fn ReadingLog.missed_newest(self, newest: Newest) -> Bool {
-  Store.read(_, newest.slot) failed _
+spec fn ReadingLog.missed_stamp(self, stamp: Stamp) -> Bool {
+  Store.read(_, stamp.slot) failed _
     or any Store.read(_, source) returned record {
-      source == newest.slot and @stamp_of(record, newest.slot)?.number != newest.number
+      source == stamp.slot and @number_on(record, stamp.slot) != stamp.number
     }
 }
 
@@ -109,6 +106,11 @@ spec fn ReadingLog.has_buried(self, slot: Slot, number: Int) -> Bool {
   any Store.write(_, target, record) returned _ {
     target == slot and @tombstone_number(record, slot) >= number
   }
+}
+
+// It's 0 if the record is neither a reading nor a tombstone.
+spec fn ReadingLog.number_on(self, record: Record, slot: Slot) -> Int {
+  readings.unpack(record, @place(slot))?.number else @tombstone_number(record, slot)
 }
 
 // It's 0 if the record is no tombstone.
