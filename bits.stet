@@ -109,6 +109,4 @@ pub fn Stuck.add(edit self, cells: Bits, row: Bits) {
 pub fn Stuck.conflicts(self, row: Bits) -> Bits { row.xor(@values).intersection(@cells) }
 
 // A number that gets smaller whenever another cell is added, to show that a search for them ends.
-pub spec fn Stuck.room_left(self) -> Int {
-  4 * u64.max_value() - @cells.words[0] - @cells.words[1] - @cells.words[2] - @cells.words[3]
-}
+pub spec fn Stuck.room_left(self) -> Int { ones.weight() - @cells.weight() }

@@ -13,7 +13,7 @@
 //
 //     bytes 0..4    its number
 //           4..8    1 if it replaced the newest reading, or else 0
-//           8..16   a hash of those, so that a half-written row adds nothing to a log's odds
+//           8..16   a hash of those, so that no other record is taken for one just by passing the check
 
 import splitmix
 import ../codec { Record, Slot }
