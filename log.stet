@@ -340,14 +340,7 @@ inline fn ReadingLog.highest(self, store: Store, among: Among) -> (Stamp, Conten
   claim @read_every_slot() and @saw_none_above(result?.0.number else 0)
   claim among == :readings or @saw_head(result?.0)
   claim if result is some((stamp, contents)) {
-    @first <= stamp.slot <= @last
-      and stamp.number == contents.number()
-      and @last_saw(stamp.slot, contents)
-      and if contents is :reading(found) {
-        @saw(found, stamp.slot)
-      } else {
-        among != :readings and @saw_none_above(stamp.number - 1)
-      }
+    @found_highest(stamp, contents) and (among != :readings or contents is :reading(_))
   } else {
     @removed_all_up_to(max_number)
   }
@@ -355,9 +348,10 @@ inline fn ReadingLog.highest(self, store: Store, among: Among) -> (Stamp, Conten
   var best: (Stamp, Contents)? = none
   for slot in @first..@last + 1 {
     invariant if best is some((stamp, contents)) {
-      stamp.slot < slot and @last_saw(stamp.slot, contents)
+      stamp.slot < slot and @found_highest(stamp, contents)
     }
 
+    invariant @saw_none_above(best?.0.number else 0)
     invariant best is not none or every done in @first..slot { @is_cleared(done, max_number) }
 
     contents = @read(store, slot) else continue

@@ -57,6 +57,7 @@ pub fn put(row: u32, entry: Entry) -> Bits? {
 
     // If only cells that we'd allowed for are wrong, they're changing by themselves.
     found = wanted.xor(wrong)
+    proof differences_tell_all(wanted)
     proof stuck_cells_stay_stuck(entry, stuck, wanted, found)
     if wrong.without(stuck.cells).is_empty() { return none }
     spec known = stuck
@@ -74,6 +75,7 @@ fn write_entry(row: u32, wanted: Bits, entry: Entry) -> Bits {
   claim if result.is_empty() { last Cells.read(row) returned held and held == wanted }
   claim differs_where_stuck(wanted.xor(result), wanted, row)
 
+  proof differences_tell_all(wanted)
   Steered { held, aim } = steer(row, wanted, entry)
   if aim != wanted or held == wanted { return aim.xor(wanted) }
 

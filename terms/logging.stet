@@ -56,6 +56,19 @@ spec fn ReadingLog.last_saw(self, slot: Slot, contents: Contents) -> Bool {
     and readings.contents_of(record, @place(slot)) == contents
 }
 
+// The call last saw these contents in the stamp's slot, with its number. If they're a tombstone, it
+// saw no reading with that number or a higher one.
+spec fn ReadingLog.found_highest(self, stamp: Stamp, contents: Contents) -> Bool {
+  @last_saw(stamp.slot, contents)
+    and @saw_stamp(stamp)
+    and stamp.number == contents.number()
+    and if contents is :reading(found) {
+      @saw(found, stamp.slot)
+    } else {
+      @saw_none_above(stamp.number - 1)
+    }
+}
+
 // Of the readings and tombstones that the call read, this has the highest number. It's a reading if
 // any of those with that number is.
 spec fn ReadingLog.saw_head(self, head: Stamp?) -> Bool {

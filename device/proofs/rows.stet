@@ -14,6 +14,17 @@ spec fn is_part_of(known: Stuck, truth: Stuck) -> Bool {
   known.cells.without(truth.cells) == bits.zeros and known.conflicts(truth.values) == bits.zeros
 }
 
+// The cells in which two rows differ say all that there is to know of the second.
+proof fn differences_tell_all(wanted: Bits) {
+  claim every found: Bits {
+    found.xor(wanted).is_empty() == (found == wanted) and wanted.xor(found.xor(wanted)) == found
+  }
+
+  claim every wrong: Bits {
+    wanted.xor(wrong).xor(wanted) == wrong and (wanted.xor(wrong) == wanted) == wrong.is_empty()
+  }
+}
+
 proof fn fitting_a_part(row: Bits, known: Stuck, truth: Stuck) {
   require is_part_of(known, truth), truth.conflicts(row).is_empty()
   claim known.conflicts(row).is_empty()
