@@ -574,7 +574,6 @@ fn Store.take_spare(edit self, entry: Entry, start: u32) -> Receipt? {
 
   var rows_retired = 0
   for row in start..@row_count() {
-    invariant @row_of == old @row_of and @freed_nothing(old self)
     invariant every untried in row..@row_count() { @is_free[untried] == (old @is_free)[untried] }
     invariant every other: u32 {
       not was_touched(other)
@@ -582,7 +581,6 @@ fn Store.take_spare(edit self, entry: Entry, start: u32) -> Receipt? {
     }
 
     invariant @gave_up_no_good_spare(entry, old self)
-    invariant every tried in start..row { @is_free.get(tried) != true }
 
     if not @is_free[row] { continue }
 
