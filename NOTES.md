@@ -1,7 +1,8 @@
 # Notes
 
 ## Rules that must always hold
-They hold within the limits that README.md lists.
+They hold within the limits that README.md lists. Those about cuts hold on worn rows, while a slot moves
+to a spare, and through cut after cut.
 
 1. Every acknowledged record reads back exactly until another cell fails, even after a restart, with
    no list of bad cells. That includes rows whose bookkeeping cells are the stuck ones.
@@ -17,11 +18,10 @@ They hold within the limits that README.md lists.
    first of them.
 6. A row in which up to three cells have changed never passes for a different record, or for another
    slot's. That goes for all 256 cells, under any mask and pointers.
-7. No cut makes a slot read as a record that it was never given, whichever cells it changes. After one
-   in a write or an inspection, the slot reads as its old record, the new one or `:damaged`, and the others
-   keep theirs. One in opening the store costs no record or reading. That holds on worn rows, while a slot
-   moves to a spare, and through cut after cut. There's one exception, for the sake of rule 3. If a row has
-   no safe step left, the write goes ahead, and a cut just then could leave a wrong record.
+7. No cut in a write or an inspection makes any slot read as a record that it was never given, whichever
+   cells it changes. The slot reads as its old record, the new one or `:damaged`, and the others keep
+   theirs. A cut in opening the store costs no record or reading. There's one exception, for the sake of
+   rule 3: with no safe step left, the write goes ahead, and a cut just then could leave a wrong record.
 8. No append, even one that's refused or cut, harms a slot that it didn't try, or loses the newest
    acknowledged reading or the highest number that read back when it began. After a cut, its own reading
    is whole or absent, and counts as acknowledged once a restart has found it.
@@ -40,8 +40,8 @@ They hold within the limits that README.md lists.
 - A cell that just stops changing doesn't harm the record that's in its row. One that sticks at the
   wrong value makes the slot read as `:damaged` until it's written again, unless the record doesn't
   depend on it.
-- A slot also reads as `:damaged` once its record is reported lost, or if the spare that it had moved to is
-  damaged. Such a spare can't say whose it was, so a restart frees it.
+- A slot whose record was reported lost also reads as `:damaged` until it's written again.
+- A spare that's damaged can't say whose it was, so a restart frees it, and its slot reads as `:damaged`.
 - Cells that change by themselves can make a spare pass for a slot's entry. If a restart comes before
   that slot's next write, the slot reads as that entry, and its own row goes out of use. Otherwise the
   write erases it, or if it's frozen, retired or another slot's row, moves past it or is refused.
